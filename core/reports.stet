@@ -1,0 +1,50 @@
+// What the daemon tells the library. These numbers come over the radio, so they're plain integers,
+// and a bad one is answered with a Problem. A ranged type would stop the C program.
+
+import ./units { People, Time }
+
+// A bus that sets out on a trip.
+pub data Start {
+  bus: Int,
+  // The stop that it's about to reach, which is usually 0.
+  stop: Int,
+  time: Int,
+  // Whether this is the day's last bus.
+  is_last: Bool = false,
+}
+
+// A bus that has just pulled in at a stop.
+pub data Arrival {
+  bus: Int,
+  stop: Int,
+  time: Int,
+  // Leave this out if the bus didn't send one.
+  count: Count? = none,
+}
+
+// The passengers on a bus as it pulls in, and how many more it has room for.
+pub data Count { aboard: Int, room: Int }
+
+// Why a call was refused. A refused call changes nothing.
+pub type Problem =
+  | bad_time
+  | bad_count
+  | unknown_stop
+  // The bus isn't on a trip.
+  | unknown_bus
+  // The bus is still on a trip. If its final arrival was lost, withdraw it first.
+  | already_running
+  // The report repeats an earlier one, or a newer one has overtaken it.
+  | stale_report
+
+// A Count that has been checked.
+pub data Load { aboard: People, room: People }
+
+pub fn checked_time(time: Int) -> Time fails Problem { Time.of(time) else fail :bad_time }
+
+pub fn checked_load(count: Count?) -> Load? fails Problem {
+  given = try count
+  aboard = People.of(given.aboard) else fail :bad_count
+  room = People.of(given.room) else fail :bad_count
+  Load { aboard, room }
+}

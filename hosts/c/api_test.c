@@ -1,0 +1,56 @@
+// Tests that values cross between C and the library as the header says.
+#include <stdio.h>
+#include <stdlib.h>
+#include "spacing.h"
+
+#define EXPECT(condition) \
+  ((condition) ? (void)0 : (printf("FAILED at line %d: %s\n", __LINE__, #condition), exit(1)))
+
+enum { STOP_COUNT = 11 };
+
+// Eleven stops, 100 seconds apart, with a rider every ten seconds at each.
+static spacing_Keeper plain_keeper(void) {
+  spacing_Stop stops[STOP_COUNT];
+  for (int i = 0; i < STOP_COUNT; i++) stops[i] = (spacing_Stop){.run = 100, .riders_per_hour = 360};
+
+  spacing_KeeperOrBadRoute made = spacing_Keeper_new((spacing_StopSlice){stops, STOP_COUNT});
+  EXPECT(made.kind == spacing_KeeperOrBadRoute_ok);
+  return made.ok;
+}
+
+static void start(spacing_Keeper *keeper, int64_t bus, int64_t stop, int64_t time) {
+  spacing_Start start = {.bus = bus, .stop = stop, .time = time};
+  EXPECT(spacing_Keeper_start_trip(keeper, &start).kind == spacing_NothingOrProblem_ok);
+}
+
+static void test_bad_route(void) {
+  spacing_Stop stops[] = {{.run = 100}, {.run = -1}};
+  spacing_KeeperOrBadRoute made = spacing_Keeper_new((spacing_StopSlice){stops, 1});
+  EXPECT(made.kind == spacing_KeeperOrBadRoute_failed && made.failed == spacing_BadRoute_too_few_stops);
+
+  // A number outside its range in the header stops the call, which spacing_TRY survives.
+  EXPECT(spacing_TRY(NULL, spacing_Keeper_new((spacing_StopSlice){stops, 2})) != spacing_RETURNED);
+}
+
+static bool is_refused(spacing_Keeper *keeper, spacing_Arrival arrival, spacing_Problem problem) {
+  spacing_NothingOrProblem answer = spacing_Keeper_arrive(keeper, &arrival);
+  return answer.kind == spacing_NothingOrProblem_failed && answer.failed == problem;
+}
+
+static void test_garbled_reports(void) {
+  spacing_Keeper keeper = plain_keeper();
+  start(&keeper, 7, 0, 0);
+
+  spacing_CountOrNone garbled = {.is_some = true, .value = {.aboard = INT64_MIN}};
+  EXPECT(is_refused(&keeper, (spacing_Arrival){.bus = INT64_MIN}, spacing_Problem_unknown_bus));
+  EXPECT(is_refused(&keeper, (spacing_Arrival){.bus = 7, .stop = INT64_MAX}, spacing_Problem_unknown_stop));
+  EXPECT(is_refused(&keeper, (spacing_Arrival){.bus = 7, .time = INT64_MAX}, spacing_Problem_bad_time));
+  EXPECT(is_refused(&keeper, (spacing_Arrival){.bus = 7, .count = garbled}, spacing_Problem_bad_count));
+  spacing_drop_Keeper(&keeper);
+}
+
+int main(void) {
+  test_bad_route();
+  test_garbled_reports();
+  puts("The C tests passed.");
+}

@@ -1,0 +1,13 @@
+#!/bin/sh
+# Builds the library for C, and runs the C programs against it. It runs in the package's folder.
+set -eu
+
+stet build --lib c spacing.stet -o dist/c
+
+compile() {
+  cc -O2 -Wall -Wextra -Werror -iquote dist/c "hosts/c/$1.c" dist/c/spacing_rt.c dist/c/libspacing.a \
+    -pthread -lm -o "dist/$1"
+}
+
+compile api_test
+dist/api_test
