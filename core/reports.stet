@@ -29,6 +29,8 @@ pub data Count { aboard: Int, room: Int }
 pub type Problem =
   | bad_time
   | bad_count
+  | bad_headway
+  | bad_demand
   | unknown_stop
   // The bus isn't on a trip.
   | unknown_bus

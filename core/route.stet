@@ -1,6 +1,6 @@
-// The route as it was planned.
+// The route as it was planned, and what today's reports have shown about it.
 
-import ./units { RidersPerHour, Seconds, max_stops }
+import ./units { RidersPerHour, Seconds, StopIndex, Time, day, max_stops }
 
 // A place on the route. A line that goes out and back lists the stops of both directions.
 pub data Stop {
@@ -12,12 +12,66 @@ pub data Stop {
 
 pub type BadRoute = too_few_stops | too_many_stops
 
-pub type Route { pub readonly stops: List<Stop> } where 2 <= stops.size <= max_stops
+pub data StopToday {
+  plan: Stop,
+  // The running time to the next stop, as learned from the latest buses.
+  run: Seconds,
+  // When a bus was last here.
+  served_at: Time? = none,
+}
+
+pub type Route { pub readonly stops: List<StopToday> } where 2 <= stops.size <= max_stops
 
 pub fn Route.new(stops: [Stop]) -> Route fails BadRoute {
   if stops.size < 2 { fail :too_few_stops }
   if stops.size > max_stops { fail :too_many_stops }
-  Route { stops }
+  Route { stops: stops.map(plan => StopToday { plan, run: plan.run }) }
 }
 
 pub fn Route.final_stop(self) -> Int { @stops.size - 1 }
+
+pub type Offset = Int where 0 <= it <= day * max_stops
+
+// Returns the running time from the first stop to each stop.
+pub fn Route.offsets(self) -> List<Offset> {
+  claim result.size == @stops.size
+
+  var offsets = List<Offset>(), total = 0
+  for at, stop in @stops {
+    invariant 0 <= total <= day * at
+
+    offsets.push(total)
+    total += stop.run
+  }
+
+  offsets
+}
+
+// Records that a bus called at each stop from `first` to `last`, which it reached at `time`. The
+// reports from the others were lost, so their times are worked out backward.
+pub fn Route.serve(edit self, first: StopIndex, last: StopIndex, time: Time) {
+  require last < @stops.size
+
+  var passed_at = time
+  for at in reverse first..last + 1 {
+    edit stop = @stops[at]
+    if at < last { passed_at = max(passed_at - stop.run, 0) }
+    stop.served_at = max(stop.served_at else 0, passed_at)
+  }
+}
+
+// Moves the running time from `stop` a quarter of the way toward what one bus just took.
+pub fn Route.learn_run(edit self, stop: StopIndex, seconds: Time) {
+  require stop < @stops.size
+
+  // One breakdown or one wrong clock shouldn't spoil the forecast for every other bus.
+  edit today = @stops[stop]
+  believable = seconds.clamp(today.plan.run / 3, min(today.plan.run * 3, day))
+  today.run = (today.run * 3 + believable + 2) / 4
+}
+
+pub fn Route.set_demand(edit self, stop: StopIndex, riders_per_hour: RidersPerHour) {
+  require stop < @stops.size
+
+  @stops[stop].plan.riders_per_hour = riders_per_hour
+}

@@ -2,13 +2,14 @@
 // keeps the estimates from overflowing.
 
 pub const day = 86_400
+pub const end_of_time = 1_000_000_000_000
 pub const max_stops = 1_000
 
 // A length of time.
 pub type Seconds = Int where 0 <= it <= day
 
 // A reading of the daemon's clock, in seconds. Unix time will do.
-pub type Time = Int where 0 <= it <= 1_000_000_000_000
+pub type Time = Int where 0 <= it <= end_of_time
 
 // A stop's position in the route, from 0.
 pub type StopIndex = Int where 0 <= it < max_stops

@@ -13,7 +13,8 @@ static spacing_Keeper plain_keeper(void) {
   spacing_Stop stops[STOP_COUNT];
   for (int i = 0; i < STOP_COUNT; i++) stops[i] = (spacing_Stop){.run = 100, .riders_per_hour = 360};
 
-  spacing_KeeperOrBadRoute made = spacing_Keeper_new((spacing_StopSlice){stops, STOP_COUNT});
+  spacing_Rules rules = spacing_Rules_usual();
+  spacing_KeeperOrBadRoute made = spacing_Keeper_new((spacing_StopSlice){stops, STOP_COUNT}, 300, &rules);
   EXPECT(made.kind == spacing_KeeperOrBadRoute_ok);
   return made.ok;
 }
@@ -25,11 +26,12 @@ static void start(spacing_Keeper *keeper, int64_t bus, int64_t stop, int64_t tim
 
 static void test_bad_route(void) {
   spacing_Stop stops[] = {{.run = 100}, {.run = -1}};
-  spacing_KeeperOrBadRoute made = spacing_Keeper_new((spacing_StopSlice){stops, 1});
+  spacing_Rules rules = spacing_Rules_usual();
+  spacing_KeeperOrBadRoute made = spacing_Keeper_new((spacing_StopSlice){stops, 1}, 300, &rules);
   EXPECT(made.kind == spacing_KeeperOrBadRoute_failed && made.failed == spacing_BadRoute_too_few_stops);
 
   // A number outside its range in the header stops the call, which spacing_TRY survives.
-  EXPECT(spacing_TRY(NULL, spacing_Keeper_new((spacing_StopSlice){stops, 2})) != spacing_RETURNED);
+  EXPECT(spacing_TRY(NULL, spacing_Keeper_new((spacing_StopSlice){stops, 2}, 300, &rules)) != spacing_RETURNED);
 }
 
 static bool is_refused(spacing_Keeper *keeper, spacing_Arrival arrival, spacing_Problem problem) {
