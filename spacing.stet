@@ -5,11 +5,14 @@
 must only panic explicitly
 
 import ./core/forecast { Course, Departures, Gap, gaps_along }
-import ./core/reports { Arrival, Problem, Start, checked_load, checked_time }
+import ./core/holds { best_hold }
+import ./core/instructions { Hold, Instruction }
+import ./core/reports { Arrival, Problem, Start, checked_duration, checked_load, checked_time }
 import ./core/route { BadRoute, Route, Stop }
 import ./core/rules { Rules }
 import ./core/trip { Trip }
 import ./core/units { RidersPerHour, Seconds, StopIndex, Time }
+import ./core/waiting { Outlook }
 
 // One route, for one day of service.
 pub type Keeper {
@@ -19,6 +22,7 @@ pub type Keeper {
   trips: Map<Int, Trip> = Map(),
 }
   claim every _, trip in @trips { trip.next_stop < @route.stops.size }
+  claim every method { @rules == old @rules }
 
 // `headway` is the planned time between departures from the first stop.
 export fn Keeper.new(stops: [Stop], headway: Seconds, rules: Rules) -> Keeper fails BadRoute {
@@ -27,7 +31,7 @@ export fn Keeper.new(stops: [Stop], headway: Seconds, rules: Rules) -> Keeper fa
 
 // Changes the planned time between departures, as when the peak begins.
 export fn Keeper.set_headway(edit self, seconds: Int) fails Problem {
-  @departures.headway = Seconds.of(seconds) else fail :bad_headway
+  @departures.headway = checked_duration(seconds)
 }
 
 // Changes how many people come to a stop.
@@ -42,35 +46,63 @@ export fn Keeper.start_trip(edit self, start: Start) fails Problem {
 
   time = checked_time(start.time)
   stop = @checked_stop(start.stop)
+  held = checked_duration(start.already_held)
   if @trips.has(start.bus) { fail :already_running }
 
-  @trips[start.bus] = Trip { is_last: start.is_last, next_stop: stop, seen_at: time }
+  @trips[start.bus] = Trip {
+    is_last: start.is_last,
+    next_stop: stop,
+    seen_at: time,
+    aboard: @rules.assumed_aboard,
+    held,
+  }
+
   if stop == 0 { @departures.latest = max(@departures.latest else 0, time) }
   if start.is_last { @departures.are_over = true }
 }
 
-// Records an arrival. One at the final stop ends the trip.
-export fn Keeper.arrive(edit self, arrival: Arrival) fails Problem {
+// Records an arrival, and returns what the driver should do, if anything. An arrival at the final
+// stop ends the trip.
+export fn Keeper.arrive(edit self, arrival: Arrival) -> Instruction? fails Problem {
   claim if fails { identical(self, old self) }
 
   time = checked_time(arrival.time)
   stop = @checked_stop(arrival.stop)
   load = checked_load(arrival.count)
-  before = @trips.get(arrival.bus) else fail :unknown_bus
+  bus = arrival.bus
+  before = @trips.get(bus) else fail :unknown_bus
   if not before.is_news(stop, time) { fail :stale_report }
 
   @route.serve(before.next_stop, stop, time)
-  if before.run is not none and stop == before.next_stop {
-    @route.learn_run(stop - 1, time - before.seen_at)
-  }
+  if before.times_the_run_to(stop) { @route.learn_run(stop - 1, time - before.seen_at) }
 
   if stop == @route.final_stop() {
-    @trips.swap_remove(arrival.bus)
-    return
+    @trips.swap_remove(bus)
+    return none
   }
 
-  run = @route.stops[stop].run
-  @trips[arrival.bus] = Trip { ..before, next_stop: stop + 1, seen_at: time, run, load }
+  @trips[bus] = before.arrived(stop, time, load, @route.stops[stop].run)
+  @order_hold(bus, stop, time)
+}
+
+// Holds a bus that has just arrived at `stop`, if that's worthwhile.
+fn Keeper.order_hold(edit self, bus: Int, stop: StopIndex, now: Time) -> Instruction? {
+  require @trips.has(bus) and stop < @route.stops.size
+
+  if not @route.stops[stop].plan.can_hold { return none }
+  outlook = Outlook(gaps_along(@route, @trips[bus].course(now), @other_courses(bus, now)))
+
+  edit trip = @trips[bus]
+  seconds = try best_hold(outlook, trip.aboard, trip.held, @rules)
+  trip.hold = seconds
+  trip.held += seconds
+
+  Instruction {
+    bus,
+    order: :hold(Hold { stop, seconds }),
+    saves: outlook.saved_by_delay(seconds),
+    delays: trip.aboard * seconds,
+  }
 }
 
 // Takes a bus off the route before the end of its trip, as when it breaks down.

@@ -3,12 +3,12 @@ import ./core/reports { Count }
 // Eleven stops, 100 seconds apart, with a rider every ten seconds at each.
 fn plain_stops() -> List<Stop> { List.filled(11, Stop { run: 100, riders_per_hour: 360 }) }
 
-fn plain_keeper() -> Keeper { Keeper.new(plain_stops(), 300, Rules {}) }
+fn plain_keeper(rules: Rules = Rules {}) -> Keeper { Keeper.new(plain_stops(), 300, rules) }
 
-// Starts a bus at a stop, and reports its arrival there.
+// Starts a bus at a stop, and reports its arrival there, which mustn't call for anything.
 fn Keeper.place(edit self, bus: Int, stop: Int, time: Int, is_last: Bool = false) {
   @start_trip(Start { bus, stop, time, is_last })
-  @arrive(Arrival { bus, stop, time })
+  expect @arrive(Arrival { bus, stop, time }) is none
 }
 
 fn Keeper.spacing(self, bus: Int, time: Int) -> (Int?, Int?) {
@@ -29,7 +29,7 @@ test "a bus can start again once it has reached the final stop, or been withdraw
   keeper.start_trip(start)
   expect keeper.start_trip(start) fails :already_running
 
-  keeper.arrive(Arrival { bus: 7, stop: 10, time: 1000 })
+  _ = keeper.arrive(Arrival { bus: 7, stop: 10, time: 1000 })
   expect keeper.withdraw(7) fails :unknown_bus
   keeper.start_trip(start)
   keeper.withdraw(7)
@@ -39,7 +39,7 @@ test "a bus can start again once it has reached the final stop, or been withdraw
 test "a repeated or overtaken report is refused" {
   var keeper = plain_keeper()
   keeper.start_trip(Start { bus: 7, stop: 0, time: 0 })
-  keeper.arrive(Arrival { bus: 7, stop: 3, time: 300 })
+  _ = keeper.arrive(Arrival { bus: 7, stop: 3, time: 300 })
   expect keeper.arrive(Arrival { bus: 7, stop: each(2, 3), time: 310 }) fails :stale_report
   expect keeper.arrive(Arrival { bus: 7, stop: 4, time: 299 }) fails :stale_report
 }
@@ -60,11 +60,11 @@ test "a garbled report is refused" {
 // Gaps
 
 test "the gaps are to the bus before, and to the next departure" {
-  var keeper = plain_keeper()
+  var keeper = plain_keeper(Rules { max_hold_per_stop: 0 })
   keeper.place(1, 0, 0)
   expect keeper.spacing(1, 0) == (none, 300)
 
-  keeper.arrive(Arrival { bus: 1, stop: 1, time: 100 })
+  _ = keeper.arrive(Arrival { bus: 1, stop: 1, time: 100 })
   keeper.place(2, 0, 180)
   expect keeper.spacing(1, 180) == (none, 180)
   expect keeper.spacing(2, 180) == (180, 300)
@@ -90,7 +90,7 @@ test "a silent bus falls back toward the next, and is then left out" {
   keeper.place(2, 1, 0)
   expect keeper.spacing(1, 0) == (none, 400)
 
-  keeper.arrive(Arrival { bus: 2, stop: 3, time: 200 })
+  _ = keeper.arrive(Arrival { bus: 2, stop: 3, time: 200 })
   expect keeper.spacing(1, 200) == (none, 300)
 
   // Bus 2 was due at stop 4 at 300.
@@ -101,7 +101,7 @@ test "a silent bus falls back toward the next, and is then left out" {
 test "stops whose reports were lost still count as served" {
   var keeper = plain_keeper()
   keeper.place(1, 1, 100)
-  keeper.arrive(Arrival { bus: 1, stop: 5, time: 500 })
+  _ = keeper.arrive(Arrival { bus: 1, stop: 5, time: 500 })
   keeper.place(2, 2, 500)
   expect keeper.spacing(2, 500) == (300, none)
 }
@@ -109,8 +109,8 @@ test "stops whose reports were lost still count as served" {
 test "running times follow the traffic, but not one breakdown" {
   var keeper = plain_keeper()
   keeper.place(1, 1, 0)
-  keeper.arrive(Arrival { bus: 1, stop: 2, time: 180 })
-  keeper.arrive(Arrival { bus: 1, stop: 3, time: 9000 })
+  _ = keeper.arrive(Arrival { bus: 1, stop: 2, time: 180 })
+  _ = keeper.arrive(Arrival { bus: 1, stop: 3, time: 9000 })
   expect keeper.route.offsets()[..5] == [0, 100, 220, 370, 470]
 }
 
@@ -121,5 +121,92 @@ test "the plan can be changed during the day, within its ranges" {
   expect keeper.gap(1, 0)?.riders_per_hour == 50
   expect keeper.set_demand(2, -1) fails :bad_demand
   expect keeper.set_demand(11, 50) fails :unknown_stop
-  expect keeper.set_headway(-1) fails :bad_headway
+  expect keeper.set_headway(-1) fails :bad_duration
+}
+
+// Holds
+
+fn Keeper.report(
+  edit self,
+  bus: Int,
+  stop: Int,
+  time: Int,
+  aboard: Int = 0,
+  room: Int = 0,
+) -> Instruction? {
+  @arrive(Arrival { bus, stop, time, count: Count { aboard, room } })
+}
+
+fn seconds_held(instruction: Instruction?) -> Int {
+  if instruction?.order is some(:hold(hold)) { hold.seconds } else { 0 }
+}
+
+// At 1000, bus 2 will reach stop 4, with bus 1 100 seconds ahead and bus 3 400 seconds behind.
+fn catching_up(rules: Rules, stops: [Stop] = plain_stops(), already_held: Int = 0) -> Keeper {
+  var keeper = Keeper.new(stops, 300, rules)
+  keeper.place(1, 5, 1000)
+  keeper.start_trip(Start { bus: 3, stop: 0, time: 1000 })
+  keeper.start_trip(Start { bus: 2, stop: 4, time: 1000, already_held })
+  keeper
+}
+
+const generous = Rules { max_hold_per_stop: 1000, max_hold_per_trip: 1000 }
+
+test "an empty bus is held until its gaps are even" {
+  var keeper = catching_up(generous)
+
+  // At each of five stops, the waiting falls from (100² + 400²) / 20 to (250² + 250²) / 20.
+  hold = Hold { stop: 4, seconds: 150 }
+  expect keeper.report(2, 4, 1000)
+    == Instruction { bus: 2, order: :hold(hold), saves: 5 * 2250, delays: 0 }
+  expect keeper.spacing(2, 1000) == (250, 250)
+}
+
+test "the fuller the bus, the shorter the hold" {
+  (aboard, seconds) = each((20, 140), (100, 100), (270, 15), (272, 0))
+  var keeper = catching_up(generous)
+  instruction = keeper.report(2, 4, 1000, aboard)
+  expect seconds_held(instruction) == seconds
+  expect (instruction?.delays else 0) == aboard * seconds
+}
+
+test "a bus that sends no count is weighed by its last one, or else by the assumed load" {
+  var uncounted = catching_up(generous)
+  expect seconds_held(uncounted.arrive(Arrival { bus: 2, stop: 4, time: 1000 })) == 130
+
+  var counted = catching_up(generous)
+  expect counted.report(2, 4, 1000, aboard: 1000) is none
+  expect counted.arrive(Arrival { bus: 2, stop: 5, time: 1001 }) is none
+}
+
+test "holds stop at the limit per stop, and then at the limit per trip" {
+  var keeper = catching_up(Rules { max_hold_per_stop: 40, max_hold_per_trip: 100 })
+  expect seconds_held(keeper.report(2, 4, 1000)) == 40
+  expect keeper.report(2, 4, 1001) fails :stale_report
+
+  for (stop, time, seconds) in [(5, 1100, 40), (6, 1200, 20), (7, 1300, 0)] {
+    expect keeper.report(1, stop + 1, time) is none
+    expect seconds_held(keeper.report(2, stop, time)) == seconds
+  }
+}
+
+test "holds from before a restart count toward the trip's limit" {
+  (already_held, seconds) = each((280, 20), (300, 0), (5000, 0))
+  var keeper = catching_up(Rules {}, already_held: already_held)
+  expect seconds_held(keeper.report(2, 4, 1000)) == seconds
+}
+
+test "a bus isn't held where it would block the road" {
+  var stops = plain_stops()
+  stops[4].can_hold = false
+  var keeper = catching_up(generous, stops)
+  expect keeper.report(2, 4, 1000) is none
+}
+
+test "a late bus isn't held, and nor is one with nobody behind it" {
+  var keeper = plain_keeper(generous)
+  keeper.place(1, 8, 1000)
+  keeper.place(3, 2, 1000, is_last: true)
+  keeper.place(2, 3, 1000)
+  expect keeper.report(3, 3, 1010) is none
 }

@@ -1,7 +1,7 @@
 // What the daemon tells the library. These numbers come over the radio, so they're plain integers,
 // and a bad one is answered with a Problem. A ranged type would stop the C program.
 
-import ./units { People, Time }
+import ./units { People, Seconds, Time }
 
 // A bus that sets out on a trip.
 pub data Start {
@@ -11,6 +11,8 @@ pub data Start {
   time: Int,
   // Whether this is the day's last bus.
   is_last: Bool = false,
+  // The seconds that it has been held on this trip, if the daemon was restarted partway through.
+  already_held: Int = 0,
 }
 
 // A bus that has just pulled in at a stop.
@@ -29,7 +31,7 @@ pub data Count { aboard: Int, room: Int }
 pub type Problem =
   | bad_time
   | bad_count
-  | bad_headway
+  | bad_duration
   | bad_demand
   | unknown_stop
   // The bus isn't on a trip.
@@ -43,6 +45,10 @@ pub type Problem =
 pub data Load { aboard: People, room: People }
 
 pub fn checked_time(time: Int) -> Time fails Problem { Time.of(time) else fail :bad_time }
+
+pub fn checked_duration(seconds: Int) -> Seconds fails Problem {
+  Seconds.of(seconds) else fail :bad_duration
+}
 
 pub fn checked_load(count: Count?) -> Load? fails Problem {
   given = try count

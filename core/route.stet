@@ -8,6 +8,8 @@ pub data Stop {
   run: Seconds,
   // How many people come here to board. Nobody boards at the final stop.
   riders_per_hour: RidersPerHour,
+  // Whether a bus can stand here without blocking the road.
+  can_hold: Bool = true,
 }
 
 pub type BadRoute = too_few_stops | too_many_stops

@@ -3,7 +3,7 @@
 import ./forecast { Course }
 import ./reports { Load }
 import ./rules { Rules }
-import ./units { Seconds, StopIndex, Time }
+import ./units { People, Seconds, StopIndex, Time, max_stops }
 
 pub data Trip {
   is_last: Bool,
@@ -15,10 +15,30 @@ pub data Trip {
   run: Seconds? = none,
   // The count that came with its latest arrival.
   load: Load? = none,
+  // The passengers at its latest count, however old that is.
+  aboard: People,
+  // The total of the holds that it has been given on this trip.
+  held: Seconds,
+  // The hold that it was given at its latest stop.
+  hold: Seconds? = none,
 } where run is none or next_stop > 0
 
 // Buses only go forward, so this also keeps a stop from being handled twice on one trip.
 pub fn Trip.is_news(self, stop: Int, time: Time) -> Bool { stop >= @next_stop and time >= @seen_at }
+
+// Returns the trip after an arrival at a stop that isn't the final one.
+pub fn Trip.arrived(self, stop: StopIndex, time: Time, load: Load?, run: Seconds) -> Trip {
+  require stop + 1 < max_stops
+
+  aboard = load?.aboard else @aboard
+  Trip { ..self, next_stop: stop + 1, seen_at: time, run, load, aboard, hold: none }
+}
+
+// Returns whether an arrival at this stop shows how long the road from the one before takes. It
+// doesn't after a hold, since there's no telling how long the bus really stood.
+pub fn Trip.times_the_run_to(self, stop: StopIndex) -> Bool {
+  @run is not none and stop == @next_stop and @hold is none
+}
 
 // Returns where the bus is expected next. One that's overdue may arrive at any moment.
 pub fn Trip.course(self, now: Time) -> Course {
@@ -27,4 +47,4 @@ pub fn Trip.course(self, now: Time) -> Course {
 
 pub fn Trip.is_lost(self, now: Time, rules: Rules) -> Bool { now > @due() + rules.lost_after }
 
-fn Trip.due(self) -> Int { @seen_at + (@run else 0) }
+fn Trip.due(self) -> Int { @seen_at + (@hold else 0) + (@run else 0) }

@@ -3,6 +3,7 @@
 
 pub const day = 86_400
 pub const end_of_time = 1_000_000_000_000
+pub const max_demand = 100_000
 pub const max_stops = 1_000
 
 // A length of time.
@@ -15,4 +16,5 @@ pub type Time = Int where 0 <= it <= end_of_time
 pub type StopIndex = Int where 0 <= it < max_stops
 
 pub type People = Int where 0 <= it <= 1_000
-pub type RidersPerHour = Int where 0 <= it <= 100_000
+pub type RidersPerHour = Int where 0 <= it <= max_demand
+pub type Percent = Int where 0 <= it <= 1_000

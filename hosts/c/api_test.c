@@ -11,7 +11,9 @@ enum { STOP_COUNT = 11 };
 // Eleven stops, 100 seconds apart, with a rider every ten seconds at each.
 static spacing_Keeper plain_keeper(void) {
   spacing_Stop stops[STOP_COUNT];
-  for (int i = 0; i < STOP_COUNT; i++) stops[i] = (spacing_Stop){.run = 100, .riders_per_hour = 360};
+  for (int i = 0; i < STOP_COUNT; i++) {
+    stops[i] = (spacing_Stop){.run = 100, .riders_per_hour = 360, .can_hold = true};
+  }
 
   spacing_Rules rules = spacing_Rules_usual();
   spacing_KeeperOrBadRoute made = spacing_Keeper_new((spacing_StopSlice){stops, STOP_COUNT}, 300, &rules);
@@ -22,6 +24,14 @@ static spacing_Keeper plain_keeper(void) {
 static void start(spacing_Keeper *keeper, int64_t bus, int64_t stop, int64_t time) {
   spacing_Start start = {.bus = bus, .stop = stop, .time = time};
   EXPECT(spacing_Keeper_start_trip(keeper, &start).kind == spacing_NothingOrProblem_ok);
+}
+
+static spacing_InstructionOrNone arrive(spacing_Keeper *keeper, int64_t bus, int64_t stop, int64_t time,
+                                        spacing_Count count) {
+  spacing_Arrival arrival = {.bus = bus, .stop = stop, .time = time, .count = {true, count}};
+  spacing_InstructionOrNoneOrProblem answer = spacing_Keeper_arrive(keeper, &arrival);
+  EXPECT(answer.kind == spacing_InstructionOrNoneOrProblem_ok);
+  return answer.ok;
 }
 
 static void test_bad_route(void) {
@@ -35,8 +45,8 @@ static void test_bad_route(void) {
 }
 
 static bool is_refused(spacing_Keeper *keeper, spacing_Arrival arrival, spacing_Problem problem) {
-  spacing_NothingOrProblem answer = spacing_Keeper_arrive(keeper, &arrival);
-  return answer.kind == spacing_NothingOrProblem_failed && answer.failed == problem;
+  spacing_InstructionOrNoneOrProblem answer = spacing_Keeper_arrive(keeper, &arrival);
+  return answer.kind == spacing_InstructionOrNoneOrProblem_failed && answer.failed == problem;
 }
 
 static void test_garbled_reports(void) {
@@ -51,8 +61,22 @@ static void test_garbled_reports(void) {
   spacing_drop_Keeper(&keeper);
 }
 
+static void test_hold(void) {
+  spacing_Keeper keeper = plain_keeper();
+  start(&keeper, 1, 5, 1000);
+  start(&keeper, 2, 4, 1000);
+  start(&keeper, 3, 0, 1000);
+
+  spacing_InstructionOrNone given = arrive(&keeper, 2, 4, 1000, (spacing_Count){.aboard = 20});
+  EXPECT(given.is_some && given.value.bus == 2 && given.value.order.kind == spacing_Order_hold);
+  EXPECT(given.value.order.hold.stop == 4 && given.value.order.hold.seconds == 90);
+  EXPECT(given.value.saves == 9450 && given.value.delays == 1800);
+  spacing_drop_Keeper(&keeper);
+}
+
 int main(void) {
   test_bad_route();
   test_garbled_reports();
+  test_hold();
   puts("The C tests passed.");
 }

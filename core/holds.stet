@@ -1,0 +1,26 @@
+// Decides how long a bus should wait at a stop.
+
+import ./rules { Rules }
+import ./units { People, Seconds }
+import ./waiting { Outlook }
+
+// Returns the hold that gains most within the limits, or none if no hold is worth its delay.
+pub fn best_hold(
+  outlook: Outlook,
+  aboard: People,
+  already_held: Seconds,
+  rules: Rules,
+) -> Seconds? {
+  claim if result is some(seconds) {
+    0 < seconds <= rules.max_hold_per_stop and already_held + seconds <= rules.max_hold_per_trip
+  }
+
+  cost_percent = aboard * rules.aboard_weight_percent
+  allowed = min(rules.max_hold_per_stop, rules.max_hold_per_trip - already_held)
+  seconds = min(outlook.best_delay(u32(cost_percent)), allowed)
+  if seconds < max(rules.min_hold, 1) { return none }
+
+  // The saving is rounded down, which can leave nothing of a very small gain.
+  if outlook.saved_by_delay(seconds) * 100 <= seconds * cost_percent { return none }
+  seconds
+}

@@ -1,0 +1,37 @@
+import ./forecast { Gap }
+
+type Short = Int where 0 <= it <= 400
+data Split { ahead: Short, behind: Short, riders_per_hour: Short }
+type Splits = List<Split> where it.size <= 6
+
+// Returns all the waiting in these gaps if the bus is delayed, in 7,200ths of a rider-second.
+fn waiting(splits: [Split], delay: Int) -> Int {
+  splits.sum(
+    split => split.riders_per_hour * ((split.ahead + delay).pow(2) + (split.behind - delay).pow(2))
+  )
+}
+
+test "no other hold within the limits gains more, apart from rounding" (
+  splits: Splits,
+  aboard: Short,
+) {
+  rules = Rules { max_hold_per_stop: 120, min_hold: 1, aboard_weight_percent: 5 }
+  outlook = Outlook(splits.map(split => Gap {
+    ahead: split.ahead,
+    behind: split.behind,
+    riders_per_hour: split.riders_per_hour,
+  }))
+
+  chosen = best_hold(outlook, aboard, 0, rules) else 0
+  expect outlook.saved_by_delay(chosen) == (waiting(splits, 0) - waiting(splits, chosen)) / 7200
+  expect splits.all(split => chosen <= split.behind)
+
+  // The hold is in whole seconds, and the saving in whole rider-seconds.
+  cost_per_second = aboard * 7200 * 5 / 100
+  rounding = 2 * splits.sum(split => split.riders_per_hour) + 7200
+  for other in 0..=120 {
+    if splits.any(split => other > split.behind) { break }
+    expect waiting(splits, chosen) + chosen * cost_per_second
+      <= waiting(splits, other) + other * cost_per_second + rounding
+  }
+}
