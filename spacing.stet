@@ -6,11 +6,12 @@ must only panic explicitly
 
 import ./core/forecast { Course, Departures, Gap, gaps_along }
 import ./core/holds { best_hold }
-import ./core/instructions { Hold, Instruction }
+import ./core/instructions { Hold, Instruction, TurnBack }
 import ./core/reports { Arrival, Problem, Start, checked_duration, checked_load, checked_time }
 import ./core/route { BadRoute, Route, Stop }
 import ./core/rules { Rules }
-import ./core/trip { Trip }
+import ./core/trip { Pickup, Trip, Turn }
+import ./core/turns { find_follower, is_worth_turning, may_turn }
 import ./core/units { RidersPerHour, Seconds, StopIndex, Time }
 import ./core/waiting { Outlook }
 
@@ -22,6 +23,9 @@ pub type Keeper {
   trips: Map<Int, Trip> = Map(),
 }
   claim every _, trip in @trips { trip.next_stop < @route.stops.size }
+  claim every _, trip in @trips {
+    if trip.turn is some(turn) { turn.point.rejoin_at < @route.stops.size }
+  }
   claim every method { @rules == old @rules }
 
 // `headway` is the planned time between departures from the first stop.
@@ -73,24 +77,57 @@ export fn Keeper.arrive(edit self, arrival: Arrival) -> Instruction? fails Probl
   before = @trips.get(bus) else fail :unknown_bus
   if not before.is_news(stop, time) { fail :stale_report }
 
-  @route.serve(before.next_stop, stop, time)
   if before.times_the_run_to(stop) { @route.learn_run(stop - 1, time - before.seen_at) }
 
+  var instruction: Instruction? = none
   if stop == @route.final_stop() {
     @trips.swap_remove(bus)
-    return none
+  } else {
+    @trips[bus] = before.arrived(stop, time, load, @route.stops[stop].run)
+    instruction = @order_turn(bus, stop, time) else @order_hold(bus, stop, time)
   }
 
-  @trips[bus] = before.arrived(stop, time, load, @route.stops[stop].run)
-  @order_hold(bus, stop, time)
+  // This comes last, so that a turn is charged for the riders that it would leave at this stop.
+  @route.serve(before.first_call_toward(stop), stop, time)
+  instruction
+}
+
+// Turns back a bus that has just arrived at `stop`, if that's allowed and worthwhile.
+fn Keeper.order_turn(edit self, bus: Int, stop: StopIndex, now: Time) -> Instruction? {
+  require @trips.has(bus) and stop < @route.stops.size
+
+  point = try @route.stops[stop].plan.turn
+  if not may_turn(@trips[bus]) { return none }
+  passengers = (try @trips[bus].load).aboard
+  follower = try find_follower(@trips, stop, passengers, now, @route, @rules)
+
+  straight_on = @outlook(bus, Course { stop, time: now }, now)
+  turned = @outlook(bus, Course { stop: point.rejoin_at, time: now + point.seconds }, now)
+  saves = turned.saved_by_running() - straight_on.saved_by_running()
+  if not is_worth_turning(saves, passengers, follower.wait, @rules) { return none }
+
+  @trips[bus].turn = Turn { point, follower: follower.bus }
+  @trips[follower.bus].pickup = Pickup { stop, from_bus: bus }
+
+  Instruction {
+    bus,
+    order: :turn_back(TurnBack {
+      stop,
+      rejoin_at: point.rejoin_at,
+      passengers,
+      follower: follower.bus,
+    }),
+    saves,
+    delays: passengers * follower.wait,
+  }
 }
 
 // Holds a bus that has just arrived at `stop`, if that's worthwhile.
 fn Keeper.order_hold(edit self, bus: Int, stop: StopIndex, now: Time) -> Instruction? {
   require @trips.has(bus) and stop < @route.stops.size
 
-  if not @route.stops[stop].plan.can_hold { return none }
-  outlook = Outlook(gaps_along(@route, @trips[bus].course(now), @other_courses(bus, now)))
+  if not @route.stops[stop].plan.can_hold or @trips[bus].is_awaited() { return none }
+  outlook = @outlook(bus, @trips[bus].course(now), now)
 
   edit trip = @trips[bus]
   seconds = try best_hold(outlook, trip.aboard, trip.held, @rules)
@@ -119,6 +156,13 @@ export fn Keeper.gap(self, bus: Int, time: Int) -> Gap? fails Problem {
   now = checked_time(time)
   trip = @trips.get(bus) else fail :unknown_bus
   gaps_along(@route, trip.course(now), @other_courses(bus, now)).first()
+}
+
+// Returns the outlook of a bus if it took this course, and the others kept to theirs.
+fn Keeper.outlook(self, bus: Int, course: Course, now: Time) -> Outlook {
+  require course.stop < @route.stops.size
+
+  Outlook(gaps_along(@route, course, @other_courses(bus, now)))
 }
 
 // Returns the courses of every bus but this one, including the next that will set out.

@@ -1,4 +1,5 @@
 import ./core/reports { Count }
+import ./core/route { TurnPoint }
 
 // Eleven stops, 100 seconds apart, with a rider every ten seconds at each.
 fn plain_stops() -> List<Stop> { List.filled(11, Stop { run: 100, riders_per_hour: 360 }) }
@@ -209,4 +210,122 @@ test "a late bus isn't held, and nor is one with nobody behind it" {
   keeper.place(3, 2, 1000, is_last: true)
   keeper.place(2, 3, 1000)
   expect keeper.report(3, 3, 1010) is none
+}
+
+// Turns
+
+fn turning_stops() -> List<Stop> {
+  var stops = plain_stops()
+  stops[3].turn = TurnPoint { rejoin_at: 7, seconds: 100 }
+  stops
+}
+
+// At 2000, bus 2 will reach the turning point just behind bus 1. A bus was at stop 7 at 1100, and
+// none has been there since.
+fn bunched(rules: Rules = Rules {}, is_last: Bool = false) -> Keeper {
+  var keeper = Keeper.new(turning_stops(), 300, rules)
+  keeper.place(9, 0, 400)
+  expect keeper.report(9, 10, 1400) is none
+  keeper.start_trip(Start { bus: 1, stop: 3, time: 1990 })
+  expect keeper.arrive(Arrival { bus: 1, stop: 3, time: 1990 }) is none
+  keeper.start_trip(Start { bus: 2, stop: 3, time: 1990, is_last })
+  keeper
+}
+
+fn Keeper.follow(edit self, bus: Int, room: Int, stop: Int = 2, time: Int = 1950) {
+  @start_trip(Start { bus, stop, time })
+  expect @report(bus, stop, time, aboard: 1000, room) is none
+}
+
+fn follower_of(instruction: Instruction?) -> Int? {
+  if instruction?.order is some(:turn_back(turn)) { turn.follower } else { none }
+}
+
+test "a turning point has to skip a stop, and stay on the route" {
+  var stops = plain_stops()
+  stops[3].turn = TurnPoint { rejoin_at: each(0, 3, 4, 11), seconds: 100 }
+  expect Keeper.new(stops, 300, Rules {}) fails :bad_turn_point
+}
+
+test "the middle bus of a bunch turns back into the gap ahead of it" {
+  var keeper = bunched()
+  keeper.follow(3, room: 25)
+
+  // It splits 1000 from 290 seconds at three stops, and not 10 from 50 at seven.
+  turn = TurnBack { stop: 3, rejoin_at: 7, passengers: 20, follower: 3 }
+  expect keeper.report(2, 3, 2000, aboard: 20)
+    == Instruction { bus: 2, order: :turn_back(turn), saves: 3 * 29_000 - 7 * 50, delays: 20 * 50 }
+  expect keeper.spacing(2, 2000) == (1000, 290)
+}
+
+test "the stops that a turned bus skipped don't count as served" {
+  var keeper = bunched()
+  keeper.follow(3, room: 25)
+  expect follower_of(keeper.report(2, 3, 2000, aboard: 20)) == 3
+  expect keeper.report(2, 8, 2200) is none
+  expect keeper.route.stops[6].served_at == 1000 and keeper.route.stops[7].served_at == 2100
+}
+
+test "no turn without room for everyone, and the margin" {
+  var keeper = bunched()
+  keeper.follow(3, room: 24)
+  expect follower_of(keeper.report(2, 3, 2000, aboard: 20)) is none
+}
+
+test "no turn unless both buses sent a count with their latest reports" {
+  var keeper = bunched()
+  keeper.follow(3, room: 80, stop: 1, time: 1900)
+  is_follower_silent = each(true, false)
+  if is_follower_silent { _ = keeper.arrive(Arrival { bus: 3, stop: 2, time: 1950 }) }
+
+  count = if is_follower_silent { some(Count { aboard: 20, room: 0 }) } else { none }
+  expect follower_of(keeper.arrive(Arrival { bus: 2, stop: 3, time: 2000, count })) is none
+}
+
+test "the follower has to be close behind, and its count recent" {
+  (stop, time, is_turned) = each(
+    (1, 1980, true),
+    (1, 1981, false),  // It's 181 seconds away.
+    (2, 1820, true),
+    (2, 1819, false),  // Its count is 181 seconds old.
+    (2, 2001, false),  // Its count is from the future.
+    (3, 1995, false),  // It got to the stop first.
+  )
+
+  var keeper = bunched()
+  keeper.follow(3, room: 80, stop, time)
+  expect (follower_of(keeper.report(2, 3, 2000, aboard: 20)) == 3) == is_turned
+}
+
+test "the first bus with room is the follower, and it's promised only once" {
+  var keeper = bunched(Rules { min_turn_gain: 0, transfer_penalty: 0 })
+  keeper.follow(3, room: 80, time: 1970)
+  keeper.follow(4, room: 80, time: 1960)
+  keeper.follow(5, room: 0, time: 1950)
+  expect follower_of(keeper.report(2, 3, 2000, aboard: 20)) == 4
+  expect follower_of(keeper.report(5, 3, 2010, aboard: 1)) == 3
+}
+
+test "a follower isn't held on its way, or turned back itself" {
+  var keeper = bunched(Rules { min_turn_gain: 0 })
+  keeper.follow(3, room: 80, stop: 1, time: 1900)
+  expect follower_of(keeper.report(2, 3, 2000, aboard: 20)) == 3
+
+  keeper.start_trip(Start { bus: 4, stop: 0, time: 2000 })
+  expect keeper.report(3, 2, 2000) is none
+  expect keeper.report(4, 2, 2090, aboard: 1000, room: 80) is none
+  expect follower_of(keeper.report(3, 3, 2100)) is none
+}
+
+test "no turn if the passengers would lose more than the others gain" {
+  (aboard, is_turned) = each((361, true), (362, false))
+  var keeper = bunched()
+  keeper.follow(3, room: 1000)
+  expect (follower_of(keeper.report(2, 3, 2000, aboard)) == 3) == is_turned
+}
+
+test "the day's last bus isn't turned, even when it has overtaken one with room" {
+  var keeper = bunched(is_last: true)
+  keeper.follow(3, room: 80)
+  expect follower_of(keeper.report(2, 3, 2000)) is none
 }

@@ -1,6 +1,6 @@
 // What the library asks the drivers to do.
 
-import ./units { Seconds, StopIndex }
+import ./units { People, Seconds, StopIndex }
 
 // An order for one driver, with what it's expected to gain and to cost.
 pub data Instruction {
@@ -12,7 +12,11 @@ pub data Instruction {
   delays: Int,
 }
 
-pub type Order = hold(Hold)
+pub type Order = hold(Hold) | turn_back(TurnBack)
 
 // Stay at the stop for this long after boarding has finished.
 pub data Hold { stop: StopIndex, seconds: Seconds }
+
+// Put the passengers off at this stop, and go empty to `rejoin_at`. Radio the follower's driver
+// too, who has to keep room for them.
+pub data TurnBack { stop: StopIndex, rejoin_at: StopIndex, passengers: People, follower: Int }

@@ -10,9 +10,19 @@ pub data Stop {
   riders_per_hour: RidersPerHour,
   // Whether a bus can stand here without blocking the road.
   can_hold: Bool = true,
+  // Where a bus goes if it turns back here. Leave it out where a bus can't turn.
+  turn: TurnPoint? = none,
 }
 
-pub type BadRoute = too_few_stops | too_many_stops
+// A way across from one direction of the route to the other.
+pub data TurnPoint {
+  // The stop at which the bus goes back into service. It has to skip at least one.
+  rejoin_at: StopIndex,
+  // The time that it takes to empty the bus and get there.
+  seconds: Seconds,
+}
+
+pub type BadRoute = too_few_stops | too_many_stops | bad_turn_point
 
 pub data StopToday {
   plan: Stop,
@@ -23,10 +33,19 @@ pub data StopToday {
 }
 
 pub type Route { pub readonly stops: List<StopToday> } where 2 <= stops.size <= max_stops
+  claim every stop in @stops {
+    if stop.plan.turn is some(point) { point.rejoin_at < @stops.size }
+  }
 
 pub fn Route.new(stops: [Stop]) -> Route fails BadRoute {
   if stops.size < 2 { fail :too_few_stops }
   if stops.size > max_stops { fail :too_many_stops }
+  for at, stop in stops {
+    if stop.turn is some(point) and not at + 1 < point.rejoin_at < stops.size {
+      fail :bad_turn_point
+    }
+  }
+
   Route { stops: stops.map(plan => StopToday { plan, run: plan.run }) }
 }
 
@@ -47,6 +66,12 @@ pub fn Route.offsets(self) -> List<Offset> {
   }
 
   offsets
+}
+
+pub fn Route.running_time(self, from: StopIndex, to: StopIndex) -> Offset {
+  require from <= to < @stops.size
+
+  @stops[from..to].sum(stop => stop.run)
 }
 
 // Records that a bus called at each stop from `first` to `last`, which it reached at `time`. The

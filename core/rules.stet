@@ -12,6 +12,18 @@ pub data Rules {
   aboard_weight_percent: Percent = 50,
   // The passengers that a bus is taken to carry until it sends a count.
   assumed_aboard: People = 40,
+
+  // A bus is close behind if it's expected within this time.
+  close_behind: Seconds = 180,
+  // An older count of its free places isn't trusted.
+  max_count_age: Seconds = 180,
+  // The places that it must have beyond the passengers, for others who board on the way.
+  room_margin: People = 5,
+  // The nuisance of changing buses, as so much more waiting for each passenger.
+  transfer_penalty: Seconds = 180,
+  // A turn has to gain more than this many rider-seconds, after its cost.
+  min_turn_gain: u32 = 3600,
+
   // A bus that's this overdue at its next stop is left out of the gaps until it reports again.
   lost_after: Seconds = 600,
 }

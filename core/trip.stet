@@ -2,6 +2,7 @@
 
 import ./forecast { Course }
 import ./reports { Load }
+import ./route { TurnPoint }
 import ./rules { Rules }
 import ./units { People, Seconds, StopIndex, Time, max_stops }
 
@@ -21,7 +22,14 @@ pub data Trip {
   held: Seconds,
   // The hold that it was given at its latest stop.
   hold: Seconds? = none,
+  // The turn that it was told to make at its latest stop.
+  turn: Turn? = none,
+  // The passengers that it was told to take from a bus that turned. This stays for the whole trip.
+  pickup: Pickup? = none,
 } where run is none or next_stop > 0
+
+pub data Turn { point: TurnPoint, follower: Int }
+pub data Pickup { stop: StopIndex, from_bus: Int }
 
 // Buses only go forward, so this also keeps a stop from being handled twice on one trip.
 pub fn Trip.is_news(self, stop: Int, time: Time) -> Bool { stop >= @next_stop and time >= @seen_at }
@@ -31,20 +39,35 @@ pub fn Trip.arrived(self, stop: StopIndex, time: Time, load: Load?, run: Seconds
   require stop + 1 < max_stops
 
   aboard = load?.aboard else @aboard
-  Trip { ..self, next_stop: stop + 1, seen_at: time, run, load, aboard, hold: none }
+  Trip { ..self, next_stop: stop + 1, seen_at: time, run, load, aboard, hold: none, turn: none }
 }
 
 // Returns whether an arrival at this stop shows how long the road from the one before takes. It
 // doesn't after a hold, since there's no telling how long the bus really stood.
 pub fn Trip.times_the_run_to(self, stop: StopIndex) -> Bool {
-  @run is not none and stop == @next_stop and @hold is none
+  @run is not none and stop == @next_stop and @hold is none and @turn is none
 }
+
+// Returns the first stop that the bus has called at since its latest report, if it's now at `stop`.
+pub fn Trip.first_call_toward(self, stop: StopIndex) -> StopIndex {
+  if @turn is some(turn) and stop >= turn.point.rejoin_at {
+    turn.point.rejoin_at
+  } else {
+    @next_stop
+  }
+}
+
+// Returns whether people are standing at a stop, waiting for this bus in particular.
+pub fn Trip.is_awaited(self) -> Bool { @pickup is some(pickup) and @next_stop <= pickup.stop }
 
 // Returns where the bus is expected next. One that's overdue may arrive at any moment.
 pub fn Trip.course(self, now: Time) -> Course {
-  Course { stop: @next_stop, time: max(@due(), now) }
+  Course { stop: @turn?.point.rejoin_at else @next_stop, time: max(@due(), now) }
 }
 
 pub fn Trip.is_lost(self, now: Time, rules: Rules) -> Bool { now > @due() + rules.lost_after }
 
-fn Trip.due(self) -> Int { @seen_at + (@hold else 0) + (@run else 0) }
+fn Trip.due(self) -> Int {
+  if @turn is some(turn) { return @seen_at + turn.point.seconds }
+  @seen_at + (@hold else 0) + (@run else 0)
+}

@@ -1,0 +1,52 @@
+// Decides whether a bus may turn back early, and which bus then takes its passengers.
+
+import ./route { Route }
+import ./rules { Rules }
+import ./trip { Trip }
+import ./units { People, Seconds, StopIndex, Time }
+
+// A bus that can take another's passengers, and how long they'd wait for it.
+pub data Follower { bus: Int, wait: Seconds }
+
+// A bus that has taken on another's passengers has to get them there, so nobody is put off twice.
+pub fn may_turn(trip: Trip) -> Bool { not trip.is_last and trip.pickup is none }
+
+// Returns the first bus to reach `stop` of those that can take the passengers.
+pub fn find_follower(
+  trips: Map<Int, Trip>,
+  stop: StopIndex,
+  passengers: People,
+  now: Time,
+  route: Route,
+  rules: Rules,
+) -> Follower? {
+  require stop < route.stops.size
+  claim if result is some(follower) { trips.has(follower.bus) }
+
+  var first: Follower? = none
+  for bus, trip in trips {
+    if not is_free_behind(trip, stop) or not has_room(trip, passengers, now, rules) { continue }
+
+    wait = trip.course(now).time + route.running_time(trip.next_stop, stop) - now
+    if wait > rules.close_behind { continue }
+    if first is some(other) and other.wait <= wait { continue }
+    first = Follower { bus, wait }
+  }
+
+  first
+}
+
+// A bus that has reported from this very stop may already have left it, so it isn't behind.
+fn is_free_behind(trip: Trip, stop: StopIndex) -> Bool {
+  trip.next_stop <= stop and trip.turn is none and trip.pickup is none
+}
+
+fn has_room(trip: Trip, passengers: People, now: Time, rules: Rules) -> Bool {
+  load = trip.load else return false
+  0 <= now - trip.seen_at <= rules.max_count_age and load.room >= passengers + rules.room_margin
+}
+
+// The passengers who are put off wait at a stop, so their time counts in full.
+pub fn is_worth_turning(saves: Int, passengers: People, wait: Seconds, rules: Rules) -> Bool {
+  saves > passengers * (wait + rules.transfer_penalty) + rules.min_turn_gain
+}
