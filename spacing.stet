@@ -6,10 +6,13 @@ must only panic explicitly
 
 import ./core/forecast { Course, Departures, Gap, gaps_along }
 import ./core/holds { best_hold }
-import ./core/instructions { Hold, Instruction, TurnBack }
-import ./core/reports { Arrival, Problem, Start, checked_duration, checked_load, checked_time }
+import ./core/instructions { EnterService, Hold, Instruction, TurnBack }
+import ./core/reports {
+  Arrival, Problem, Spare, Start, checked_duration, checked_load, checked_time,
+}
 import ./core/route { BadRoute, Route, Stop }
 import ./core/rules { Rules }
+import ./core/spares { Standby, spare_saving }
 import ./core/trip { Pickup, Trip, Turn }
 import ./core/turns { find_follower, is_worth_turning, may_turn }
 import ./core/units { RidersPerHour, Seconds, StopIndex, Time }
@@ -21,11 +24,13 @@ pub type Keeper {
   route: Route,
   departures: Departures,
   trips: Map<Int, Trip> = Map(),
+  spares: Map<Int, Standby> = Map(),
 }
   claim every _, trip in @trips { trip.next_stop < @route.stops.size }
   claim every _, trip in @trips {
     if trip.turn is some(turn) { turn.point.rejoin_at < @route.stops.size }
   }
+  claim every bus, spare in @spares { spare.stop < @route.stops.size and not @trips.has(bus) }
   claim every method { @rules == old @rules }
 
 // `headway` is the planned time between departures from the first stop.
@@ -53,6 +58,7 @@ export fn Keeper.start_trip(edit self, start: Start) fails Problem {
   held = checked_duration(start.already_held)
   if @trips.has(start.bus) { fail :already_running }
 
+  @spares.swap_remove(start.bus)
   @trips[start.bus] = Trip {
     is_last: start.is_last,
     next_stop: stop,
@@ -142,11 +148,60 @@ fn Keeper.order_hold(edit self, bus: Int, stop: StopIndex, now: Time) -> Instruc
   }
 }
 
-// Takes a bus off the route before the end of its trip, as when it breaks down.
+// Makes a spare bus available, or changes where it stands. It's a spare until it starts a trip.
+export fn Keeper.offer_spare(edit self, spare: Spare) fails Problem {
+  claim if fails { identical(self, old self) }
+
+  stop = @checked_stop(spare.stop)
+  seconds = checked_duration(spare.seconds)
+  if @trips.has(spare.bus) { fail :already_running }
+  @spares[spare.bus] = Standby { stop, seconds }
+}
+
+// Sends a spare bus if a gap calls for one. A gap opens when buses don't arrive, so call this every
+// ten seconds or so, and again at once if it returns an instruction.
+export fn Keeper.review(edit self, time: Int) -> Instruction? fails Problem {
+  claim if fails { identical(self, old self) }
+
+  @order_spare(checked_time(time))
+}
+
+fn Keeper.order_spare(edit self, now: Time) -> Instruction? {
+  (bus, saves) = try @best_spare(now)
+  spare = @spares[bus]
+  @spares.swap_remove(bus)
+  @trips[bus] = Trip {
+    is_last: false,
+    next_stop: spare.stop,
+    seen_at: now,
+    aboard: 0,
+    held: 0,
+    entry: spare.seconds,
+  }
+
+  Instruction { bus, order: :enter_service(EnterService { stop: spare.stop }), saves, delays: 0 }
+}
+
+// Returns the spare that would save the most waiting if it were sent now, and how much.
+fn Keeper.best_spare(self, now: Time) -> (Int, Int)? {
+  claim if result is some((bus, _)) { @spares.has(bus) }
+
+  var best: (Int, Int)? = none
+  for bus, spare in @spares {
+    gaps = gaps_along(@route, spare.course(now), @other_courses(bus, now))
+    saves = spare_saving(gaps, @departures.headway, @rules) else continue
+    if saves > (best?.1 else 0) { best = (bus, saves) }
+  }
+
+  best
+}
+
+// Takes a bus off the route before the end of its trip, as when it breaks down, or off standby.
 export fn Keeper.withdraw(edit self, bus: Int) fails Problem {
   claim if fails { identical(self, old self) }
 
-  if not @trips.has(bus) { fail :unknown_bus }
+  if not @trips.has(bus) and not @spares.has(bus) { fail :unknown_bus }
+  @spares.swap_remove(bus)
   @trips.swap_remove(bus)
 }
 

@@ -329,3 +329,68 @@ test "the day's last bus isn't turned, even when it has overtaken one with room"
   keeper.follow(3, room: 80)
   expect follower_of(keeper.report(2, 3, 2000)) is none
 }
+
+// Spares
+
+// Bus 1 was at stop 5 at 1000, and bus 2 is expected there at 1800.
+fn wide_gap(rules: Rules = Rules {}) -> Keeper {
+  var keeper = Keeper.new(plain_stops(), 300, rules)
+  keeper.place(1, 5, 1000)
+  expect keeper.report(1, 10, 1500) is none
+  keeper.start_trip(Start { bus: 2, stop: 0, time: 1300 })
+  keeper
+}
+
+test "a spare waits until it would reach the middle of the gap, and then fills it" {
+  var keeper = wide_gap()
+  keeper.offer_spare(Spare { bus: 50, stop: 5, seconds: 100 })
+  expect keeper.review(1290) is none
+
+  order = EnterService { stop: 5 }
+  expect keeper.review(1300)
+    == Instruction { bus: 50, order: :enter_service(order), saves: 5 * 16_000, delays: 0 }
+  expect keeper.spacing(50, 1300) == (400, 400)
+  expect keeper.report(2, 1, 1400) is none
+  expect keeper.report(50, 5, 1400) is none
+}
+
+test "one gap gets one spare, the one that saves most" {
+  var keeper = wide_gap()
+  keeper.offer_spare(Spare { bus: 50, stop: 7, seconds: 300 })
+  keeper.offer_spare(Spare { bus: 51, stop: 5, seconds: 100 })
+  expect keeper.review(1300)?.bus == 51
+  expect keeper.review(1300) is none
+}
+
+test "no spare for an ordinary gap, or a small saving" {
+  var keeper = wide_gap(each(Rules { spare_gap_percent: 267 }, Rules { min_spare_saving: 80_000 }))
+  keeper.offer_spare(Spare { bus: 50, stop: 5, seconds: 100 })
+  expect keeper.review(1300) is none
+}
+
+test "a spare stands in for a departure that never came, but not after the day's last" {
+  is_last = each(false, true)
+  var keeper = plain_keeper()
+  keeper.place(1, 0, 0, is_last)
+  keeper.offer_spare(Spare { bus: 50, stop: 0, seconds: 0 })
+  for stop in 1..=4 {
+    expect keeper.report(1, stop, stop * 100) is none
+    expect keeper.review(stop * 100) is none
+  }
+
+  expect (keeper.review(450)?.bus == 50) == not is_last
+}
+
+test "a bus is never both a spare and on a trip" {
+  var keeper = wide_gap()
+  expect keeper.offer_spare(Spare { bus: 2, stop: 5, seconds: 100 }) fails :already_running
+
+  keeper.offer_spare(Spare { bus: 50, stop: 5, seconds: 100 })
+  if each(true, false) {
+    keeper.withdraw(50)
+  } else {
+    keeper.start_trip(Start { bus: 50, stop: 0, time: 1300 })
+  }
+
+  expect keeper.review(1300) is none
+}

@@ -12,7 +12,7 @@ pub data Instruction {
   delays: Int,
 }
 
-pub type Order = hold(Hold) | turn_back(TurnBack)
+pub type Order = hold(Hold) | turn_back(TurnBack) | enter_service(EnterService)
 
 // Stay at the stop for this long after boarding has finished.
 pub data Hold { stop: StopIndex, seconds: Seconds }
@@ -20,3 +20,7 @@ pub data Hold { stop: StopIndex, seconds: Seconds }
 // Put the passengers off at this stop, and go empty to `rejoin_at`. Radio the follower's driver
 // too, who has to keep room for them.
 pub data TurnBack { stop: StopIndex, rejoin_at: StopIndex, passengers: People, follower: Int }
+
+// Drive to this stop, and run the rest of the route from there. The spare's trip has been started,
+// so just report its arrivals.
+pub data EnterService { stop: StopIndex }

@@ -27,6 +27,15 @@ pub data Arrival {
 // The passengers on a bus as it pulls in, and how many more it has room for.
 pub data Count { aboard: Int, room: Int }
 
+// A bus and driver that are standing by.
+pub data Spare {
+  bus: Int,
+  // The stop at which it would go into service.
+  stop: Int,
+  // How long it would take to get there.
+  seconds: Int,
+}
+
 // Why a call was refused. A refused call changes nothing.
 pub type Problem =
   | bad_time

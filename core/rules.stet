@@ -24,6 +24,11 @@ pub data Rules {
   // A turn has to gain more than this many rider-seconds, after its cost.
   min_turn_gain: u32 = 3600,
 
+  // A spare is only sent into a gap that's at least this much of the planned headway.
+  spare_gap_percent: Percent = 200,
+  // It also has to save more than this many rider-seconds.
+  min_spare_saving: u32 = 18_000,
+
   // A bus that's this overdue at its next stop is left out of the gaps until it reports again.
   lost_after: Seconds = 600,
 }

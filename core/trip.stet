@@ -20,6 +20,8 @@ pub data Trip {
   aboard: People,
   // The total of the holds that it has been given on this trip.
   held: Seconds,
+  // For a spare that's on its way to its first stop, how long that takes.
+  entry: Seconds? = none,
   // The hold that it was given at its latest stop.
   hold: Seconds? = none,
   // The turn that it was told to make at its latest stop.
@@ -39,7 +41,17 @@ pub fn Trip.arrived(self, stop: StopIndex, time: Time, load: Load?, run: Seconds
   require stop + 1 < max_stops
 
   aboard = load?.aboard else @aboard
-  Trip { ..self, next_stop: stop + 1, seen_at: time, run, load, aboard, hold: none, turn: none }
+  Trip {
+    ..self,
+    next_stop: stop + 1,
+    seen_at: time,
+    run,
+    load,
+    aboard,
+    entry: none,
+    hold: none,
+    turn: none,
+  }
 }
 
 // Returns whether an arrival at this stop shows how long the road from the one before takes. It
@@ -68,6 +80,7 @@ pub fn Trip.course(self, now: Time) -> Course {
 pub fn Trip.is_lost(self, now: Time, rules: Rules) -> Bool { now > @due() + rules.lost_after }
 
 fn Trip.due(self) -> Int {
+  if @entry is some(seconds) { return @seen_at + seconds }
   if @turn is some(turn) { return @seen_at + turn.point.seconds }
   @seen_at + (@hold else 0) + (@run else 0)
 }
