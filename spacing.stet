@@ -6,7 +6,7 @@ must only panic explicitly
 
 import ./core/forecast { Course, Departures, Gap, gaps_along }
 import ./core/holds { best_hold }
-import ./core/instructions { EnterService, Hold, Instruction, TurnBack }
+import ./core/instructions { Instruction, TurnBack }
 import ./core/reports {
   Arrival, Problem, Spare, Start, checked_duration, checked_load, checked_time,
 }
@@ -117,12 +117,8 @@ fn Keeper.order_turn(edit self, bus: Int, stop: StopIndex, now: Time) -> Instruc
 
   Instruction {
     bus,
-    order: :turn_back(TurnBack {
-      stop,
-      rejoin_at: point.rejoin_at,
-      passengers,
-      follower: follower.bus,
-    }),
+    stop,
+    order: :turn_back(TurnBack { rejoin_at: point.rejoin_at, passengers, follower: follower.bus }),
     saves,
     delays: passengers * follower.wait,
   }
@@ -142,7 +138,8 @@ fn Keeper.order_hold(edit self, bus: Int, stop: StopIndex, now: Time) -> Instruc
 
   Instruction {
     bus,
-    order: :hold(Hold { stop, seconds }),
+    stop,
+    order: :hold(seconds),
     saves: outlook.saved_by_delay(seconds),
     delays: trip.aboard * seconds,
   }
@@ -179,7 +176,7 @@ fn Keeper.order_spare(edit self, now: Time) -> Instruction? {
     entry: spare.seconds,
   }
 
-  Instruction { bus, order: :enter_service(EnterService { stop: spare.stop }), saves, delays: 0 }
+  Instruction { bus, stop: spare.stop, order: :enter_service, saves, delays: 0 }
 }
 
 // Returns the spare that would save the most waiting if it were sent now, and how much.

@@ -139,7 +139,7 @@ fn Keeper.report(
 }
 
 fn seconds_held(instruction: Instruction?) -> Int {
-  if instruction?.order is some(:hold(hold)) { hold.seconds } else { 0 }
+  if instruction?.order is some(:hold(seconds)) { seconds } else { 0 }
 }
 
 // At 1000, bus 2 will reach stop 4, with bus 1 100 seconds ahead and bus 3 400 seconds behind.
@@ -157,9 +157,8 @@ test "an empty bus is held until its gaps are even" {
   var keeper = catching_up(generous)
 
   // At each of five stops, the waiting falls from (100² + 400²) / 20 to (250² + 250²) / 20.
-  hold = Hold { stop: 4, seconds: 150 }
   expect keeper.report(2, 4, 1000)
-    == Instruction { bus: 2, order: :hold(hold), saves: 5 * 2250, delays: 0 }
+    == Instruction { bus: 2, stop: 4, order: :hold(150), saves: 5 * 2250, delays: 0 }
   expect keeper.spacing(2, 1000) == (250, 250)
 }
 
@@ -252,9 +251,15 @@ test "the middle bus of a bunch turns back into the gap ahead of it" {
   keeper.follow(3, room: 25)
 
   // It splits 1000 from 290 seconds at three stops, and not 10 from 50 at seven.
-  turn = TurnBack { stop: 3, rejoin_at: 7, passengers: 20, follower: 3 }
-  expect keeper.report(2, 3, 2000, aboard: 20)
-    == Instruction { bus: 2, order: :turn_back(turn), saves: 3 * 29_000 - 7 * 50, delays: 20 * 50 }
+  turn = TurnBack { rejoin_at: 7, passengers: 20, follower: 3 }
+  expect keeper.report(2, 3, 2000, aboard: 20) == Instruction {
+    bus: 2,
+    stop: 3,
+    order: :turn_back(turn),
+    saves: 3 * 29_000 - 7 * 50,
+    delays: 20 * 50,
+  }
+
   expect keeper.spacing(2, 2000) == (1000, 290)
 }
 
@@ -346,9 +351,8 @@ test "a spare waits until it would reach the middle of the gap, and then fills i
   keeper.offer_spare(Spare { bus: 50, stop: 5, seconds: 100 })
   expect keeper.review(1290) is none
 
-  order = EnterService { stop: 5 }
   expect keeper.review(1300)
-    == Instruction { bus: 50, order: :enter_service(order), saves: 5 * 16_000, delays: 0 }
+    == Instruction { bus: 50, stop: 5, order: :enter_service, saves: 5 * 16_000, delays: 0 }
   expect keeper.spacing(50, 1300) == (400, 400)
   expect keeper.report(2, 1, 1400) is none
   expect keeper.report(50, 5, 1400) is none

@@ -69,7 +69,7 @@ static void test_hold(void) {
 
   spacing_InstructionOrNone given = arrive(&keeper, 2, 4, 1000, (spacing_Count){.aboard = 20});
   EXPECT(given.is_some && given.value.bus == 2 && given.value.order.kind == spacing_Order_hold);
-  EXPECT(given.value.order.hold.stop == 4 && given.value.order.hold.seconds == 90);
+  EXPECT(given.value.stop == 4 && given.value.order.hold == 90);
   EXPECT(given.value.saves == 9450 && given.value.delays == 1800);
   spacing_drop_Keeper(&keeper);
 }
