@@ -6,10 +6,11 @@ must only panic explicitly
 
 import ./core/forecast { Course, Departures, Gap, gaps_along }
 import ./core/holds { best_hold }
-import ./core/instructions { Instruction, TurnBack }
+import ./core/instructions { CancelTurn, Instruction, Order, TurnBack }
 import ./core/reports {
-  Arrival, Problem, Spare, Start, checked_duration, checked_load, checked_time,
+  Arrival, Decline, Problem, Spare, Start, checked_duration, checked_load, checked_time,
 }
+import ./core/rests { Rests }
 import ./core/route { BadRoute, Route, Stop }
 import ./core/rules { Rules }
 import ./core/spares { Standby, spare_saving }
@@ -25,6 +26,7 @@ pub type Keeper {
   departures: Departures,
   trips: Map<Int, Trip> = Map(),
   spares: Map<Int, Standby> = Map(),
+  rests: Rests = Rests(),
 }
   claim every _, trip in @trips { trip.next_stop < @route.stops.size }
   claim every _, trip in @trips {
@@ -86,11 +88,18 @@ export fn Keeper.arrive(edit self, arrival: Arrival) -> Instruction? fails Probl
   if before.times_the_run_to(stop) { @route.learn_run(stop - 1, time - before.seen_at) }
 
   var instruction: Instruction? = none
+  if before.ignored_turn(stop) {
+    @rests.begin(bus, time, @rules.rest_after_decline)
+    instruction = @cancel_turn(bus)
+  }
+
   if stop == @route.final_stop() {
     @trips.swap_remove(bus)
   } else {
     @trips[bus] = before.arrived(stop, time, load, @route.stops[stop].run)
-    instruction = @order_turn(bus, stop, time) else @order_hold(bus, stop, time)
+    if instruction is none and not @rests.covers(bus, time) {
+      instruction = @order_turn(bus, stop, time) else @order_hold(bus, stop, time)
+    }
   }
 
   // This comes last, so that a turn is charged for the riders that it would leave at this stop.
@@ -105,14 +114,14 @@ fn Keeper.order_turn(edit self, bus: Int, stop: StopIndex, now: Time) -> Instruc
   point = try @route.stops[stop].plan.turn
   if not may_turn(@trips[bus]) { return none }
   passengers = (try @trips[bus].load).aboard
-  follower = try find_follower(@trips, stop, passengers, now, @route, @rules)
+  follower = try find_follower(@trips, @rests, stop, passengers, now, @route, @rules)
 
   straight_on = @outlook(bus, Course { stop, time: now }, now)
   turned = @outlook(bus, Course { stop: point.rejoin_at, time: now + point.seconds }, now)
   saves = turned.saved_by_running() - straight_on.saved_by_running()
   if not is_worth_turning(saves, passengers, follower.wait, @rules) { return none }
 
-  @trips[bus].turn = Turn { point, follower: follower.bus }
+  @trips[bus].turn = Turn { stop, point, follower: follower.bus }
   @trips[follower.bus].pickup = Pickup { stop, from_bus: bus }
 
   Instruction {
@@ -143,6 +152,68 @@ fn Keeper.order_hold(edit self, bus: Int, stop: StopIndex, now: Time) -> Instruc
     saves: outlook.saved_by_delay(seconds),
     delays: trip.aboard * seconds,
   }
+}
+
+// Records that a driver won't follow an instruction. For a turn, this returns the order that calls
+// it off, and for a spare, the next best spare if there is one.
+export fn Keeper.decline(edit self, decline: Decline) -> Instruction? fails Problem {
+  claim if fails { identical(self, old self) }
+
+  now = checked_time(decline.time)
+  stop = @checked_stop(decline.stop)
+  bus = decline.bus
+  if not @trips.has(bus) { fail :unknown_bus }
+  duty = @duty_at(bus, stop) else fail :nothing_to_decline
+
+  @rests.begin(bus, now, @rules.rest_after_decline)
+  match duty {
+    :hold => {
+      // Its seconds stay in the trip's total, since the bus may have stood for some of them.
+      @trips[bus].hold = none
+      none
+    }
+    :turn(turning_bus) => @cancel_turn(turning_bus)
+    :entry(seconds) => {
+      @trips.swap_remove(bus)
+      @spares[bus] = Standby { stop, seconds }
+      @order_spare(now)
+    }
+  }
+}
+
+// A driver's part in an instruction. A turn names the bus that turns, even for its follower.
+type Duty = hold | turn(Int) | entry(Seconds)
+
+// Returns what a driver was told to do at this stop, unless it's too late to change that.
+fn Keeper.duty_at(self, bus: Int, stop: StopIndex) -> Duty? {
+  trip = try @trips.get(bus)
+  if trip.hold is not none and trip.next_stop == stop + 1 { return :hold }
+  if trip.turn?.stop == stop { return :turn(bus) }
+  if trip.entry is some(seconds) and trip.next_stop == stop { return :entry(seconds) }
+  if trip.pickup?.stop == stop { return :turn(try @bus_relying_on(bus)) }
+  none
+}
+
+// Returns the bus that's still turning back, and has left its passengers for this one.
+fn Keeper.bus_relying_on(self, follower: Int) -> Int? {
+  trip = try @trips.get(follower)
+  pickup = try trip.pickup
+  turn = try @trips.get(pickup.from_bus)?.turn
+  if trip.is_awaited() and turn.follower == follower and turn.stop == pickup.stop {
+    pickup.from_bus
+  } else {
+    none
+  }
+}
+
+// Calls off a bus's turn, if it has one, and frees its follower.
+fn Keeper.cancel_turn(edit self, bus: Int) -> Instruction? {
+  turn = try @trips.get(bus)?.turn
+  if @bus_relying_on(turn.follower) == bus { @trips[turn.follower].pickup = none }
+  @trips[bus].turn = none
+
+  order = Order.cancel_turn(CancelTurn { follower: turn.follower })
+  Instruction { bus, stop: turn.stop, order, saves: 0, delays: 0 }
 }
 
 // Makes a spare bus available, or changes where it stands. It's a spare until it starts a trip.
@@ -185,6 +256,8 @@ fn Keeper.best_spare(self, now: Time) -> (Int, Int)? {
 
   var best: (Int, Int)? = none
   for bus, spare in @spares {
+    if @rests.covers(bus, now) { continue }
+
     gaps = gaps_along(@route, spare.course(now), @other_courses(bus, now))
     saves = spare_saving(gaps, @departures.headway, @rules) else continue
     if saves > (best?.1 else 0) { best = (bus, saves) }

@@ -398,3 +398,95 @@ test "a bus is never both a spare and on a trip" {
 
   expect keeper.review(1300) is none
 }
+
+// Declines
+
+test "a declined hold leaves the forecast, but stays in the trip's total" {
+  var keeper = catching_up(Rules { max_hold_per_trip: 120, rest_after_decline: 0 })
+  expect seconds_held(keeper.report(2, 4, 1000)) == 90
+  expect keeper.spacing(1, 1000) == (none, 190)
+
+  expect keeper.decline(Decline { bus: 2, stop: 4, time: 1000 }) is none
+  expect keeper.spacing(1, 1000) == (none, 100)
+  expect keeper.report(1, 6, 1100) is none
+  expect seconds_held(keeper.report(2, 5, 1100)) == 30
+}
+
+test "a driver who declines is left alone until the rest is over" {
+  (time, is_held) = each((1099, false), (1100, true))
+  var keeper = catching_up(Rules { rest_after_decline: 100 })
+  expect seconds_held(keeper.report(2, 4, 1000)) == 90
+  expect keeper.decline(Decline { bus: 2, stop: 4, time: 1000 }) is none
+  expect keeper.report(1, 6, time) is none
+  expect (seconds_held(keeper.report(2, 5, time)) > 0) == is_held
+}
+
+test "only an instruction that's in force can be declined" {
+  var keeper = catching_up(Rules {})
+  expect keeper.decline(Decline { bus: 2, stop: 4, time: 1000 }) fails :nothing_to_decline
+  expect seconds_held(keeper.report(2, 4, 1000)) == 90
+  expect keeper.decline(Decline { bus: 2, stop: each(3, 5), time: 1000 }) fails :nothing_to_decline
+  expect keeper.decline(Decline { bus: 8, stop: 4, time: 1000 }) fails :unknown_bus
+
+  _ = keeper.report(2, 5, 1190)
+  expect keeper.decline(Decline { bus: 2, stop: 4, time: 1200 }) fails :nothing_to_decline
+}
+
+// Bus 2 has been told to turn back at stop 3, and leave its passengers for bus 3.
+fn turning() -> Keeper {
+  var keeper = bunched()
+  keeper.follow(3, room: 80)
+  expect follower_of(keeper.report(2, 3, 2000, aboard: 20)) == 3
+  keeper
+}
+
+const turn_is_off = Instruction {
+  bus: 2,
+  stop: 3,
+  order: :cancel_turn(CancelTurn { follower: 3 }),
+  saves: 0,
+  delays: 0,
+}
+
+test "either driver can call off a turn" {
+  var keeper = turning()
+  decline = Decline { bus: each(2, 3), stop: 3, time: 2000 }
+  expect keeper.decline(decline) == turn_is_off
+  expect keeper.spacing(2, 2000) == (10, 50)
+  expect keeper.decline(decline) fails :nothing_to_decline
+}
+
+test "when one driver won't turn, the next bus of the bunch is asked" {
+  var keeper = turning()
+  expect keeper.decline(Decline { bus: 2, stop: 3, time: 2000 }) == turn_is_off
+  keeper.follow(4, room: 80, time: 2000)
+  expect follower_of(keeper.report(3, 3, 2050, aboard: 20)) == 4
+}
+
+test "a follower who declined isn't asked again" {
+  var keeper = turning()
+  expect keeper.decline(Decline { bus: 3, stop: 3, time: 2000 }) == turn_is_off
+  keeper.start_trip(Start { bus: 4, stop: 3, time: 2000 })
+  expect follower_of(keeper.report(4, 3, 2010)) is none
+}
+
+test "a driver who carries on without a word has declined the turn" {
+  var keeper = turning()
+  expect keeper.report(2, 4, 2100) == turn_is_off
+  expect keeper.rests.covers(2, 2100) and keeper.trips[3].pickup is none
+}
+
+test "the follower can't decline once the other bus has turned" {
+  var keeper = turning()
+  _ = keeper.report(2, 7, 2040)
+  expect keeper.decline(Decline { bus: 3, stop: 3, time: 2045 }) fails :nothing_to_decline
+}
+
+test "when a spare declines, the next best is sent, and the first stays on standby" {
+  var keeper = wide_gap()
+  keeper.offer_spare(Spare { bus: 50, stop: 7, seconds: 300 })
+  keeper.offer_spare(Spare { bus: 51, stop: 5, seconds: 100 })
+  expect keeper.review(1300)?.bus == 51
+  expect keeper.decline(Decline { bus: 51, stop: 5, time: 1300 })?.bus == 50
+  expect keeper.spares.keys() == [51]
+}

@@ -20,7 +20,11 @@ pub type Order =
   // Drive to the stop, and run the rest of the route from there. The spare's trip has been started,
   // so just report its arrivals.
   | enter_service
+  // The turn at this stop is off, so carry on along the route. Radio the follower's driver too.
+  | cancel_turn(CancelTurn)
 
 // Put the passengers off at the stop, and go empty to `rejoin_at`. Radio the follower's driver too,
 // who has to keep room for them.
 pub data TurnBack { rejoin_at: StopIndex, passengers: People, follower: Int }
+
+pub data CancelTurn { follower: Int }

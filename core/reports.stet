@@ -36,6 +36,15 @@ pub data Spare {
   seconds: Int,
 }
 
+// A driver's refusal of an instruction. The follower of a turn may decline it too.
+pub data Decline {
+  // The bus whose driver declined.
+  bus: Int,
+  // The instruction's stop.
+  stop: Int,
+  time: Int,
+}
+
 // Why a call was refused. A refused call changes nothing.
 pub type Problem =
   | bad_time
@@ -49,6 +58,8 @@ pub type Problem =
   | already_running
   // The report repeats an earlier one, or a newer one has overtaken it.
   | stale_report
+  // The bus has no instruction for that stop, or it's too late to undo it.
+  | nothing_to_decline
 
 // A Count that has been checked.
 pub data Load { aboard: People, room: People }

@@ -30,7 +30,7 @@ pub data Trip {
   pickup: Pickup? = none,
 } where run is none or next_stop > 0
 
-pub data Turn { point: TurnPoint, follower: Int }
+pub data Turn { stop: StopIndex, point: TurnPoint, follower: Int }
 pub data Pickup { stop: StopIndex, from_bus: Int }
 
 // Buses only go forward, so this also keeps a stop from being handled twice on one trip.
@@ -67,6 +67,11 @@ pub fn Trip.first_call_toward(self, stop: StopIndex) -> StopIndex {
   } else {
     @next_stop
   }
+}
+
+// Returns whether an arrival at this stop shows that the driver didn't turn back as told.
+pub fn Trip.ignored_turn(self, stop: StopIndex) -> Bool {
+  @turn is some(turn) and stop < turn.point.rejoin_at
 }
 
 // Returns whether people are standing at a stop, waiting for this bus in particular.

@@ -1,5 +1,6 @@
 // Decides whether a bus may turn back early, and which bus then takes its passengers.
 
+import ./rests { Rests }
 import ./route { Route }
 import ./rules { Rules }
 import ./trip { Trip }
@@ -14,6 +15,7 @@ pub fn may_turn(trip: Trip) -> Bool { not trip.is_last and trip.pickup is none }
 // Returns the first bus to reach `stop` of those that can take the passengers.
 pub fn find_follower(
   trips: Map<Int, Trip>,
+  rests: Rests,
   stop: StopIndex,
   passengers: People,
   now: Time,
@@ -25,6 +27,7 @@ pub fn find_follower(
 
   var first: Follower? = none
   for bus, trip in trips {
+    if rests.covers(bus, now) { continue }
     if not is_free_behind(trip, stop) or not has_room(trip, passengers, now, rules) { continue }
 
     wait = trip.course(now).time + route.running_time(trip.next_stop, stop) - now

@@ -1,0 +1,12 @@
+// The drivers who have declined, and aren't to be asked for anything for a while.
+
+import ./units { Seconds, Time }
+
+// These are kept by bus and not by trip, so that a rest outlasts the trip that it began on.
+pub type Rests { ends: Map<Int, Int> = Map() }
+
+pub fn Rests.new() -> Rests { Rests {} }
+
+pub fn Rests.begin(edit self, bus: Int, now: Time, length: Seconds) { @ends[bus] = now + length }
+
+pub fn Rests.covers(self, bus: Int, now: Time) -> Bool { @ends.get(bus) is some(end) and now < end }
