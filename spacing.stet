@@ -189,7 +189,12 @@ fn Keeper.duty_at(self, bus: Int, stop: StopIndex) -> Duty? {
   trip = try @trips.get(bus)
   if trip.hold is not none and trip.next_stop == stop + 1 { return :hold }
   if trip.turn?.stop == stop { return :turn(bus) }
-  if trip.entry is some(seconds) and trip.next_stop == stop { return :entry(seconds) }
+
+  // A spare that has become the day's last bus has to run, unless the control room withdraws it.
+  if trip.entry is some(seconds) and trip.next_stop == stop and not trip.is_last {
+    return :entry(seconds)
+  }
+
   if trip.pickup?.stop == stop { return :turn(try @bus_relying_on(bus)) }
   none
 }
@@ -267,12 +272,26 @@ fn Keeper.best_spare(self, now: Time) -> (Int, Int)? {
 }
 
 // Takes a bus off the route before the end of its trip, as when it breaks down, or off standby.
-export fn Keeper.withdraw(edit self, bus: Int) fails Problem {
+// If another bus is turning back and relies on this one, it returns the order that calls that off.
+export fn Keeper.withdraw(edit self, bus: Int) -> Instruction? fails Problem {
   claim if fails { identical(self, old self) }
 
   if not @trips.has(bus) and not @spares.has(bus) { fail :unknown_bus }
+
+  instruction = if @bus_relying_on(bus) is some(other) { @cancel_turn(other) } else { none }
   @spares.swap_remove(bus)
   @trips.swap_remove(bus)
+  instruction
+}
+
+// Names a bus that's already on the road as the day's last, as when a later trip is canceled.
+export fn Keeper.make_last(edit self, bus: Int) fails Problem {
+  claim if fails { identical(self, old self) }
+
+  edit trip = @trips.get(bus) else fail :unknown_bus
+  if trip.turn is not none { fail :turning_back }
+  trip.is_last = true
+  @departures.are_over = true
 }
 
 // Returns the gaps that a bus is expected to have at its next stop, or none if that's the final

@@ -33,7 +33,7 @@ test "a bus can start again once it has reached the final stop, or been withdraw
   _ = keeper.arrive(Arrival { bus: 7, stop: 10, time: 1000 })
   expect keeper.withdraw(7) fails :unknown_bus
   keeper.start_trip(start)
-  keeper.withdraw(7)
+  expect keeper.withdraw(7) is none
   expect keeper.start_trip(start) succeeds
 }
 
@@ -391,7 +391,7 @@ test "a bus is never both a spare and on a trip" {
 
   keeper.offer_spare(Spare { bus: 50, stop: 5, seconds: 100 })
   if each(true, false) {
-    keeper.withdraw(50)
+    expect keeper.withdraw(50) is none
   } else {
     keeper.start_trip(Start { bus: 50, stop: 0, time: 1300 })
   }
@@ -489,4 +489,40 @@ test "when a spare declines, the next best is sent, and the first stays on stand
   expect keeper.review(1300)?.bus == 51
   expect keeper.decline(Decline { bus: 51, stop: 5, time: 1300 })?.bus == 50
   expect keeper.spares.keys() == [51]
+}
+
+// Breakdowns and canceled trips
+
+test "a turn is called off if its follower breaks down" {
+  var keeper = turning()
+  expect keeper.withdraw(3) == turn_is_off
+}
+
+test "the follower still takes the passengers of a turning bus that breaks down" {
+  var keeper = turning()
+  expect keeper.withdraw(2) is none
+  expect keeper.trips[3].is_awaited()
+}
+
+test "a bus that becomes the day's last isn't turned" {
+  var keeper = bunched()
+  keeper.follow(3, room: 80)
+  keeper.make_last(2)
+  expect follower_of(keeper.report(2, 3, 2000)) is none
+}
+
+test "a bus that's turning back can't become the day's last, but its follower can" {
+  var keeper = turning()
+  expect keeper.make_last(2) fails :turning_back
+  expect keeper.make_last(8) fails :unknown_bus
+  keeper.make_last(3)
+  expect keeper.spacing(3, 2000).1 is none
+}
+
+test "a spare that has become the day's last bus can't decline its run" {
+  var keeper = wide_gap()
+  keeper.offer_spare(Spare { bus: 50, stop: 5, seconds: 100 })
+  expect keeper.review(1300)?.bus == 50
+  keeper.make_last(50)
+  expect keeper.decline(Decline { bus: 50, stop: 5, time: 1300 }) fails :nothing_to_decline
 }

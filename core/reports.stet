@@ -60,6 +60,8 @@ pub type Problem =
   | stale_report
   // The bus has no instruction for that stop, or it's too late to undo it.
   | nothing_to_decline
+  // The bus has been told to turn back, so it can't be the day's last. Its follower is behind it.
+  | turning_back
 
 // A Count that has been checked.
 pub data Load { aboard: People, room: People }
