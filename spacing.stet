@@ -69,7 +69,7 @@ export fn Keeper.start_trip(edit self, start: Start) fails Problem {
     held,
   }
 
-  if stop == 0 { @departures.latest = max(@departures.latest else 0, time) }
+  if stop == 0 { @departures.latest = time }
   if start.is_last { @departures.are_over = true }
 }
 

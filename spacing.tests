@@ -107,6 +107,17 @@ test "stops whose reports were lost still count as served" {
   expect keeper.spacing(2, 500) == (300, none)
 }
 
+test "a time far in the future only misleads until the next bus reports" {
+  var keeper = plain_keeper(Rules { max_hold_per_stop: 0 })
+  keeper.place(1, 0, 900_000_000)
+  _ = keeper.arrive(Arrival { bus: 1, stop: 1, time: 900_000_100 })
+  keeper.place(2, 0, 0)
+  _ = keeper.arrive(Arrival { bus: 2, stop: 1, time: 100 })
+  _ = keeper.arrive(Arrival { bus: 2, stop: 2, time: 200 })
+  keeper.place(3, 0, 250)
+  expect keeper.spacing(3, 250) == (250, 300)
+}
+
 test "running times follow the traffic, but not one breakdown" {
   var keeper = plain_keeper()
   keeper.place(1, 1, 0)

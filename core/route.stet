@@ -79,10 +79,13 @@ pub fn Route.running_time(self, from: StopIndex, to: StopIndex) -> Offset {
 pub fn Route.serve(edit self, first: StopIndex, last: StopIndex, time: Time) {
   require last < @stops.size
 
+  // A real report replaces even a later time, so that a wrong one doesn't last all day.
+  @stops[last].served_at = time
+
   var passed_at = time
-  for at in reverse first..last + 1 {
+  for at in reverse first..last {
     edit stop = @stops[at]
-    if at < last { passed_at = max(passed_at - stop.run, 0) }
+    passed_at = max(passed_at - stop.run, 0)
     stop.served_at = max(stop.served_at else 0, passed_at)
   }
 }
