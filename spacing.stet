@@ -15,7 +15,7 @@ import ./core/route { BadRoute, Route, Stop }
 import ./core/rules { Rules }
 import ./core/spares { Standby, spare_saving }
 import ./core/trip { Pickup, Trip, Turn }
-import ./core/turns { find_follower, is_worth_turning, may_turn }
+import ./core/turns { find_follower, has_fallback, is_worth_turning, may_turn }
 import ./core/units { RidersPerHour, Seconds, StopIndex, Time }
 import ./core/waiting { Outlook }
 
@@ -115,6 +115,9 @@ fn Keeper.order_turn(edit self, bus: Int, stop: StopIndex, now: Time) -> Instruc
   if not may_turn(@trips[bus]) { return none }
   passengers = (try @trips[bus].load).aboard
   follower = try find_follower(@trips, @rests, stop, passengers, now, @route, @rules)
+  if @departures.are_over and not has_fallback(@trips, follower.bus, stop, now, @rules) {
+    return none
+  }
 
   straight_on = @outlook(bus, Course { stop, time: now }, now)
   turned = @outlook(bus, Course { stop: point.rejoin_at, time: now + point.seconds }, now)

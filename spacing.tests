@@ -302,8 +302,10 @@ test "the follower has to be close behind, and its count recent" {
   (stop, time, is_turned) = each(
     (1, 1980, true),
     (1, 1981, false),  // It's 181 seconds away.
-    (2, 1820, true),
-    (2, 1819, false),  // Its count is 181 seconds old.
+    (1, 1820, true),
+    (1, 1819, false),  // Its count is 181 seconds old.
+    (2, 1900, true),
+    (2, 1899, false),  // It's overdue, so it may have gone by.
     (2, 2001, false),  // Its count is from the future.
     (3, 1995, false),  // It got to the stop first.
   )
@@ -342,8 +344,18 @@ test "no turn if the passengers would lose more than the others gain" {
 
 test "the day's last bus isn't turned, even when it has overtaken one with room" {
   var keeper = bunched(is_last: true)
+  keeper.start_trip(Start { bus: 4, stop: 0, time: 2000 })
   keeper.follow(3, room: 80)
   expect follower_of(keeper.report(2, 3, 2000)) is none
+}
+
+test "at the end of the day, passengers aren't left to depend on one bus" {
+  var keeper = bunched()
+  keeper.follow(3, room: 80)
+  has_third_bus = each(true, false)
+  if has_third_bus { keeper.start_trip(Start { bus: 4, stop: 0, time: 2000 }) }
+  keeper.make_last(if has_third_bus { 4 } else { 3 })
+  expect (follower_of(keeper.report(2, 3, 2000, aboard: 20)) == 3) == has_third_bus
 }
 
 // Spares
@@ -518,6 +530,7 @@ test "the follower still takes the passengers of a turning bus that breaks down"
 test "a bus that becomes the day's last isn't turned" {
   var keeper = bunched()
   keeper.follow(3, room: 80)
+  keeper.start_trip(Start { bus: 4, stop: 0, time: 2000 })
   keeper.make_last(2)
   expect follower_of(keeper.report(2, 3, 2000)) is none
 }

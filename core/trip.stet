@@ -74,6 +74,9 @@ pub fn Trip.ignored_turn(self, stop: StopIndex) -> Bool {
   @turn is some(turn) and stop < turn.point.rejoin_at
 }
 
+// A bus that has reported from the stop itself may already have left it.
+pub fn Trip.is_coming_to(self, stop: StopIndex) -> Bool { @next_stop <= stop and @turn is none }
+
 // Returns whether people are standing at a stop, waiting for this bus in particular.
 pub fn Trip.is_awaited(self) -> Bool { @pickup is some(pickup) and @next_stop <= pickup.stop }
 
@@ -84,7 +87,8 @@ pub fn Trip.course(self, now: Time) -> Course {
 
 pub fn Trip.is_lost(self, now: Time, rules: Rules) -> Bool { now > @due() + rules.lost_after }
 
-fn Trip.due(self) -> Int {
+// Returns when the bus should reach the next stop that it calls at, which may be in the past.
+pub fn Trip.due(self) -> Int {
   if @entry is some(seconds) { return @seen_at + seconds }
   if @turn is some(turn) { return @seen_at + turn.point.seconds }
   @seen_at + (@hold else 0) + (@run else 0)

@@ -28,9 +28,14 @@ pub fn find_follower(
   var first: Follower? = none
   for bus, trip in trips {
     if rests.covers(bus, now) { continue }
-    if not is_free_behind(trip, stop) or not has_room(trip, passengers, now, rules) { continue }
+    if not trip.is_coming_to(stop) or trip.pickup is not none { continue }
+    if not has_room(trip, passengers, now, rules) { continue }
 
-    wait = trip.course(now).time + route.running_time(trip.next_stop, stop) - now
+    // A bus that should have got here by now may have gone by, and its report been lost.
+    drive = route.running_time(trip.next_stop, stop)
+    if trip.due() + drive < now { continue }
+
+    wait = trip.course(now).time + drive - now
     if wait > rules.close_behind { continue }
     if first is some(other) and other.wait <= wait { continue }
     first = Follower { bus, wait }
@@ -39,14 +44,23 @@ pub fn find_follower(
   first
 }
 
-// A bus that has reported from this very stop may already have left it, so it isn't behind.
-fn is_free_behind(trip: Trip, stop: StopIndex) -> Bool {
-  trip.next_stop <= stop and trip.turn is none and trip.pickup is none
-}
-
 fn has_room(trip: Trip, passengers: People, now: Time, rules: Rules) -> Bool {
   load = trip.load else return false
   0 <= now - trip.seen_at <= rules.max_count_age and load.room >= passengers + rules.room_margin
+}
+
+// Returns whether a bus besides the follower has yet to reach `stop`. The follower may turn out to
+// have gone by or filled up, and at the end of the day that would leave people there all night.
+pub fn has_fallback(
+  trips: Map<Int, Trip>,
+  follower: Int,
+  stop: StopIndex,
+  now: Time,
+  rules: Rules,
+) -> Bool {
+  trips.any(
+    (bus, trip) => bus != follower and trip.is_coming_to(stop) and not trip.is_lost(now, rules)
+  )
 }
 
 // The passengers who are put off wait at a stop, so their time counts in full.
