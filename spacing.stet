@@ -7,13 +7,14 @@ must only panic explicitly
 import ./core/forecast { Course, Departures, Gap, gaps_along }
 import ./core/holds { best_hold }
 import ./core/instructions { CancelTurn, Instruction, Order, TurnBack }
+import ./core/projection { Projection }
 import ./core/reports {
   Arrival, Decline, Problem, Spare, Start, checked_duration, checked_load, checked_time,
 }
 import ./core/rests { Rests }
 import ./core/route { BadRoute, Route, Stop }
 import ./core/rules { Rules }
-import ./core/spares { Standby, spare_saving }
+import ./core/spares { Standby, is_time_for_spare }
 import ./core/trip { Pickup, Trip, Turn }
 import ./core/turns { find_follower, has_fallback, is_worth_turning, may_turn }
 import ./core/units { RidersPerHour, Seconds, StopIndex, Time }
@@ -119,9 +120,9 @@ fn Keeper.order_turn(edit self, bus: Int, stop: StopIndex, now: Time) -> Instruc
     return none
   }
 
-  straight_on = @outlook(bus, Course { stop, time: now }, now)
-  turned = @outlook(bus, Course { stop: point.rejoin_at, time: now + point.seconds }, now)
-  saves = turned.saved_by_running() - straight_on.saved_by_running()
+  straight_on = Course { stop, time: now }
+  turned = Course { stop: point.rejoin_at, time: now + point.seconds }
+  saves = try @projected_saving(bus, straight_on, turned, now)
   if not is_worth_turning(saves, passengers, follower.wait, @rules) { return none }
 
   @trips[bus].turn = Turn { stop, point, follower: follower.bus }
@@ -141,7 +142,7 @@ fn Keeper.order_hold(edit self, bus: Int, stop: StopIndex, now: Time) -> Instruc
   require @trips.has(bus) and stop < @route.stops.size
 
   if not @route.stops[stop].plan.can_hold or @trips[bus].is_awaited() { return none }
-  outlook = @outlook(bus, @trips[bus].course(now), now)
+  outlook = Outlook(@gaps(bus, @trips[bus].course(now), now))
 
   edit trip = @trips[bus]
   seconds = try best_hold(outlook, trip.aboard, trip.held, @rules)
@@ -266,9 +267,11 @@ fn Keeper.best_spare(self, now: Time) -> (Int, Int)? {
   for bus, spare in @spares {
     if @rests.covers(bus, now) { continue }
 
-    gaps = gaps_along(@route, spare.course(now), @other_courses(bus, now))
-    saves = spare_saving(gaps, @departures.headway, @rules) else continue
-    if saves > (best?.1 else 0) { best = (bus, saves) }
+    course = spare.course(now)
+    if not is_time_for_spare(@gaps(bus, course, now), @departures.headway, @rules) { continue }
+
+    saves = @projected_saving(bus, none, course, now) else continue
+    if saves > (best?.1 else Int(@rules.min_spare_saving)) { best = (bus, saves) }
   }
 
   best
@@ -302,14 +305,27 @@ export fn Keeper.make_last(edit self, bus: Int) fails Problem {
 export fn Keeper.gap(self, bus: Int, time: Int) -> Gap? fails Problem {
   now = checked_time(time)
   trip = @trips.get(bus) else fail :unknown_bus
-  gaps_along(@route, trip.course(now), @other_courses(bus, now)).first()
+  @gaps(bus, trip.course(now), now).first()
 }
 
-// Returns the outlook of a bus if it took this course, and the others kept to theirs.
-fn Keeper.outlook(self, bus: Int, course: Course, now: Time) -> Outlook {
+// Returns the waiting that's saved if one bus changes its course, and the others keep to theirs.
+fn Keeper.projected_saving(self, bus: Int, current: Course?, proposed: Course, now: Time) -> Int? {
+  require if current is some(course) { course.stop < @route.stops.size }
+
+  projection = Projection {
+    others: @other_courses(bus, now),
+    headway: @departures.headway,
+    boarding_ms: @rules.boarding_ms,
+  }
+
+  projection.saving(@route, current, proposed)
+}
+
+// Returns the gaps that a bus would have on this course.
+fn Keeper.gaps(self, bus: Int, course: Course, now: Time) -> List<Gap> {
   require course.stop < @route.stops.size
 
-  Outlook(gaps_along(@route, course, @other_courses(bus, now)))
+  gaps_along(@route, course, @other_courses(bus, now))
 }
 
 // Returns the courses of every bus but this one, including the next that will set out.

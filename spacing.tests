@@ -6,6 +6,9 @@ fn plain_stops() -> List<Stop> { List.filled(11, Stop { run: 100, riders_per_hou
 
 fn plain_keeper(rules: Rules = Rules {}) -> Keeper { Keeper.new(plain_stops(), 300, rules) }
 
+// With no boarding time, gaps stay as they are, so that savings can be worked out by hand.
+fn steady(rules: Rules) -> Rules { Rules { ..rules, boarding_ms: 0 } }
+
 // Starts a bus at a stop, and reports its arrival there, which mustn't call for anything.
 fn Keeper.place(edit self, bus: Int, stop: Int, time: Int, is_last: Bool = false) {
   @start_trip(Start { bus, stop, time, is_last })
@@ -233,7 +236,7 @@ fn turning_stops() -> List<Stop> {
 // At 2000, bus 2 will reach the turning point just behind bus 1. A bus was at stop 7 at 1100, and
 // none has been there since.
 fn bunched(rules: Rules = Rules {}, is_last: Bool = false) -> Keeper {
-  var keeper = Keeper.new(turning_stops(), 300, rules)
+  var keeper = Keeper.new(turning_stops(), 300, steady(rules))
   keeper.place(9, 0, 400)
   expect keeper.report(9, 10, 1400) is none
   keeper.start_trip(Start { bus: 1, stop: 3, time: 1990 })
@@ -362,7 +365,7 @@ test "at the end of the day, passengers aren't left to depend on one bus" {
 
 // Bus 1 was at stop 5 at 1000, and bus 2 is expected there at 1800.
 fn wide_gap(rules: Rules = Rules {}) -> Keeper {
-  var keeper = Keeper.new(plain_stops(), 300, rules)
+  var keeper = Keeper.new(plain_stops(), 300, steady(rules))
   keeper.place(1, 5, 1000)
   expect keeper.report(1, 10, 1500) is none
   keeper.start_trip(Start { bus: 2, stop: 0, time: 1300 })

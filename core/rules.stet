@@ -29,6 +29,8 @@ pub data Rules {
   // It also has to save more than this many rider-seconds.
   min_spare_saving: u32 = 18_000,
 
+  // The time that one passenger takes to board, in milliseconds.
+  boarding_ms: u16 = 3000,
   // A driver who declines is asked for nothing else for this long.
   rest_after_decline: Seconds = 600,
   // A bus that's this overdue at its next stop is left out of the gaps until it reports again.

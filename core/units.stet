@@ -1,6 +1,7 @@
 // The ranges of the library's numbers. They're far wider than any real line needs, and are what
 // keeps the estimates from overflowing.
 
+pub const hour = 3600
 pub const day = 86_400
 pub const end_of_time = 1_000_000_000_000
 pub const max_demand = 100_000
