@@ -11,3 +11,6 @@ compile() {
 
 compile api_test
 dist/api_test
+
+compile simulation
+dist/simulation
