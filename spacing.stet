@@ -5,6 +5,9 @@
 must only panic explicitly
 
 import ./core/forecast { Course, Departures, Gap, gaps_along }
+import ./core/guarantees {
+  can_take, is_hold_or_turn, is_same_record, keeps_promises, records_arrival,
+}
 import ./core/holds { best_hold }
 import ./core/instructions { CancelTurn, Instruction, Order, TurnBack }
 import ./core/projection { Projection }
@@ -35,19 +38,43 @@ pub type Keeper {
   }
   claim every bus, spare in @spares { spare.stop < @route.stops.size and not @trips.has(bus) }
   claim every method { @rules == old @rules }
+  // The day's last bus is never turning back, and nor is one that has taken another's passengers.
+  claim every _, trip in @trips {
+    trip.turn is none or (not trip.is_last and trip.pickup is none)
+  }
+  // Only a bus's own arrival changes its total of holds, its position or its reported room.
+  claim every pub method except [arrive] {
+    every bus, trip in @trips {
+      if (old @trips).get(bus) is some(was) { is_same_record(was, trip) }
+    }
+  }
+  // A new trip has reported no room.
+  claim every pub method {
+    every bus, trip in @trips { (old @trips).has(bus) or trip.load is none }
+  }
+  // These are the only ways that a trip ends, or that a promise of room is released.
+  claim every pub method except [arrive, decline, withdraw] {
+    (every bus, _ in old @trips { @trips.has(bus) }) and keeps_promises(old @trips, @trips, none)
+  }
 
 // `headway` is the planned time between departures from the first stop.
 export fn Keeper.new(stops: [Stop], headway: Seconds, rules: Rules) -> Keeper fails BadRoute {
+  claim if succeeds { result.rules == rules and result.trips.is_empty() }
+
   Keeper { rules, route: Route.new(stops), departures: Departures { headway } }
 }
 
 // Changes the planned time between departures, as when the peak begins.
 export fn Keeper.set_headway(edit self, seconds: Int) fails Problem {
+  claim if fails { identical(self, old self) }
+
   @departures.headway = checked_duration(seconds)
 }
 
 // Changes how many people come to a stop.
 export fn Keeper.set_demand(edit self, stop: Int, riders_per_hour: Int) fails Problem {
+  claim if fails { identical(self, old self) }
+
   demand = RidersPerHour.of(riders_per_hour) else fail :bad_demand
   @route.set_demand(@checked_stop(stop), demand)
 }
@@ -55,6 +82,13 @@ export fn Keeper.set_demand(edit self, stop: Int, riders_per_hour: Int) fails Pr
 // Puts a bus on the route. Report its arrival at its first stop like any other.
 export fn Keeper.start_trip(edit self, start: Start) fails Problem {
   claim if fails { identical(self, old self) }
+  claim if succeeds {
+    not (old @trips).has(start.bus)
+      and @trips.get(start.bus) is some(trip)
+      and trip.is_last == start.is_last
+      and trip.held == start.already_held
+      and trip.load is none
+  }
 
   time = checked_time(start.time)
   stop = @checked_stop(start.stop)
@@ -78,6 +112,43 @@ export fn Keeper.start_trip(edit self, start: Start) fails Problem {
 // stop ends the trip.
 export fn Keeper.arrive(edit self, arrival: Arrival) -> Instruction? fails Problem {
   claim if fails { identical(self, old self) }
+
+  // The arrival and any hold are recorded, and the other buses' records are left alone.
+  claim if succeeds {
+    (old @trips).get(arrival.bus) is some(was) and match @trips.get(arrival.bus) {
+      some(trip) => records_arrival(was, trip, arrival, result)
+      none => arrival.stop == @route.stops.size - 1 and not is_hold_or_turn(result)
+    }
+  }
+
+  claim every bus, was in old @trips {
+    bus == arrival.bus or (@trips.get(bus) is some(trip) and is_same_record(was, trip))
+  }
+
+  claim if succeeds { keeps_promises(old @trips, @trips, result) }
+  claim if succeeds and result is some(given) { given.bus == arrival.bus }
+
+  // A hold is within both limits, and saves more than the delay that it causes.
+  claim if succeeds and result is some(given) and given.order is :hold(seconds) {
+    given.stop == arrival.stop
+      and seconds <= @rules.max_hold_per_stop
+      and (old @trips)[arrival.bus].held + seconds <= @rules.max_hold_per_trip
+      and (if arrival.count is some(count) { given.delays == count.aboard * seconds })
+      and given.saves * 100 > given.delays * @rules.aboard_weight_percent
+  }
+
+  // A turn is never the last bus's, and another bus close behind is bound to take its passengers.
+  claim if succeeds and result is some(given) and given.order is :turn_back(turn) {
+    given.stop == arrival.stop
+      and not (old @trips)[arrival.bus].is_last
+      and (old @trips)[arrival.bus].pickup is none
+      and turn.follower != arrival.bus
+      and (old @trips).get(turn.follower) is some(follower)
+      and can_take(follower, turn, arrival, @rules)
+      and @trips[turn.follower].pickup is not none
+      and given.delays <= turn.passengers * @rules.close_behind
+      and given.saves > given.delays
+  }
 
   time = checked_time(arrival.time)
   stop = @checked_stop(arrival.stop)
@@ -110,7 +181,7 @@ export fn Keeper.arrive(edit self, arrival: Arrival) -> Instruction? fails Probl
 
 // Turns back a bus that has just arrived at `stop`, if that's allowed and worthwhile.
 fn Keeper.order_turn(edit self, bus: Int, stop: StopIndex, now: Time) -> Instruction? {
-  require @trips.has(bus) and stop < @route.stops.size
+  require @trips.has(bus) and stop < @trips[bus].next_stop
 
   point = try @route.stops[stop].plan.turn
   if not may_turn(@trips[bus]) { return none }
@@ -162,6 +233,14 @@ fn Keeper.order_hold(edit self, bus: Int, stop: StopIndex, now: Time) -> Instruc
 // it off, and for a spare, the next best spare if there is one.
 export fn Keeper.decline(edit self, decline: Decline) -> Instruction? fails Problem {
   claim if fails { identical(self, old self) }
+  claim if succeeds {
+    not is_hold_or_turn(result) and keeps_promises(old @trips, @trips, result)
+  }
+
+  // The only trip that this ends is that of a spare that hasn't begun, and isn't the day's last.
+  claim every bus, was in old @trips {
+    @trips.has(bus) or (was.entry is not none and not was.is_last)
+  }
 
   now = checked_time(decline.time)
   stop = @checked_stop(decline.stop)
@@ -179,8 +258,9 @@ export fn Keeper.decline(edit self, decline: Decline) -> Instruction? fails Prob
     :turn(turning_bus) => @cancel_turn(turning_bus)
     :entry(seconds) => {
       @trips.swap_remove(bus)
+      replacement = @order_spare(now)
       @spares[bus] = Standby { stop, seconds }
-      @order_spare(now)
+      replacement
     }
   }
 }
@@ -239,6 +319,7 @@ export fn Keeper.offer_spare(edit self, spare: Spare) fails Problem {
 // ten seconds or so, and again at once if it returns an instruction.
 export fn Keeper.review(edit self, time: Int) -> Instruction? fails Problem {
   claim if fails { identical(self, old self) }
+  claim if succeeds { not is_hold_or_turn(result) }
 
   @order_spare(checked_time(time))
 }
@@ -281,6 +362,11 @@ fn Keeper.best_spare(self, now: Time) -> (Int, Int)? {
 // If another bus is turning back and relies on this one, it returns the order that calls that off.
 export fn Keeper.withdraw(edit self, bus: Int) -> Instruction? fails Problem {
   claim if fails { identical(self, old self) }
+  claim if succeeds {
+    not is_hold_or_turn(result) and keeps_promises(old @trips, @trips, result)
+  }
+
+  claim every other, _ in old @trips { other == bus or @trips.has(other) }
 
   if not @trips.has(bus) and not @spares.has(bus) { fail :unknown_bus }
 
@@ -293,6 +379,7 @@ export fn Keeper.withdraw(edit self, bus: Int) -> Instruction? fails Problem {
 // Names a bus that's already on the road as the day's last, as when a later trip is canceled.
 export fn Keeper.make_last(edit self, bus: Int) fails Problem {
   claim if fails { identical(self, old self) }
+  claim if succeeds { @trips[bus].is_last }
 
   edit trip = @trips.get(bus) else fail :unknown_bus
   if trip.turn is not none { fail :turning_back }

@@ -15,6 +15,10 @@ pub fn best_hold(
     0 < seconds <= rules.max_hold_per_stop and already_held + seconds <= rules.max_hold_per_trip
   }
 
+  claim if result is some(seconds) {
+    outlook.saved_by_delay(seconds) * 100 > aboard * seconds * rules.aboard_weight_percent
+  }
+
   cost_percent = aboard * rules.aboard_weight_percent
   allowed = min(rules.max_hold_per_stop, rules.max_hold_per_trip - already_held)
   seconds = min(outlook.best_delay(u32(cost_percent)), allowed)

@@ -23,7 +23,14 @@ pub fn find_follower(
   rules: Rules,
 ) -> Follower? {
   require stop < route.stops.size
-  claim if result is some(follower) { trips.has(follower.bus) }
+  claim if result is some(follower) {
+    trips.get(follower.bus) is some(trip)
+      and trip.is_coming_to(stop)
+      and trip.pickup is none
+      and has_room(trip, passengers, now, rules)
+      and follower.wait == trip.course(now).time + route.running_time(trip.next_stop, stop) - now
+      and follower.wait <= rules.close_behind
+  }
 
   var first: Follower? = none
   for bus, trip in trips {

@@ -1,0 +1,71 @@
+// The terms that the keeper's claims are stated in. They're written from the rules in NOTES.md, and
+// call none of the code that they judge.
+
+import ./instructions { Instruction, TurnBack }
+import ./reports { Arrival }
+import ./rules { Rules }
+import ./trip { Trip }
+
+// Whether what the rules rely on is still recorded, for a bus that hasn't reported in between.
+pub spec fn is_same_record(before: Trip, after: Trip) -> Bool {
+  after.held == before.held
+    and after.next_stop == before.next_stop
+    and after.seen_at == before.seen_at
+    and after.load == before.load
+    and after.entry == before.entry
+    and (after.is_last or not before.is_last)
+}
+
+// Whether a trip records an arrival and the hold that was ordered there. Since its next stop is now
+// past this one, no later report from this stop will be accepted.
+pub spec fn records_arrival(
+  before: Trip,
+  after: Trip,
+  arrival: Arrival,
+  given: Instruction?,
+) -> Bool {
+  after.held == before.held + seconds_held(given)
+    and before.next_stop <= arrival.stop < after.next_stop
+    and after.seen_at == arrival.time
+    and after.is_last == before.is_last
+    and after.entry is none
+    and match after.load {
+      some(load) => arrival.count is some(count) and load.room == count.room
+      none => arrival.count is none
+    }
+}
+
+pub spec fn seconds_held(given: Instruction?) -> Int {
+  if given is some(instruction) and instruction.order is :hold(seconds) { seconds } else { 0 }
+}
+
+pub spec fn is_hold_or_turn(given: Instruction?) -> Bool {
+  given is some(instruction) and instruction.order is :hold(_) | :turn_back(_)
+}
+
+// Whether the follower of a turn was behind the stop, free, and had just reported enough room.
+pub spec fn can_take(follower: Trip, turn: TurnBack, arrival: Arrival, rules: Rules) -> Bool {
+  arrival.count is some(count)
+    and turn.passengers == count.aboard
+    and follower.load is some(load)
+    and load.room >= count.aboard + rules.room_margin
+    and 0 <= arrival.time - follower.seen_at <= rules.max_count_age
+    and follower.next_stop <= arrival.stop
+    and follower.turn is none
+    and follower.pickup is none
+}
+
+// Whether each bus that had promised its room still has, unless that turn has just been called off.
+pub spec fn keeps_promises(
+  before: Map<Int, Trip>,
+  after: Map<Int, Trip>,
+  given: Instruction?,
+) -> Bool {
+  every bus, trip in after {
+    if before.get(bus) is some(was) and was.pickup is not none and trip.pickup != was.pickup {
+      given is some(instruction)
+        and instruction.order is :cancel_turn(turn)
+        and turn.follower == bus
+    }
+  }
+}
