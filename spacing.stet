@@ -4,6 +4,8 @@
 // A panic would take the daemon down, and the radios with it.
 must only panic explicitly
 
+part orders
+
 import ./core/forecast { Course, Departures, Gap, gaps_along }
 import ./core/guarantees {
   can_take, is_hold_or_turn, is_same_record, keeps_promises, records_arrival,
@@ -62,21 +64,6 @@ export fn Keeper.new(stops: [Stop], headway: Seconds, rules: Rules) -> Keeper fa
   claim if succeeds { result.rules == rules and result.trips.is_empty() }
 
   Keeper { rules, route: Route.new(stops), departures: Departures { headway } }
-}
-
-// Changes the planned time between departures, as when the peak begins.
-export fn Keeper.set_headway(edit self, seconds: Int) fails Problem {
-  claim if fails { identical(self, old self) }
-
-  @departures.headway = checked_duration(seconds)
-}
-
-// Changes how many people come to a stop.
-export fn Keeper.set_demand(edit self, stop: Int, riders_per_hour: Int) fails Problem {
-  claim if fails { identical(self, old self) }
-
-  demand = RidersPerHour.of(riders_per_hour) else fail :bad_demand
-  @route.set_demand(@checked_stop(stop), demand)
 }
 
 // Puts a bus on the route. Report its arrival at its first stop like any other.
@@ -179,56 +166,6 @@ export fn Keeper.arrive(edit self, arrival: Arrival) -> Instruction? fails Probl
   instruction
 }
 
-// Turns back a bus that has just arrived at `stop`, if that's allowed and worthwhile.
-fn Keeper.order_turn(edit self, bus: Int, stop: StopIndex, now: Time) -> Instruction? {
-  require @trips.has(bus) and stop < @trips[bus].next_stop
-
-  point = try @route.stops[stop].plan.turn
-  if not may_turn(@trips[bus]) { return none }
-  passengers = (try @trips[bus].load).aboard
-  follower = try find_follower(@trips, @rests, stop, passengers, now, @route, @rules)
-  if @departures.are_over and not has_fallback(@trips, follower.bus, stop, now, @rules) {
-    return none
-  }
-
-  straight_on = Course { stop, time: now }
-  turned = Course { stop: point.rejoin_at, time: now + point.seconds }
-  saves = try @projected_saving(bus, straight_on, turned, now)
-  if not is_worth_turning(saves, passengers, follower.wait, @rules) { return none }
-
-  @trips[bus].turn = Turn { stop, point, follower: follower.bus }
-  @trips[follower.bus].pickup = Pickup { stop, from_bus: bus }
-
-  Instruction {
-    bus,
-    stop,
-    order: :turn_back(TurnBack { rejoin_at: point.rejoin_at, passengers, follower: follower.bus }),
-    saves,
-    delays: passengers * follower.wait,
-  }
-}
-
-// Holds a bus that has just arrived at `stop`, if that's worthwhile.
-fn Keeper.order_hold(edit self, bus: Int, stop: StopIndex, now: Time) -> Instruction? {
-  require @trips.has(bus) and stop < @route.stops.size
-
-  if not @route.stops[stop].plan.can_hold or @trips[bus].is_awaited() { return none }
-  outlook = Outlook(@gaps(bus, @trips[bus].course(now), now))
-
-  edit trip = @trips[bus]
-  seconds = try best_hold(outlook, trip.aboard, trip.held, @rules)
-  trip.hold = seconds
-  trip.held += seconds
-
-  Instruction {
-    bus,
-    stop,
-    order: :hold(seconds),
-    saves: outlook.saved_by_delay(seconds),
-    delays: trip.aboard * seconds,
-  }
-}
-
 // Records that a driver won't follow an instruction. For a turn, this returns the order that calls
 // it off, and for a spare, the next best spare if there is one.
 export fn Keeper.decline(edit self, decline: Decline) -> Instruction? fails Problem {
@@ -265,46 +202,6 @@ export fn Keeper.decline(edit self, decline: Decline) -> Instruction? fails Prob
   }
 }
 
-// A driver's part in an instruction. A turn names the bus that turns, even for its follower.
-type Duty = hold | turn(Int) | entry(Seconds)
-
-// Returns what a driver was told to do at this stop, unless it's too late to change that.
-fn Keeper.duty_at(self, bus: Int, stop: StopIndex) -> Duty? {
-  trip = try @trips.get(bus)
-  if trip.hold is not none and trip.next_stop == stop + 1 { return :hold }
-  if trip.turn?.stop == stop { return :turn(bus) }
-
-  // A spare that has become the day's last bus has to run, unless the control room withdraws it.
-  if trip.entry is some(seconds) and trip.next_stop == stop and not trip.is_last {
-    return :entry(seconds)
-  }
-
-  if trip.pickup?.stop == stop { return :turn(try @bus_relying_on(bus)) }
-  none
-}
-
-// Returns the bus that's still turning back, and has left its passengers for this one.
-fn Keeper.bus_relying_on(self, follower: Int) -> Int? {
-  trip = try @trips.get(follower)
-  pickup = try trip.pickup
-  turn = try @trips.get(pickup.from_bus)?.turn
-  if trip.is_awaited() and turn.follower == follower and turn.stop == pickup.stop {
-    pickup.from_bus
-  } else {
-    none
-  }
-}
-
-// Calls off a bus's turn, if it has one, and frees its follower.
-fn Keeper.cancel_turn(edit self, bus: Int) -> Instruction? {
-  turn = try @trips.get(bus)?.turn
-  if @bus_relying_on(turn.follower) == bus { @trips[turn.follower].pickup = none }
-  @trips[bus].turn = none
-
-  order = Order.cancel_turn(CancelTurn { follower: turn.follower })
-  Instruction { bus, stop: turn.stop, order, saves: 0, delays: 0 }
-}
-
 // Makes a spare bus available, or changes where it stands. It's a spare until it starts a trip.
 export fn Keeper.offer_spare(edit self, spare: Spare) fails Problem {
   claim if fails { identical(self, old self) }
@@ -322,40 +219,6 @@ export fn Keeper.review(edit self, time: Int) -> Instruction? fails Problem {
   claim if succeeds { not is_hold_or_turn(result) }
 
   @order_spare(checked_time(time))
-}
-
-fn Keeper.order_spare(edit self, now: Time) -> Instruction? {
-  (bus, saves) = try @best_spare(now)
-  spare = @spares[bus]
-  @spares.swap_remove(bus)
-  @trips[bus] = Trip {
-    is_last: false,
-    next_stop: spare.stop,
-    seen_at: now,
-    aboard: 0,
-    held: 0,
-    entry: spare.seconds,
-  }
-
-  Instruction { bus, stop: spare.stop, order: :enter_service, saves, delays: 0 }
-}
-
-// Returns the spare that would save the most waiting if it were sent now, and how much.
-fn Keeper.best_spare(self, now: Time) -> (Int, Int)? {
-  claim if result is some((bus, _)) { @spares.has(bus) }
-
-  var best: (Int, Int)? = none
-  for bus, spare in @spares {
-    if @rests.covers(bus, now) { continue }
-
-    course = spare.course(now)
-    if not is_time_for_spare(@gaps(bus, course, now), @departures.headway, @rules) { continue }
-
-    saves = @projected_saving(bus, none, course, now) else continue
-    if saves > (best?.1 else Int(@rules.min_spare_saving)) { best = (bus, saves) }
-  }
-
-  best
 }
 
 // Takes a bus off the route before the end of its trip, as when it breaks down, or off standby.
@@ -387,45 +250,27 @@ export fn Keeper.make_last(edit self, bus: Int) fails Problem {
   @departures.are_over = true
 }
 
+// Changes the planned time between departures, as when the peak begins.
+export fn Keeper.set_headway(edit self, seconds: Int) fails Problem {
+  claim if fails { identical(self, old self) }
+
+  @departures.headway = checked_duration(seconds)
+}
+
+// Changes how many people come to a stop.
+export fn Keeper.set_demand(edit self, stop: Int, riders_per_hour: Int) fails Problem {
+  claim if fails { identical(self, old self) }
+
+  demand = RidersPerHour.of(riders_per_hour) else fail :bad_demand
+  @route.set_demand(@checked_stop(stop), demand)
+}
+
 // Returns the gaps that a bus is expected to have at its next stop, or none if that's the final
 // one.
 export fn Keeper.gap(self, bus: Int, time: Int) -> Gap? fails Problem {
   now = checked_time(time)
   trip = @trips.get(bus) else fail :unknown_bus
   @gaps(bus, trip.course(now), now).first()
-}
-
-// Returns the waiting that's saved if one bus changes its course, and the others keep to theirs.
-fn Keeper.projected_saving(self, bus: Int, current: Course?, proposed: Course, now: Time) -> Int? {
-  require if current is some(course) { course.stop < @route.stops.size }
-
-  projection = Projection {
-    others: @other_courses(bus, now),
-    headway: @departures.headway,
-    boarding_ms: @rules.boarding_ms,
-  }
-
-  projection.saving(@route, current, proposed)
-}
-
-// Returns the gaps that a bus would have on this course.
-fn Keeper.gaps(self, bus: Int, course: Course, now: Time) -> List<Gap> {
-  require course.stop < @route.stops.size
-
-  gaps_along(@route, course, @other_courses(bus, now))
-}
-
-// Returns the courses of every bus but this one, including the next that will set out.
-fn Keeper.other_courses(self, bus: Int, now: Time) -> List<Course> {
-  claim every course in result { course.stop < @route.stops.size }
-
-  var courses = List<Course>()
-  for other, trip in @trips {
-    if other != bus and not trip.is_lost(now, @rules) { courses.push(trip.course(now)) }
-  }
-
-  if @departures.next(now) is some(course) { courses.push(course) }
-  courses
 }
 
 fn Keeper.checked_stop(self, stop: Int) -> StopIndex fails Problem {
