@@ -12,5 +12,8 @@ compile() {
 compile api_test
 dist/api_test
 
+compile example
+test "$(dist/example)" = "Bus 2 at stop 1: hold for 60 s. This saves 119 rider-minutes, and costs 12 on board."
+
 compile simulation
 dist/simulation

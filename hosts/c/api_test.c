@@ -14,6 +14,7 @@ static spacing_Keeper plain_keeper(void) {
   for (int i = 0; i < STOP_COUNT; i++) {
     stops[i] = (spacing_Stop){.run = 100, .riders_per_hour = 360, .can_hold = true};
   }
+  stops[3].turn = (spacing_TurnPointOrNone){true, {.rejoin_at = 7, .seconds = 100}};
 
   spacing_Rules rules = spacing_Rules_usual();
   spacing_KeeperOrBadRoute made = spacing_Keeper_new((spacing_StopSlice){stops, STOP_COUNT}, 300, &rules);
@@ -74,9 +75,65 @@ static void test_hold(void) {
   spacing_drop_Keeper(&keeper);
 }
 
+static void test_turn_that_is_declined(void) {
+  spacing_Keeper keeper = plain_keeper();
+  start(&keeper, 9, 0, 400);
+  arrive(&keeper, 9, 10, 1400, (spacing_Count){0});
+  start(&keeper, 1, 3, 1990);
+  start(&keeper, 2, 3, 1990);
+  start(&keeper, 3, 2, 1950);
+  arrive(&keeper, 3, 2, 1950, (spacing_Count){.aboard = 1000, .room = 30});
+
+  spacing_InstructionOrNone given = arrive(&keeper, 2, 3, 2000, (spacing_Count){.aboard = 20});
+  EXPECT(given.is_some && given.value.order.kind == spacing_Order_turn_back && given.value.saves > 0);
+  spacing_TurnBack turn = given.value.order.turn_back;
+  EXPECT(turn.rejoin_at == 7 && turn.passengers == 20 && turn.follower == 3);
+
+  spacing_Decline decline = {.bus = 3, .stop = 3, .time = 2005};
+  spacing_InstructionOrNoneOrProblem answer = spacing_Keeper_decline(&keeper, &decline);
+  EXPECT(answer.kind == spacing_InstructionOrNoneOrProblem_ok && answer.ok.is_some);
+  EXPECT(answer.ok.value.bus == 2 && answer.ok.value.order.kind == spacing_Order_cancel_turn);
+  spacing_drop_Keeper(&keeper);
+}
+
+// The longest route, with the most riders, gaps of hours, the latest times and a thousand buses in pairs.
+static void test_largest_route(void) {
+  enum { STOPS = 1000, BUSES = 1000, SPARES = 20, DAY = 86400 };
+  const int64_t now = 1000000000000 - DAY;
+  static spacing_Stop stops[STOPS];
+  for (int i = 0; i < STOPS; i++) {
+    stops[i] = (spacing_Stop){.run = DAY / 4, .riders_per_hour = 100000, .can_hold = true};
+    if (i % 100 == 2) stops[i].turn = (spacing_TurnPointOrNone){true, {.rejoin_at = i + 2, .seconds = DAY / 4}};
+  }
+
+  spacing_Rules rules = spacing_Rules_usual();
+  rules.max_hold_per_stop = rules.max_hold_per_trip = rules.close_behind = rules.lost_after = DAY;
+  rules.boarding_ms = 0;
+  spacing_KeeperOrBadRoute made = spacing_Keeper_new((spacing_StopSlice){stops, STOPS}, 600, &rules);
+  EXPECT(made.kind == spacing_KeeperOrBadRoute_ok);
+
+  int64_t orders = 0;
+  for (int bus = 0; bus < BUSES; bus++) start(&made.ok, bus, bus / 2 * 2, now);
+  for (int bus = 0; bus < BUSES; bus++) {
+    orders += arrive(&made.ok, bus, bus / 2 * 2, now, (spacing_Count){.aboard = 900, .room = 1000}).is_some;
+  }
+  EXPECT(orders > 0);
+
+  for (int i = 0; i < SPARES; i++) {
+    spacing_Spare spare = {.bus = BUSES + i, .stop = 40 * i + 2, .seconds = DAY / 5};
+    EXPECT(spacing_Keeper_offer_spare(&made.ok, &spare).kind == spacing_NothingOrProblem_ok);
+  }
+  spacing_InstructionOrNoneOrProblem answer = spacing_Keeper_review(&made.ok, now);
+  EXPECT(answer.kind == spacing_InstructionOrNoneOrProblem_ok && answer.ok.is_some);
+  EXPECT(answer.ok.value.order.kind == spacing_Order_enter_service);
+  spacing_drop_Keeper(&made.ok);
+}
+
 int main(void) {
   test_bad_route();
   test_garbled_reports();
   test_hold();
+  test_turn_that_is_declined();
+  test_largest_route();
   puts("The C tests passed.");
 }
