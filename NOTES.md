@@ -4,13 +4,29 @@
 - **What is a trip?** One run over the route's stops. A line that goes out and back is listed as one route, so the limit per trip covers both directions, and turning back early doesn't renew it.
 - **Does a declined hold count toward the limit?** Yes, since the bus may have stood for part of it.
 - **Which bus is the day's last?** The one that the daemon names. If it breaks down, the control room has to start a replacement, since the library doesn't order one.
-- **How long are the limits, and how close is "close behind"?** The spec gives no numbers, so the caller sets them.
+- **How long are the limits, and how close is "close behind"?** The spec gives no numbers, so the caller sets them. The usual rules are in core/rules.stet.
+- **What if the follower fills up after the turn?** The passengers are already off, so nothing more is ordered, and they may have to take the bus after it. `room_margin` is there to make that rare.
 
 ## Rules that must always hold
 1. My bus is never held at one stop for longer than the limit per stop, even if the radio repeats a report.
 2. The holds on my bus's trip never add up to more than the limit per trip.
 3. I'm only put off a bus that turns back if another is close behind, and has just reported room for all of us. That room isn't promised to anyone else, and that bus isn't turned back too.
 4. The day's last bus is never turned back.
-5. I'm only delayed on board when that's expected to save other riders more than it costs us.
+5. I'm only delayed on board when that's expected to save other riders more than it costs us, by the operator's weights.
 6. A driver who declines is left alone for a while, and the plan stops counting on what was declined.
-7. A garbled or repeated report changes nothing, and never stops the control room's daemon.
+7. A repeated report, or one with an impossible number, changes nothing and never stops the daemon.
+
+## Other rules
+- A bus with nobody behind it isn't held, and no hold lasts until the next bus catches up.
+- A bus isn't held on its way to passengers who were put off for it.
+- A turn needs a count in the latest report of both buses. A hold makes do with an older count, or `assumed_aboard`.
+- A bus that should already have reached the turning point isn't a follower, since it may have gone by unheard.
+- Once the day's last bus has set out, a turn also needs a second bus still to come, so that nobody is left overnight.
+- A bus that reports from a stop that it was told to skip has declined its turn.
+- A turn can be called off until the bus reports again. That happens if either driver declines, or the follower is withdrawn.
+- A bus that has been told to turn back can't be named as the day's last, and a spare that has been named can't decline its run.
+- A spare is only sent between two other buses, once it would reach the middle of the gap or later. One that declines stays on standby. After a trip, it has to be offered again.
+- A departure that's overdue is expected after as long again, up to one headway.
+- Running times are learned from arrivals, between a third of the planned time and three times it.
+- Nothing is saved. After a restart, the daemon starts each trip again at its next stop, with `already_held` and `is_last`. Turns in progress and drivers' rests are forgotten.
+- So that nothing overflows, a route has up to 1,000 stops, a count up to 1,000 people, a stop up to 100,000 riders an hour, and a duration up to a day.
