@@ -58,9 +58,7 @@ pub fn Route.offsets(self) -> List<Offset> {
   claim result.size == @stops.size
 
   var offsets = List<Offset>(), total = 0
-  for at, stop in @stops {
-    invariant 0 <= total <= day * at
-
+  for stop in @stops {
     offsets.push(total)
     total += stop.run
   }

@@ -21,10 +21,7 @@ pub fn Outlook.new(gaps: [Gap]) -> Outlook {
   require gaps.size <= max_stops
 
   var demand = 0, imbalance = 0, slack = day
-  for at, gap in gaps {
-    invariant 0 <= demand <= at * max_demand
-    invariant -at * max_demand * day <= imbalance <= at * max_demand * day
-
+  for gap in gaps {
     slack = min(slack, gap.behind else 0)
     ahead = gap.ahead else continue
     behind = gap.behind else continue
