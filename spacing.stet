@@ -8,7 +8,7 @@ part orders
 
 import ./core/forecast { Course, Departures, Gap, gaps_along }
 import ./core/guarantees {
-  can_take, is_hold_or_turn, is_same_record, keeps_promises, records_arrival,
+  can_take, is_hold_or_turn, is_same_record, keeps_promises, records_arrival, wait_for,
 }
 import ./core/holds { best_hold }
 import ./core/instructions { CancelTurn, Instruction, Order, TurnBack }
@@ -133,7 +133,8 @@ export fn Keeper.arrive(edit self, arrival: Arrival) -> Instruction? fails Probl
       and (old @trips).get(turn.follower) is some(follower)
       and can_take(follower, turn, arrival, @rules)
       and @trips[turn.follower].pickup is not none
-      and given.delays <= turn.passengers * @rules.close_behind
+      and wait_for(follower, arrival, @route.stops) <= @rules.close_behind
+      and given.delays == turn.passengers * wait_for(follower, arrival, @route.stops)
       and given.saves > given.delays
   }
 

@@ -3,6 +3,7 @@
 
 import ./instructions { Instruction, TurnBack }
 import ./reports { Arrival }
+import ./route { StopToday }
 import ./rules { Rules }
 import ./trip { Trip }
 
@@ -53,6 +54,15 @@ pub spec fn can_take(follower: Trip, turn: TurnBack, arrival: Arrival, rules: Ru
     and follower.next_stop <= arrival.stop
     and follower.turn is none
     and follower.pickup is none
+}
+
+// How long after an arrival the follower is expected at the same stop, by these running times.
+pub spec fn wait_for(follower: Trip, arrival: Arrival, stops: [StopToday]) -> Int {
+  if not follower.next_stop <= arrival.stop <= stops.size { return 0 }
+
+  at_next_stop = follower.seen_at + (follower.hold else 0) + (follower.run else 0)
+  max(at_next_stop - arrival.time, 0)
+    + stops[follower.next_stop..arrival.stop].sum(stop => stop.run)
 }
 
 // Whether each bus that had promised its room still has, unless that turn has just been called off.

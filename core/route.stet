@@ -76,6 +76,8 @@ pub fn Route.running_time(self, from: StopIndex, to: StopIndex) -> Offset {
 // reports from the others were lost, so their times are worked out backward.
 pub fn Route.serve(edit self, first: StopIndex, last: StopIndex, time: Time) {
   require last < @stops.size
+  claim @stops.size == old @stops.size
+  claim every at in 0..@stops.size { @stops[at].run == (old @stops)[at].run }
 
   // A real report replaces even a later time, so that a wrong one doesn't last all day.
   @stops[last].served_at = time

@@ -28,7 +28,7 @@ pub data Trip {
   turn: Turn? = none,
   // The passengers that it was told to take from a bus that turned. This stays for the whole trip.
   pickup: Pickup? = none,
-} where run is none or next_stop > 0
+} where (run is none or next_stop > 0) and (entry is none or load is none)
 
 pub data Turn { stop: StopIndex, point: TurnPoint, follower: Int }
 pub data Pickup { stop: StopIndex, from_bus: Int }
