@@ -61,6 +61,85 @@ test "a garbled report is refused" {
   expect keeper.arrive(good) succeeds
 }
 
+// Repeats from an earlier trip
+
+// Reports an arrival of bus 1, which has to be accepted and mustn't call for anything.
+fn Keeper.expect_news(edit self, stop: Int, time: Int) {
+  expect @arrive(Arrival { bus: 1, stop, time }) is none
+}
+
+fn Keeper.expect_stale(edit self, stop: Int, time: Int, count: Count? = none) {
+  expect @arrive(Arrival { bus: 1, stop, time, count }) fails :stale_report
+}
+
+// Bus 1 has called at every stop, and reached the final one at 1000.
+fn after_a_trip() -> Keeper {
+  var keeper = plain_keeper()
+  keeper.start_trip(Start { bus: 1, stop: 0, time: 0 })
+  for stop in 0..=10 { keeper.expect_news(stop, stop * 100) }
+  keeper
+}
+
+test "a repeat of the final arrival doesn't end the next trip" {
+  var keeper = after_a_trip()
+  keeper.start_trip(Start { bus: 1, stop: 0, time: 1000 })
+  keeper.expect_stale(10, 1000)
+  keeper.expect_news(0, 1030)
+  keeper.expect_news(1, 1130)
+}
+
+test "a repeat with a new count doesn't end the day's last trip" {
+  var keeper = after_a_trip()
+  keeper.place(1, 0, 1000, is_last: true)
+  keeper.expect_stale(10, 1000, Count { aboard: 5, room: 50 })
+  keeper.expect_news(1, 1100)
+  keeper.expect_news(10, 2000)
+  expect keeper.arrive(Arrival { bus: 1, stop: 10, time: 2000 }) fails :unknown_bus
+}
+
+test "a repeat is stale even if its count is garbled" {
+  var keeper = after_a_trip()
+  expect keeper.report(1, 10, 1000, aboard: -1) fails :bad_count
+
+  keeper.start_trip(Start { bus: 1, stop: 0, time: 1000 })
+  keeper.expect_stale(10, 1000, Count { aboard: -1, room: 0 })
+}
+
+test "repeats are stale on a trip that was started with its timetable's time" {
+  var keeper = after_a_trip()
+  keeper.start_trip(Start { bus: 1, stop: 0, time: 900 })
+  keeper.expect_stale(9, 900)
+  keeper.expect_stale(10, 1000)
+  keeper.expect_news(0, 1000)
+}
+
+test "a repeat doesn't end the trip of a bus that went out again as a spare" {
+  var keeper = after_a_trip()
+  keeper.start_trip(Start { bus: 2, stop: 0, time: 1000 })
+  keeper.offer_spare(Spare { bus: 1, stop: 5, seconds: 100 })
+  expect keeper.review(1000)?.bus == 1
+  keeper.expect_stale(10, 1000)
+  keeper.expect_news(5, 1100)
+}
+
+test "a repeat from a trip that was withdrawn is stale" {
+  var keeper = plain_keeper()
+  keeper.place(1, 5, 500)
+  expect keeper.withdraw(1) is none
+  keeper.start_trip(Start { bus: 1, stop: 0, time: 500 })
+  keeper.expect_stale(5, 500)
+  keeper.expect_news(0, 560)
+}
+
+test "a garbled time doesn't make the next trip's reports look like repeats" {
+  var keeper = plain_keeper()
+  keeper.start_trip(Start { bus: 1, stop: 0, time: 0 })
+  keeper.expect_news(1, 900_100)
+  expect keeper.withdraw(1) is none
+  keeper.start_trip(Start { bus: 1, stop: 2, time: 200 })
+  keeper.expect_news(2, 200)
+}
+
 // Gaps
 
 test "the gaps are to the bus before, and to the next departure" {
