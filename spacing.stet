@@ -8,7 +8,7 @@ part orders
 
 import ./core/forecast { Course, Departures, Gap, gaps_along }
 import ./core/guarantees {
-  can_take, is_hold_or_turn, is_same_record, keeps_promises, records_arrival, wait_for,
+  can_take, fits_trip, is_hold_or_turn, is_same_record, keeps_promises, records_arrival, wait_for,
 }
 import ./core/holds { best_hold }
 import ./core/instructions { CancelTurn, Instruction, Order, TurnBack }
@@ -33,6 +33,9 @@ pub type Keeper {
   trips: Map<Int, Trip> = Map(),
   spares: Map<Int, Standby> = Map(),
   rests: Rests = Rests(),
+  // The bus, stop and time of each arrival that has been accepted. None can be dropped, since a
+  // trip may start at any stop and time, and then an old arrival would fit it.
+  accepted: Set<(Int, Int, Int)> = Set(),
 }
   claim every _, trip in @trips { trip.next_stop < @route.stops.size }
   claim every _, trip in @trips {
@@ -50,6 +53,8 @@ pub type Keeper {
       if (old @trips).get(bus) is some(was) { is_same_record(was, trip) }
     }
   }
+  // No arrival is forgotten, however a trip ends or begins.
+  claim every pub method except [arrive] { identical(@accepted, old @accepted) }
   // A new trip has reported no room.
   claim every pub method {
     every bus, trip in @trips { (old @trips).has(bus) or trip.load is none }
@@ -61,7 +66,9 @@ pub type Keeper {
 
 // `headway` is the planned time between departures from the first stop.
 export fn Keeper.new(stops: [Stop], headway: Seconds, rules: Rules) -> Keeper fails BadRoute {
-  claim if succeeds { result.rules == rules and result.trips.is_empty() }
+  claim if succeeds {
+    result.rules == rules and result.trips.is_empty() and result.accepted.is_empty()
+  }
 
   Keeper { rules, route: Route.new(stops), departures: Departures { headway } }
 }
@@ -72,6 +79,8 @@ export fn Keeper.start_trip(edit self, start: Start) fails Problem {
   claim if succeeds {
     not (old @trips).has(start.bus)
       and @trips.get(start.bus) is some(trip)
+      and trip.next_stop == start.stop
+      and trip.seen_at == start.time
       and trip.is_last == start.is_last
       and trip.held == start.already_held
       and trip.load is none
@@ -99,6 +108,22 @@ export fn Keeper.start_trip(edit self, start: Start) fails Problem {
 // stop ends the trip.
 export fn Keeper.arrive(edit self, arrival: Arrival) -> Instruction? fails Problem {
   claim if fails { identical(self, old self) }
+
+  spec this = (arrival.bus, arrival.stop, arrival.time)
+  spec is_repeat = (old @accepted).has(this)
+
+  // A repeat is never accepted, whichever trip it's from. Any other arrival that fits the trip is.
+  claim succeeds
+    == (not is_repeat
+      and (old @trips).get(arrival.bus) is some(trip)
+      and fits_trip(arrival, trip, old @route.stops.size))
+
+  claim if is_repeat and (old @trips).has(arrival.bus) { fails :stale_report }
+  claim if succeeds {
+    every key: (Int, Int, Int) {
+      @accepted.has(key) == (key == this or (old @accepted).has(key))
+    }
+  }
 
   // The arrival and any hold are recorded, and the other buses' records are left alone.
   claim if succeeds {
@@ -145,6 +170,7 @@ export fn Keeper.arrive(edit self, arrival: Arrival) -> Instruction? fails Probl
   before = @trips.get(bus) else fail :unknown_bus
   if not before.is_news(stop, time) { fail :stale_report }
 
+  @accepted.add((bus, stop, time))
   if before.times_the_run_to(stop) { @route.learn_run(stop - 1, time - before.seen_at) }
 
   var instruction: Instruction? = none

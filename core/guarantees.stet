@@ -17,6 +17,13 @@ pub spec fn is_same_record(before: Trip, after: Trip) -> Bool {
     and (after.is_last or not before.is_last)
 }
 
+// Whether an arrival could be the next on this trip, and all its numbers are in range.
+pub spec fn fits_trip(arrival: Arrival, trip: Trip, stop_count: Int) -> Bool {
+  trip.next_stop <= arrival.stop < stop_count
+    and trip.seen_at <= arrival.time <= 1_000_000_000_000
+    and (if arrival.count is some(count) { 0 <= count.aboard <= 1000 and 0 <= count.room <= 1000 })
+}
+
 // Whether a trip records an arrival and the hold that was ordered there. Since its next stop is now
 // past this one, no later report from this stop will be accepted.
 pub spec fn records_arrival(
