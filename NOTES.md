@@ -14,7 +14,8 @@
 4. The day's last bus is never turned back.
 5. I'm only delayed on board when that's expected to save other riders more than it costs us, by the operator's weights.
 6. A driver who declines is left alone for a while, and the plan stops counting on what was declined.
-7. A repeated report, or one with an impossible number, changes nothing and never stops the daemon.
+7. A repeated report, or one with an impossible number, changes nothing and never stops the daemon. A repeated arrival changes nothing even after my bus has begun another trip.
+8. A bus that goes straight out again has its true reports accepted, even in the second that its previous trip ended.
 
 ## Other rules
 - A bus with nobody behind it isn't held, and no hold lasts until the next bus catches up.
@@ -28,5 +29,6 @@
 - A spare is only sent between two other buses, once it would reach the middle of the gap or later. One that declines stays on standby. After a trip, it has to be offered again.
 - A departure that's overdue is expected after as long again, up to one headway.
 - Running times are learned from arrivals, between a third of the planned time and three times it.
-- Nothing is saved. After a restart, the daemon starts each trip again at its next stop, with `already_held` and `is_last`. Turns in progress and drivers' rests are forgotten.
+- A repeat with an impossible count is a stale report while its bus is on a trip, and otherwise a bad count.
+- Nothing is saved. After a restart, the daemon starts each trip again at its next stop, with `already_held` and `is_last`. Turns in progress, drivers' rests and past arrivals are forgotten.
 - So that nothing overflows, a route has up to 1,000 stops, a count up to 1,000 people, a stop up to 100,000 riders an hour, and a duration up to a day.

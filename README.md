@@ -34,6 +34,8 @@ Radio `turn_back` and `cancel_turn` to the follower's driver too. A follower tha
 
 A repeated report, or a number that's out of range, is refused with a `spacing_Problem`. The exception is `new`: a setting outside its range in the header aborts the program, unless the call is inside `spacing_TRY`.
 
+An arrival is a repeat if this keeper has already accepted one with the same bus, stop and time, on any trip and whatever its count. It's refused as `stale_report`, or as `unknown_bus` if the bus isn't on a trip. **The daemon has to pass the time at which the bus arrived, the same in each repeat,** since a repeat that carries a new time can't always be told from news. Nor can a late report from an earlier trip that this keeper never accepted. The keeper remembers every arrival until it's freed.
+
 ## What it does for riders
 [hosts/c/simulation.c](hosts/c/simulation.c) runs a line of 61 stops, with a bus every ten minutes, traffic jams and a lossy radio.
 
@@ -59,11 +61,13 @@ These hold for any order of calls, and are about what the daemon reported and th
 - A bus is only turned back if another has yet to report from that stop, and its latest report is recent and has room for all the passengers. That follower is expected within `close_behind`, by the library's own estimate. Unless the turn is called off, it's neither turned back nor promised to another bus on that trip.
 - The bus that's named as the day's last is never turned back. Its trip only ends at the final stop, or when the daemon withdraws it.
 - A hold or a turn names a saving that's larger than the delay on board, which for a hold is first weighted by `aboard_weight_percent`.
+- A repeated arrival is always refused, and as stale while its bus is on a trip, however the earlier trip ended and the new one began.
+- Any other arrival of a bus on a trip is accepted if its numbers are in range, it's from the trip's next stop or a later one, and it's no earlier than that trip's latest arrival. A trip that the daemon starts counts from the stop and time that it gives, even in the second that the previous trip ended.
 - A refused call changes nothing, and no report can cause an overflow or a bad index.
 
 ## What's only tested
 - That the estimates of gaps, arrivals and savings are right, and that an instruction is given when one would help. The proofs would allow a library that never gave any.
-- When spares are sent, how declines are handled, and the further conditions on turns in NOTES.md.
+- When spares are sent, where and when their trips begin, how declines are handled, and the further conditions on turns in NOTES.md.
 - The C callers, and a route of 1,000 stops with 1,000 buses.
 
 `test/hosts.sh` builds the library and runs the C programs.

@@ -163,10 +163,13 @@ export fn Keeper.arrive(edit self, arrival: Arrival) -> Instruction? fails Probl
       and given.saves > given.delays
   }
 
+  // This comes first, since a repeat is stale even if its count is garbled.
+  bus = arrival.bus
+  if @trips.has(bus) and @accepted.has((bus, arrival.stop, arrival.time)) { fail :stale_report }
+
   time = checked_time(arrival.time)
   stop = @checked_stop(arrival.stop)
   load = checked_load(arrival.count)
-  bus = arrival.bus
   before = @trips.get(bus) else fail :unknown_bus
   if not before.is_news(stop, time) { fail :stale_report }
 

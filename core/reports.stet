@@ -19,6 +19,7 @@ pub data Start {
 pub data Arrival {
   bus: Int,
   stop: Int,
+  // When the bus arrived, and not when the report came. It has to be the same in each repeat.
   time: Int,
   // Leave this out if the bus didn't send one.
   count: Count? = none,
@@ -56,7 +57,7 @@ pub type Problem =
   | unknown_bus
   // The bus is still on a trip. If its final arrival was lost, withdraw it first.
   | already_running
-  // The report repeats an earlier one, or a newer one has overtaken it.
+  // The report repeats one from this trip or an earlier trip, or a newer one has overtaken it.
   | stale_report
   // The bus has no instruction for that stop, or it's too late to undo it.
   | nothing_to_decline

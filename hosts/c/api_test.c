@@ -62,6 +62,17 @@ static void test_garbled_reports(void) {
   spacing_drop_Keeper(&keeper);
 }
 
+static void test_repeat_from_the_previous_trip(void) {
+  spacing_Keeper keeper = plain_keeper();
+  start(&keeper, 1, 0, 0);
+  arrive(&keeper, 1, 10, 1000, (spacing_Count){0});
+  start(&keeper, 1, 0, 1000);
+
+  EXPECT(is_refused(&keeper, (spacing_Arrival){.bus = 1, .stop = 10, .time = 1000}, spacing_Problem_stale_report));
+  EXPECT(!arrive(&keeper, 1, 0, 1000, (spacing_Count){0}).is_some);
+  spacing_drop_Keeper(&keeper);
+}
+
 static void test_hold(void) {
   spacing_Keeper keeper = plain_keeper();
   start(&keeper, 1, 5, 1000);
@@ -132,6 +143,7 @@ static void test_largest_route(void) {
 int main(void) {
   test_bad_route();
   test_garbled_reports();
+  test_repeat_from_the_previous_trip();
   test_hold();
   test_turn_that_is_declined();
   test_largest_route();
