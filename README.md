@@ -62,7 +62,7 @@ These hold for any order of calls, and are about what the daemon reported and th
 - The bus that's named as the day's last is never turned back. Its trip only ends at the final stop, or when the daemon withdraws it.
 - A hold or a turn names a saving that's larger than the delay on board, which for a hold is first weighted by `aboard_weight_percent`.
 - A repeated arrival is always refused, and as stale while its bus is on a trip, however the earlier trip ended and the new one began.
-- Any other arrival of a bus on a trip is accepted if its numbers are in range, it's from the trip's next stop or a later one, and it's no earlier than that trip's latest arrival. A trip that the daemon starts counts from the stop and time that it gives, even in the second that the previous trip ended.
+- Any other arrival of a bus on a trip is accepted if its numbers are in range, and it's further along than that trip's latest arrival and no earlier. The first after `start_trip` may be from the start's own stop and time, even in the second that the previous trip ended.
 - A refused call changes nothing, and no report can cause an overflow or a bad index.
 
 ## What's only tested

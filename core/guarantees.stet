@@ -33,7 +33,8 @@ pub spec fn records_arrival(
   given: Instruction?,
 ) -> Bool {
   after.held == before.held + seconds_held(given)
-    and before.next_stop <= arrival.stop < after.next_stop
+    and before.next_stop <= arrival.stop
+    and after.next_stop == arrival.stop + 1
     and after.seen_at == arrival.time
     and after.is_last == before.is_last
     and after.entry is none
