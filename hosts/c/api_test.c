@@ -140,6 +140,29 @@ static void test_largest_route(void) {
   spacing_drop_Keeper(&made.ok);
 }
 
+// A thousand buses call at a thousand stops and go out again, and then every arrival is repeated.
+static void test_a_million_repeats(void) {
+  enum { STOPS = 1000, BUSES = 1000 };
+  static spacing_Stop stops[STOPS];
+  spacing_Rules rules = spacing_Rules_usual();
+  spacing_KeeperOrBadRoute made = spacing_Keeper_new((spacing_StopSlice){stops, STOPS}, 300, &rules);
+  EXPECT(made.kind == spacing_KeeperOrBadRoute_ok);
+
+  for (int bus = 0; bus < BUSES; bus++) {
+    start(&made.ok, bus, 0, 0);
+    for (int stop = 0; stop < STOPS; stop++) arrive(&made.ok, bus, stop, bus + stop, (spacing_Count){0});
+    start(&made.ok, bus, 0, 0);
+  }
+
+  for (int bus = 0; bus < BUSES; bus++) {
+    for (int stop = 0; stop < STOPS; stop++) {
+      spacing_Arrival repeat = {.bus = bus, .stop = stop, .time = bus + stop};
+      EXPECT(is_refused(&made.ok, repeat, spacing_Problem_stale_report));
+    }
+  }
+  spacing_drop_Keeper(&made.ok);
+}
+
 int main(void) {
   test_bad_route();
   test_garbled_reports();
@@ -147,5 +170,6 @@ int main(void) {
   test_hold();
   test_turn_that_is_declined();
   test_largest_route();
+  test_a_million_repeats();
   puts("The C tests passed.");
 }
