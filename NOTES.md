@@ -1,11 +1,7 @@
 # Notes
 
 ## Open questions
-- **What is a trip?** One run over the route's stops. A line that goes out and back is listed as one route, so the limit per trip covers both directions, and turning back early doesn't renew it.
-- **Does a declined hold count toward the limit?** Yes, since the bus may have stood for part of it.
-- **Which bus is the day's last?** The one that the daemon names. If it breaks down, the control room has to start a replacement, since the library doesn't order one.
-- **How long are the limits, and how close is "close behind"?** The spec gives no numbers, so the caller sets them. The usual rules are in core/rules.stet.
-- **What if the follower fills up after the turn?** The passengers are already off, so nothing more is ordered, and they may have to take the bus after it. `room_margin` is there to make that rare.
+- **Should a repeated decline be refused too?** Only arrivals are remembered. A decline applies to whatever instruction its bus now has for that stop, whatever its time. So if one is repeated after the driver's rest, it can take back a newer instruction, and end the trip of a spare that was sent again. For now, the daemon has to pass each decline only once.
 
 ## Rules that must always hold
 1. My bus is never held at one stop for longer than the limit per stop, even if the radio repeats a report.
@@ -18,6 +14,11 @@
 8. A bus that goes straight out again has its true reports accepted, even in the second that its previous trip ended.
 
 ## Other rules
+- A trip is one run over the listed stops. On a line that goes out and back, the limit per trip covers both directions, and turning back early doesn't renew it.
+- A declined hold counts toward the limit, since the bus may have stood for part of it.
+- The daemon names the day's last bus, and starts a replacement if it breaks down. The library doesn't order one.
+- The caller sets the limits, and how close "close behind" is. The usual rules are in core/rules.stet.
+- Nothing more is ordered if a follower fills up after the turn, so the passengers may have to take the bus after it. `room_margin` is there to make that rare.
 - A bus with nobody behind it isn't held, and no hold lasts until the next bus catches up.
 - A bus isn't held on its way to passengers who were put off for it.
 - A turn needs a count in the latest report of both buses. A hold makes do with an older count, or `assumed_aboard`.

@@ -30,9 +30,9 @@ Make one keeper for each route and each day of service, and use it from one thre
 | The timetable or the crowds change | `set_headway`, `set_demand` | |
 | A screen shows a bus's gaps | `gap` | |
 
-Radio `turn_back` and `cancel_turn` to the follower's driver too. A follower that has already passed the stop, or has filled up, should decline. Only the keeper needs freeing, with `spacing_drop_Keeper`.
+Radio `turn_back` and `cancel_turn` to the follower's driver too. A follower that has already passed the stop, or has filled up, should decline. Pass each decline only once, since a late repeat can take back a newer instruction for the same stop. Only the keeper needs freeing, with `spacing_drop_Keeper`.
 
-A repeated report, or a number that's out of range, is refused with a `spacing_Problem`. The exception is `new`: a setting outside its range in the header aborts the program, unless the call is inside `spacing_TRY`.
+A repeated arrival, or a number that's out of range, is refused with a `spacing_Problem`. The exception is `new`: a setting outside its range in the header aborts the program, unless the call is inside `spacing_TRY`.
 
 An arrival is a repeat if this keeper has already accepted one with the same bus, stop and time, on any trip and whatever its count. It's refused as `stale_report`, or as `unknown_bus` if the bus isn't on a trip. **The daemon has to pass the time at which the bus arrived, the same in each repeat,** since a repeat that carries a new time can't always be told from news. Nor can a late report from an earlier trip that this keeper never accepted. The keeper remembers every arrival until it's freed, which takes about 40 MB for a million.
 
