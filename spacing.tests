@@ -289,6 +289,13 @@ test "holds from before a restart count toward the trip's limit" {
   expect seconds_held(keeper.report(2, 4, 1000)) == seconds
 }
 
+test "the time that a bus was held isn't learned as running time" {
+  var keeper = catching_up(Rules {})
+  expect seconds_held(keeper.report(2, 4, 1000)) == 90
+  _ = keeper.report(2, 5, 1190)
+  expect keeper.route.stops[4].run == 100
+}
+
 test "a bus isn't held where it would block the road" {
   var stops = plain_stops()
   stops[4].can_hold = false
@@ -438,6 +445,15 @@ test "at the end of the day, passengers aren't left to depend on one bus" {
   if has_third_bus { keeper.start_trip(Start { bus: 4, stop: 0, time: 2000 }) }
   keeper.make_last(if has_third_bus { 4 } else { 3 })
   expect (follower_of(keeper.report(2, 3, 2000, aboard: 20)) == 3) == has_third_bus
+}
+
+test "a lost bus isn't the second bus still to come" {
+  // Bus 4 has been silent since it set out, and is lost after 600 seconds.
+  (time, is_turned) = each((1400, true), (1399, false))
+  var keeper = bunched()
+  keeper.follow(3, room: 80)
+  keeper.start_trip(Start { bus: 4, stop: 0, time, is_last: true })
+  expect (follower_of(keeper.report(2, 3, 2000, aboard: 20)) == 3) == is_turned
 }
 
 // Spares
@@ -601,6 +617,21 @@ test "when a spare declines, the next best is sent, and the first stays on stand
 test "a turn is called off if its follower breaks down" {
   var keeper = turning()
   expect keeper.withdraw(3) == turn_is_off
+}
+
+test "a follower that has reached the passengers no longer calls off the turn" {
+  var keeper = turning()
+  expect keeper.report(3, each(3, 4), 2050, aboard: 1000) is none
+  expect keeper.decline(Decline { bus: 3, stop: 3, time: 2060 }) fails :nothing_to_decline
+  expect keeper.withdraw(3) is none
+  expect keeper.trips[2].turn is not none
+}
+
+test "a follower that has reached the passengers keeps them, even if the turn is then declined" {
+  var keeper = turning()
+  expect keeper.report(3, 3, 2050, aboard: 1000) is none
+  expect keeper.decline(Decline { bus: 2, stop: 3, time: 2060 }) == turn_is_off
+  expect not may_turn(keeper.trips[3])
 }
 
 test "the follower still takes the passengers of a turning bus that breaks down" {
