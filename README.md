@@ -56,7 +56,7 @@ All three, 25% declined   411    11        56         370      555    301    1.9
 A long gap is twenty minutes or more at a stop, and a bunch is under one. "Promised" is the sum of the savings that the instructions named. A hold's is cautious, since it leaves out that the bunch would have got worse. The estimates haven't been tried on a real line.
 
 ## What's proved
-These hold for any order of calls, and are about what the daemon reported and the library ordered.
+These hold for any order of calls, and are about what the daemon reported and the library ordered. The header from `stet release` lists each claim behind them as proved. One from `stet build` lists them all as not proved, since that command tries no proofs.
 - A bus gets at most one hold at a stop, within the limit per stop. The holds of a trip, declined or not, stay within the limit per trip.
 - A bus is only turned back if another has yet to report from that stop, and its latest report is recent and has room for all the passengers. That follower is expected within `close_behind`, by the library's own estimate. Unless the turn is called off, it's neither turned back nor promised to another bus on that trip.
 - The bus that's named as the day's last is never turned back. Its trip only ends at the final stop, or when the daemon withdraws it.
@@ -70,4 +70,4 @@ These hold for any order of calls, and are about what the daemon reported and th
 - When spares are sent, where and when their trips begin, how declines are handled, and the further conditions on turns in NOTES.md.
 - The C callers, and a route of 1,000 stops with 1,000 buses.
 
-`test/hosts.sh` builds the library and runs the C programs.
+`test/hosts.sh` builds the library and runs the C programs. `test/header.sh` checks that a release's header has no unproved claim, and that each call that changes the keeper is proved to keep the records that the others rely on.

@@ -4,11 +4,12 @@
 // A panic would take the daemon down, and the radios with it.
 must only panic explicitly
 
-part orders
+part orders, records
 
 import ./core/forecast { Course, Departures, Gap, gaps_along }
 import ./core/guarantees {
-  can_take, fits_trip, is_hold_or_turn, is_same_record, keeps_promises, records_arrival, wait_for,
+  can_take, fits_trip, is_hold_or_turn, is_same_record, keeps_promises, keeps_trips,
+  records_arrival, wait_for,
 }
 import ./core/holds { best_hold }
 import ./core/instructions { CancelTurn, Instruction, Order, TurnBack }
@@ -42,26 +43,9 @@ pub type Keeper {
     if trip.turn is some(turn) { turn.point.rejoin_at < @route.stops.size }
   }
   claim every bus, spare in @spares { spare.stop < @route.stops.size and not @trips.has(bus) }
-  claim every method { @rules == old @rules }
   // The day's last bus is never turning back, and nor is one that has taken another's passengers.
   claim every _, trip in @trips {
     trip.turn is none or (not trip.is_last and trip.pickup is none)
-  }
-  // Only a bus's own arrival changes its total of holds, its position or its reported room.
-  claim every pub method except [arrive] {
-    every bus, trip in @trips {
-      if (old @trips).get(bus) is some(was) { is_same_record(was, trip) }
-    }
-  }
-  // No arrival is forgotten, however a trip ends or begins.
-  claim every pub method except [arrive] { identical(@accepted, old @accepted) }
-  // A new trip has reported no room.
-  claim every pub method {
-    every bus, trip in @trips { (old @trips).has(bus) or trip.load is none }
-  }
-  // These are the only ways that a trip ends, or that a promise of room is released.
-  claim every pub method except [arrive, decline, withdraw] {
-    (every bus, _ in old @trips { @trips.has(bus) }) and keeps_promises(old @trips, @trips, none)
   }
 
 // `headway` is the planned time between departures from the first stop.
@@ -76,6 +60,7 @@ export fn Keeper.new(stops: [Stop], headway: Seconds, rules: Rules) -> Keeper fa
 // Puts a bus on the route. Report its arrival at its first stop like any other.
 export fn Keeper.start_trip(edit self, start: Start) fails Problem {
   claim if fails { identical(self, old self) }
+  claim keeps_records(old self, self, none)
   claim if succeeds {
     not (old @trips).has(start.bus)
       and @trips.get(start.bus) is some(trip)
@@ -108,6 +93,7 @@ export fn Keeper.start_trip(edit self, start: Start) fails Problem {
 // stop ends the trip.
 export fn Keeper.arrive(edit self, arrival: Arrival) -> Instruction? fails Problem {
   claim if fails { identical(self, old self) }
+  claim if succeeds { keeps_records_except(old self, self, result, arrival.bus) }
 
   spec this = (arrival.bus, arrival.stop, arrival.time)
   spec is_repeat = (old @accepted).has(this)
@@ -125,7 +111,7 @@ export fn Keeper.arrive(edit self, arrival: Arrival) -> Instruction? fails Probl
     }
   }
 
-  // The arrival and any hold are recorded, and the other buses' records are left alone.
+  // The arrival and any hold are recorded.
   claim if succeeds {
     (old @trips).get(arrival.bus) is some(was) and match @trips.get(arrival.bus) {
       some(trip) => records_arrival(was, trip, arrival, result)
@@ -133,11 +119,6 @@ export fn Keeper.arrive(edit self, arrival: Arrival) -> Instruction? fails Probl
     }
   }
 
-  claim every bus, was in old @trips {
-    bus == arrival.bus or (@trips.get(bus) is some(trip) and is_same_record(was, trip))
-  }
-
-  claim if succeeds { keeps_promises(old @trips, @trips, result) }
   claim if succeeds and result is some(given) { given.bus == arrival.bus }
 
   // A hold is within both limits, and saves more than the delay that it causes.
@@ -200,13 +181,18 @@ export fn Keeper.arrive(edit self, arrival: Arrival) -> Instruction? fails Probl
 // it off, and for a spare, the next best spare if there is one.
 export fn Keeper.decline(edit self, decline: Decline) -> Instruction? fails Problem {
   claim if fails { identical(self, old self) }
-  claim if succeeds {
-    not is_hold_or_turn(result) and keeps_promises(old @trips, @trips, result)
-  }
+  claim if succeeds { keeps_records_except(old self, self, result, decline.bus) }
+  claim identical(@accepted, old @accepted)
+  claim if succeeds { not is_hold_or_turn(result) }
+
+  claim if succeeds { (old @trips).has(decline.bus) }
 
   // The only trip that this ends is that of a spare that hasn't begun, and isn't the day's last.
   claim every bus, was in old @trips {
-    @trips.has(bus) or (was.entry is not none and not was.is_last)
+    match @trips.get(bus) {
+      some(trip) => is_same_record(was, trip)
+      none => was.entry is not none and not was.is_last
+    }
   }
 
   now = checked_time(decline.time)
@@ -235,6 +221,7 @@ export fn Keeper.decline(edit self, decline: Decline) -> Instruction? fails Prob
 // Makes a spare bus available, or changes where it stands. It's a spare until it starts a trip.
 export fn Keeper.offer_spare(edit self, spare: Spare) fails Problem {
   claim if fails { identical(self, old self) }
+  claim keeps_records(old self, self, none)
 
   stop = @checked_stop(spare.stop)
   seconds = checked_duration(spare.seconds)
@@ -246,6 +233,7 @@ export fn Keeper.offer_spare(edit self, spare: Spare) fails Problem {
 // ten seconds or so, and again at once if it returns an instruction.
 export fn Keeper.review(edit self, time: Int) -> Instruction? fails Problem {
   claim if fails { identical(self, old self) }
+  claim if succeeds { keeps_records(old self, self, result) }
   claim if succeeds { not is_hold_or_turn(result) }
 
   @order_spare(checked_time(time))
@@ -255,11 +243,10 @@ export fn Keeper.review(edit self, time: Int) -> Instruction? fails Problem {
 // If another bus is turning back and relies on this one, it returns the order that calls that off.
 export fn Keeper.withdraw(edit self, bus: Int) -> Instruction? fails Problem {
   claim if fails { identical(self, old self) }
-  claim if succeeds {
-    not is_hold_or_turn(result) and keeps_promises(old @trips, @trips, result)
-  }
-
-  claim every other, _ in old @trips { other == bus or @trips.has(other) }
+  claim if succeeds { keeps_records_except(old self, self, result, bus) }
+  claim identical(@accepted, old @accepted)
+  claim if succeeds { not is_hold_or_turn(result) }
+  claim not @trips.has(bus) and not @spares.has(bus)
 
   if not @trips.has(bus) and not @spares.has(bus) { fail :unknown_bus }
 
@@ -272,6 +259,7 @@ export fn Keeper.withdraw(edit self, bus: Int) -> Instruction? fails Problem {
 // Names a bus that's already on the road as the day's last, as when a later trip is canceled.
 export fn Keeper.make_last(edit self, bus: Int) fails Problem {
   claim if fails { identical(self, old self) }
+  claim keeps_records(old self, self, none)
   claim if succeeds { @trips[bus].is_last }
 
   edit trip = @trips.get(bus) else fail :unknown_bus
@@ -283,6 +271,7 @@ export fn Keeper.make_last(edit self, bus: Int) fails Problem {
 // Changes the planned time between departures, as when the peak begins.
 export fn Keeper.set_headway(edit self, seconds: Int) fails Problem {
   claim if fails { identical(self, old self) }
+  claim keeps_records(old self, self, none)
 
   @departures.headway = checked_duration(seconds)
 }
@@ -290,6 +279,7 @@ export fn Keeper.set_headway(edit self, seconds: Int) fails Problem {
 // Changes how many people come to a stop.
 export fn Keeper.set_demand(edit self, stop: Int, riders_per_hour: Int) fails Problem {
   claim if fails { identical(self, old self) }
+  claim keeps_records(old self, self, none)
 
   demand = RidersPerHour.of(riders_per_hour) else fail :bad_demand
   @route.set_demand(@checked_stop(stop), demand)

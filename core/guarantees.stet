@@ -17,6 +17,13 @@ pub spec fn is_same_record(before: Trip, after: Trip) -> Bool {
     and (after.is_last or not before.is_last)
 }
 
+// Whether each trip but one bus's goes on with the same record, and no new one has reported room.
+pub spec fn keeps_trips(before: Map<Int, Trip>, after: Map<Int, Trip>, apart_from: Int?) -> Bool {
+  (every bus, was in before {
+    apart_from == bus or (after.get(bus) is some(trip) and is_same_record(was, trip))
+  }) and every bus, trip in after { before.has(bus) or trip.load is none }
+}
+
 // Whether an arrival could be the next on this trip, and all its numbers are in range.
 pub spec fn fits_trip(arrival: Arrival, trip: Trip, stop_count: Int) -> Bool {
   trip.next_stop <= arrival.stop < stop_count

@@ -1,0 +1,26 @@
+// What no call may disturb. Each export that edits the keeper claims this, and it's what carries
+// the rules through any order of calls. It isn't a `claim every method`, since the C header lists
+// those as not proved even when they are. test/header.sh checks that no export leaves it out.
+
+part of spacing
+
+// Whether a call that returned `given` has kept the rules, the promises of room, and each bus's
+// trip and past arrivals.
+spec fn keeps_records(before: Keeper, after: Keeper, given: Instruction?) -> Bool {
+  keeps_records_except(before, after, given, none)
+}
+
+// The same for a call that changes one bus's records. Its other claims say how.
+spec fn keeps_records_except(
+  before: Keeper,
+  after: Keeper,
+  given: Instruction?,
+  apart_from: Int?,
+) -> Bool {
+  after.rules == before.rules
+    and (every key: (Int, Int, Int) {
+      apart_from == key.0 or after.accepted.has(key) == before.accepted.has(key)
+    })
+    and keeps_trips(before.trips, after.trips, apart_from)
+    and keeps_promises(before.trips, after.trips, given)
+}
