@@ -5,6 +5,7 @@ part of spacing
 // Holds a bus that has just arrived at `stop`, if that's worthwhile.
 fn Keeper.order_hold(edit self, bus: Int, stop: StopIndex, now: Time) -> Instruction? {
   require @trips.has(bus) and stop < @route.stops.size
+  claim keeps_records_except(old self, self, none, bus)
 
   if not @route.stops[stop].plan.can_hold or @trips[bus].is_awaited() { return none }
   outlook = Outlook(@gaps(bus, @trips[bus].course(now), now))
@@ -26,6 +27,8 @@ fn Keeper.order_hold(edit self, bus: Int, stop: StopIndex, now: Time) -> Instruc
 // Turns back a bus that has just arrived at `stop`, if that's allowed and worthwhile.
 fn Keeper.order_turn(edit self, bus: Int, stop: StopIndex, now: Time) -> Instruction? {
   require @trips.has(bus) and stop < @trips[bus].next_stop
+  claim keeps_records_except(old self, self, none, bus)
+  claim if @rests.end(bus) <= now { respects_rests(result, @rests, now) }
 
   point = try @route.stops[stop].plan.turn
   if not may_turn(@trips[bus]) { return none }
@@ -71,7 +74,7 @@ fn Keeper.order_spare(edit self, now: Time) -> Instruction? {
 
 // Returns the spare that would save the most waiting if it were sent now, and how much.
 fn Keeper.best_spare(self, now: Time) -> (Int, Int)? {
-  claim if result is some((bus, _)) { @spares.has(bus) }
+  claim if result is some((bus, _)) { @spares.has(bus) and @rests.end(bus) <= now }
 
   var best: (Int, Int)? = none
   for bus, spare in @spares {
@@ -119,6 +122,8 @@ fn Keeper.bus_relying_on(self, follower: Int) -> Int? {
 
 // Calls off a bus's turn, if it has one, and frees its follower.
 fn Keeper.cancel_turn(edit self, bus: Int) -> Instruction? {
+  claim keeps_records(old self, self, result)
+
   turn = try @trips.get(bus)?.turn
   if @bus_relying_on(turn.follower) == bus { @trips[turn.follower].pickup = none }
   @trips[bus].turn = none

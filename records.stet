@@ -5,7 +5,7 @@
 part of spacing
 
 // Whether a call that returned `given` has kept the rules, the promises of room, and each bus's
-// trip and past arrivals.
+// trip, rest and past arrivals.
 spec fn keeps_records(before: Keeper, after: Keeper, given: Instruction?) -> Bool {
   keeps_records_except(before, after, given, none)
 }
@@ -20,6 +20,9 @@ spec fn keeps_records_except(
   after.rules == before.rules
     and (every key: (Int, Int, Int) {
       apart_from == key.0 or after.accepted.has(key) == before.accepted.has(key)
+    })
+    and (every bus: Int {
+      apart_from == bus or after.rests.end(bus) == before.rests.end(bus)
     })
     and keeps_trips(before.trips, after.trips, apart_from)
     and keeps_promises(before.trips, after.trips, given)

@@ -8,8 +8,8 @@ part orders, records
 
 import ./core/forecast { Course, Departures, Gap, gaps_along }
 import ./core/guarantees {
-  can_take, fits_trip, is_hold_or_turn, is_same_record, keeps_promises, keeps_trips,
-  records_arrival, wait_for,
+  begins_rest, can_take, fits_trip, is_hold_or_turn, is_same_record, keeps_promises, keeps_trips,
+  records_arrival, respects_rests, skips_turn, wait_for,
 }
 import ./core/holds { best_hold }
 import ./core/instructions { CancelTurn, Instruction, Order, TurnBack }
@@ -121,6 +121,17 @@ export fn Keeper.arrive(edit self, arrival: Arrival) -> Instruction? fails Probl
 
   claim if succeeds and result is some(given) { given.bus == arrival.bus }
 
+  // A driver who skips a turn has declined it. Nobody is asked for anything during a rest.
+  claim if succeeds {
+    if skips_turn((old @trips)[arrival.bus], arrival) {
+      begins_rest(old @rests, @rests, arrival.bus, arrival.time, @rules)
+    } else {
+      identical(@rests, old @rests)
+    }
+  }
+
+  claim if succeeds { respects_rests(result, @rests, arrival.time) }
+
   // A hold is within both limits, and saves more than the delay that it causes.
   claim if succeeds and result is some(given) and given.order is :hold(seconds) {
     given.stop == arrival.stop
@@ -187,6 +198,12 @@ export fn Keeper.decline(edit self, decline: Decline) -> Instruction? fails Prob
 
   claim if succeeds { (old @trips).has(decline.bus) }
 
+  // The driver's rest begins, and the spare that's sent instead isn't resting.
+  claim if succeeds {
+    begins_rest(old @rests, @rests, decline.bus, decline.time, @rules)
+      and respects_rests(result, @rests, decline.time)
+  }
+
   // The only trip that this ends is that of a spare that hasn't begun, and isn't the day's last.
   claim every bus, was in old @trips {
     match @trips.get(bus) {
@@ -235,6 +252,7 @@ export fn Keeper.review(edit self, time: Int) -> Instruction? fails Problem {
   claim if fails { identical(self, old self) }
   claim if succeeds { keeps_records(old self, self, result) }
   claim if succeeds { not is_hold_or_turn(result) }
+  claim if succeeds { respects_rests(result, @rests, time) }
 
   @order_spare(checked_time(time))
 }
@@ -244,7 +262,7 @@ export fn Keeper.review(edit self, time: Int) -> Instruction? fails Problem {
 export fn Keeper.withdraw(edit self, bus: Int) -> Instruction? fails Problem {
   claim if fails { identical(self, old self) }
   claim if succeeds { keeps_records_except(old self, self, result, bus) }
-  claim identical(@accepted, old @accepted)
+  claim identical(@accepted, old @accepted) and identical(@rests, old @rests)
   claim if succeeds { not is_hold_or_turn(result) }
   claim not @trips.has(bus) and not @spares.has(bus)
 

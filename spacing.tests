@@ -591,6 +591,17 @@ test "a follower who declined isn't asked again" {
   expect follower_of(keeper.report(4, 3, 2010)) is none
 }
 
+test "a decline that comes out of order doesn't cut a rest short" {
+  var keeper = bunched()
+  keeper.start_trip(Start { bus: 3, stop: 2, time: 1950 })
+  expect seconds_held(keeper.report(3, 2, 1950, room: 80)) == 90
+  expect follower_of(keeper.report(2, 3, 2000, aboard: 20)) == 3
+
+  expect keeper.decline(Decline { bus: 3, stop: 3, time: 2010 }) == turn_is_off
+  expect keeper.decline(Decline { bus: 3, stop: 2, time: 1955 }) is none
+  expect keeper.rests.covers(3, 2609) and not keeper.rests.covers(3, 2610)
+}
+
 test "a driver who carries on without a word has declined the turn" {
   var keeper = turning()
   expect keeper.report(2, 4, 2100) == turn_is_off

@@ -3,6 +3,7 @@
 
 import ./instructions { Instruction, TurnBack }
 import ./reports { Arrival }
+import ./rests { Rests }
 import ./route { StopToday }
 import ./rules { Rules }
 import ./trip { Trip }
@@ -92,5 +93,25 @@ pub spec fn keeps_promises(
         and instruction.order is :cancel_turn(turn)
         and turn.follower == bus
     }
+  }
+}
+
+// Whether a bus that was told to turn back has reported from a stop that it should have left out.
+pub spec fn skips_turn(trip: Trip, arrival: Arrival) -> Bool {
+  trip.turn is some(turn) and arrival.stop < turn.point.rejoin_at
+}
+
+// Whether a driver who declined at `time` has a full rest from then, and has lost none of another.
+pub spec fn begins_rest(before: Rests, after: Rests, bus: Int, time: Int, rules: Rules) -> Bool {
+  after.end(bus) == max(before.end(bus), time + rules.rest_after_decline)
+}
+
+// Whether an instruction asks nothing of a driver who's resting.
+pub spec fn respects_rests(given: Instruction?, rests: Rests, time: Int) -> Bool {
+  instruction = given else return true
+  match instruction.order {
+    :hold(_) | :enter_service => rests.end(instruction.bus) <= time
+    :turn_back(turn) => rests.end(instruction.bus) <= time and rests.end(turn.follower) <= time
+    :cancel_turn(_) => true
   }
 }

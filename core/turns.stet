@@ -25,6 +25,7 @@ pub fn find_follower(
   require stop < route.stops.size
   claim if result is some(follower) {
     trips.get(follower.bus) is some(trip)
+      and rests.end(follower.bus) <= now
       and trip.is_coming_to(stop)
       and trip.pickup is none
       and has_room(trip, passengers, now, rules)
