@@ -30,7 +30,7 @@
 - A bus that has been told to turn back can't be named as the day's last, and a spare that has been named can't decline its run.
 - A spare is only sent between two other buses, once it would reach the middle of the gap or later. One that declines stays on standby. After a trip, it has to be offered again.
 - A departure that's overdue is expected after as long again, up to one headway.
-- Running times are learned from arrivals, between a third of the planned time and three times it.
+- Running times are learned from arrivals, between a third of the planned time and three times it. Nothing is learned from a run that began with a hold, even a declined one, or with a turn that still stood.
 - A repeat with an impossible count is a stale report while its bus is on a trip, and otherwise a bad count.
 - Nothing is saved. After a restart, the daemon starts each trip again at its next stop, with `already_held` and `is_last`. Turns in progress, drivers' rests and past arrivals are forgotten.
 - So that nothing overflows, a route has up to 1,000 stops, a count up to 1,000 people, a stop up to 100,000 riders an hour, and a duration up to a day.

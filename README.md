@@ -50,7 +50,7 @@ Holds                     401    16        38         277      408    452    0.0
 Turns                     474     0        30         598      892      0    7.9     0.0
 Spares                    478     0        15         622     1087      0    0.0     3.0
 All three                 385    16        51         267      389    454    1.5     1.2
-All three, 25% declined   411    11        56         370      555    301    1.9     2.0
+All three, 25% declined   410    12        58         358      541    301    1.9     2.1
 ```
 
 A long gap is twenty minutes or more at a stop, and a bunch is under one. "Promised" is the sum of the savings that the instructions named. A hold's is cautious, since it leaves out that the bunch would have got worse. The estimates haven't been tried on a real line.

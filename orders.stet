@@ -13,6 +13,7 @@ fn Keeper.order_hold(edit self, bus: Int, stop: StopIndex, now: Time) -> Instruc
   edit trip = @trips[bus]
   seconds = try best_hold(outlook, trip.aboard, trip.held, @rules)
   trip.hold = seconds
+  trip.was_held = true
   trip.held += seconds
 
   Instruction {

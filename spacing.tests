@@ -289,9 +289,10 @@ test "holds from before a restart count toward the trip's limit" {
   expect seconds_held(keeper.report(2, 4, 1000)) == seconds
 }
 
-test "the time that a bus was held isn't learned as running time" {
+test "the time that a bus was held isn't learned as running time, even if it then declined" {
   var keeper = catching_up(Rules {})
   expect seconds_held(keeper.report(2, 4, 1000)) == 90
+  if each(false, true) { _ = keeper.decline(Decline { bus: 2, stop: 4, time: 1089 }) }
   _ = keeper.report(2, 5, 1190)
   expect keeper.route.stops[4].run == 100
 }

@@ -22,8 +22,10 @@ pub data Trip {
   held: Seconds,
   // For a spare that's on its way to its first stop, how long that takes.
   entry: Seconds? = none,
-  // The hold that it was given at its latest stop.
+  // The hold that it was given at its latest stop, unless the driver has declined it.
   hold: Seconds? = none,
+  // Whether it was given one there. It may have stood for part of a hold before declining.
+  was_held: Bool = false,
   // The turn that it was told to make at its latest stop.
   turn: Turn? = none,
   // The passengers that it was told to take from a bus that turned. This stays for the whole trip.
@@ -50,6 +52,7 @@ pub fn Trip.arrived(self, stop: StopIndex, time: Time, load: Load?, run: Seconds
     aboard,
     entry: none,
     hold: none,
+    was_held: false,
     turn: none,
   }
 }
@@ -57,7 +60,7 @@ pub fn Trip.arrived(self, stop: StopIndex, time: Time, load: Load?, run: Seconds
 // Returns whether an arrival at this stop shows how long the road from the one before takes. It
 // doesn't after a hold, since there's no telling how long the bus really stood.
 pub fn Trip.times_the_run_to(self, stop: StopIndex) -> Bool {
-  @run is not none and stop == @next_stop and @hold is none and @turn is none
+  @run is not none and stop == @next_stop and not @was_held and @turn is none
 }
 
 // Returns the first stop that the bus has called at since its latest report, if it's now at `stop`.
