@@ -6,6 +6,14 @@ part of spacing
 fn Keeper.order_hold(edit self, bus: Int, stop: StopIndex, now: Time) -> Instruction? {
   require @trips.has(bus) and stop < @route.stops.size
   claim keeps_records_except(old self, self, none, bus)
+  claim match result {
+    some(given) => given.order is :hold(seconds)
+      and @trips.get(bus) is some(trip)
+      and trip.held == (old @trips)[bus].held + seconds
+      and seconds > 0
+      and trip == Trip { ..(old @trips)[bus], hold: seconds, was_held: true, held: trip.held }
+    none => identical(@trips, old @trips)
+  }
 
   if not @route.stops[stop].plan.can_hold or @trips[bus].is_awaited() { return none }
   outlook = Outlook(@gaps(bus, @trips[bus].course(now), now))
@@ -29,6 +37,13 @@ fn Keeper.order_hold(edit self, bus: Int, stop: StopIndex, now: Time) -> Instruc
 fn Keeper.order_turn(edit self, bus: Int, stop: StopIndex, now: Time) -> Instruction? {
   require @trips.has(bus) and stop < @trips[bus].next_stop
   claim keeps_records_except(old self, self, none, bus)
+  claim match result {
+    some(given) => given.order is :turn_back(_)
+      and @trips.get(bus) is some(trip)
+      and is_same_record((old @trips)[bus], trip)
+    none => identical(@trips, old @trips)
+  }
+
   claim if @rests.end(bus) <= now { respects_rests(result, @rests, now) }
 
   point = try @route.stops[stop].plan.turn

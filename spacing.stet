@@ -9,7 +9,7 @@ part orders, records
 import ./core/forecast { Course, Departures, Gap, gaps_along }
 import ./core/guarantees {
   begins_rest, can_take, fits_trip, is_hold_or_turn, is_same_record, keeps_promises, keeps_trips,
-  records_arrival, respects_rests, skips_turn, wait_for,
+  records_arrival, records_decline, respects_rests, skips_turn, wait_for,
 }
 import ./core/holds { best_hold }
 import ./core/instructions { CancelTurn, Instruction, Order, TurnBack }
@@ -68,7 +68,9 @@ export fn Keeper.start_trip(edit self, start: Start) fails Problem {
       and trip.seen_at == start.time
       and trip.is_last == start.is_last
       and trip.held == start.already_held
+      and trip.aboard == @rules.assumed_aboard
       and trip.load is none
+      and trip.entry is none
   }
 
   time = checked_time(start.time)
@@ -111,10 +113,10 @@ export fn Keeper.arrive(edit self, arrival: Arrival) -> Instruction? fails Probl
     }
   }
 
-  // The arrival and any hold are recorded.
+  // The arrival, any hold and the running time ahead are recorded.
   claim if succeeds {
     (old @trips).get(arrival.bus) is some(was) and match @trips.get(arrival.bus) {
-      some(trip) => records_arrival(was, trip, arrival, result)
+      some(trip) => records_arrival(was, trip, arrival, result, @route.stops[arrival.stop].run)
       none => arrival.stop == @route.stops.size - 1 and not is_hold_or_turn(result)
     }
   }
@@ -138,7 +140,14 @@ export fn Keeper.arrive(edit self, arrival: Arrival) -> Instruction? fails Probl
       and seconds <= @rules.max_hold_per_stop
       and (old @trips)[arrival.bus].held + seconds <= @rules.max_hold_per_trip
       and (if arrival.count is some(count) { given.delays == count.aboard * seconds })
+      and given.delays == @trips[arrival.bus].aboard * seconds
       and given.saves * 100 > given.delays * @rules.aboard_weight_percent
+  }
+
+  // No hold blocks the road, or keeps a bus from passengers who were put off for it.
+  claim if succeeds and result is some(given) and given.order is :hold(_) {
+    (old @route.stops)[arrival.stop].plan.can_hold
+      and (if (old @trips)[arrival.bus].pickup is some(pickup) { pickup.stop <= arrival.stop })
   }
 
   // A turn is never the last bus's, and another bus close behind is bound to take its passengers.
@@ -152,7 +161,8 @@ export fn Keeper.arrive(edit self, arrival: Arrival) -> Instruction? fails Probl
       and @trips[turn.follower].pickup is not none
       and wait_for(follower, arrival, @route.stops) <= @rules.close_behind
       and given.delays == turn.passengers * wait_for(follower, arrival, @route.stops)
-      and given.saves > given.delays
+      and given.saves
+        > given.delays + turn.passengers * @rules.transfer_penalty + @rules.min_turn_gain
   }
 
   // This comes first, since a repeat is stale even if its count is garbled.
@@ -196,18 +206,17 @@ export fn Keeper.decline(edit self, decline: Decline) -> Instruction? fails Prob
   claim identical(@accepted, old @accepted)
   claim if succeeds { not is_hold_or_turn(result) }
 
-  claim if succeeds { (old @trips).has(decline.bus) }
-
   // The driver's rest begins, and the spare that's sent instead isn't resting.
   claim if succeeds {
     begins_rest(old @rests, @rests, decline.bus, decline.time, @rules)
       and respects_rests(result, @rests, decline.time)
   }
 
-  // The only trip that this ends is that of a spare that hasn't begun, and isn't the day's last.
-  claim every bus, was in old @trips {
-    match @trips.get(bus) {
-      some(trip) => is_same_record(was, trip)
+  // A declined hold leaves the plan. The only trip that this ends is that of a spare that hasn't
+  // begun, and isn't the day's last.
+  claim if succeeds {
+    (old @trips).get(decline.bus) is some(was) and match @trips.get(decline.bus) {
+      some(trip) => records_decline(was, trip, decline.stop)
       none => was.entry is not none and not was.is_last
     }
   }

@@ -14,15 +14,29 @@ pub spec fn is_same_record(before: Trip, after: Trip) -> Bool {
     and after.next_stop == before.next_stop
     and after.seen_at == before.seen_at
     and after.load == before.load
+    and after.aboard == before.aboard
+    and after.run == before.run
+    and after.hold == before.hold
+    and after.was_held == before.was_held
     and after.entry == before.entry
     and (after.is_last or not before.is_last)
 }
 
-// Whether each trip but one bus's goes on with the same record, and no new one has reported room.
+// Whether each trip but one bus's goes on with the same record, and each new one is blank.
 pub spec fn keeps_trips(before: Map<Int, Trip>, after: Map<Int, Trip>, apart_from: Int?) -> Bool {
   (every bus, was in before {
     apart_from == bus or (after.get(bus) is some(trip) and is_same_record(was, trip))
-  }) and every bus, trip in after { before.has(bus) or trip.load is none }
+  }) and every bus, trip in after { before.has(bus) or is_blank(trip) }
+}
+
+// Whether nothing has been reported or ordered on a trip.
+spec fn is_blank(trip: Trip) -> Bool {
+  trip.load is none
+    and trip.run is none
+    and trip.hold is none
+    and not trip.was_held
+    and trip.turn is none
+    and trip.pickup is none
 }
 
 // Whether an arrival could be the next on this trip, and all its numbers are in range.
@@ -39,8 +53,15 @@ pub spec fn records_arrival(
   after: Trip,
   arrival: Arrival,
   given: Instruction?,
+  run_to_next_stop: Int,
 ) -> Bool {
   after.held == before.held + seconds_held(given)
+    and (after.hold else 0) == seconds_held(given)
+    and (after.hold is not none) == (seconds_held(given) > 0)
+    and after.was_held == (seconds_held(given) > 0)
+    and after.run is some(run)
+    and run == run_to_next_stop
+    and after.aboard == (arrival.count?.aboard else before.aboard)
     and before.next_stop <= arrival.stop
     and after.next_stop == arrival.stop + 1
     and after.seen_at == arrival.time
@@ -50,6 +71,14 @@ pub spec fn records_arrival(
       some(load) => arrival.count is some(count) and load.room == count.room
       none => arrival.count is none
     }
+}
+
+// Whether a trip has dropped any hold at the stop that its driver declined, and kept the rest.
+pub spec fn records_decline(before: Trip, after: Trip, stop: Int) -> Bool {
+  is_same_record(
+    if before.next_stop == stop + 1 { Trip { ..before, hold: none } } else { before },
+    after,
+  )
 }
 
 pub spec fn seconds_held(given: Instruction?) -> Int {
