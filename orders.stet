@@ -44,6 +44,14 @@ fn Keeper.order_turn(edit self, bus: Int, stop: StopIndex, now: Time) -> Instruc
     none => identical(@trips, old @trips)
   }
 
+  claim if result is some(given) and given.order is :turn_back(turn) {
+    wait = wait_for((old @trips)[turn.follower], Arrival { bus, stop, time: now }, @route.stops)
+    wait <= @rules.close_behind
+      and given.delays == turn.passengers * wait
+      and given.saves
+        > given.delays + turn.passengers * @rules.transfer_penalty + @rules.min_turn_gain
+  }
+
   claim if @rests.end(bus) <= now { respects_rests(result, @rests, now) }
 
   point = try @route.stops[stop].plan.turn

@@ -4,13 +4,15 @@
 
 part of spacing
 
-// Whether a call that returned `given` has kept the rules, the promises of room, and each bus's
-// trip, rest and past arrivals.
+// Whether a call that returned `given` has kept the rules, the route, the promises of room, and
+// each bus's trip, rest and past arrivals.
 spec fn keeps_records(before: Keeper, after: Keeper, given: Instruction?) -> Bool {
   keeps_records_except(before, after, given, none)
+    and keeps_runs(before.route.stops, after.route.stops, none)
 }
 
-// The same for a call that changes one bus's records. Its other claims say how.
+// The same for a call that's about one bus. Its other claims say what happens to that bus's
+// records, and to the running times.
 spec fn keeps_records_except(
   before: Keeper,
   after: Keeper,
@@ -18,6 +20,7 @@ spec fn keeps_records_except(
   apart_from: Int?,
 ) -> Bool {
   after.rules == before.rules
+    and is_same_plan(before.route.stops, after.route.stops)
     and (every key: (Int, Int, Int) {
       apart_from == key.0 or after.accepted.has(key) == before.accepted.has(key)
     })

@@ -8,8 +8,9 @@ part orders, records
 
 import ./core/forecast { Course, Departures, Gap, gaps_along }
 import ./core/guarantees {
-  begins_rest, can_take, fits_trip, is_hold_or_turn, is_same_record, keeps_promises, keeps_trips,
-  records_arrival, records_decline, respects_rests, skips_turn, wait_for,
+  begins_rest, can_take, fits_trip, is_hold_or_turn, is_same_plan, is_same_record, keeps_promises,
+  keeps_runs, keeps_trips, learns_run, records_arrival, records_decline, respects_rests, skips_turn,
+  wait_for,
 }
 import ./core/holds { best_hold }
 import ./core/instructions { CancelTurn, Instruction, Order, TurnBack }
@@ -52,6 +53,12 @@ pub type Keeper {
 export fn Keeper.new(stops: [Stop], headway: Seconds, rules: Rules) -> Keeper fails BadRoute {
   claim if succeeds {
     result.rules == rules and result.trips.is_empty() and result.accepted.is_empty()
+  }
+
+  claim if succeeds {
+    result.route.stops.size == stops.size and every at, today in result.route.stops {
+      today.plan == stops[at] and today.run == stops[at].run
+    }
   }
 
   Keeper { rules, route: Route.new(stops), departures: Departures { headway } }
@@ -123,6 +130,10 @@ export fn Keeper.arrive(edit self, arrival: Arrival) -> Instruction? fails Probl
 
   claim if succeeds and result is some(given) { given.bus == arrival.bus }
 
+  claim if succeeds {
+    learns_run(old @route.stops, @route.stops, (old @trips)[arrival.bus], arrival)
+  }
+
   // A driver who skips a turn has declined it. Nobody is asked for anything during a rest.
   claim if succeeds {
     if skips_turn((old @trips)[arrival.bus], arrival) {
@@ -150,7 +161,7 @@ export fn Keeper.arrive(edit self, arrival: Arrival) -> Instruction? fails Probl
       and (if (old @trips)[arrival.bus].pickup is some(pickup) { pickup.stop <= arrival.stop })
   }
 
-  // A turn is never the last bus's, and another bus close behind is bound to take its passengers.
+  // A turn is never the last bus's, and another bus is bound to take its passengers.
   claim if succeeds and result is some(given) and given.order is :turn_back(turn) {
     given.stop == arrival.stop
       and not (old @trips)[arrival.bus].is_last
@@ -159,6 +170,11 @@ export fn Keeper.arrive(edit self, arrival: Arrival) -> Instruction? fails Probl
       and (old @trips).get(turn.follower) is some(follower)
       and can_take(follower, turn, arrival, @rules)
       and @trips[turn.follower].pickup is not none
+  }
+
+  // That bus is close behind, and the turn saves more than it costs the passengers.
+  claim if succeeds and result is some(given) and given.order is :turn_back(turn) {
+    (old @trips).get(turn.follower) is some(follower)
       and wait_for(follower, arrival, @route.stops) <= @rules.close_behind
       and given.delays == turn.passengers * wait_for(follower, arrival, @route.stops)
       and given.saves
@@ -203,7 +219,7 @@ export fn Keeper.arrive(edit self, arrival: Arrival) -> Instruction? fails Probl
 export fn Keeper.decline(edit self, decline: Decline) -> Instruction? fails Problem {
   claim if fails { identical(self, old self) }
   claim if succeeds { keeps_records_except(old self, self, result, decline.bus) }
-  claim identical(@accepted, old @accepted)
+  claim identical(@route, old @route) and identical(@accepted, old @accepted)
   claim if succeeds { not is_hold_or_turn(result) }
 
   // The driver's rest begins, and the spare that's sent instead isn't resting.
@@ -271,7 +287,9 @@ export fn Keeper.review(edit self, time: Int) -> Instruction? fails Problem {
 export fn Keeper.withdraw(edit self, bus: Int) -> Instruction? fails Problem {
   claim if fails { identical(self, old self) }
   claim if succeeds { keeps_records_except(old self, self, result, bus) }
-  claim identical(@accepted, old @accepted) and identical(@rests, old @rests)
+  claim identical(@route, old @route)
+    and identical(@accepted, old @accepted)
+    and identical(@rests, old @rests)
   claim if succeeds { not is_hold_or_turn(result) }
   claim not @trips.has(bus) and not @spares.has(bus)
 

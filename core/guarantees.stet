@@ -101,6 +101,39 @@ pub spec fn can_take(follower: Trip, turn: TurnBack, arrival: Arrival, rules: Ru
     and follower.pickup is none
 }
 
+// Whether two lists of stops have the same plan, apart from the demand.
+pub spec fn is_same_plan(before: [StopToday], after: [StopToday]) -> Bool {
+  after.size == before.size and every at in 0..after.size {
+    after[at].plan.run == before[at].plan.run
+      and after[at].plan.can_hold == before[at].plan.can_hold
+      and after[at].plan.turn == before[at].plan.turn
+  }
+}
+
+// Whether the running times are the same, apart from the one that leads to the stop `learned_at`.
+pub spec fn keeps_runs(before: [StopToday], after: [StopToday], learned_at: Int?) -> Bool {
+  after.size == before.size
+    and every at in 0..after.size { learned_at == at + 1 or after[at].run == before[at].run }
+}
+
+// Whether an arrival has moved the running time that leads to its stop a quarter of the way toward
+// what the bus took. It only may if the bus came from the stop before, with no hold or turn.
+pub spec fn learns_run(
+  before: [StopToday],
+  after: [StopToday],
+  trip: Trip,
+  arrival: Arrival,
+) -> Bool {
+  if trip.run is none or trip.next_stop != arrival.stop or trip.was_held or trip.turn is not none {
+    return keeps_runs(before, after, none)
+  }
+
+  was = before.get(arrival.stop - 1) else return false
+  took = min(max(arrival.time - trip.seen_at, was.plan.run / 3), min(was.plan.run * 3, 86_400))
+  keeps_runs(before, after, arrival.stop)
+    and -2 <= 4 * (after[arrival.stop - 1].run - was.run) - (took - was.run) <= 2
+}
+
 // How long after an arrival the follower is expected at the same stop, by these running times.
 pub spec fn wait_for(follower: Trip, arrival: Arrival, stops: [StopToday]) -> Int {
   if not follower.next_stop <= arrival.stop <= stops.size { return 0 }

@@ -36,6 +36,8 @@ pub type Route { pub readonly stops: List<StopToday> } where 2 <= stops.size <= 
   claim every stop in @stops {
     if stop.plan.turn is some(point) { point.rejoin_at < @stops.size }
   }
+  // No report, however wrong, takes a running time far from the plan.
+  claim every stop in @stops { stop.plan.run / 3 <= stop.run <= stop.plan.run * 3 }
 
 pub fn Route.new(stops: [Stop]) -> Route fails BadRoute {
   if stops.size < 2 { fail :too_few_stops }
@@ -77,7 +79,10 @@ pub fn Route.running_time(self, from: StopIndex, to: StopIndex) -> Offset {
 pub fn Route.serve(edit self, first: StopIndex, last: StopIndex, time: Time) {
   require last < @stops.size
   claim @stops.size == old @stops.size
+  claim every at in 0..@stops.size { @stops[at].plan == (old @stops)[at].plan }
   claim every at in 0..@stops.size { @stops[at].run == (old @stops)[at].run }
+
+  claim @stops[last].served_at == time
 
   // A real report replaces even a later time, so that a wrong one doesn't last all day.
   @stops[last].served_at = time
