@@ -52,6 +52,12 @@ fn Keeper.order_turn(edit self, bus: Int, stop: StopIndex, now: Time) -> Instruc
         > given.delays + turn.passengers * @rules.transfer_penalty + @rules.min_turn_gain
   }
 
+  claim if result is some(given) and given.order is :turn_back(turn) and @departures.are_over {
+    any other, trip in old @trips {
+      other != turn.follower and is_still_to_come(trip, Arrival { bus, stop, time: now }, @rules)
+    }
+  }
+
   claim if @rests.end(bus) <= now { respects_rests(result, @rests, now) }
 
   point = try @route.stops[stop].plan.turn

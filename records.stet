@@ -20,6 +20,7 @@ spec fn keeps_records_except(
   apart_from: Int?,
 ) -> Bool {
   after.rules == before.rules
+    and (after.departures.are_over or not before.departures.are_over)
     and is_same_plan(before.route.stops, after.route.stops)
     and (every key: (Int, Int, Int) {
       apart_from == key.0 or after.accepted.has(key) == before.accepted.has(key)

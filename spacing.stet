@@ -8,9 +8,9 @@ part orders, records
 
 import ./core/forecast { Course, Departures, Gap, gaps_along }
 import ./core/guarantees {
-  begins_rest, can_take, fits_trip, is_hold_or_turn, is_same_plan, is_same_record, keeps_promises,
-  keeps_runs, keeps_trips, learns_run, records_arrival, records_decline, respects_rests, skips_turn,
-  wait_for,
+  begins_rest, can_take, fits_trip, is_hold_or_turn, is_same_plan, is_same_record, is_still_to_come,
+  keeps_promises, keeps_runs, keeps_trips, learns_run, records_arrival, records_decline,
+  respects_rests, skips_turn, wait_for,
 }
 import ./core/holds { best_hold }
 import ./core/instructions { CancelTurn, Instruction, Order, TurnBack }
@@ -48,6 +48,7 @@ pub type Keeper {
   claim every _, trip in @trips {
     trip.turn is none or (not trip.is_last and trip.pickup is none)
   }
+  claim every _, trip in @trips { @departures.are_over or not trip.is_last }
 
 // `headway` is the planned time between departures from the first stop.
 export fn Keeper.new(stops: [Stop], headway: Seconds, rules: Rules) -> Keeper fails BadRoute {
@@ -179,6 +180,16 @@ export fn Keeper.arrive(edit self, arrival: Arrival) -> Instruction? fails Probl
       and given.delays == turn.passengers * wait_for(follower, arrival, @route.stops)
       and given.saves
         > given.delays + turn.passengers * @rules.transfer_penalty + @rules.min_turn_gain
+  }
+
+  // Once the day's last bus has been named, the passengers never depend on one bus alone.
+  claim if succeeds
+      and result is some(given)
+      and given.order is :turn_back(turn)
+      and old @departures.are_over {
+    any other, trip in old @trips {
+      other != arrival.bus and other != turn.follower and is_still_to_come(trip, arrival, @rules)
+    }
   }
 
   // This comes first, since a repeat is stale even if its count is garbled.

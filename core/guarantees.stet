@@ -101,6 +101,19 @@ pub spec fn can_take(follower: Trip, turn: TurnBack, arrival: Arrival, rules: Ru
     and follower.pickup is none
 }
 
+// Whether a bus has yet to report from an arrival's stop, and is neither turning back nor lost.
+pub spec fn is_still_to_come(trip: Trip, arrival: Arrival, rules: Rules) -> Bool {
+  expected_in = if trip.entry is some(seconds) {
+    Int(seconds)
+  } else {
+    (trip.hold else 0) + (trip.run else 0)
+  }
+
+  trip.next_stop <= arrival.stop
+    and trip.turn is none
+    and arrival.time <= trip.seen_at + expected_in + rules.lost_after
+}
+
 // Whether two lists of stops have the same plan, apart from the demand.
 pub spec fn is_same_plan(before: [StopToday], after: [StopToday]) -> Bool {
   after.size == before.size and every at in 0..after.size {
