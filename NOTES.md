@@ -26,8 +26,8 @@
 - Once the day's last bus has set out, a turn also needs a second bus still to come, so that nobody is left overnight.
 - A bus that reports from a stop that it was told to skip has declined its turn.
 - A driver's rest runs from the latest time of any decline, in whatever order they come, and outlasts the trip.
-- A turn can be called off until the bus reports again. That happens if either driver declines, or the follower is withdrawn.
-- A bus that has been told to turn back can't be named as the day's last, and a spare that has been named can't decline its run.
+- A turn can be called off until the bus reports again. That happens if either driver declines, or the follower is withdrawn. Once the follower has reported from that stop or beyond, only the turning bus's driver can call it off, and the follower stays promised.
+- A bus that has been told to turn back can't be named as the day's last until it reports again or the turn is called off, and a spare that has been named can't decline its run.
 - A spare is only sent between two other buses, once it would reach the middle of the gap or later. One that declines stays on standby. After a trip, it has to be offered again.
 - A departure that's overdue is expected after as long again, up to one headway.
 - Running times are learned from arrivals, between a third of the planned time and three times it. Nothing is learned from a run that began with a hold, even a declined one, or with a turn that still stood.

@@ -5,6 +5,7 @@ part of spacing
 // Holds a bus that has just arrived at `stop`, if that's worthwhile.
 fn Keeper.order_hold(edit self, bus: Int, stop: StopIndex, now: Time) -> Instruction? {
   require @trips.has(bus) and stop < @route.stops.size
+  proved require @trips[bus].turn is none and @trips[bus].entry is none
   claim keeps_records_except(old self, self, none, bus)
   claim match result {
     some(given) => given.order is :hold(seconds)
@@ -36,11 +37,15 @@ fn Keeper.order_hold(edit self, bus: Int, stop: StopIndex, now: Time) -> Instruc
 // Turns back a bus that has just arrived at `stop`, if that's allowed and worthwhile.
 fn Keeper.order_turn(edit self, bus: Int, stop: StopIndex, now: Time) -> Instruction? {
   require @trips.has(bus) and stop < @trips[bus].next_stop
+  proved require @trips[bus].hold is none
   claim keeps_records_except(old self, self, none, bus)
   claim match result {
-    some(given) => given.order is :turn_back(_)
+    some(given) => given.order is :turn_back(turn)
       and @trips.get(bus) is some(trip)
       and is_same_record((old @trips)[bus], trip)
+      and records_turn(trip, result)
+      and trip.pickup is none
+      and @trips[turn.follower].pickup == Pickup { stop, from_bus: bus }
     none => identical(@trips, old @trips)
   }
 

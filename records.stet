@@ -28,6 +28,7 @@ spec fn keeps_records_except(
     and (every bus: Int {
       apart_from == bus or after.rests.end(bus) == before.rests.end(bus)
     })
-    and keeps_trips(before.trips, after.trips, apart_from)
+    and keeps_trips(before.trips, after.trips, given, apart_from)
+    and names_real_turn(given, before.trips)
     and keeps_promises(before.trips, after.trips, given)
 }

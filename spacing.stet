@@ -8,9 +8,10 @@ part orders, records
 
 import ./core/forecast { Course, Departures, Gap, gaps_along }
 import ./core/guarantees {
-  begins_rest, can_take, fits_trip, is_hold_or_turn, is_same_plan, is_same_record, is_still_to_come,
-  keeps_promises, keeps_runs, keeps_trips, learns_run, records_arrival, records_decline,
-  respects_rests, skips_turn, wait_for,
+  begins_rest, calls_off, can_take, fits_trip, is_blank, is_hold_or_turn, is_same_plan,
+  is_same_record, is_still_to_come, keeps_promises, keeps_runs, keeps_trips, keeps_turn, learns_run,
+  names_real_turn, records_arrival, records_decline, records_turn, relies_on, respects_rests,
+  skips_turn, wait_for,
 }
 import ./core/holds { best_hold }
 import ./core/instructions { CancelTurn, Instruction, Order, TurnBack }
@@ -49,6 +50,10 @@ pub type Keeper {
     trip.turn is none or (not trip.is_last and trip.pickup is none)
   }
   claim every _, trip in @trips { @departures.are_over or not trip.is_last }
+  // A driver has one instruction for a stop, so a decline can only mean that one.
+  claim every _, trip in @trips {
+    (trip.hold is none or trip.turn is none) and (trip.entry is none or is_blank(trip))
+  }
 
 // `headway` is the planned time between departures from the first stop.
 export fn Keeper.new(stops: [Stop], headway: Seconds, rules: Rules) -> Keeper fails BadRoute {
@@ -137,6 +142,10 @@ export fn Keeper.arrive(edit self, arrival: Arrival) -> Instruction? fails Probl
 
   // A driver who skips a turn has declined it. Nobody is asked for anything during a rest.
   claim if succeeds {
+    calls_off(result, arrival.bus) == skips_turn((old @trips)[arrival.bus], arrival)
+  }
+
+  claim if succeeds {
     if skips_turn((old @trips)[arrival.bus], arrival) {
       begins_rest(old @rests, @rests, arrival.bus, arrival.time, @rules)
     } else {
@@ -170,7 +179,8 @@ export fn Keeper.arrive(edit self, arrival: Arrival) -> Instruction? fails Probl
       and turn.follower != arrival.bus
       and (old @trips).get(turn.follower) is some(follower)
       and can_take(follower, turn, arrival, @rules)
-      and @trips[turn.follower].pickup is not none
+      and @trips[turn.follower].pickup == Pickup { stop: given.stop, from_bus: arrival.bus }
+      and @route.stops[arrival.stop].plan.turn?.rejoin_at == turn.rejoin_at
   }
 
   // That bus is close behind, and the turn saves more than it costs the passengers.
@@ -215,10 +225,13 @@ export fn Keeper.arrive(edit self, arrival: Arrival) -> Instruction? fails Probl
     @trips.swap_remove(bus)
   } else {
     @trips[bus] = before.arrived(stop, time, load, @route.stops[stop].run)
+    prove keeps_records_except(old self, self, instruction, bus)
     if instruction is none and not @rests.covers(bus, time) {
       instruction = @order_turn(bus, stop, time) else @order_hold(bus, stop, time)
     }
   }
+
+  prove keeps_records_except(old self, self, instruction, bus)
 
   // This comes last, so that a turn is charged for the riders that it would leave at this stop.
   @route.serve(before.first_call_toward(stop), stop, time)
@@ -243,8 +256,19 @@ export fn Keeper.decline(edit self, decline: Decline) -> Instruction? fails Prob
   // begun, and isn't the day's last.
   claim if succeeds {
     (old @trips).get(decline.bus) is some(was) and match @trips.get(decline.bus) {
-      some(trip) => records_decline(was, trip, decline.stop)
+      some(trip) =>
+        records_decline(was, trip, decline.stop) and keeps_turn(decline.bus, was, trip, result)
       none => was.entry is not none and not was.is_last
+    }
+  }
+
+  // A turn is called off just when its own driver declines it, or the follower that it relies on.
+  claim if succeeds {
+    every other, was in old @trips {
+      calls_off(result, other)
+        == (was.turn is some(turn)
+          and turn.stop == decline.stop
+          and (other == decline.bus or relies_on(old @trips, other, decline.bus)))
     }
   }
 
@@ -303,6 +327,13 @@ export fn Keeper.withdraw(edit self, bus: Int) -> Instruction? fails Problem {
     and identical(@rests, old @rests)
   claim if succeeds { not is_hold_or_turn(result) }
   claim not @trips.has(bus) and not @spares.has(bus)
+
+  // A turn is called off just when its passengers are still waiting for this bus.
+  claim if succeeds {
+    every other: Int {
+      calls_off(result, other) == relies_on(old @trips, other, bus)
+    }
+  }
 
   if not @trips.has(bus) and not @spares.has(bus) { fail :unknown_bus }
 

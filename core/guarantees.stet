@@ -6,7 +6,7 @@ import ./reports { Arrival }
 import ./rests { Rests }
 import ./route { StopToday }
 import ./rules { Rules }
-import ./trip { Trip }
+import ./trip { Pickup, Trip }
 
 // Whether what the rules rely on is still recorded, for a bus that hasn't reported in between.
 pub spec fn is_same_record(before: Trip, after: Trip) -> Bool {
@@ -23,14 +23,22 @@ pub spec fn is_same_record(before: Trip, after: Trip) -> Bool {
 }
 
 // Whether each trip but one bus's goes on with the same record, and each new one is blank.
-pub spec fn keeps_trips(before: Map<Int, Trip>, after: Map<Int, Trip>, apart_from: Int?) -> Bool {
+pub spec fn keeps_trips(
+  before: Map<Int, Trip>,
+  after: Map<Int, Trip>,
+  given: Instruction?,
+  apart_from: Int?,
+) -> Bool {
   (every bus, was in before {
-    apart_from == bus or (after.get(bus) is some(trip) and is_same_record(was, trip))
+    apart_from == bus
+      or (after.get(bus) is some(trip)
+        and is_same_record(was, trip)
+        and keeps_turn(bus, was, trip, given))
   }) and every bus, trip in after { before.has(bus) or is_blank(trip) }
 }
 
 // Whether nothing has been reported or ordered on a trip.
-spec fn is_blank(trip: Trip) -> Bool {
+pub spec fn is_blank(trip: Trip) -> Bool {
   trip.load is none
     and trip.run is none
     and trip.hold is none
@@ -66,6 +74,7 @@ pub spec fn records_arrival(
     and after.next_stop == arrival.stop + 1
     and after.seen_at == arrival.time
     and after.is_last == before.is_last
+    and records_turn(after, given)
     and after.entry is none
     and match after.load {
       some(load) => arrival.count is some(count) and load.room == count.room
@@ -156,19 +165,60 @@ pub spec fn wait_for(follower: Trip, arrival: Arrival, stops: [StopToday]) -> In
     + stops[follower.next_stop..arrival.stop].sum(stop => stop.run)
 }
 
-// Whether each bus that had promised its room still has, unless that turn has just been called off.
+// Whether each bus that had promised its room still has. It's freed if that very turn has just been
+// called off, and it hasn't yet reached the passengers.
 pub spec fn keeps_promises(
   before: Map<Int, Trip>,
   after: Map<Int, Trip>,
   given: Instruction?,
 ) -> Bool {
   every bus, trip in after {
-    if before.get(bus) is some(was) and was.pickup is not none and trip.pickup != was.pickup {
-      given is some(instruction)
-        and instruction.order is :cancel_turn(turn)
-        and turn.follower == bus
+    if before.get(bus) is some(was) and was.pickup is some(pickup) {
+      is_freed = calls_off(given, pickup.from_bus) and relies_on(before, pickup.from_bus, bus)
+      trip.pickup == if is_freed { none } else { was.pickup }
     }
   }
+}
+
+// Whether a bus is still turning back, and its passengers are still waiting for this follower.
+pub spec fn relies_on(trips: Map<Int, Trip>, bus: Int, follower: Int) -> Bool {
+  trips.get(bus) is some(turning)
+    and turning.turn is some(turn)
+    and turn.follower == follower
+    and trips.get(follower) is some(trip)
+    and trip.pickup == Pickup { stop: turn.stop, from_bus: bus }
+    and trip.next_stop <= turn.stop
+}
+
+pub spec fn calls_off(given: Instruction?, bus: Int) -> Bool {
+  given is some(instruction) and instruction.order is :cancel_turn(_) and instruction.bus == bus
+}
+
+// Whether an instruction that calls off a turn names the stop and the follower of a real one.
+pub spec fn names_real_turn(given: Instruction?, trips: Map<Int, Trip>) -> Bool {
+  instruction = given else return true
+  :cancel_turn(canceled) = instruction.order else return true
+  trips.get(instruction.bus) is some(trip)
+    and trip.turn is some(turn)
+    and turn.stop == instruction.stop
+    and turn.follower == canceled.follower
+}
+
+// Whether a trip has the turn that has just been ordered, and otherwise none.
+pub spec fn records_turn(trip: Trip, given: Instruction?) -> Bool {
+  if given is some(instruction) and instruction.order is :turn_back(ordered) {
+    trip.turn is some(turn)
+      and turn.stop == instruction.stop
+      and turn.follower == ordered.follower
+      and turn.point.rejoin_at == ordered.rejoin_at
+  } else {
+    trip.turn is none
+  }
+}
+
+// Whether a bus has the turn that it had, unless that has just been called off.
+pub spec fn keeps_turn(bus: Int, before: Trip, after: Trip, given: Instruction?) -> Bool {
+  after.turn == if calls_off(given, bus) { none } else { before.turn }
 }
 
 // Whether a bus that was told to turn back has reported from a stop that it should have left out.
