@@ -110,6 +110,8 @@ fn Keeper.order_spare(edit self, now: Time) -> Instruction? {
 // Returns the spare that would save the most waiting if it were sent now, and how much.
 fn Keeper.best_spare(self, now: Time) -> (Int, Int)? {
   claim if result is some((bus, _)) { @spares.has(bus) and @rests.end(bus) <= now }
+  claim if result is some((bus, _)) { @has_gap_for(bus, now) }
+  claim if result is some((_, saves)) { saves > @rules.min_spare_saving }
 
   var best: (Int, Int)? = none
   for bus, spare in @spares {
@@ -123,6 +125,12 @@ fn Keeper.best_spare(self, now: Time) -> (Int, Int)? {
   }
 
   best
+}
+
+// Whether a spare that's sent now is expected to go into service in a wide gap.
+spec fn Keeper.has_gap_for(self, bus: Int, now: Time) -> Bool {
+  @spares.get(bus) is some(spare)
+    and is_wide_gap(@gaps(bus, spare.course(now), now).first(), @departures.headway, @rules)
 }
 
 // A driver's part in an instruction. A turn names the bus that turns, even for its follower.

@@ -5,7 +5,7 @@
 part of spacing
 
 // Whether a call that returned `given` has kept the rules, the route, the promises of room, and
-// each bus's trip, rest and past arrivals.
+// each bus's trip or standby, rest and past arrivals.
 spec fn keeps_records(before: Keeper, after: Keeper, given: Instruction?) -> Bool {
   keeps_records_except(before, after, given, none)
     and keeps_runs(before.route.stops, after.route.stops, none)
@@ -27,6 +27,9 @@ spec fn keeps_records_except(
     })
     and (every bus: Int {
       apart_from == bus or after.rests.end(bus) == before.rests.end(bus)
+    })
+    and (every bus: Int {
+      apart_from == bus or after.trips.has(bus) or after.spares.get(bus) == before.spares.get(bus)
     })
     and keeps_trips(before.trips, after.trips, given, apart_from)
     and names_real_turn(given, before.trips)

@@ -9,9 +9,9 @@ part orders, records
 import ./core/forecast { Course, Departures, Gap, gaps_along }
 import ./core/guarantees {
   begins_rest, calls_off, can_take, fits_trip, is_blank, is_hold_or_turn, is_same_plan,
-  is_same_record, is_still_to_come, keeps_promises, keeps_runs, keeps_trips, keeps_turn, learns_run,
-  names_real_turn, records_arrival, records_decline, records_turn, relies_on, respects_rests,
-  skips_turn, wait_for,
+  is_same_record, is_still_to_come, is_wide_gap, keeps_promises, keeps_runs, keeps_trips,
+  keeps_turn, learns_run, names_real_turn, records_arrival, records_decline, records_turn,
+  relies_on, respects_rests, sends_spare, skips_turn, wait_for,
 }
 import ./core/holds { best_hold }
 import ./core/instructions { CancelTurn, Instruction, Order, TurnBack }
@@ -58,7 +58,10 @@ pub type Keeper {
 // `headway` is the planned time between departures from the first stop.
 export fn Keeper.new(stops: [Stop], headway: Seconds, rules: Rules) -> Keeper fails BadRoute {
   claim if succeeds {
-    result.rules == rules and result.trips.is_empty() and result.accepted.is_empty()
+    result.rules == rules
+      and result.trips.is_empty()
+      and result.spares.is_empty()
+      and result.accepted.is_empty()
   }
 
   claim if succeeds {
@@ -262,6 +265,17 @@ export fn Keeper.decline(edit self, decline: Decline) -> Instruction? fails Prob
     }
   }
 
+  // A spare that declines goes back on standby, and only then may another be sent.
+  claim if succeeds and (old @trips)[decline.bus].entry is some(seconds) {
+    @spares.get(decline.bus) is some(standby)
+      and standby.stop == (old @trips)[decline.bus].next_stop
+      and standby.seconds == seconds
+  }
+
+  claim if succeeds and result is some(given) and given.order is :enter_service {
+    not @trips.has(decline.bus) and sends_spare(given, old @spares, @trips, decline.time, @rules)
+  }
+
   // A turn is called off just when its own driver declines it, or the follower that it relies on.
   claim if succeeds {
     every other, was in old @trips {
@@ -298,7 +312,16 @@ export fn Keeper.decline(edit self, decline: Decline) -> Instruction? fails Prob
 // Makes a spare bus available, or changes where it stands. It's a spare until it starts a trip.
 export fn Keeper.offer_spare(edit self, spare: Spare) fails Problem {
   claim if fails { identical(self, old self) }
-  claim keeps_records(old self, self, none)
+  claim keeps_records_except(old self, self, none, spare.bus)
+  claim identical(@route, old @route)
+    and identical(@trips, old @trips)
+    and identical(@accepted, old @accepted)
+    and identical(@rests, old @rests)
+  claim if succeeds {
+    @spares.get(spare.bus) is some(standby)
+      and standby.stop == spare.stop
+      and standby.seconds == spare.seconds
+  }
 
   stop = @checked_stop(spare.stop)
   seconds = checked_duration(spare.seconds)
@@ -312,7 +335,14 @@ export fn Keeper.review(edit self, time: Int) -> Instruction? fails Problem {
   claim if fails { identical(self, old self) }
   claim if succeeds { keeps_records(old self, self, result) }
   claim if succeeds { not is_hold_or_turn(result) }
+  claim if succeeds and result is none { identical(self, old self) }
+
+  // A spare is only sent from standby, with a rested driver, into a wide gap between two buses.
   claim if succeeds { respects_rests(result, @rests, time) }
+  claim if succeeds and result is some(given) {
+    sends_spare(given, old @spares, @trips, time, @rules)
+      and (old self).has_gap_for(given.bus, time)
+  }
 
   @order_spare(checked_time(time))
 }

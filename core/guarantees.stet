@@ -1,11 +1,13 @@
 // The terms that the keeper's claims are stated in. They're written from the rules in NOTES.md, and
 // call none of the code that they judge.
 
+import ./forecast { Gap }
 import ./instructions { Instruction, TurnBack }
 import ./reports { Arrival }
 import ./rests { Rests }
 import ./route { StopToday }
 import ./rules { Rules }
+import ./spares { Standby }
 import ./trip { Pickup, Trip }
 
 // Whether what the rules rely on is still recorded, for a bus that hasn't reported in between.
@@ -239,4 +241,34 @@ pub spec fn respects_rests(given: Instruction?, rests: Rests, time: Int) -> Bool
     :turn_back(turn) => rests.end(instruction.bus) <= time and rests.end(turn.follower) <= time
     :cancel_turn(_) => true
   }
+}
+
+// Whether an instruction sends a bus that was standing by to the stop that it was offered for,
+// saves enough, and has begun the bus's trip from there at this time.
+pub spec fn sends_spare(
+  given: Instruction,
+  spares: Map<Int, Standby>,
+  trips: Map<Int, Trip>,
+  time: Int,
+  rules: Rules,
+) -> Bool {
+  given.order is :enter_service
+    and spares.get(given.bus) is some(spare)
+    and given.stop == spare.stop
+    and given.saves > rules.min_spare_saving
+    and given.delays == 0
+    and trips.get(given.bus) is some(trip)
+    and trip.next_stop == spare.stop
+    and trip.seen_at == time
+    and trip.entry == spare.seconds
+    and trip.held == 0
+    and trip.aboard == 0
+    and not trip.is_last
+}
+
+// Whether there's a bus on each side of a gap, and they're far enough apart for a spare.
+pub spec fn is_wide_gap(gap: Gap?, headway: Int, rules: Rules) -> Bool {
+  gap?.ahead is some(ahead)
+    and gap?.behind is some(behind)
+    and (ahead + behind) * 100 >= headway * rules.spare_gap_percent
 }
