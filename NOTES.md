@@ -1,7 +1,7 @@
 # Notes
 
 ## Open questions
-- **Should a repeated decline be refused too?** Only arrivals are remembered. A decline applies to whatever instruction its bus now has for that stop, whatever its time. So if one is repeated after the driver's rest, it can take back a newer instruction, and end the trip of a spare that was sent again. For now, the daemon has to pass each decline only once.
+- **Is it right to refuse a repeated decline?** Rule 7 covers every repeated report, so a decline with the same bus, stop and time as an accepted one is now refused. The exception is when `rest_after_decline` is 0: a driver can then truly decline the same thing twice in a second, and rule 6 needs that to be heard. With that setting, the daemon has to pass each decline only once.
 
 ## Rules that must always hold
 1. My bus is never held at one stop for longer than the limit per stop, even if the radio repeats a report.

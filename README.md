@@ -30,7 +30,7 @@ Make one keeper for each route and each day of service, and use it from one thre
 | The timetable or the crowds change | `set_headway`, `set_demand` | |
 | A screen shows a bus's gaps | `gap` | |
 
-Radio `turn_back` and `cancel_turn` to the follower's driver too. A follower that has already passed the stop, or has filled up, should decline. Pass each decline only once, since a late repeat can take back a newer instruction for the same stop. Only the keeper needs freeing, with `spacing_drop_Keeper`.
+Radio `turn_back` and `cancel_turn` to the follower's driver too. A follower that has already passed the stop, or has filled up, should decline. A decline with the same bus, stop and time as one that was accepted is refused as `nothing_to_decline`, so pass the time at which the driver declined. If `rest_after_decline` is 0, pass each only once, since a repeat can then take back a newer instruction. Only the keeper needs freeing, with `spacing_drop_Keeper`.
 
 A repeated arrival, or a number that's out of range, is refused with a `spacing_Problem`. The exception is `new`: a setting outside its range in the header aborts the program, unless the call is inside `spacing_TRY`.
 

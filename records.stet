@@ -5,7 +5,7 @@
 part of spacing
 
 // Whether a call that returned `given` has kept the rules, the route, the promises of room, and
-// each bus's trip or standby, rest and past arrivals.
+// each bus's trip or standby, rest and past reports.
 spec fn keeps_records(before: Keeper, after: Keeper, given: Instruction?) -> Bool {
   keeps_records_except(before, after, given, none)
     and keeps_runs(before.route.stops, after.route.stops, none)
@@ -23,7 +23,9 @@ spec fn keeps_records_except(
     and (after.departures.are_over or not before.departures.are_over)
     and is_same_plan(before.route.stops, after.route.stops)
     and (every key: (Int, Int, Int) {
-      apart_from == key.0 or after.accepted.has(key) == before.accepted.has(key)
+      apart_from == key.0
+        or (after.accepted.has(key) == before.accepted.has(key)
+          and after.declined.has(key) == before.declined.has(key))
     })
     and (every bus: Int {
       apart_from == bus or after.rests.end(bus) == before.rests.end(bus)

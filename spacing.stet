@@ -10,8 +10,8 @@ import ./core/forecast { Course, Departures, Gap, gaps_along }
 import ./core/guarantees {
   begins_rest, calls_off, can_take, fits_trip, is_blank, is_hold_or_turn, is_same_plan,
   is_same_record, is_still_to_come, is_wide_gap, keeps_promises, keeps_runs, keeps_trips,
-  keeps_turn, learns_run, names_real_turn, records_arrival, records_decline, records_turn,
-  relies_on, respects_rests, sends_spare, skips_turn, wait_for,
+  keeps_turn, learns_run, may_decline, names_real_turn, records_arrival, records_decline,
+  records_turn, relies_on, respects_rests, sends_spare, skips_turn, wait_for,
 }
 import ./core/holds { best_hold }
 import ./core/instructions { CancelTurn, Instruction, Order, TurnBack }
@@ -39,6 +39,8 @@ pub type Keeper {
   // The bus, stop and time of each arrival that has been accepted. None can be dropped, since a
   // trip may start at any stop and time, and then an old arrival would fit it.
   accepted: Set<(Int, Int, Int)> = Set(),
+  // The same for each decline.
+  declined: Set<(Int, Int, Int)> = Set(),
 }
   claim every _, trip in @trips { trip.next_stop < @route.stops.size }
   claim every _, trip in @trips {
@@ -62,6 +64,7 @@ export fn Keeper.new(stops: [Stop], headway: Seconds, rules: Rules) -> Keeper fa
       and result.trips.is_empty()
       and result.spares.is_empty()
       and result.accepted.is_empty()
+      and result.declined.is_empty()
   }
 
   claim if succeeds {
@@ -112,6 +115,7 @@ export fn Keeper.start_trip(edit self, start: Start) fails Problem {
 export fn Keeper.arrive(edit self, arrival: Arrival) -> Instruction? fails Problem {
   claim if fails { identical(self, old self) }
   claim if succeeds { keeps_records_except(old self, self, result, arrival.bus) }
+  claim identical(@declined, old @declined)
 
   spec this = (arrival.bus, arrival.stop, arrival.time)
   spec is_repeat = (old @accepted).has(this)
@@ -249,6 +253,20 @@ export fn Keeper.decline(edit self, decline: Decline) -> Instruction? fails Prob
   claim identical(@route, old @route) and identical(@accepted, old @accepted)
   claim if succeeds { not is_hold_or_turn(result) }
 
+  // Just the instructions that are in force can be declined, and never by a repeat.
+  spec this = (decline.bus, decline.stop, decline.time)
+  spec is_repeat = (old @declined).has(this) and old @rules.rest_after_decline > 0
+
+  claim succeeds
+    == (not is_repeat
+      and 0 <= decline.stop < old @route.stops.size
+      and may_decline(decline, old @trips))
+  claim if succeeds {
+    every key: (Int, Int, Int) {
+      @declined.has(key) == (key == this or (old @declined).has(key))
+    }
+  }
+
   // The driver's rest begins, and the spare that's sent instead isn't resting.
   claim if succeeds {
     begins_rest(old @rests, @rests, decline.bus, decline.time, @rules)
@@ -292,6 +310,10 @@ export fn Keeper.decline(edit self, decline: Decline) -> Instruction? fails Prob
   if not @trips.has(bus) { fail :unknown_bus }
   duty = @duty_at(bus, stop) else fail :nothing_to_decline
 
+  // With no rest, a driver could truly be asked again and decline again within the second.
+  if @declined.has((bus, stop, now)) and @rules.rest_after_decline > 0 { fail :nothing_to_decline }
+
+  @declined.add((bus, stop, now))
   @rests.begin(bus, now, @rules.rest_after_decline)
   match duty {
     :hold => {
@@ -316,6 +338,7 @@ export fn Keeper.offer_spare(edit self, spare: Spare) fails Problem {
   claim identical(@route, old @route)
     and identical(@trips, old @trips)
     and identical(@accepted, old @accepted)
+    and identical(@declined, old @declined)
     and identical(@rests, old @rests)
   claim if succeeds {
     @spares.get(spare.bus) is some(standby)
@@ -354,6 +377,7 @@ export fn Keeper.withdraw(edit self, bus: Int) -> Instruction? fails Problem {
   claim if succeeds { keeps_records_except(old self, self, result, bus) }
   claim identical(@route, old @route)
     and identical(@accepted, old @accepted)
+    and identical(@declined, old @declined)
     and identical(@rests, old @rests)
   claim if succeeds { not is_hold_or_turn(result) }
   claim not @trips.has(bus) and not @spares.has(bus)

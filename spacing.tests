@@ -624,6 +624,28 @@ test "when a spare declines, the next best is sent, and the first stays on stand
   expect keeper.spares.keys() == [51]
 }
 
+test "a repeated decline doesn't end the trip of a spare that was sent again" {
+  var keeper = wide_gap(Rules { rest_after_decline: 10 })
+  keeper.offer_spare(Spare { bus: 50, stop: 5, seconds: 100 })
+  expect keeper.review(1300)?.bus == 50
+  decline = Decline { bus: 50, stop: 5, time: 1300 }
+  expect keeper.decline(decline) is none
+  expect keeper.review(1309) is none
+  expect keeper.review(1310)?.bus == 50
+
+  expect keeper.decline(decline) fails :nothing_to_decline
+  expect keeper.decline(Decline { ..decline, time: 1310 }) is none
+}
+
+test "with no rest, a driver can decline the same instruction twice in one second" {
+  var keeper = wide_gap(Rules { rest_after_decline: 0 })
+  keeper.offer_spare(Spare { bus: 50, stop: 5, seconds: 100 })
+  for _ in 0..2 {
+    expect keeper.review(1300)?.bus == 50
+    expect keeper.decline(Decline { bus: 50, stop: 5, time: 1300 }) is none
+  }
+}
+
 // Breakdowns and canceled trips
 
 test "a turn is called off if its follower breaks down" {

@@ -3,7 +3,7 @@
 
 import ./forecast { Gap }
 import ./instructions { Instruction, TurnBack }
-import ./reports { Arrival }
+import ./reports { Arrival, Decline }
 import ./rests { Rests }
 import ./route { StopToday }
 import ./rules { Rules }
@@ -226,6 +226,18 @@ pub spec fn keeps_turn(bus: Int, before: Trip, after: Trip, given: Instruction?)
 // Whether a bus that was told to turn back has reported from a stop that it should have left out.
 pub spec fn skips_turn(trip: Trip, arrival: Arrival) -> Bool {
   trip.turn is some(turn) and arrival.stop < turn.point.rejoin_at
+}
+
+// Whether a decline's time is in range, and its driver has an instruction in force for that stop.
+pub spec fn may_decline(decline: Decline, trips: Map<Int, Trip>) -> Bool {
+  trip = trips.get(decline.bus) else return false
+  is_held = trip.hold is not none and trip.next_stop == decline.stop + 1
+  is_turning = trip.turn is some(turn) and turn.stop == decline.stop
+  is_sent = trip.entry is not none and trip.next_stop == decline.stop and not trip.is_last
+  is_following = trip.pickup is some(pickup)
+    and pickup.stop == decline.stop
+    and relies_on(trips, pickup.from_bus, decline.bus)
+  0 <= decline.time <= 1_000_000_000_000 and (is_held or is_turning or is_sent or is_following)
 }
 
 // Whether a driver who declined at `time` has a full rest from then, and has lost none of another.

@@ -43,6 +43,7 @@ pub data Decline {
   bus: Int,
   // The instruction's stop.
   stop: Int,
+  // When the driver declined, and not when the report came. It has to be the same in each repeat.
   time: Int,
 }
 
@@ -59,7 +60,7 @@ pub type Problem =
   | already_running
   // The report repeats one from this trip or an earlier trip, or a newer one has overtaken it.
   | stale_report
-  // The bus has no instruction for that stop, or it's too late to undo it.
+  // The bus has no instruction for that stop, it's too late to undo it, or the decline is a repeat.
   | nothing_to_decline
   // The bus has been told to turn back, so it can't be the day's last. Its follower is behind it.
   | turning_back
