@@ -11,70 +11,156 @@ import /spacing { Keeper }
 const final_stop = 11
 const run = 60
 
+// The limits differ from each other and from the usual ones, so that none can stand in for another.
 const eager = Rules {
   max_hold_per_stop: 40,
   max_hold_per_trip: 100,
+  min_hold: 10,
+  aboard_weight_percent: 60,
+  assumed_aboard: 30,
+  close_behind: 110,
+  max_count_age: 80,
+  room_margin: 8,
   rest_after_decline: 200,
+  lost_after: 50,
   transfer_penalty: 0,
   min_turn_gain: 0,
   min_spare_saving: 0,
 }
 
+data OrderedTurn { bus: Int, stop: Int, time: Int, rejoin_at: Int, follower: Int }
+
 data Page {
   is_last: Bool = false,
-  // The stop that the bus was last told to go to, or would reach next.
-  heading_for: Int,
+  // Whether it's a spare that has yet to report.
+  is_entering: Bool = false,
+  // The next stop along the route, and when the bus would reach it with no hold.
+  next_stop: Int,
+  due_unheld: Int,
   latest: Arrival? = none,
+  aboard: Int,
   holds: Map<Int, Int> = Map(),
-  takes_passengers: Bool = false,
+  // The hold at its latest stop, unless that was declined.
+  hold: Int = 0,
+  turn: OrderedTurn? = none,
+  follows: OrderedTurn? = none,
 }
+
+fn Page.due(self) -> Int { @due_unheld + @hold }
+fn Page.heading_for(self) -> Int { @turn?.rejoin_at else @next_stop }
+fn Page.is_coming_to(self, stop: Int) -> Bool { @turn is none and @next_stop <= stop }
 
 data Logbook {
   pages: Map<Int, Page> = Map(),
-  declined_at: Map<Int, Int> = Map(),
+  standby: Map<Int, Spare> = Map(),
+  runs: List<Int> = List.filled(final_stop + 1, run),
+  is_last_named: Bool = false,
+  declines: List<Decline> = [],
+  // The latest time at which each driver ignored a turn.
+  ignored_at: Map<Int, Int> = Map(),
   given: List<Instruction> = [],
+  turns_at_end_of_day: Int = 0,
 }
 
-fn Logbook.note(edit self, answer: Instruction?, now: Int) {
+// `turn_off` is the turn that the answer has to call off, if any.
+fn Logbook.note(edit self, answer: Instruction?, now: Int, turn_off: OrderedTurn? = none) {
+  expect (answer?.order is some(:cancel_turn(_))) == (turn_off is not none)
   given = answer else return
   @given.push(given)
-  if given.order is not :cancel_turn(_) { @expect_rested(given.bus, now) }
+  expect given.order is :cancel_turn(_) or @is_rested(given.bus, now)
 
   match given.order {
-    :hold(seconds) => {
-      edit page = @pages[given.bus]
-      page.holds.get_or_insert(given.stop, 0) += seconds
-      expect page.holds[given.stop] <= 40 and page.holds.values().sum() <= 100
-      expect given.saves * 2 > given.delays
-    }
+    :hold(seconds) => @note_hold(given, seconds)
     :turn_back(turn) => @note_turn(given, turn, now)
     :enter_service => {
-      expect not @pages.has(given.bus) and given.saves > 0
-      @pages[given.bus] = Page { heading_for: given.stop }
+      spare = @standby[given.bus]
+      expect not @pages.has(given.bus) and given.stop == spare.stop and given.saves > 0
+      @pages[given.bus] = Page {
+        is_entering: true,
+        next_stop: spare.stop,
+        due_unheld: now + spare.seconds,
+        aboard: 0,
+      }
     }
-    :cancel_turn(turn) => if edit @pages.get(turn.follower) is some(page) {
-      page.takes_passengers = false
+    :cancel_turn(canceled) => if turn_off is some(turn) {
+      expect given.bus == turn.bus
+        and given.stop == turn.stop
+        and canceled.follower == turn.follower
+      if @turn_awaiting(turn.follower) == turn { @pages[turn.follower].follows = none }
+      @pages[turn.bus].turn = none
     }
   }
 }
 
-fn Logbook.note_turn(edit self, given: Instruction, turn: TurnBack, now: Int) {
-  page = @pages[given.bus]
-  expect not page.is_last and not page.takes_passengers and given.saves > given.delays
-  expect page.latest?.count?.aboard == turn.passengers
-
-  follower = @pages[turn.follower]
-  report = follower.latest else panic("the follower has never reported")
-  expect report.count is some(count) and count.room >= turn.passengers
-  expect report.stop < given.stop and now - report.time <= 180 and not follower.takes_passengers
-  @expect_rested(turn.follower, now)
-
-  @pages[turn.follower].takes_passengers = true
-  @pages[given.bus].heading_for = turn.rejoin_at
+fn Logbook.note_hold(edit self, given: Instruction, seconds: Int) {
+  edit page = @pages[given.bus]
+  page.hold = seconds
+  page.holds.get_or_insert(given.stop, 0) += seconds
+  expect eager.min_hold <= page.holds[given.stop] <= eager.max_hold_per_stop
+  expect page.holds.values().sum() <= eager.max_hold_per_trip
+  expect given.delays == page.aboard * seconds
+  expect given.saves * 100 > given.delays * eager.aboard_weight_percent
+  if page.follows is some(turn) { expect turn.stop <= given.stop }
 }
 
-fn Logbook.expect_rested(self, bus: Int, now: Int) {
-  expect @declined_at.get(bus).map(time => now - time >= 200) else true
+fn Logbook.note_turn(edit self, given: Instruction, turn: TurnBack, now: Int) {
+  page = @pages[given.bus]
+  expect not page.is_last and page.follows is none and given.saves > given.delays
+  expect page.latest?.count?.aboard == turn.passengers
+
+  wait = @wait_for(turn.follower, given.stop, turn.passengers, now)
+    else panic("the follower can't take the passengers")
+  expect wait <= eager.close_behind and given.delays == turn.passengers * wait
+  expect @pages.keys().filter_map(bus => @wait_for(bus, given.stop, turn.passengers, now)).min()
+    == wait
+
+  if @is_last_named {
+    @turns_at_end_of_day += 1
+    expect @pages.any(
+      (bus, other) => bus != turn.follower
+        and other.is_coming_to(given.stop)
+        and now - other.due() <= eager.lost_after
+    )
+  }
+
+  ordered = OrderedTurn {
+    bus: given.bus,
+    stop: given.stop,
+    time: now,
+    rejoin_at: turn.rejoin_at,
+    follower: turn.follower,
+  }
+
+  @pages[turn.follower].follows = ordered
+  @pages[given.bus].turn = ordered
+}
+
+// Returns how long passengers at a stop would wait for a bus, or none if it mustn't be given them.
+fn Logbook.wait_for(self, bus: Int, stop: Int, passengers: Int, now: Int) -> Int? {
+  page = @pages[bus]
+  report = try page.latest
+  if not page.is_coming_to(stop) or page.follows is not none or not @is_rested(bus, now) {
+    return none
+  }
+
+  if (try report.count).room < passengers + eager.room_margin { return none }
+  if not 0 <= now - report.time <= eager.max_count_age { return none }
+
+  drive = @runs[page.next_stop..stop].sum()
+  if page.due() + drive < now { return none }
+  max(page.due() - now, 0) + drive
+}
+
+fn Logbook.is_rested(self, bus: Int, now: Int) -> Bool {
+  if @ignored_at.get(bus) is some(time) and now - time < eager.rest_after_decline { return false }
+  @declines.all(decline => decline.bus != bus or now - decline.time >= eager.rest_after_decline)
+}
+
+// Returns the turn that's still under way, and whose passengers this bus has yet to reach.
+fn Logbook.turn_awaiting(self, follower: Int) -> OrderedTurn? {
+  page = try @pages.get(follower)
+  turn = try page.follows
+  if @pages.get(turn.bus)?.turn == turn and page.is_coming_to(turn.stop) { turn } else { none }
 }
 
 // Reports a bus's next stop, but sometimes repeats a report, loses one or ignores a turn.
@@ -84,42 +170,89 @@ fn Logbook.move(edit self, edit keeper: Keeper, bus: Int, now: Int, edit rng: ra
   stop = match rng.below(12) {
     0 => latest_stop
     1 => latest_stop + 1
-    2 => page.heading_for + 1
-    else => page.heading_for
+    2 => page.heading_for() + 1
+    else => page.heading_for()
   }
 
   count = Count { aboard: rng.below(50), room: rng.below(90) }
   arrival = Arrival { bus, stop, time: now, count: if rng.below(8) > 0 { count } else { none } }
   answer = keeper.arrive(arrival) catch _ {
-    expect stop != page.heading_for
+    expect stop != page.heading_for()
     return
   }
 
-  @pages[bus] = Page { ..page, latest: arrival, heading_for: stop + 1 }
-  @note(answer, now)
+  if page.latest is some(latest)
+      and stop == latest.stop + 1
+      and not page.holds.has(latest.stop)
+      and page.turn is none {
+    took = (now - latest.time).clamp(run / 3, run * 3)
+    @runs[latest.stop] += (took - @runs[latest.stop] + 2).floor_div(4)
+  }
+
+  ignored_turn = if stop < page.heading_for() { page.turn } else { none }
+  if ignored_turn is not none { @ignored_at[bus] = now }
+
+  @standby.swap_remove(bus)
+  @pages[bus] = Page {
+    ..page,
+    is_entering: false,
+    next_stop: stop + 1,
+    due_unheld: now + @runs[stop],
+    latest: arrival,
+    aboard: arrival.count?.aboard else page.aboard,
+    hold: 0,
+    turn: ignored_turn,  // This stands until the answer calls it off.
+  }
+
+  @note(answer, now, ignored_turn)
   if stop == final_stop { @pages.swap_remove(bus) }
 }
 
-// Has a driver decline one of the latest instructions, which may be too late.
-fn Logbook.decline(edit self, edit keeper: Keeper, now: Int, edit rng: random.Rng) {
-  given = rng.choice(@given.last_items(2)) else return
+// Has a driver decline one of the latest instructions, which may be too late. The radio may have
+// delayed that, or may repeat an old decline instead.
+fn Logbook.random_decline(self, now: Int, edit rng: random.Rng) -> Decline? {
+  given = try rng.choice(@given.last_items(3))
   bus = if given.order is :turn_back(turn) and rng.below(2) == 0 {
     turn.follower
   } else {
     given.bus
   }
 
-  answer = keeper.decline(Decline { bus, stop: given.stop, time: now }) catch _ { return }
+  if rng.below(3) == 0 {
+    return @declines.first_where(past => past.bus == bus and past.stop == given.stop)
+  }
 
-  @declined_at[bus] = now
-  if @pages[bus].latest is none { @pages.swap_remove(bus) }
-  @note(answer, now)
+  Decline { bus, stop: given.stop, time: max(now - rng.below(60), 0) }
+}
+
+fn Logbook.decline(edit self, edit keeper: Keeper, decline: Decline) {
+  (bus, stop) = (decline.bus, decline.stop)
+  page = @pages.get(bus) else {
+    expect keeper.decline(decline) fails :unknown_bus
+    return
+  }
+
+  turn = page.turn else @turn_awaiting(bus)
+  is_turn = turn?.stop == stop
+  is_hold = page.hold > 0 and page.latest?.stop == stop
+  is_entry = page.is_entering and page.next_stop == stop and not page.is_last
+  if @declines.has(decline) or not (is_turn or is_hold or is_entry) {
+    expect keeper.decline(decline) fails :nothing_to_decline
+    return
+  }
+
+  @declines.push(decline)
+  if is_hold { @pages[bus].hold = 0 }
+  if is_entry { @pages.swap_remove(bus) }
+  @note(keeper.decline(decline), decline.time, if is_turn { turn } else { none })
 }
 
 fn random_day(seed: u64) -> Logbook {
   var stops = List.filled(final_stop + 1, Stop { run, riders_per_hour: 600 })
   stops[2].turn = TurnPoint { rejoin_at: 8, seconds: 30 }
+  stops[3].turn = TurnPoint { rejoin_at: 7, seconds: 30 }
   stops[4].turn = TurnPoint { rejoin_at: 6, seconds: 30 }
+  stops[5].turn = TurnPoint { rejoin_at: 9, seconds: 30 }
 
   var keeper = Keeper.new(stops, 120, eager), log = Logbook {}, rng = random.new(seed), now = 0
   for step in 0..1500 {
@@ -130,18 +263,33 @@ fn random_day(seed: u64) -> Logbook {
       0..=5 if not is_running => {
         is_last = step > 1000 and rng.below(4) == 0
         keeper.start_trip(Start { bus, stop: 0, time: now, is_last })
-        log.pages[bus] = Page { is_last, heading_for: 0 }
+        log.pages[bus] = Page {
+          is_last,
+          next_stop: 0,
+          due_unheld: now,
+          aboard: eager.assumed_aboard,
+        }
+
+        log.standby.swap_remove(bus)
+        if is_last { log.is_last_named = true }
       }
-      6 | 7 if not is_running => keeper.offer_spare(Spare { bus, stop: rng.below(8), seconds: 30 })
-      8 if is_running and rng.below(4) == 0 => {
-        log.note(keeper.withdraw(bus), now)
+      6 | 7 if not is_running => {
+        log.standby[bus] = Spare { bus, stop: rng.below(8), seconds: 30 }
+        keeper.offer_spare(log.standby[bus])
+      }
+      8 if (is_running or log.standby.has(bus)) and rng.below(4) == 0 => {
+        log.note(keeper.withdraw(bus), now, log.turn_awaiting(bus))
+        log.standby.swap_remove(bus)
         log.pages.swap_remove(bus)
       }
       9 if is_running and step > 1000 => {
         keeper.make_last(bus) catch :turning_back { continue }
         log.pages[bus].is_last = true
+        log.is_last_named = true
       }
-      10..=13 => log.decline(edit keeper, now, edit rng)
+      10..=13 => if log.random_decline(now, edit rng) is some(decline) {
+        log.decline(edit keeper, decline)
+      }
       14..=17 => log.note(keeper.review(now), now)
       else => log.move(edit keeper, bus, now, edit rng)
     }
@@ -153,7 +301,9 @@ fn random_day(seed: u64) -> Logbook {
 test "no instruction breaks a rule, whatever the buses do" (seed: u64) { _ = random_day(seed) }
 
 test "the random days have plenty of each instruction" {
-  given = [1, 2, 3, 4, 5].flat_map(seed => random_day(u64(seed)).given)
+  days = [1, 2, 3, 4, 5].map(seed => random_day(u64(seed)))
+  given = days.flat_map(day => day.given)
+  expect days.sum(day => day.turns_at_end_of_day) >= 3
   expect given.count(each => each.order is :hold(_)) >= 100
   expect given.count(each => each.order is :turn_back(_)) >= 20
   expect given.count(each => each.order is :enter_service) >= 5
