@@ -156,6 +156,18 @@ test "the gaps are to the bus before, and to the next departure" {
   expect keeper.spacing(2, 180) == (180, 420)
 }
 
+test "of two buses that are level in time, the one that has got further is ahead" {
+  var keeper = plain_keeper()
+  keeper.start_trip(Start { bus: 1, stop: 2, time: 200 })
+  keeper.start_trip(Start { bus: 2, stop: 1, time: 100 })
+  expect keeper.spacing(1, 100) == (none, 0) and keeper.spacing(2, 100) == (none, none)
+
+  // At the same stop too, each takes the other to be ahead.
+  keeper.start_trip(Start { bus: 3, stop: 1, time: 100 })
+  expect keeper.spacing(each(2, 3), 100) == (0, none)
+  expect keeper.gap(4, 100) fails :unknown_bus
+}
+
 test "no bus is expected after the day's last" {
   var keeper = plain_keeper()
   keeper.place(1, 0, 0, is_last: true)
@@ -364,11 +376,18 @@ test "the middle bus of a bunch turns back into the gap ahead of it" {
   expect keeper.spacing(2, 2000) == (1000, 290)
 }
 
+test "a bus that turns back is expected after the time that it takes to cross" {
+  turn = Turn { stop: 3, point: TurnPoint { rejoin_at: 7, seconds: 40 }, follower: 3 }
+  trip = Trip { is_last: false, next_stop: 4, seen_at: 2000, run: 100, aboard: 0, held: 0, turn }
+  expect trip.course(2000) == Course { stop: 7, time: 2040 }
+}
+
 test "the stops that a turned bus skipped don't count as served" {
   var keeper = bunched()
   keeper.follow(3, room: 25)
   expect follower_of(keeper.report(2, 3, 2000, aboard: 20)) == 3
-  expect keeper.report(2, 8, 2200) is none
+  (stop, time) = each((7, 2100), (8, 2200))
+  expect keeper.report(2, stop, time) is none
   expect keeper.route.stops[6].served_at == 1000 and keeper.route.stops[7].served_at == 2100
 }
 

@@ -18,6 +18,14 @@ test "with no boarding time, a bus saves rate × ahead × behind at each stop" (
   expect projection.saving(route_of(11), none, leaving_at(ahead)) == ahead * behind
 }
 
+test "only the riders who come before the hindmost bus is due are counted" {
+  projection = Projection { others: [leaving_at(0)], headway: 300, boarding_ms: 0 }
+
+  // At each of five stops, the 30 riders who come in the 300 seconds between them wait 100 longer.
+  (on_time, late) = (Course { stop: 5, time: 800 }, Course { stop: 5, time: 900 })
+  expect projection.saving(route_of(11), on_time, late) == -5 * 30 * 100
+}
+
 test "a bus behind a long gap falls further behind" {
   projection = Projection { others: [], headway: 300, boarding_ms: 2000 }
   courses = [leaving_at(0), leaving_at(500)]
