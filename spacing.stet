@@ -8,8 +8,8 @@ part orders, records
 
 import ./core/forecast { Course, Departures, Gap, gaps_along }
 import ./core/guarantees {
-  begins_rest, calls_off, can_take, fits_trip, is_blank, is_hold_or_turn, is_same_plan,
-  is_same_record, is_still_to_come, is_wide_gap, keeps_promises, keeps_runs, keeps_trips,
+  begins_rest, calls_off, can_take, fits_trip, is_blank, is_duration, is_hold_or_turn, is_same_plan,
+  is_same_record, is_still_to_come, is_time, is_wide_gap, keeps_promises, keeps_runs, keeps_trips,
   keeps_turn, learns_run, may_decline, names_real_turn, records_arrival, records_decline,
   records_turn, relies_on, respects_rests, sends_spare, skips_turn, wait_for,
 }
@@ -80,9 +80,13 @@ export fn Keeper.new(stops: [Stop], headway: Seconds, rules: Rules) -> Keeper fa
 export fn Keeper.start_trip(edit self, start: Start) fails Problem {
   claim if fails { identical(self, old self) }
   claim keeps_records(old self, self, none)
+  claim succeeds
+    == (is_time(start.time)
+      and 0 <= start.stop < old @route.stops.size
+      and is_duration(start.already_held)
+      and not (old @trips).has(start.bus))
   claim if succeeds {
-    not (old @trips).has(start.bus)
-      and @trips.get(start.bus) is some(trip)
+    @trips.get(start.bus) is some(trip)
       and trip.next_stop == start.stop
       and trip.seen_at == start.time
       and trip.is_last == start.is_last
@@ -115,7 +119,7 @@ export fn Keeper.start_trip(edit self, start: Start) fails Problem {
 export fn Keeper.arrive(edit self, arrival: Arrival) -> Instruction? fails Problem {
   claim if fails { identical(self, old self) }
   claim if succeeds { keeps_records_except(old self, self, result, arrival.bus) }
-  claim identical(@declined, old @declined)
+  claim identical(@declined, old @declined) and identical(@spares, old @spares)
 
   spec this = (arrival.bus, arrival.stop, arrival.time)
   spec is_repeat = (old @accepted).has(this)
@@ -141,6 +145,7 @@ export fn Keeper.arrive(edit self, arrival: Arrival) -> Instruction? fails Probl
     }
   }
 
+  claim if succeeds and arrival.stop == @route.stops.size - 1 { not @trips.has(arrival.bus) }
   claim if succeeds and result is some(given) { given.bus == arrival.bus }
 
   claim if succeeds {
@@ -335,6 +340,10 @@ export fn Keeper.decline(edit self, decline: Decline) -> Instruction? fails Prob
 export fn Keeper.offer_spare(edit self, spare: Spare) fails Problem {
   claim if fails { identical(self, old self) }
   claim keeps_records_except(old self, self, none, spare.bus)
+  claim succeeds
+    == (0 <= spare.stop < old @route.stops.size
+      and is_duration(spare.seconds)
+      and not (old @trips).has(spare.bus))
   claim identical(@route, old @route)
     and identical(@trips, old @trips)
     and identical(@accepted, old @accepted)
@@ -357,6 +366,7 @@ export fn Keeper.offer_spare(edit self, spare: Spare) fails Problem {
 export fn Keeper.review(edit self, time: Int) -> Instruction? fails Problem {
   claim if fails { identical(self, old self) }
   claim if succeeds { keeps_records(old self, self, result) }
+  claim succeeds == is_time(time)
   claim if succeeds { not is_hold_or_turn(result) }
   claim if succeeds and result is none { identical(self, old self) }
 
@@ -401,6 +411,7 @@ export fn Keeper.withdraw(edit self, bus: Int) -> Instruction? fails Problem {
 export fn Keeper.make_last(edit self, bus: Int) fails Problem {
   claim if fails { identical(self, old self) }
   claim keeps_records(old self, self, none)
+  claim succeeds == ((old @trips).get(bus) is some(was) and was.turn is none)
   claim if succeeds { @trips[bus].is_last }
 
   edit trip = @trips.get(bus) else fail :unknown_bus
@@ -413,6 +424,7 @@ export fn Keeper.make_last(edit self, bus: Int) fails Problem {
 export fn Keeper.set_headway(edit self, seconds: Int) fails Problem {
   claim if fails { identical(self, old self) }
   claim keeps_records(old self, self, none)
+  claim if is_duration(seconds) { succeeds and @departures.headway == seconds } else { fails }
 
   @departures.headway = checked_duration(seconds)
 }
@@ -421,6 +433,8 @@ export fn Keeper.set_headway(edit self, seconds: Int) fails Problem {
 export fn Keeper.set_demand(edit self, stop: Int, riders_per_hour: Int) fails Problem {
   claim if fails { identical(self, old self) }
   claim keeps_records(old self, self, none)
+  claim succeeds == (0 <= stop < old @route.stops.size and 0 <= riders_per_hour <= 100_000)
+  claim if succeeds { @route.stops[stop].plan.riders_per_hour == riders_per_hour }
 
   demand = RidersPerHour.of(riders_per_hour) else fail :bad_demand
   @route.set_demand(@checked_stop(stop), demand)

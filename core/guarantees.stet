@@ -10,6 +10,9 @@ import ./rules { Rules }
 import ./spares { Standby }
 import ./trip { Pickup, Trip }
 
+pub spec fn is_time(time: Int) -> Bool { 0 <= time <= 1_000_000_000_000 }
+pub spec fn is_duration(seconds: Int) -> Bool { 0 <= seconds <= 86_400 }
+
 // Whether what the rules rely on is still recorded, for a bus that hasn't reported in between.
 pub spec fn is_same_record(before: Trip, after: Trip) -> Bool {
   after.held == before.held
@@ -237,7 +240,7 @@ pub spec fn may_decline(decline: Decline, trips: Map<Int, Trip>) -> Bool {
   is_following = trip.pickup is some(pickup)
     and pickup.stop == decline.stop
     and relies_on(trips, pickup.from_bus, decline.bus)
-  0 <= decline.time <= 1_000_000_000_000 and (is_held or is_turning or is_sent or is_following)
+  is_time(decline.time) and (is_held or is_turning or is_sent or is_following)
 }
 
 // Whether a driver who declined at `time` has a full rest from then, and has lost none of another.
