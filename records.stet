@@ -37,3 +37,11 @@ spec fn keeps_records_except(
     and names_real_turn(given, before.trips)
     and keeps_promises(before.trips, after.trips, given)
 }
+
+// Whether a call has left alone all that outlasts a trip.
+spec fn keeps_history(before: Keeper, after: Keeper) -> Bool {
+  identical(after.route, before.route)
+    and identical(after.accepted, before.accepted)
+    and identical(after.declined, before.declined)
+    and identical(after.rests, before.rests)
+}

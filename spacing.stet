@@ -79,7 +79,8 @@ export fn Keeper.new(stops: [Stop], headway: Seconds, rules: Rules) -> Keeper fa
 // Puts a bus on the route. Report its arrival at its first stop like any other.
 export fn Keeper.start_trip(edit self, start: Start) fails Problem {
   claim if fails { identical(self, old self) }
-  claim keeps_records(old self, self, none)
+  claim keeps_records_except(old self, self, none, start.bus)
+  claim keeps_history(old self, self)
   claim succeeds
     == (is_time(start.time)
       and 0 <= start.stop < old @route.stops.size
@@ -146,7 +147,9 @@ export fn Keeper.arrive(edit self, arrival: Arrival) -> Instruction? fails Probl
   }
 
   claim if succeeds and arrival.stop == @route.stops.size - 1 { not @trips.has(arrival.bus) }
-  claim if succeeds and result is some(given) { given.bus == arrival.bus }
+  claim if succeeds and result is some(given) {
+    given.bus == arrival.bus and given.order is not :enter_service
+  }
 
   claim if succeeds {
     learns_run(old @route.stops, @route.stops, (old @trips)[arrival.bus], arrival)
@@ -344,11 +347,7 @@ export fn Keeper.offer_spare(edit self, spare: Spare) fails Problem {
     == (0 <= spare.stop < old @route.stops.size
       and is_duration(spare.seconds)
       and not (old @trips).has(spare.bus))
-  claim identical(@route, old @route)
-    and identical(@trips, old @trips)
-    and identical(@accepted, old @accepted)
-    and identical(@declined, old @declined)
-    and identical(@rests, old @rests)
+  claim keeps_history(old self, self) and identical(@trips, old @trips)
   claim if succeeds {
     @spares.get(spare.bus) is some(standby)
       and standby.stop == spare.stop
@@ -385,11 +384,8 @@ export fn Keeper.review(edit self, time: Int) -> Instruction? fails Problem {
 export fn Keeper.withdraw(edit self, bus: Int) -> Instruction? fails Problem {
   claim if fails { identical(self, old self) }
   claim if succeeds { keeps_records_except(old self, self, result, bus) }
-  claim identical(@route, old @route)
-    and identical(@accepted, old @accepted)
-    and identical(@declined, old @declined)
-    and identical(@rests, old @rests)
-  claim if succeeds { not is_hold_or_turn(result) }
+  claim keeps_history(old self, self)
+  claim if succeeds and result is some(given) { given.order is :cancel_turn(_) }
   claim not @trips.has(bus) and not @spares.has(bus)
 
   // A turn is called off just when its passengers are still waiting for this bus.

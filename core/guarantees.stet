@@ -27,7 +27,8 @@ pub spec fn is_same_record(before: Trip, after: Trip) -> Bool {
     and (after.is_last or not before.is_last)
 }
 
-// Whether each trip but one bus's goes on with the same record, and each new one is blank.
+// Whether each trip but one bus's goes on with the same record. A new one is blank, and is that
+// bus's or the instructed one's.
 pub spec fn keeps_trips(
   before: Map<Int, Trip>,
   after: Map<Int, Trip>,
@@ -39,7 +40,10 @@ pub spec fn keeps_trips(
       or (after.get(bus) is some(trip)
         and is_same_record(was, trip)
         and keeps_turn(bus, was, trip, given))
-  }) and every bus, trip in after { before.has(bus) or is_blank(trip) }
+  })
+    and every bus, trip in after {
+      before.has(bus) or (is_blank(trip) and (apart_from == bus or given?.bus == bus))
+    }
 }
 
 // Whether nothing has been reported or ordered on a trip.
