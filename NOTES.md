@@ -23,7 +23,7 @@
 - A bus isn't held on its way to passengers who were put off for it.
 - A turn needs a count in the latest report of both buses. A hold makes do with an older count, or `assumed_aboard`.
 - A bus that should already have reached the turning point isn't a follower, since it may have gone by unheard.
-- Once the day's last bus has set out, a turn also needs a second bus still to come, so that nobody is left overnight.
+- Once the day's last bus has set out, a turn also needs a second bus still to come, so that nobody is left overnight. A lost bus doesn't count.
 - A bus that reports from a stop that it was told to skip has declined its turn.
 - A driver's rest runs from the latest time of any decline, in whatever order they come, and outlasts the trip.
 - A turn can be called off until the bus reports again. That happens if either driver declines, or the follower is withdrawn. Once the follower has reported from that stop or beyond, only the turning bus's driver can call it off, and the follower stays promised.

@@ -57,17 +57,28 @@ A long gap is twenty minutes or more at a stop, and a bunch is under one. "Promi
 
 ## What's proved
 These hold for any order of calls, and are about what the daemon reported and the library ordered. The header from `stet release` lists each claim behind them as proved. One from `stet build` lists them all as not proved, since that command tries no proofs.
-- A bus gets at most one hold at a stop, within the limit per stop. The holds of a trip, declined or not, stay within the limit per trip.
-- A bus is only turned back if another has yet to report from that stop, and its latest report is recent and has room for all the passengers. That follower is expected within `close_behind`, by the library's own estimate. Unless the turn is called off, it's neither turned back nor promised to another bus on that trip.
-- The bus that's named as the day's last is never turned back. Its trip only ends at the final stop, or when the daemon withdraws it.
-- A hold or a turn names a saving that's larger than the delay on board, which for a hold is first weighted by `aboard_weight_percent`.
-- A repeated arrival is always refused, and as stale while its bus is on a trip, however the earlier trip ended and the new one began.
-- Any other arrival of a bus on a trip is accepted if its numbers are in range, and it's further along than that trip's latest arrival and no earlier. The first after `start_trip` may be from the start's own stop and time, even in the second that the previous trip ended.
-- A refused call changes nothing, and no report can cause an overflow or a bad index.
+- A bus gets at most one hold at a stop, within the limit per stop. The holds of a trip, declined or not, stay within the limit per trip. No bus is held where it would block the road, or on its way to passengers who were put off for it.
+- A bus is only turned back if another has yet to report from that stop, and its latest report is recent and has room for all the passengers and `room_margin`. Unless that turn is called off, the follower is neither turned back nor promised to another bus on that trip.
+- The follower is expected within `close_behind`, going by its latest arrival, any hold that it was given there and hasn't declined, and the running times.
+- A running time starts as planned, and stays between a third of that and three times it. It only changes when a bus reports from both ends of the run, was given no hold at the first and isn't turning back. It then moves a quarter of the way toward what that bus took, counted within those limits.
+- A turn is called off just when its driver declines or ignores it, or when the follower declines it or is withdrawn before reporting from that stop or beyond.
+- The bus that's named as the day's last is never turned back. Its trip only ends at the final stop, or when the daemon withdraws it. Once it's named, a turn needs a second bus that has yet to report from that stop, and is neither lost nor turning back.
+- A hold names a saving that's larger than the delay on board, weighted by `aboard_weight_percent`. A turn's is larger than the delay, each passenger's `transfer_penalty` and `min_turn_gain` together.
+- A decline is accepted just when it's in range, isn't a repeat, and names an instruction that can still be taken back. That instruction leaves the plan. For `rest_after_decline` after that, or after ignoring a turn, the driver isn't held, turned back, made a follower or sent as a spare, on any trip.
+- A spare is only sent from standby, to the stop that it was offered for, and with a saving of more than `min_spare_saving`. Its trip begins there, at the time of the call. The library expects it to have a bus on each side, at least `spare_gap_percent` of the headway apart. One that declines goes back on standby.
+- A repeated arrival is always refused, and as stale while its bus is on a trip, however the earlier trip ended and the new one began. A repeated decline is refused too, unless `rest_after_decline` is 0.
+- Any other arrival of a bus on a trip is accepted if its numbers are in range, and it's further along than that trip's latest arrival and no earlier. A bus can start again as soon as it reports from the final stop. The first arrival after `start_trip` may be from the start's own stop and time, even in the second that the previous trip ended.
+- A report with a number out of range is refused, a refused call changes nothing, and no report can cause an overflow or a bad index.
+
+The proofs stop at the estimates. They take each gap and saving as the library works it out, and can't say that a follower will really come on time or still have room. They cover one keeper, so not what a restart forgets, and they trust the code that passes values to and from C.
+
+## What's checked at run time
+`new` checks that the stops and rules are within their ranges, and aborts if they aren't. Running out of memory stops a call too.
 
 ## What's only tested
-- That the estimates of gaps, arrivals and savings are right, and that an instruction is given when one would help. The proofs would allow a library that never gave any.
-- When spares are sent, where and when their trips begin, how declines are handled, and the further conditions on turns in NOTES.md.
+- That the estimates of gaps and savings are right, and that an instruction is given when one would help. The proofs would allow a library that never gave any.
+- That the best hold, the best spare and the nearest follower are chosen, and that a spare waits until it would reach the middle of its gap.
+- That a bus which should already have passed the stop isn't made a follower, and that no bus is held with nobody behind it or until the next catches up.
 - The C callers, and a route of 1,000 stops with 1,000 buses.
 
-`test/hosts.sh` builds the library and runs the C programs. `test/header.sh` checks that a release's header has no unproved claim, and that each call that changes the keeper is proved to keep the records that the others rely on.
+tests/logbook.tests also judges random days by what was said on the radio alone. `test/hosts.sh` builds the library and runs the C programs. `test/header.sh` checks that a release's header has no unproved claim, and that each call that changes the keeper is proved to keep the records that the others rely on.
