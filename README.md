@@ -65,7 +65,7 @@ These hold for any order of calls, and are about what the daemon reported and th
 - The bus that's named as the day's last is never turned back. Its trip only ends at the final stop, or when the daemon withdraws it. Once it's named, a turn needs a second bus that has yet to report from that stop, and is neither lost nor turning back.
 - A hold names a saving that's larger than the delay on board, weighted by `aboard_weight_percent`. A turn's is larger than the delay, each passenger's `transfer_penalty` and `min_turn_gain` together.
 - A decline is accepted just when it's in range, isn't a repeat, and names an instruction that can still be taken back. That instruction leaves the plan. For `rest_after_decline` after that, or after ignoring a turn, the driver isn't held, turned back, made a follower or sent as a spare, on any trip.
-- A spare is only sent from standby, to the stop that it was offered for, and with a saving of more than `min_spare_saving`. Its trip begins there, at the time of the call. The library expects it to have a bus on each side, at least `spare_gap_percent` of the headway apart. One that declines goes back on standby.
+- A spare is only sent from standby, to the stop that it was offered for, and with a saving of more than `min_spare_saving`. Its trip begins there, at the time of the call. One that `review` sends is expected to have a bus on each side, at least `spare_gap_percent` of the headway apart. One that declines goes back on standby.
 - A repeated arrival is always refused, and as stale while its bus is on a trip, however the earlier trip ended and the new one began. A repeated decline is refused too, unless `rest_after_decline` is 0.
 - Any other arrival of a bus on a trip is accepted if its numbers are in range, and it's further along than that trip's latest arrival and no earlier. A bus can start again as soon as it reports from the final stop. The first arrival after `start_trip` may be from the start's own stop and time, even in the second that the previous trip ended.
 - A report with a number out of range is refused, a refused call changes nothing, and no report can cause an overflow or a bad index.
@@ -77,7 +77,7 @@ The proofs stop at the estimates. They take each gap and saving as the library w
 
 ## What's only tested
 - That the estimates of gaps and savings are right, and that an instruction is given when one would help. The proofs would allow a library that never gave any.
-- That the best hold, the best spare and the nearest follower are chosen, and that a spare waits until it would reach the middle of its gap.
+- That the best hold, the best spare and the nearest follower are chosen, and that a spare waits until it would reach the middle of its gap. One that's sent after a decline is chosen by the same code as in `review`, but no claim on `decline` covers its gap.
 - That a bus which should already have passed the stop isn't made a follower, and that no bus is held with nobody behind it or until the next catches up.
 - The C callers, and a route of 1,000 stops with 1,000 buses.
 
