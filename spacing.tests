@@ -476,6 +476,28 @@ test "a lost bus isn't the second bus still to come" {
   expect (follower_of(keeper.report(2, 3, 2000, aboard: 20)) == 3) == is_turned
 }
 
+test "a bus with a garbled time isn't the second bus still to come" {
+  // Bus 4's true reports are stale from then on, so it may be anywhere.
+  (time, is_turned) = each((2600, true), (2601, false), (900_100, false))
+  var keeper = bunched()
+  keeper.follow(3, room: 80)
+  keeper.place(4, 0, time, is_last: true)
+  expect (follower_of(keeper.report(2, 3, 2000, aboard: 20)) == 3) == is_turned
+}
+
+test "another bus's garbled time doesn't get passengers put off" {
+  var keeper = Keeper.new(turning_stops(), 300, Rules { max_hold_per_stop: 0 })
+  keeper.place(1, 0, 1100)
+  expect keeper.report(1, 9, 2000) is none
+  keeper.start_trip(Start { bus: 7, stop: 0, time: 1700 })
+  expect keeper.report(7, 0, 900_100) is none
+  if each(true, false) { expect keeper.withdraw(7) is none }
+
+  keeper.place(2, 2, 1900)
+  keeper.follow(3, room: 80)
+  expect keeper.report(2, 3, 2000, aboard: 60) is none
+}
+
 // Spares
 
 // Bus 1 was at stop 5 at 1000, and bus 2 is expected there at 1800.
