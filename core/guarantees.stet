@@ -119,7 +119,8 @@ pub spec fn can_take(follower: Trip, turn: TurnBack, arrival: Arrival, rules: Ru
     and follower.pickup is none
 }
 
-// Whether a bus has yet to report from an arrival's stop, and is neither turning back nor lost.
+// Whether a bus has yet to report from an arrival's stop, and isn't turning back, long overdue or
+// known only by a report from far in the future.
 pub spec fn is_still_to_come(trip: Trip, arrival: Arrival, rules: Rules) -> Bool {
   expected_in = if trip.entry is some(seconds) {
     Int(seconds)
@@ -129,7 +130,7 @@ pub spec fn is_still_to_come(trip: Trip, arrival: Arrival, rules: Rules) -> Bool
 
   trip.next_stop <= arrival.stop
     and trip.turn is none
-    and arrival.time <= trip.seen_at + expected_in + rules.lost_after
+    and -rules.lost_after <= arrival.time - trip.seen_at <= expected_in + rules.lost_after
 }
 
 // Whether two lists of stops have the same plan, apart from the demand.
