@@ -29,7 +29,8 @@
 - A turn can be called off until the bus reports again. That happens if either driver declines, or the follower is withdrawn. Once the follower has reported from that stop or beyond, only the turning bus's driver can call it off, and the follower stays promised.
 - A bus that has been told to turn back can't be named as the day's last until it reports again or the turn is called off, and a spare that has been named can't decline its run.
 - A spare is only sent between two other buses, once it would reach the middle of the gap or later. One that declines stays on standby. After a trip, it has to be offered again.
-- A departure that's overdue is expected after as long again, up to one headway.
+- A bus is lost, and left out of the estimates, if it's more than `lost_after` overdue, or its latest start or arrival is dated more than that far in the future.
+- A departure that's overdue is expected after as long again, up to one headway. After one that's dated more than `lost_after` in the future, the next is expected in a headway.
 - Running times are learned from arrivals, between a third of the planned time and three times it. Nothing is learned from a run that began with a hold, even a declined one, or with a turn that still stood.
 - A repeat with an impossible count is a stale report while its bus is on a trip, and otherwise a bad count.
 - Nothing is saved. After a restart, the daemon starts each trip again at its next stop, with `already_held` and `is_last`. Turns in progress, drivers' rests and past arrivals are forgotten.

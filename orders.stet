@@ -204,6 +204,6 @@ fn Keeper.other_courses(self, bus: Int, now: Time) -> List<Course> {
     if other != bus and not trip.is_lost(now, @rules) { courses.push(trip.course(now)) }
   }
 
-  if @departures.next(now) is some(course) { courses.push(course) }
+  if @departures.next(now, @rules) is some(course) { courses.push(course) }
   courses
 }

@@ -1,6 +1,7 @@
 // Estimates the gaps that a bus will have at each of its remaining stops.
 
 import ./route { Route }
+import ./rules { Rules }
 import ./units { RidersPerHour, Seconds, StopIndex, Time, day, end_of_time }
 
 // A Time, or a few orders and running times past one.
@@ -63,10 +64,14 @@ pub fn gaps_along(route: Route, course: Course, others: [Course]) -> List<Gap> {
 // The departures from the first stop, which say when the bus after the newest one will come.
 pub data Departures { headway: Seconds, latest: Time? = none, are_over: Bool = false }
 
-pub fn Departures.next(self, now: Time) -> Course? {
+pub fn Departures.next(self, now: Time, rules: Rules) -> Course? {
   if @are_over { return none }
-  due = (try @latest) + @headway
+  latest = try @latest
+
+  // A garbled time says nothing, but the next departure is at most a headway away.
+  if rules.is_far_ahead(latest, now) { return Course { stop: 0, time: now + @headway } }
 
   // The later a departure is, the likelier that it has been dropped, and that the next is on time.
+  due = latest + @headway
   Course { stop: 0, time: if now <= due { due } else { now + min(now - due, @headway) } }
 }

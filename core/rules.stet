@@ -1,6 +1,6 @@
 // The operator's policy.
 
-import ./units { People, Percent, Seconds }
+import ./units { People, Percent, Seconds, Time }
 
 // The limits and thresholds of one route. Times are in seconds.
 pub data Rules {
@@ -34,8 +34,12 @@ pub data Rules {
   // A driver who declines is asked for nothing else for this long.
   rest_after_decline: Seconds = 600,
   // A bus that's this overdue at its next stop is left out of the gaps until it reports again.
+  // So is one whose latest report is dated more than this far in the future.
   lost_after: Seconds = 600,
 }
 
 // Returns rules that suit a busy city line, for the caller to adjust.
 export fn Rules.usual() -> Rules { Rules {} }
+
+// Returns whether a time is too far ahead to be explained by reports that came out of order.
+pub fn Rules.is_far_ahead(self, time: Time, now: Time) -> Bool { time > now + @lost_after }

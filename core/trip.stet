@@ -88,7 +88,11 @@ pub fn Trip.course(self, now: Time) -> Course {
   Course { stop: @turn?.point.rejoin_at else @next_stop, time: max(@due(), now) }
 }
 
-pub fn Trip.is_lost(self, now: Time, rules: Rules) -> Bool { now > @due() + rules.lost_after }
+// Returns whether there's no telling where the bus is. One whose time was garbled into the future
+// would never be overdue, though its true reports are refused as stale.
+pub fn Trip.is_lost(self, now: Time, rules: Rules) -> Bool {
+  now > @due() + rules.lost_after or rules.is_far_ahead(@seen_at, now)
+}
 
 // Returns when the bus should reach the next stop that it calls at, which may be in the past.
 pub fn Trip.due(self) -> Int {

@@ -23,7 +23,7 @@ fn new_keeper(rules: Rules) -> Keeper {
 fn random_arrivals(edit rng: random.Rng) -> List<Arrival> {
   var arrivals = List<Arrival>(), departure = 0
   for bus in 0..bus_count {
-    departure += 1 + rng.below(if rng.below(3) == 0 { 1500 } else { 150 })
+    departure += 1 + rng.below(if rng.below(3) == 0 { 1500 } else { 90 })
     for stop in 0..=final_stop {
       count = Count { aboard: rng.below(30), room: 60 }
       arrivals.push(Arrival { bus, stop, time: departure + stop * run, count })
@@ -54,7 +54,8 @@ fn spare_order(keeper: Keeper, time: Int) -> Instruction? {
 // different times, and only one is told to withdraw the bus. Returns the instructions given.
 fn day_with_garbled_times(seed: u64) -> List<Instruction> {
   var rng = random.new(seed), given = List<Instruction>()
-  var left = new_keeper(Rules {}), withdrawn = new_keeper(Rules {})
+  rules = Rules { max_hold_per_stop: 20, transfer_penalty: 0 }
+  var left = new_keeper(rules), withdrawn = new_keeper(rules)
   (early, late) = (30_000 + rng.below(30_000), 100_000 + rng.below(1_000_000_000))
   (left_by, withdrawn_by) = if rng.below(2) == 0 { (early, late) } else { (late, early) }
 
