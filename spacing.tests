@@ -397,6 +397,18 @@ test "the stops that a turned bus skipped don't count as served" {
   expect keeper.route.stops[6].served_at == 1000 and keeper.route.stops[7].served_at == 2100
 }
 
+test "a bus is turned even if its report from the stop before was lost" {
+  var keeper = Keeper.new(turning_stops(), 300, Rules { max_hold_per_stop: 0 })
+  keeper.place(9, 0, 400)
+  expect keeper.report(9, 10, 1400) is none
+  keeper.place(2, 1, 1800)
+  if each(true, false) { expect keeper.report(2, 2, 1900) is none }
+
+  keeper.follow(3, room: 80, stop: 1, time: 1900)
+  keeper.place(1, 4, 1990)
+  expect follower_of(keeper.report(2, 3, 2000, aboard: 75)) == 3
+}
+
 test "no turn without room for everyone, and the margin" {
   var keeper = bunched()
   keeper.follow(3, room: 24)
