@@ -97,3 +97,38 @@ test "the days with garbled times have plenty of each instruction" {
   expect given.count(each => each.order is :turn_back(_)) >= 5
   expect given.count(each => each.order is :enter_service) >= 5
 }
+
+// One keeper misses some of a bus's reports on its way to the turning point. No other bus sends a
+// count from there, so none is turned. Returns what the bus is told when it gets there.
+fn turn_after_lost_reports(seed: u64) -> Instruction? {
+  var rng = random.new(seed)
+  rules = Rules { max_hold_per_stop: 0 }
+  var clear = new_keeper(rules), lossy = new_keeper(rules)
+  bus = rng.below(bus_count)
+
+  for arrival in random_arrivals(edit rng) {
+    if arrival.bus == bus and arrival.stop == turning_stop {
+      answer = report(edit clear, arrival)
+      expect report(edit lossy, arrival) == answer
+      return answer
+    }
+
+    sent = if arrival.stop == turning_stop { Arrival { ..arrival, count: none } } else { arrival }
+    expect report(edit clear, sent) is none
+    if sent.bus == bus and sent.stop > 0 and rng.below(2) == 0 { continue }
+    expect report(edit lossy, sent) is none
+  }
+
+  panic("every bus reaches the turning point")
+}
+
+test "a punctual bus gets the same order, whichever earlier reports were lost" (seed: u64) {
+  _ = turn_after_lost_reports(seed)
+}
+
+test "plenty of the buses with lost reports are turned" {
+  expect List
+      .filled_by(100, seed => u64(seed))
+      .count(seed => turn_after_lost_reports(seed) is not none)
+    >= 10
+}
