@@ -47,7 +47,7 @@ An arrival is a repeat if this keeper has already accepted one with the same bus
                          wait  held  promised   long gaps  bunches  holds  turns  spares
 No control                495     0         0         656     1056      0    0.0     0.0
 Holds                     401    16        38         277      408    452    0.0     0.0
-Turns                     474     0        30         598      892      0    7.9     0.0
+Turns                     474     0        30         596      890      0    8.0     0.0
 Spares                    478     0        15         622     1087      0    0.0     3.0
 All three                 385    16        51         267      389    454    1.5     1.2
 All three, 25% declined   410    12        58         358      541    301    1.9     2.1

@@ -229,6 +229,7 @@ export fn Keeper.arrive(edit self, arrival: Arrival) -> Instruction? fails Probl
 
   @accepted.add((bus, stop, time))
   if before.times_the_run_to(stop) { @route.learn_run(stop - 1, time - before.seen_at) }
+  @route.serve_unheard(before.first_call_toward(stop), stop, time)
 
   var instruction: Instruction? = none
   if before.ignored_turn(stop) {
@@ -249,7 +250,7 @@ export fn Keeper.arrive(edit self, arrival: Arrival) -> Instruction? fails Probl
   prove keeps_records_except(old self, self, instruction, bus)
 
   // This comes last, so that a turn is charged for the riders that it would leave at this stop.
-  @route.serve(before.first_call_toward(stop), stop, time)
+  @route.serve(stop, time)
   instruction
 }
 

@@ -74,21 +74,25 @@ pub fn Route.running_time(self, from: StopIndex, to: StopIndex) -> Offset {
   @stops[from..to].sum(stop => stop.run)
 }
 
-// Records that a bus called at each stop from `first` to `last`, which it reached at `time`. The
-// reports from the others were lost, so their times are worked out backward.
-pub fn Route.serve(edit self, first: StopIndex, last: StopIndex, time: Time) {
-  require last < @stops.size
+// Records that a bus reported from a stop.
+pub fn Route.serve(edit self, stop: StopIndex, time: Time) {
+  require stop < @stops.size
+  claim @stops[stop].served_at == time
+
+  // A real report replaces even a later time, so that a wrong one doesn't last all day.
+  @stops[stop].served_at = time
+}
+
+// Records that a bus called at each stop from `first` on its way to `reached`, where it was at
+// `time`. The reports from those stops were lost, so their times are worked out backward.
+pub fn Route.serve_unheard(edit self, first: StopIndex, reached: StopIndex, time: Time) {
+  require reached < @stops.size
   claim @stops.size == old @stops.size
   claim every at in 0..@stops.size { @stops[at].plan == (old @stops)[at].plan }
   claim every at in 0..@stops.size { @stops[at].run == (old @stops)[at].run }
 
-  claim @stops[last].served_at == time
-
-  // A real report replaces even a later time, so that a wrong one doesn't last all day.
-  @stops[last].served_at = time
-
   var passed_at = time
-  for at in reverse first..last {
+  for at in reverse first..reached {
     edit stop = @stops[at]
     passed_at = max(passed_at - stop.run, 0)
     stop.served_at = max(stop.served_at else 0, passed_at)

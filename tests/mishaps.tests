@@ -100,11 +100,10 @@ test "the days with garbled times have plenty of each instruction" {
 
 // One keeper misses some of a bus's reports on its way to the turning point. No other bus sends a
 // count from there, so none is turned. Returns what the bus is told when it gets there.
-fn turn_after_lost_reports(seed: u64) -> Instruction? {
+fn turn_after_lost_reports(seed: u64, bus: Int) -> Instruction? {
   var rng = random.new(seed)
   rules = Rules { max_hold_per_stop: 0 }
   var clear = new_keeper(rules), lossy = new_keeper(rules)
-  bus = rng.below(bus_count)
 
   for arrival in random_arrivals(edit rng) {
     if arrival.bus == bus and arrival.stop == turning_stop {
@@ -123,12 +122,16 @@ fn turn_after_lost_reports(seed: u64) -> Instruction? {
 }
 
 test "a punctual bus gets the same order, whichever earlier reports were lost" (seed: u64) {
-  _ = turn_after_lost_reports(seed)
+  for bus in 0..bus_count { _ = turn_after_lost_reports(seed, bus) }
 }
 
 test "plenty of the buses with lost reports are turned" {
-  expect List
-      .filled_by(100, seed => u64(seed))
-      .count(seed => turn_after_lost_reports(seed) is not none)
-    >= 10
+  var turns = 0
+  for seed in 0..25 {
+    for bus in 0..bus_count {
+      if turn_after_lost_reports(u64(seed), bus) is not none { turns += 1 }
+    }
+  }
+
+  expect turns >= 10
 }
