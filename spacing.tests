@@ -462,6 +462,35 @@ test "a follower isn't held on its way, or turned back itself" {
   expect follower_of(keeper.report(3, 3, 2100)) is none
 }
 
+// Bus 3 was empty at stop 2, and bus 2 has put off 70 passengers for it at stop 3.
+fn picking_up(rules: Rules = Rules {}) -> Keeper {
+  var keeper = bunched(rules)
+  keeper.start_trip(Start { bus: 3, stop: 2, time: 1950 })
+  expect seconds_held(keeper.report(3, 2, 1950, room: 80)) == 90
+  expect follower_of(keeper.report(2, 3, 2000, aboard: 70)) == 3
+  expect keeper.report(1, 5, 2130) is none
+  keeper
+}
+
+test "a follower's hold delays the passengers that it has taken, until they're in its count" {
+  (stop, time, count, aboard) = each(
+    (3, 2140, some(Count { aboard: 5, room: 75 }), 75),
+    (3, 2140, none, 70),
+    (4, 2200, none, 70),
+    (4, 2200, some(Count { aboard: 60, room: 20 }), 60),
+  )
+
+  var keeper = picking_up()
+  instruction = keeper.arrive(Arrival { bus: 3, stop, time, count })
+  expect seconds_held(instruction) > 0
+  expect instruction?.delays == aboard * seconds_held(instruction)
+}
+
+test "a follower isn't held if that would cost its new passengers more than it saves" {
+  var keeper = picking_up(Rules { aboard_weight_percent: 400 })
+  expect keeper.report(3, 3, 2140, aboard: 0, room: 80) is none
+}
+
 test "no turn if the passengers would lose more than the others gain" {
   (aboard, is_turned) = each((361, true), (362, false))
   var keeper = bunched()
