@@ -28,7 +28,7 @@ const eager = Rules {
   min_spare_saving: 0,
 }
 
-data OrderedTurn { bus: Int, stop: Int, time: Int, rejoin_at: Int, follower: Int }
+data OrderedTurn { bus: Int, stop: Int, time: Int, rejoin_at: Int, follower: Int, passengers: Int }
 
 data Page {
   is_last: Bool = false,
@@ -38,6 +38,7 @@ data Page {
   next_stop: Int,
   due_unheld: Int,
   latest: Arrival? = none,
+  // Its latest count, and anyone who was put off for it and has boarded since.
   aboard: Int,
   holds: Map<Int, Int> = Map(),
   // The hold at its latest stop, unless that was declined.
@@ -129,6 +130,7 @@ fn Logbook.note_turn(edit self, given: Instruction, turn: TurnBack, now: Int) {
     time: now,
     rejoin_at: turn.rejoin_at,
     follower: turn.follower,
+    passengers: turn.passengers,
   }
 
   @pages[turn.follower].follows = ordered
@@ -192,6 +194,13 @@ fn Logbook.move(edit self, edit keeper: Keeper, bus: Int, now: Int, edit rng: ra
   ignored_turn = if stop < page.heading_for() { page.turn } else { none }
   if ignored_turn is not none { @ignored_at[bus] = now }
 
+  // Follow the bus stop by stop. It's counted as it pulls in, and only then does anyone board.
+  var aboard = page.aboard
+  for at in page.next_stop..=stop {
+    if at == stop and arrival.count is some(sent) { aboard = sent.aboard }
+    if page.follows is some(turn) and turn.stop == at { aboard += turn.passengers }
+  }
+
   @standby.swap_remove(bus)
   @pages[bus] = Page {
     ..page,
@@ -199,7 +208,7 @@ fn Logbook.move(edit self, edit keeper: Keeper, bus: Int, now: Int, edit rng: ra
     next_stop: stop + 1,
     due_unheld: now + @runs[stop],
     latest: arrival,
-    aboard: arrival.count?.aboard else page.aboard,
+    aboard,
     hold: 0,
     turn: ignored_turn,  // This stands until the answer calls it off.
   }
