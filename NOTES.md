@@ -21,7 +21,7 @@
 - Nothing more is ordered if a follower fills up after the turn, so the passengers may have to take the bus after it. `room_margin` is there to make that rare.
 - A bus with nobody behind it isn't held, and no hold lasts until the next bus catches up.
 - A bus isn't held on its way to passengers who were put off for it.
-- A turn needs a count in the latest report of both buses. A hold makes do with an older count, or `assumed_aboard`.
+- A turn needs a count in the latest report of both buses. A hold makes do with an older count, or `assumed_aboard`. It also counts passengers who were put off for the bus, until there's a count from a later stop than theirs.
 - A bus that should already have reached the turning point isn't a follower, since it may have gone by unheard.
 - Once the day's last bus has set out, a turn also needs a second bus still to come, so that nobody is left overnight. A lost bus doesn't count.
 - A bus that reports from a stop that it was told to skip has declined its turn.

@@ -63,7 +63,7 @@ These hold for any order of calls, and are about what the daemon reported and th
 - A running time starts as planned, and stays between a third of that and three times it. It only changes when a bus reports from both ends of the run, was given no hold at the first and isn't turning back. It then moves a quarter of the way toward what that bus took, counted within those limits.
 - A turn is called off just when its driver declines or ignores it, or when the follower declines it or is withdrawn before reporting from that stop or beyond.
 - The bus that's named as the day's last is never turned back. Its trip only ends at the final stop, or when the daemon withdraws it. Once it's named, a turn needs a second bus that has yet to report from that stop, and is neither lost nor turning back.
-- A hold names a saving that's larger than the delay on board, weighted by `aboard_weight_percent`. A turn's is larger than the delay, each passenger's `transfer_penalty` and `min_turn_gain` together.
+- A hold names a saving that's larger than the delay on board, weighted by `aboard_weight_percent`. That delay is for the bus's latest count, and any passengers that it has taken from a turned bus since. A turn's is larger than the delay, each passenger's `transfer_penalty` and `min_turn_gain` together.
 - A decline is accepted just when it's in range, isn't a repeat, and names an instruction that can still be taken back. That instruction leaves the plan. For `rest_after_decline` after that, or after ignoring a turn, the driver isn't held, turned back, made a follower or sent as a spare, on any trip.
 - A spare is only sent from standby, to the stop that it was offered for, and with a saving of more than `min_spare_saving`. Its trip begins there, at the time of the call. One that `review` sends is expected to have a bus on each side, at least `spare_gap_percent` of the headway apart. One that declines goes back on standby.
 - A repeated arrival is always refused, and as stale while its bus is on a trip, however the earlier trip ended and the new one began. A repeated decline is refused too, unless `rest_after_decline` is 0.

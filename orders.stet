@@ -20,7 +20,7 @@ fn Keeper.order_hold(edit self, bus: Int, stop: StopIndex, now: Time) -> Instruc
   outlook = Outlook(@gaps(bus, @trips[bus].course(now), now))
 
   edit trip = @trips[bus]
-  seconds = try best_hold(outlook, trip.aboard, trip.held, @rules)
+  seconds = try best_hold(outlook, trip.crowd(), trip.held, @rules)
   trip.hold = seconds
   trip.was_held = true
   trip.held += seconds
@@ -30,7 +30,7 @@ fn Keeper.order_hold(edit self, bus: Int, stop: StopIndex, now: Time) -> Instruc
     stop,
     order: :hold(seconds),
     saves: outlook.saved_by_delay(seconds),
-    delays: trip.aboard * seconds,
+    delays: trip.crowd() * seconds,
   }
 }
 
@@ -45,7 +45,8 @@ fn Keeper.order_turn(edit self, bus: Int, stop: StopIndex, now: Time) -> Instruc
       and is_same_record((old @trips)[bus], trip)
       and records_turn(trip, result)
       and trip.pickup is none
-      and @trips[turn.follower].pickup == Pickup { stop, from_bus: bus }
+      and @trips[turn.follower].pickup
+        == Pickup { stop, from_bus: bus, passengers: turn.passengers }
     none => identical(@trips, old @trips)
   }
 
@@ -79,7 +80,7 @@ fn Keeper.order_turn(edit self, bus: Int, stop: StopIndex, now: Time) -> Instruc
   if not is_worth_turning(saves, passengers, follower.wait, @rules) { return none }
 
   @trips[bus].turn = Turn { stop, point, follower: follower.bus }
-  @trips[follower.bus].pickup = Pickup { stop, from_bus: bus }
+  @trips[follower.bus].pickup = Pickup { stop, from_bus: bus, passengers }
 
   Instruction {
     bus,

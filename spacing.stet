@@ -10,8 +10,8 @@ import ./core/forecast { Course, Departures, Gap, gaps_along }
 import ./core/guarantees {
   begins_rest, calls_off, can_take, fits_trip, is_blank, is_duration, is_hold_or_turn, is_same_plan,
   is_same_record, is_still_to_come, is_time, is_wide_gap, keeps_promises, keeps_runs, keeps_trips,
-  keeps_turn, learns_run, may_decline, names_real_turn, records_arrival, records_decline,
-  records_turn, relies_on, respects_rests, sends_spare, skips_turn, wait_for,
+  keeps_turn, kept_waiting, learns_run, may_decline, names_real_turn, records_arrival,
+  records_decline, records_turn, relies_on, respects_rests, sends_spare, skips_turn, wait_for,
 }
 import ./core/holds { best_hold }
 import ./core/instructions { CancelTurn, Instruction, Order, TurnBack }
@@ -175,8 +175,7 @@ export fn Keeper.arrive(edit self, arrival: Arrival) -> Instruction? fails Probl
     given.stop == arrival.stop
       and seconds <= @rules.max_hold_per_stop
       and (old @trips)[arrival.bus].held + seconds <= @rules.max_hold_per_trip
-      and (if arrival.count is some(count) { given.delays == count.aboard * seconds })
-      and given.delays == @trips[arrival.bus].aboard * seconds
+      and given.delays == kept_waiting((old @trips)[arrival.bus], arrival) * seconds
       and given.saves * 100 > given.delays * @rules.aboard_weight_percent
   }
 
@@ -194,7 +193,8 @@ export fn Keeper.arrive(edit self, arrival: Arrival) -> Instruction? fails Probl
       and turn.follower != arrival.bus
       and (old @trips).get(turn.follower) is some(follower)
       and can_take(follower, turn, arrival, @rules)
-      and @trips[turn.follower].pickup == Pickup { stop: given.stop, from_bus: arrival.bus }
+      and @trips[turn.follower].pickup
+        == Pickup { stop: given.stop, from_bus: arrival.bus, passengers: turn.passengers }
       and @route.stops[arrival.stop].plan.turn?.rejoin_at == turn.rejoin_at
   }
 

@@ -8,7 +8,7 @@ import ./rests { Rests }
 import ./route { StopToday }
 import ./rules { Rules }
 import ./spares { Standby }
-import ./trip { Pickup, Trip }
+import ./trip { Trip }
 
 pub spec fn is_time(time: Int) -> Bool { 0 <= time <= 1_000_000_000_000 }
 pub spec fn is_duration(seconds: Int) -> Bool { 0 <= seconds <= 86_400 }
@@ -20,6 +20,7 @@ pub spec fn is_same_record(before: Trip, after: Trip) -> Bool {
     and after.seen_at == before.seen_at
     and after.load == before.load
     and after.aboard == before.aboard
+    and after.counted_at == before.counted_at
     and after.run == before.run
     and after.hold == before.hold
     and after.was_held == before.was_held
@@ -79,6 +80,7 @@ pub spec fn records_arrival(
     and after.run is some(run)
     and run == run_to_next_stop
     and after.aboard == (arrival.count?.aboard else before.aboard)
+    and after.counted_at == (if arrival.count is none { before.counted_at } else { arrival.stop })
     and before.next_stop <= arrival.stop
     and after.next_stop == arrival.stop + 1
     and after.seen_at == arrival.time
@@ -101,6 +103,15 @@ pub spec fn records_decline(before: Trip, after: Trip, stop: Int) -> Bool {
 
 pub spec fn seconds_held(given: Instruction?) -> Int {
   if given is some(instruction) and instruction.order is :hold(seconds) { seconds } else { 0 }
+}
+
+// How many people a hold at this arrival would delay. Those who were put off for the bus are only
+// in a count from a later stop than theirs.
+pub spec fn kept_waiting(trip: Trip, arrival: Arrival) -> Int {
+  counted = arrival.count?.aboard else Int(trip.aboard)
+  pickup = trip.pickup else return counted
+  counted_at = if arrival.count is none { Int(trip.counted_at) } else { arrival.stop }
+  if counted_at > pickup.stop { counted } else { counted + pickup.passengers }
 }
 
 pub spec fn is_hold_or_turn(given: Instruction?) -> Bool {
@@ -196,7 +207,9 @@ pub spec fn relies_on(trips: Map<Int, Trip>, bus: Int, follower: Int) -> Bool {
     and turning.turn is some(turn)
     and turn.follower == follower
     and trips.get(follower) is some(trip)
-    and trip.pickup == Pickup { stop: turn.stop, from_bus: bus }
+    and trip.pickup is some(pickup)
+    and pickup.stop == turn.stop
+    and pickup.from_bus == bus
     and trip.next_stop <= turn.stop
 }
 

@@ -1,16 +1,11 @@
 // Decides how long a bus should wait at a stop.
 
 import ./rules { Rules }
-import ./units { People, Seconds }
+import ./units { Crowd, Seconds }
 import ./waiting { Outlook }
 
 // Returns the hold that gains most within the limits, or none if no hold is worth its delay.
-pub fn best_hold(
-  outlook: Outlook,
-  aboard: People,
-  already_held: Seconds,
-  rules: Rules,
-) -> Seconds? {
+pub fn best_hold(outlook: Outlook, aboard: Crowd, already_held: Seconds, rules: Rules) -> Seconds? {
   claim if result is some(seconds) {
     0 < seconds <= rules.max_hold_per_stop and already_held + seconds <= rules.max_hold_per_trip
   }

@@ -4,7 +4,7 @@ import ./forecast { Course }
 import ./reports { Load }
 import ./route { TurnPoint }
 import ./rules { Rules }
-import ./units { People, Seconds, StopIndex, Time, max_stops }
+import ./units { Crowd, People, Seconds, StopIndex, Time, max_stops }
 
 pub data Trip {
   is_last: Bool,
@@ -18,6 +18,8 @@ pub data Trip {
   load: Load? = none,
   // The passengers at its latest count, however old that is.
   aboard: People,
+  // The stop that it was pulling in at for that count.
+  counted_at: StopIndex = 0,
   // The total of the holds that it has been given on this trip.
   held: Seconds,
   // For a spare that's on its way to its first stop, how long that takes.
@@ -33,7 +35,7 @@ pub data Trip {
 } where (run is none or next_stop > 0) and (entry is none or load is none)
 
 pub data Turn { stop: StopIndex, point: TurnPoint, follower: Int }
-pub data Pickup { stop: StopIndex, from_bus: Int }
+pub data Pickup { stop: StopIndex, from_bus: Int, passengers: People }
 
 // Buses only go forward, so this also keeps a stop from being handled twice on one trip.
 pub fn Trip.is_news(self, stop: Int, time: Time) -> Bool { stop >= @next_stop and time >= @seen_at }
@@ -42,18 +44,28 @@ pub fn Trip.is_news(self, stop: Int, time: Time) -> Bool { stop >= @next_stop an
 pub fn Trip.arrived(self, stop: StopIndex, time: Time, load: Load?, run: Seconds) -> Trip {
   require stop + 1 < max_stops
 
-  aboard = load?.aboard else @aboard
   Trip {
     ..self,
     next_stop: stop + 1,
     seen_at: time,
     run,
     load,
-    aboard,
+    aboard: load?.aboard else @aboard,
+    counted_at: if load is none { @counted_at } else { stop },
     entry: none,
     hold: none,
     was_held: false,
     turn: none,
+  }
+}
+
+// Returns the people aboard after its latest stop, with any that it took from a bus that turned and
+// hasn't counted since.
+pub fn Trip.crowd(self) -> Crowd {
+  if @pickup is some(pickup) and @counted_at <= pickup.stop < @next_stop {
+    @aboard + pickup.passengers
+  } else {
+    @aboard
   }
 }
 

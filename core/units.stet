@@ -17,5 +17,9 @@ pub type Time = Int where 0 <= it <= end_of_time
 pub type StopIndex = Int where 0 <= it < max_stops
 
 pub type People = Int where 0 <= it <= 1_000
+
+// A bus's count, with another's passengers on top.
+pub type Crowd = Int where 0 <= it <= 2_000
+
 pub type RidersPerHour = Int where 0 <= it <= max_demand
 pub type Percent = Int where 0 <= it <= 1_000
