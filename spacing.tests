@@ -725,6 +725,27 @@ test "a repeated decline doesn't end the trip of a spare that was sent again" {
   expect keeper.decline(Decline { ..decline, time: 1310 }) is none
 }
 
+test "a decline that was refused doesn't end a spare's later trip when it's repeated" {
+  var keeper = wide_gap(Rules { rest_after_decline: 10 })
+  keeper.offer_spare(Spare { bus: 50, stop: 5, seconds: 100 })
+  expect keeper.review(1300)?.bus == 50
+  expect keeper.decline(Decline { bus: 50, stop: 5, time: 1300 }) is none
+
+  // The driver said no twice.
+  second = Decline { bus: 50, stop: 5, time: 1302 }
+  expect keeper.decline(second) fails :unknown_bus
+  expect keeper.review(1310)?.bus == 50
+  expect keeper.decline(second) fails :nothing_to_decline
+  expect keeper.report(50, 5, 1410) succeeds
+}
+
+test "a follower's late decline of a turn doesn't take back a hold at that stop" {
+  var keeper = picking_up()
+  expect seconds_held(keeper.report(3, 3, 2140)) == 90
+  expect keeper.decline(Decline { bus: 3, stop: 3, time: 2139 }) fails :nothing_to_decline
+  expect keeper.decline(Decline { bus: 3, stop: 3, time: 2140 }) is none
+}
+
 test "with no rest, a driver can decline the same instruction twice in one second" {
   var keeper = wide_gap(Rules { rest_after_decline: 0 })
   keeper.offer_spare(Spare { bus: 50, stop: 5, seconds: 100 })
