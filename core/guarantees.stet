@@ -249,7 +249,8 @@ pub spec fn skips_turn(trip: Trip, arrival: Arrival) -> Bool {
   trip.turn is some(turn) and arrival.stop < turn.point.rejoin_at
 }
 
-// Whether a decline's time is in range, and its driver has an instruction in force for that stop.
+// Whether a decline's time is in range, and its driver has an instruction in force for that stop
+// that had been given by then. An instruction is given at its bus's latest arrival or start.
 pub spec fn may_decline(decline: Decline, trips: Map<Int, Trip>) -> Bool {
   trip = trips.get(decline.bus) else return false
   is_held = trip.hold is not none and trip.next_stop == decline.stop + 1
@@ -258,7 +259,9 @@ pub spec fn may_decline(decline: Decline, trips: Map<Int, Trip>) -> Bool {
   is_following = trip.pickup is some(pickup)
     and pickup.stop == decline.stop
     and relies_on(trips, pickup.from_bus, decline.bus)
-  is_time(decline.time) and (is_held or is_turning or is_sent or is_following)
+    and trips[pickup.from_bus].seen_at <= decline.time
+  is_own = (is_held or is_turning or is_sent) and trip.seen_at <= decline.time
+  is_time(decline.time) and (is_own or is_following)
 }
 
 // Whether a driver who declined at `time` has a full rest from then, and has lost none of another.

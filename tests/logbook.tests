@@ -38,6 +38,8 @@ data Page {
   next_stop: Int,
   due_unheld: Int,
   latest: Arrival? = none,
+  // When it was last told to hold or to go into service.
+  ordered_at: Int = 0,
   // Its latest count, and anyone who was put off for it and has boarded since.
   aboard: Int,
   holds: Map<Int, Int> = Map(),
@@ -71,7 +73,7 @@ fn Logbook.note(edit self, answer: Instruction?, now: Int, turn_off: OrderedTurn
   expect given.order is :cancel_turn(_) or @is_rested(given.bus, now)
 
   match given.order {
-    :hold(seconds) => @note_hold(given, seconds)
+    :hold(seconds) => @note_hold(given, seconds, now)
     :turn_back(turn) => @note_turn(given, turn, now)
     :enter_service => {
       spare = @standby[given.bus]
@@ -80,6 +82,7 @@ fn Logbook.note(edit self, answer: Instruction?, now: Int, turn_off: OrderedTurn
         is_entering: true,
         next_stop: spare.stop,
         due_unheld: now + spare.seconds,
+        ordered_at: now,
         aboard: 0,
       }
     }
@@ -93,9 +96,10 @@ fn Logbook.note(edit self, answer: Instruction?, now: Int, turn_off: OrderedTurn
   }
 }
 
-fn Logbook.note_hold(edit self, given: Instruction, seconds: Int) {
+fn Logbook.note_hold(edit self, given: Instruction, seconds: Int, now: Int) {
   edit page = @pages[given.bus]
   page.hold = seconds
+  page.ordered_at = now
   page.holds.get_or_insert(given.stop, 0) += seconds
   expect eager.min_hold <= page.holds[given.stop] <= eager.max_hold_per_stop
   expect page.holds.values().sum() <= eager.max_hold_per_trip
@@ -245,7 +249,8 @@ fn Logbook.decline(edit self, edit keeper: Keeper, decline: Decline) {
   is_turn = turn?.stop == stop
   is_hold = page.hold > 0 and page.latest?.stop == stop
   is_entry = page.is_entering and page.next_stop == stop and not page.is_last
-  if @declines.has(decline) or not (is_turn or is_hold or is_entry) {
+  ordered_at = if is_turn and turn is some(ordered) { ordered.time } else { page.ordered_at }
+  if @declines.has(decline) or decline.time < ordered_at or not (is_turn or is_hold or is_entry) {
     expect keeper.decline(decline) fails :nothing_to_decline
     return
   }
