@@ -30,7 +30,7 @@ Make one keeper for each route and each day of service, and use it from one thre
 | The timetable or the crowds change | `set_headway`, `set_demand` | |
 | A screen shows a bus's gaps | `gap` | |
 
-Radio `turn_back` and `cancel_turn` to the follower's driver too. A follower that has already passed the stop, or has filled up, should decline. A decline with the same bus, stop and time as one that was accepted is refused as `nothing_to_decline`, so pass the time at which the driver declined. If `rest_after_decline` is 0, pass each only once, since a repeat can then take back a newer instruction. Only the keeper needs freeing, with `spacing_drop_Keeper`.
+Radio `turn_back` and `cancel_turn` to the follower's driver too. A follower that has already passed the stop, or has filled up, should decline. A decline is refused as `nothing_to_decline` if it's dated before the instruction, or has the same bus, stop and time as one that was accepted. So pass the time at which the driver declined, on the same clock as the arrivals. If `rest_after_decline` is 0, pass each only once, since a repeat can then take back a newer instruction from the same second. Only the keeper needs freeing, with `spacing_drop_Keeper`.
 
 A repeated arrival, or a number that's out of range, is refused with a `spacing_Problem`. The exception is `new`: a setting outside its range in the header aborts the program, unless the call is inside `spacing_TRY`.
 
@@ -64,9 +64,9 @@ These hold for any order of calls, and are about what the daemon reported and th
 - A turn is called off just when its driver declines or ignores it, or when the follower declines it or is withdrawn before reporting from that stop or beyond.
 - The bus that's named as the day's last is never turned back. Its trip only ends at the final stop, or when the daemon withdraws it. Once it's named, a turn needs a second bus that has yet to report from that stop, and is neither lost nor turning back.
 - A hold names a saving that's larger than the delay on board, weighted by `aboard_weight_percent`. That delay is for the bus's latest count, and any passengers that it has taken from a turned bus since. A turn's is larger than the delay, each passenger's `transfer_penalty` and `min_turn_gain` together.
-- A decline is accepted just when it's in range, isn't a repeat, and names an instruction that can still be taken back. That instruction leaves the plan. For `rest_after_decline` after that, or after ignoring a turn, the driver isn't held, turned back, made a follower or sent as a spare, on any trip.
+- A decline is accepted just when it's in range, isn't a repeat, and names an instruction that had been given by its time and can still be taken back. That instruction leaves the plan. For `rest_after_decline` after that, or after ignoring a turn, the driver isn't held, turned back, made a follower or sent as a spare, on any trip.
 - A spare is only sent from standby, to the stop that it was offered for, and with a saving of more than `min_spare_saving`. Its trip begins there, at the time of the call. One that `review` sends is expected to have a bus on each side, at least `spare_gap_percent` of the headway apart. One that declines goes back on standby.
-- A repeated arrival is always refused, and as stale while its bus is on a trip, however the earlier trip ended and the new one began. A repeated decline is refused too, unless `rest_after_decline` is 0.
+- A repeated arrival is always refused, and as stale while its bus is on a trip, however the earlier trip ended and the new one began. A repeat of an accepted decline is refused too, unless `rest_after_decline` is 0.
 - Any other arrival of a bus on a trip is accepted if its numbers are in range, and it's further along than that trip's latest arrival and no earlier. A bus can start again as soon as it reports from the final stop. The first arrival after `start_trip` may be from the start's own stop and time, even in the second that the previous trip ended.
 - A report with a number out of range is refused, a refused call changes nothing, and no report can cause an overflow or a bad index.
 

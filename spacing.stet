@@ -319,6 +319,10 @@ export fn Keeper.decline(edit self, decline: Decline) -> Instruction? fails Prob
   if not @trips.has(bus) { fail :unknown_bus }
   duty = @duty_at(bus, stop) else fail :nothing_to_decline
 
+  // A decline from before the instruction was given is about some earlier one.
+  instructed = if duty is :turn(turning_bus) { turning_bus } else { bus }
+  if now < @trips[instructed].seen_at { fail :nothing_to_decline }
+
   // With no rest, a driver could truly be asked again and decline again within the second.
   if @declined.has((bus, stop, now)) and @rules.rest_after_decline > 0 { fail :nothing_to_decline }
 

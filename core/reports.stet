@@ -60,7 +60,8 @@ pub type Problem =
   | already_running
   // The report repeats one from this trip or an earlier trip, or a newer one has overtaken it.
   | stale_report
-  // The bus has no instruction for that stop, it's too late to undo it, or the decline is a repeat.
+  // The bus had no instruction for that stop at that time, it's too late to undo it, or the decline
+  // is a repeat.
   | nothing_to_decline
   // The bus has been told to turn back, so it can't be the day's last. Its follower is behind it.
   | turning_back

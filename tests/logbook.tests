@@ -318,6 +318,7 @@ test "the random days have plenty of each instruction" {
   days = [1, 2, 3, 4, 5].map(seed => random_day(u64(seed)))
   given = days.flat_map(day => day.given)
   expect days.sum(day => day.turns_at_end_of_day) >= 3
+  expect days.sum(day => day.declines.size) >= 50
   expect given.count(each => each.order is :hold(_)) >= 100
   expect given.count(each => each.order is :turn_back(_)) >= 20
   expect given.count(each => each.order is :enter_service) >= 5
