@@ -77,6 +77,8 @@ pub fn Route.running_time(self, from: StopIndex, to: StopIndex) -> Offset {
 // Records that a bus reported from a stop.
 pub fn Route.serve(edit self, stop: StopIndex, time: Time) {
   require stop < @stops.size
+  claim @stops.size == old @stops.size
+  claim every at in 0..@stops.size { @stops[at].run == (old @stops)[at].run }
   claim @stops[stop].served_at == time
 
   // A real report replaces even a later time, so that a wrong one doesn't last all day.
