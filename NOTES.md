@@ -1,7 +1,13 @@
 # Notes
 
 ## Open questions
-- **Is it right to refuse a repeated decline?** Rule 7 covers every repeated report, so a decline with the same bus, stop and time as an accepted one is now refused. The exception is when `rest_after_decline` is 0: a driver can then truly decline the same thing twice in a second, and rule 6 needs that to be heard. With that setting, the daemon has to pass each decline only once.
+- **Should a repeated start be refused after its trip has ended?** Rule 7 says that a repeat changes nothing. But once the bus has finished or been withdrawn, the same start begins a new trip, takes the bus off standby, and makes its next true start `already_running`. Refusing it would also refuse a daemon that withdraws a bus and starts it again with the timetable's time. For now, the daemon has to pass each start only once.
+- **Should a decline that comes too late still begin a rest?** If the bus has reported from its next stop first, the decline is refused, and the driver may be asked again at once. Beginning a rest would suit rule 6, but a refused call would then change something.
+- **Should the daemon pass its own time with each call?** The library has only the time in the report, so it can't refuse one from the future, or see that one came late. After an arrival that's dated in the future, the bus's true reports are stale until it's withdrawn and started again, and the stop counts as just served until another bus reports there. Such a decline rests its driver for the day. A spare that's sent after a late decline is judged as of the decline's time.
+- **Should a restart keep promises and rests?** `start_trip` can't be told them. So a follower may then be turned back, which puts its passengers off twice against rule 3, and a resting driver may be asked again. Two more fields in `Start` would carry them.
+- **Should a late arrival from an earlier trip be refused?** If it was never accepted, and isn't dated before the new start, it's taken as news. A final arrival then ends the new trip, even the day's last. Refusing arrivals that come too soon after the one before would catch it, but needs a top speed, and could refuse true reports against rule 8.
+- **Should the savings allow for full buses?** On a crowded line they're several times too high, as README.md shows, so a turn or hold may cost more than it saves. One likely cause is that they take everyone to board the first bus. Changing that needs each bus's capacity, and data from a real line.
+- **Is it right to refuse a repeated decline?** Rule 7 covers every repeated report, so a decline with the same bus, stop and time as an accepted one is refused, and so is one that's dated before the instruction. The exception is when `rest_after_decline` is 0: a driver can then truly decline the same thing twice in a second, and rule 6 needs that to be heard. With that setting, the daemon has to pass each decline only once.
 
 ## Rules that must always hold
 1. My bus is never held at one stop for longer than the limit per stop, even if the radio repeats a report.
@@ -19,8 +25,8 @@
 - The daemon names the day's last bus, and starts a replacement if it breaks down. The library doesn't order one.
 - The caller sets the limits, and how close "close behind" is. The usual rules are in core/rules.stet.
 - Nothing more is ordered if a follower fills up after the turn, so the passengers may have to take the bus after it. `room_margin` is there to make that rare.
-- A bus with nobody behind it isn't held, and no hold lasts until the next bus catches up.
-- A bus isn't held on its way to passengers who were put off for it.
+- A bus with nobody behind it isn't held, and no hold lasts beyond the time when the next bus would catch up.
+- A bus gets no new hold on its way to passengers who were put off for it. One that it already has stands, and counts toward their wait.
 - A turn needs a count in the latest report of both buses. A hold makes do with an older count, or `assumed_aboard`. It also counts passengers who were put off for the bus, until there's a count from a later stop than theirs.
 - A bus that should already have reached the turning point isn't a follower, since it may have gone by unheard.
 - Once the day's last bus has set out, a turn also needs a second bus still to come, so that nobody is left overnight. A lost bus doesn't count.

@@ -32,9 +32,11 @@ Make one keeper for each route and each day of service, and use it from one thre
 
 Radio `turn_back` and `cancel_turn` to the follower's driver too. A follower that has already passed the stop, or has filled up, should decline. A decline is refused as `nothing_to_decline` if it's dated before the instruction, or has the same bus, stop and time as one that was accepted. So pass the time at which the driver declined, on the same clock as the arrivals. If `rest_after_decline` is 0, pass each only once, since a repeat can then take back a newer instruction from the same second. Only the keeper needs freeing, with `spacing_drop_Keeper`.
 
-A repeated arrival, or a number that's out of range, is refused with a `spacing_Problem`. The exception is `new`: a setting outside its range in the header aborts the program, unless the call is inside `spacing_TRY`.
+A repeated arrival, or a number that's out of range, is refused with a `spacing_Problem`. A repeated start is only refused while the bus is still on a trip, so pass each start once. In `new`, a setting outside its range in the header aborts the program, unless the call is inside `spacing_TRY`.
 
 An arrival is a repeat if this keeper has already accepted one with the same bus, stop and time, on any trip and whatever its count. It's refused as `stale_report`, or as `unknown_bus` if the bus isn't on a trip. **The daemon has to pass the time at which the bus arrived, the same in each repeat,** since a repeat that carries a new time can't always be told from news. Nor can a late report from an earlier trip that this keeper never accepted. The keeper remembers every arrival until it's freed, which takes about 40 MB for a million.
+
+The library has no clock, so it accepts a time that's wrongly in the future, and then refuses that bus's true arrivals as stale. Check each time against the daemon's clock. If a wrong one gets in, withdraw the bus and start it again, with `already_held` and `is_last`.
 
 ## What it does for riders
 [hosts/c/simulation.c](hosts/c/simulation.c) runs a line of 61 stops, with a bus every ten minutes, traffic jams and a lossy radio.
@@ -53,19 +55,19 @@ All three                 385    16        51         267      389    454    1.5
 All three, 25% declined   410    12        58         358      541    301    1.9     2.1
 ```
 
-A long gap is twenty minutes or more at a stop, and a bunch is under one. "Promised" is the sum of the savings that the instructions named. A hold's is cautious, since it leaves out that the bunch would have got worse. The estimates haven't been tried on a real line.
+A long gap is twenty minutes or more at a stop, and a bunch is under one. "Promised" is the sum of the savings that the instructions named. On this line a hold's is cautious, since it leaves out that the bunch would have got worse. On a crowded one they run high: with 120 riders an hour at each stop, a bus every four minutes and 120 places, turns promised 315 s a rider and saved 47, and holds promised 120 and saved 40. The estimates haven't been tried on a real line.
 
 ## What's proved
 These hold for any order of calls, and are about what the daemon reported and the library ordered. The header from `stet release` lists each claim behind them as proved. One from `stet build` lists them all as not proved, since that command tries no proofs.
-- A bus gets at most one hold at a stop, within the limit per stop. The holds of a trip, declined or not, stay within the limit per trip. No bus is held where it would block the road, or on its way to passengers who were put off for it.
+- A bus gets at most one hold at a stop, within the limit per stop. The holds of a trip, declined or not, stay within the limit per trip. No hold is given where it would block the road, or to a bus that's on its way to passengers who were put off for it.
 - A bus is only turned back if another has yet to report from that stop, and its latest report is recent and has room for all the passengers and `room_margin`. Unless that turn is called off, the follower is neither turned back nor promised to another bus on that trip.
 - The follower is expected within `close_behind`, going by its latest arrival, any hold that it was given there and hasn't declined, and the running times.
 - A running time starts as planned, and stays between a third of that and three times it. It only changes when a bus reports from both ends of the run, was given no hold at the first and isn't turning back. It then moves a quarter of the way toward what that bus took, counted within those limits.
 - A turn is called off just when its driver declines or ignores it, or when the follower declines it or is withdrawn before reporting from that stop or beyond.
-- The bus that's named as the day's last is never turned back. Its trip only ends at the final stop, or when the daemon withdraws it. Once it's named, a turn needs a second bus that has yet to report from that stop, and is neither lost nor turning back.
+- The bus that's named as the day's last is never turned back. Its trip only ends at the final stop, or when the daemon withdraws it. Once it's named, a turn needs a second bus that has yet to report from that stop, and isn't turning back or lost. A bus is lost if it's more than `lost_after` overdue, or its latest report is dated more than that far ahead.
 - A hold names a saving that's larger than the delay on board, weighted by `aboard_weight_percent`. That delay is for the bus's latest count, and any passengers that it has taken from a turned bus since. A turn's is larger than the delay, each passenger's `transfer_penalty` and `min_turn_gain` together.
 - A decline is accepted just when it's in range, isn't a repeat, and names an instruction that had been given by its time and can still be taken back. That instruction leaves the plan. For `rest_after_decline` after that, or after ignoring a turn, the driver isn't held, turned back, made a follower or sent as a spare, on any trip.
-- A spare is only sent from standby, to the stop that it was offered for, and with a saving of more than `min_spare_saving`. Its trip begins there, at the time of the call. One that `review` sends is expected to have a bus on each side, at least `spare_gap_percent` of the headway apart. One that declines goes back on standby.
+- A spare is only sent from standby, to the stop that it was offered for, and with a saving of more than `min_spare_saving`. Its trip begins there, at the time given in the review or the decline. One that `review` sends is expected to have a bus on each side, at least `spare_gap_percent` of the headway apart. One that declines goes back on standby.
 - A repeated arrival is always refused, and as stale while its bus is on a trip, however the earlier trip ended and the new one began. A repeat of an accepted decline is refused too, unless `rest_after_decline` is 0.
 - Any other arrival of a bus on a trip is accepted if its numbers are in range, and it's further along than that trip's latest arrival and no earlier. A bus can start again as soon as it reports from the final stop. The first arrival after `start_trip` may be from the start's own stop and time, even in the second that the previous trip ended.
 - A report with a number out of range is refused, a refused call changes nothing, and no report can cause an overflow or a bad index.
@@ -78,7 +80,8 @@ The proofs stop at the estimates. They take each gap and saving as the library w
 ## What's only tested
 - That the estimates of gaps and savings are right, and that an instruction is given when one would help. The proofs would allow a library that never gave any.
 - That the best hold, the best spare and the nearest follower are chosen, and that a spare waits until it would reach the middle of its gap. One that's sent after a decline is chosen by the same code as in `review`, but no claim on `decline` covers its gap.
-- That a bus which should already have passed the stop isn't made a follower, and that no bus is held with nobody behind it or until the next catches up.
+- That a bus which should already have passed the stop isn't made a follower, and that no bus is held with nobody behind it or beyond the time when the next would catch up.
+- That a bus with a garbled time is left out of the estimates, and that a punctual bus's lost reports don't change whether it's turned.
 - The C callers, and a route of 1,000 stops with 1,000 buses.
 
 tests/logbook.tests also judges random days by what was said on the radio alone. `test/hosts.sh` builds the library and runs the C programs. `test/header.sh` checks that a release's header has no unproved claim, and that each call that changes the keeper is proved to keep the records that the others rely on.
