@@ -1,4 +1,4 @@
-import ./core/reports { Count }
+import ./core/reports { Count, Promise }
 import ./core/route { TurnPoint }
 
 // Eleven stops, 100 seconds apart, with a rider every ten seconds at each.
@@ -805,4 +805,121 @@ test "a spare that has become the day's last bus can't decline its run" {
   expect keeper.review(1300)?.bus == 50
   keeper.make_last(50)
   expect keeper.decline(Decline { bus: 50, stop: 5, time: 1300 }) fails :nothing_to_decline
+}
+
+// Restarts
+
+// Starts a bus, and returns the answer to its arrival at the same stop and time.
+fn Keeper.resume(edit self, start: Start, aboard: Int, room: Int) -> Instruction? {
+  @start_trip(start)
+  @report(start.bus, start.stop, start.time, aboard, room)
+}
+
+fn stops_without_holds() -> List<Stop> {
+  plain_stops().map(stop => Stop { ..stop, can_hold: false })
+}
+
+const middle_bus = Start { bus: 3, stop: 4, time: 2100 }
+const rear_bus = Start { bus: 4, stop: 3, time: 2050 }
+
+// Bus 3 reaches a turning point between buses 1 and 4. Returns what it's told there.
+fn order_in_bunch(middle: Start, rear: Start) -> Instruction? {
+  var stops = stops_without_holds()
+  stops[3].turn = TurnPoint { rejoin_at: 7, seconds: 100 }
+  stops[4].turn = TurnPoint { rejoin_at: 8, seconds: 100 }
+
+  var keeper = Keeper.new(stops, 300, Rules {})
+  keeper.place(9, 0, 400)
+  expect keeper.arrive(Arrival { bus: 9, stop: 10, time: 1400 }) is none
+  expect keeper.resume(rear, aboard: 5, room: 70) is none
+  keeper.place(1, 4, 2090)
+  keeper.resume(middle, aboard: 30, room: 40)
+}
+
+test "a bus that starts with a promise is neither turned back nor made a follower" {
+  promise = Promise { stop: 3, passengers: 20 }
+  expect follower_of(order_in_bunch(middle_bus, rear_bus)) == 4
+  expect order_in_bunch(Start { ..middle_bus, promise }, rear_bus) is none
+  expect order_in_bunch(middle_bus, Start { ..rear_bus, promise }) is none
+}
+
+test "a driver who starts with a rest isn't made a follower until it ends" {
+  expect order_in_bunch(middle_bus, Start { ..rear_bus, rest_ends_at: 2101 }) is none
+  expect follower_of(order_in_bunch(middle_bus, Start { ..rear_bus, rest_ends_at: 2100 })) == 4
+}
+
+const early_bus = Start { bus: 3, stop: 4, time: 1000 }
+
+// The early bus will be 10 seconds behind bus 1, and 400 ahead of bus 2.
+fn before_early_bus() -> Keeper {
+  var keeper = plain_keeper()
+  keeper.place(1, 4, 990)
+  keeper.start_trip(Start { bus: 2, stop: 0, time: 1000 })
+  keeper
+}
+
+const early_hold = Instruction { bus: 3, stop: 4, order: :hold(90), saves: 13_500, delays: 900 }
+
+test "a hold counts a promise's passengers from their stop, until a count from a later one" {
+  (promise, delays) = each(
+    (none, 900),
+    (some(Promise { stop: 3, passengers: 20 }), 900),
+    (some(Promise { stop: 4, passengers: 20 }), 2700),
+  )
+
+  var keeper = before_early_bus()
+  expect keeper.resume(Start { ..early_bus, promise }, aboard: 10, room: 60)
+    == Instruction { ..early_hold, delays }
+}
+
+test "a bus isn't held on its way to a promise, which has no turn to call off" {
+  var keeper = before_early_bus()
+  promise = Promise { stop: 5, passengers: 20 }
+  expect keeper.resume(Start { ..early_bus, promise }, aboard: 10, room: 60) is none
+  expect keeper.decline(Decline { bus: 3, stop: 5, time: 1000 }) fails :nothing_to_decline
+  expect keeper.withdraw(3) is none
+}
+
+test "a driver who starts with a rest isn't held until it ends" {
+  (rest_ends_at, order) = each((1001, none), (1000, some(early_hold)))
+  var keeper = before_early_bus()
+  expect keeper.resume(Start { ..early_bus, rest_ends_at }, aboard: 10, room: 60) == order
+}
+
+test "a start doesn't shorten a rest" {
+  (is_declined, seconds) = each((true, 0), (false, 90))
+  var keeper = before_early_bus()
+  expect keeper.resume(Start { ..early_bus, rest_ends_at: 1000 }, aboard: 10, room: 60)
+    == early_hold
+  if is_declined {
+    expect keeper.decline(Decline { bus: 3, stop: 4, time: 1000 }) is none
+  }
+
+  expect keeper.withdraw(3) is none
+
+  keeper.start_trip(Start { bus: 3, stop: 5, time: 1100, rest_ends_at: 0 })
+  keeper.expect_news(5, 1090)
+  order = keeper.report(3, 5, 1100, aboard: 10, room: 60)
+  expect seconds_held(order) == seconds and (order is none) == is_declined
+}
+
+test "a start with a garbled promise or rest is refused, and begins no rest" {
+  var keeper = before_early_bus()
+  resting = Start { ..early_bus, rest_ends_at: 5000 }
+  off_route = Promise { stop: each(-1, 11), passengers: 20 }
+  miscounted = Promise { stop: 4, passengers: each(-1, 1001) }
+  expect keeper.start_trip(Start { ..resting, promise: off_route }) fails :unknown_stop
+  expect keeper.start_trip(Start { ..resting, promise: miscounted }) fails :bad_count
+  expect keeper.start_trip(Start {
+    ..early_bus,
+    rest_ends_at: each(-1, Int.max_value()),
+  }) fails :bad_time
+
+  expect keeper.resume(early_bus, aboard: 10, room: 60) == early_hold
+}
+
+test "the day's last bus may start with a promise" {
+  var keeper = before_early_bus()
+  promise = Promise { stop: each(0, 10), passengers: each(0, 1000) }
+  expect keeper.start_trip(Start { ..early_bus, is_last: true, promise }) succeeds
 }

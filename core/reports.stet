@@ -13,7 +13,14 @@ pub data Start {
   is_last: Bool = false,
   // The seconds that it has been held on this trip, if the daemon was restarted partway through.
   already_held: Int = 0,
+  // Leave this out unless it was made a follower on this trip, before such a restart.
+  promise: Promise? = none,
+  // When its driver's rest ends. This never shortens a rest that the keeper already knows.
+  rest_ends_at: Int? = none,
 }
+
+// The stop at which a bus is to take, or has taken, another bus's passengers, and how many.
+pub data Promise { stop: Int, passengers: Int }
 
 // A bus that has just pulled in at a stop.
 pub data Arrival {
