@@ -8,10 +8,10 @@ part orders, records
 
 import ./core/forecast { Course, Departures, Gap, gaps_along }
 import ./core/guarantees {
-  begins_rest, calls_off, can_take, fits_trip, is_blank, is_duration, is_hold_or_turn, is_same_plan,
+  begins_rest, calls_off, can_take, fits_trip, is_blank, is_duration, is_hold_or_turn, is_in_range, is_same_plan,
   is_same_record, is_still_to_come, is_time, is_wide_gap, keeps_promises, keeps_runs, keeps_trips,
   keeps_turn, kept_waiting, learns_run, may_decline, names_real_turn, records_arrival,
-  records_decline, records_turn, relies_on, respects_rests, sends_spare, skips_turn, wait_for,
+  records_decline, records_promise, records_turn, relies_on, respects_rests, sends_spare, skips_turn, wait_for,
 }
 import ./core/holds { best_hold }
 import ./core/instructions { CancelTurn, Instruction, Order, TurnBack }
@@ -80,12 +80,9 @@ export fn Keeper.new(stops: [Stop], headway: Seconds, rules: Rules) -> Keeper fa
 export fn Keeper.start_trip(edit self, start: Start) fails Problem {
   claim if fails { identical(self, old self) }
   claim keeps_records_except(old self, self, none, start.bus)
-  claim keeps_history(old self, self)
-  claim succeeds
-    == (is_time(start.time)
-      and 0 <= start.stop < old @route.stops.size
-      and is_duration(start.already_held)
-      and not (old @trips).has(start.bus))
+  claim identical(@route, old @route)
+  claim identical(@accepted, old @accepted) and identical(@declined, old @declined)
+  claim succeeds == (is_in_range(start, old @route.stops.size) and not (old @trips).has(start.bus))
   claim if succeeds {
     @trips.get(start.bus) is some(trip)
       and trip.next_stop == start.stop
@@ -95,6 +92,15 @@ export fn Keeper.start_trip(edit self, start: Start) fails Problem {
       and trip.aboard == @rules.assumed_aboard
       and trip.load is none
       and trip.entry is none
+  }
+
+  // A promise or a rest from before a restart goes into the records that the other calls keep to.
+  claim if succeeds { records_promise(@trips[start.bus], start.promise) }
+  claim if succeeds {
+    @rests.end(start.bus) == match start.rest_ends_at {
+      some(end) => max(end, (old @rests).end(start.bus))
+      none => (old @rests).end(start.bus)
+    }
   }
 
   time = checked_time(start.time)

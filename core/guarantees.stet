@@ -3,7 +3,7 @@
 
 import ./forecast { Gap }
 import ./instructions { Instruction, TurnBack }
-import ./reports { Arrival, Decline }
+import ./reports { Arrival, Decline, Promise, Start }
 import ./rests { Rests }
 import ./route { StopToday }
 import ./rules { Rules }
@@ -55,6 +55,26 @@ pub spec fn is_blank(trip: Trip) -> Bool {
     and not trip.was_held
     and trip.turn is none
     and trip.pickup is none
+}
+
+// Whether all of a start's numbers are in range.
+pub spec fn is_in_range(start: Start, stop_count: Int) -> Bool {
+  is_time(start.time)
+    and 0 <= start.stop < stop_count
+    and is_duration(start.already_held)
+    and (if start.promise is some(promise) {
+      0 <= promise.stop < stop_count and 0 <= promise.passengers <= 1000
+    })
+    and (if start.rest_ends_at is some(end) { is_time(end) })
+}
+
+// Whether a new trip has just the promise that its start gave, and no count that would include it.
+pub spec fn records_promise(trip: Trip, given: Promise?) -> Bool {
+  promise = given else return trip.pickup is none
+  trip.pickup is some(pickup)
+    and pickup.stop == promise.stop
+    and pickup.passengers == promise.passengers
+    and trip.counted_at <= promise.stop
 }
 
 // Whether an arrival could be the next on this trip, and all its numbers are in range.

@@ -3,13 +3,14 @@
 
 import random
 import /core/instructions { Instruction, TurnBack }
-import /core/reports { Arrival, Count, Decline, Spare, Start }
+import /core/reports { Arrival, Count, Decline, Promise, Spare, Start }
 import /core/route { Stop, TurnPoint }
 import /core/rules { Rules }
 import /spacing { Keeper }
 
 const final_stop = 11
 const run = 60
+const bus_count = 8
 
 // The limits differ from each other and from the usual ones, so that none can stand in for another.
 const eager = Rules {
@@ -53,6 +54,19 @@ fn Page.due(self) -> Int { @due_unheld + @hold }
 fn Page.heading_for(self) -> Int { @turn?.rejoin_at else @next_stop }
 fn Page.is_coming_to(self, stop: Int) -> Bool { @turn is none and @next_stop <= stop }
 
+// Returns the page after a restart, which forgets the bus's reports and the orders in force.
+fn Page.resumed(self, now: Int) -> Page {
+  taken = if @follows is some(turn) and turn.stop < @next_stop { turn.passengers } else { 0 }
+  Page {
+    is_last: @is_last,
+    next_stop: @heading_for(),
+    due_unheld: now,
+    aboard: eager.assumed_aboard + taken,
+    holds: @holds,
+    follows: @follows,
+  }
+}
+
 data Logbook {
   pages: Map<Int, Page> = Map(),
   standby: Map<Int, Spare> = Map(),
@@ -63,6 +77,8 @@ data Logbook {
   ignored_at: Map<Int, Int> = Map(),
   given: List<Instruction> = [],
   turns_at_end_of_day: Int = 0,
+  // The starts that were passed on after a restart.
+  resumed: List<Start> = [],
 }
 
 // `turn_off` is the turn that the answer has to call off, if any.
@@ -157,10 +173,13 @@ fn Logbook.wait_for(self, bus: Int, stop: Int, passengers: Int, now: Int) -> Int
   max(page.due() - now, 0) + drive
 }
 
-fn Logbook.is_rested(self, bus: Int, now: Int) -> Bool {
-  if @ignored_at.get(bus) is some(time) and now - time < eager.rest_after_decline { return false }
-  @declines.all(decline => decline.bus != bus or now - decline.time >= eager.rest_after_decline)
+fn Logbook.rest_end(self, bus: Int) -> Int? {
+  var times = @declines.filter(decline => decline.bus == bus).map(decline => decline.time)
+  if @ignored_at.get(bus) is some(time) { times.push(time) }
+  (try times.max()) + eager.rest_after_decline
 }
+
+fn Logbook.is_rested(self, bus: Int, now: Int) -> Bool { (@rest_end(bus) else 0) <= now }
 
 // Returns the turn that's still under way, and whose passengers this bus has yet to reach.
 fn Logbook.turn_awaiting(self, follower: Int) -> OrderedTurn? {
@@ -261,17 +280,57 @@ fn Logbook.decline(edit self, edit keeper: Keeper, decline: Decline) {
   @note(keeper.decline(decline), decline.time, if is_turn { turn } else { none })
 }
 
-fn random_day(seed: u64) -> Logbook {
+fn new_keeper() -> Keeper {
   var stops = List.filled(final_stop + 1, Stop { run, riders_per_hour: 600 })
   stops[2].turn = TurnPoint { rejoin_at: 8, seconds: 30 }
   stops[3].turn = TurnPoint { rejoin_at: 7, seconds: 30 }
   stops[4].turn = TurnPoint { rejoin_at: 6, seconds: 30 }
   stops[5].turn = TurnPoint { rejoin_at: 9, seconds: 30 }
+  Keeper.new(stops, 120, eager)
+}
 
-  var keeper = Keeper.new(stops, 120, eager), log = Logbook {}, rng = random.new(seed), now = 0
+// Returns a new keeper that has been told what README.md says to pass on after a restart. The
+// logbook keeps each promise, rest and hold, and goes on judging by them.
+fn Logbook.restart(edit self, now: Int) -> Keeper {
+  var keeper = new_keeper()
+  @runs = List.filled(final_stop + 1, run)
+  if @is_last_named and not @pages.any((_, page) => page.is_last) {
+    keeper.start_trip(Start { bus: bus_count, stop: final_stop, time: now, is_last: true })
+    expect keeper.withdraw(bus_count) is none
+  }
+
+  for bus in 0..bus_count {
+    off_road = Start { bus, stop: final_stop, time: now, rest_ends_at: @rest_end(bus) }
+    if @pages.get(bus) is some(page) {
+      start = Start {
+        ..off_road,
+        stop: page.heading_for(),
+        is_last: page.is_last,
+        already_held: page.holds.values().sum(),
+        promise: page.follows.map(turn => Promise { stop: turn.stop, passengers: turn.passengers }),
+      }
+
+      keeper.start_trip(start)
+      @resumed.push(start)
+      @standby.swap_remove(bus)
+      @pages[bus] = page.resumed(now)
+    } else if off_road.rest_ends_at is not none {
+      keeper.start_trip(off_road)
+      expect keeper.withdraw(bus) is none
+    }
+  }
+
+  for _, spare in @standby { keeper.offer_spare(spare) }
+  keeper
+}
+
+fn random_day(seed: u64, has_restarts: Bool = false) -> Logbook {
+  var keeper = new_keeper(), log = Logbook {}, rng = random.new(seed), now = 0
   for step in 0..1500 {
     now += rng.below(16)
-    bus = rng.below(8)
+    if has_restarts and rng.below(60) == 0 { keeper = log.restart(now) }
+
+    bus = rng.below(bus_count)
     is_running = log.pages.has(bus)
     match rng.below(40) {
       0..=5 if not is_running => {
@@ -323,4 +382,16 @@ test "the random days have plenty of each instruction" {
   expect given.count(each => each.order is :turn_back(_)) >= 20
   expect given.count(each => each.order is :enter_service) >= 5
   expect given.count(each => each.order is :cancel_turn(_)) >= 5
+}
+
+test "no instruction breaks a rule, however often the daemon restarts" (seed: u64) {
+  _ = random_day(seed, has_restarts: true)
+}
+
+test "the restarts pass on plenty of promises and rests" {
+  days = [1, 2, 3, 4, 5].map(seed => random_day(u64(seed), has_restarts: true))
+  resumed = days.flat_map(day => day.resumed)
+  expect resumed.count(start => start.promise is some(promise) and promise.stop >= start.stop) >= 5
+  expect resumed.count(start => start.promise is some(promise) and promise.stop < start.stop) >= 5
+  expect resumed.count(start => (start.rest_ends_at else 0) > start.time) >= 20
 }
