@@ -4,7 +4,6 @@
 - **Should a repeated start be refused after its trip has ended?** Rule 7 says that a repeat changes nothing. But once the bus has finished or been withdrawn, the same start begins a new trip, takes the bus off standby, and makes its next true start `already_running`. Refusing it would also refuse a daemon that withdraws a bus and starts it again with the timetable's time. For now, the daemon has to pass each start only once.
 - **Should a decline that comes too late still begin a rest?** If the bus has reported from its next stop first, the decline is refused, and the driver may be asked again at once. Beginning a rest would suit rule 6, but a refused call would then change something.
 - **Should the daemon pass its own time with each call?** The library has only the time in the report, so it can't refuse one from the future, or see that one came late. After an arrival that's dated in the future, the bus's true reports are stale until it's withdrawn and started again, and the stop counts as just served until another bus reports there. Such a decline rests its driver for the day. A spare that's sent after a late decline is judged as of the decline's time.
-- **Should a restart keep promises and rests?** `start_trip` can't be told them. So a follower may then be turned back, which puts its passengers off twice against rule 3, and a resting driver may be asked again. Two more fields in `Start` would carry them.
 - **Should a late arrival from an earlier trip be refused?** If it was never accepted, and isn't dated before the new start, it's taken as news. A final arrival then ends the new trip, even the day's last. Refusing arrivals that come too soon after the one before would catch it, but needs a top speed, and could refuse true reports against rule 8.
 - **Should the savings allow for full buses?** On a crowded line they're several times too high, as README.md shows, so a turn or hold may cost more than it saves. One likely cause is that they take everyone to board the first bus. Changing that needs each bus's capacity, and data from a real line.
 - **Is it right to refuse a repeated decline?** Rule 7 covers every repeated report, so a decline with the same bus, stop and time as an accepted one is refused, and so is one that's dated before the instruction. The exception is when `rest_after_decline` is 0: a driver can then truly decline the same thing twice in a second, and rule 6 needs that to be heard. With that setting, the daemon has to pass each decline only once.
@@ -18,6 +17,7 @@
 6. A driver who declines is left alone for a while, and the plan stops counting on what was declined.
 7. A repeated report, or one with an impossible number, changes nothing and never stops the daemon. A repeated arrival changes nothing even after my bus has begun another trip.
 8. A bus that goes straight out again has its true reports accepted, even in the second that its previous trip ended.
+9. Once my bus is promised to passengers who were put off, it isn't turned back on that trip, even after a restart, so long as the daemon passes the promise on.
 
 ## Other rules
 - A trip is one run over the listed stops. On a line that goes out and back, the limit per trip covers both directions, and turning back early doesn't renew it.
@@ -39,5 +39,5 @@
 - A departure that's overdue is expected after as long again, up to one headway. After one that's dated more than `lost_after` in the future, the next is expected in a headway.
 - Running times are learned from arrivals, between a third of the planned time and three times it. Nothing is learned from a run that began with a hold, even a declined one, or with a turn that still stood.
 - A repeat with an impossible count is a stale report while its bus is on a trip, and otherwise a bad count.
-- Nothing is saved. After a restart, the daemon starts each trip again at its next stop, with `already_held` and `is_last`. Turns in progress, drivers' rests and past arrivals are forgotten.
+- A start's promise may be for any stop on the route, and on the day's last bus. One with a stop off the route is `unknown_stop`, and with too many or too few passengers `bad_count`. A rest's end that's out of range is `bad_time`.
 - So that nothing overflows, a route has up to 1,000 stops, a count up to 1,000 people, a stop up to 100,000 riders an hour, and a duration up to a day.

@@ -36,7 +36,26 @@ A repeated arrival, or a number that's out of range, is refused with a `spacing_
 
 An arrival is a repeat if this keeper has already accepted one with the same bus, stop and time, on any trip and whatever its count. It's refused as `stale_report`, or as `unknown_bus` if the bus isn't on a trip. **The daemon has to pass the time at which the bus arrived, the same in each repeat,** since a repeat that carries a new time can't always be told from news. Nor can a late report from an earlier trip that this keeper never accepted. The keeper remembers every arrival until it's freed, which takes about 40 MB for a million.
 
-The library has no clock, so it accepts a time that's wrongly in the future, and then refuses that bus's true arrivals as stale. Check each time against the daemon's clock. If a wrong one gets in, withdraw the bus and start it again, with `already_held` and `is_last`.
+The library has no clock, so it accepts a time that's wrongly in the future, and then refuses that bus's true arrivals as stale. Check each time against the daemon's clock. If a wrong one gets in, withdraw the bus and start it again, as in step 2 below.
+
+## After a restart
+The library saves nothing, so the daemon has to save each instruction before it radios it, and tell a new keeper what still stands. Do all of this before passing any report or calling `review`, and date each start with the time of the restart.
+
+1. Call `new`, with the same stops and rules, and the headway and demand that are now in force.
+2. Start each bus that's on a trip, at the stop after its latest arrival. **A bus that's turning back** starts at `rejoin_at`, and one that has yet to report, such as a spare that was sent, starts at its first stop. Give it:
+   - `is_last`, if it's the day's last.
+   - `already_held`: all the holds of this trip, declined or not.
+   - `promise`, if a `turn_back` on this trip named it as the follower: that instruction's stop and passengers, even if it has already taken them. Leave it out only if a `cancel_turn` came before it reported from that stop or beyond.
+   - `rest_ends_at`, if its driver is resting: `rest_after_decline` after the latest accepted decline, or the latest arrival that ignored a turn.
+3. For each resting driver who isn't on a trip, such as **a spare that declined,** start the bus at the final stop with `rest_ends_at`, and withdraw it at once. The rest stays, and `offer_spare` has no other way to learn of it.
+4. If the day's last bus has finished or been withdrawn, do the same with `is_last`, so that no more departures are expected.
+5. Offer each spare that's on standby.
+
+The new keeper knows none of the old one's reports, so drop any start that the old one accepted. Nor does it know the instructions, so a decline of one is `nothing_to_decline`, and begins no rest. That leaves the daemon to handle these:
+- **A turn that's under way** gets no `cancel_turn`. If either driver declines, or the follower breaks down before it gets there, radio both drivers. Then withdraw the turning bus, and start it again at the stop after its turn. Do that too if it ignores the turn, with the time of the arrival that shows it, since its arrivals before `rejoin_at` are stale until then. The follower may keep its promise. Don't name the turning bus as the day's last until it has rejoined or the turn is off.
+- **A spare that declines its run** has to be withdrawn, given its rest as in step 3, and offered again.
+
+The estimates begin afresh, from the planned running times. The next departure isn't expected until a bus has started at stop 0.
 
 ## What it does for riders
 [hosts/c/simulation.c](hosts/c/simulation.c) runs a line of 61 stops, with a bus every ten minutes, traffic jams and a lossy radio.
@@ -61,18 +80,19 @@ A long gap is twenty minutes or more at a stop, and a bunch is under one. "Promi
 These hold for any order of calls, and are about what the daemon reported and the library ordered. The header from `stet release` lists each claim behind them as proved. One from `stet build` lists them all as not proved, since that command tries no proofs.
 - A bus gets at most one hold at a stop, within the limit per stop. The holds of a trip, declined or not, stay within the limit per trip. No hold is given where it would block the road, or to a bus that's on its way to passengers who were put off for it.
 - A bus is only turned back if another has yet to report from that stop, and its latest report is recent and has room for all the passengers and `room_margin`. Unless that turn is called off, the follower is neither turned back nor promised to another bus on that trip.
+- A bus that starts with a promise is a follower for the rest of that trip, and no decline or withdrawal calls off a turn for it. So it's never turned back or promised to another bus, and its holds count those passengers as any follower's do.
 - The follower is expected within `close_behind`, going by its latest arrival, any hold that it was given there and hasn't declined, and the running times.
 - A running time starts as planned, and stays between a third of that and three times it. It only changes when a bus reports from both ends of the run, was given no hold at the first and isn't turning back. It then moves a quarter of the way toward what that bus took, counted within those limits.
 - A turn is called off just when its driver declines or ignores it, or when the follower declines it or is withdrawn before reporting from that stop or beyond.
 - The bus that's named as the day's last is never turned back. Its trip only ends at the final stop, or when the daemon withdraws it. Once it's named, a turn needs a second bus that has yet to report from that stop, and isn't turning back or lost. A bus is lost if it's more than `lost_after` overdue, or its latest report is dated more than that far ahead.
 - A hold names a saving that's larger than the delay on board, weighted by `aboard_weight_percent`. That delay is for the bus's latest count, and any passengers that it has taken from a turned bus since. A turn's is larger than the delay, each passenger's `transfer_penalty` and `min_turn_gain` together.
-- A decline is accepted just when it's in range, isn't a repeat, and names an instruction that had been given by its time and can still be taken back. That instruction leaves the plan. For `rest_after_decline` after that, or after ignoring a turn, the driver isn't held, turned back, made a follower or sent as a spare, on any trip.
+- A decline is accepted just when it's in range, isn't a repeat, and names an instruction that had been given by its time and can still be taken back. That instruction leaves the plan. For `rest_after_decline` after that, or after ignoring a turn, the driver isn't held, turned back, made a follower or sent as a spare, on any trip. The same goes until a start's `rest_ends_at`, and no rest is ever shortened.
 - A spare is only sent from standby, to the stop that it was offered for, and with a saving of more than `min_spare_saving`. Its trip begins there, at the time given in the review or the decline. One that `review` sends is expected to have a bus on each side, at least `spare_gap_percent` of the headway apart. One that declines goes back on standby.
 - A repeated arrival is always refused, and as stale while its bus is on a trip, however the earlier trip ended and the new one began. A repeat of an accepted decline is refused too, unless `rest_after_decline` is 0.
 - Any other arrival of a bus on a trip is accepted if its numbers are in range, and it's further along than that trip's latest arrival and no earlier. A bus can start again as soon as it reports from the final stop. The first arrival after `start_trip` may be from the start's own stop and time, even in the second that the previous trip ended.
 - A report with a number out of range is refused, a refused call changes nothing, and no report can cause an overflow or a bad index.
 
-The proofs stop at the estimates. They take each gap and saving as the library works it out, and can't say that a follower will really come on time or still have room. They cover one keeper, so not what a restart forgets, and they trust the code that passes values to and from C.
+The proofs stop at the estimates. They take each gap and saving as the library works it out, and can't say that a follower will really come on time or still have room. They cover one keeper, so after a restart they depend on what the daemon passes on. They trust the code that passes values to and from C.
 
 ## What's checked at run time
 `new` checks that the stops and rules are within their ranges, and aborts if they aren't. Running out of memory stops a call too.
@@ -82,6 +102,7 @@ The proofs stop at the estimates. They take each gap and saving as the library w
 - That the best hold, the best spare and the nearest follower are chosen, and that a spare waits until it would reach the middle of its gap. One that's sent after a decline is chosen by the same code as in `review`, but no claim on `decline` covers its gap.
 - That a bus which should already have passed the stop isn't made a follower, and that no bus is held with nobody behind it or beyond the time when the next would catch up.
 - That a bus with a garbled time is left out of the estimates, and that a punctual bus's lost reports don't change whether it's turned.
+- That the five steps after a restart keep the promises, the rests and the limit per trip.
 - The C callers, and a route of 1,000 stops with 1,000 buses.
 
-tests/logbook.tests also judges random days by what was said on the radio alone. `test/hosts.sh` builds the library and runs the C programs. `test/header.sh` checks that a release's header has no unproved claim, and that each call that changes the keeper is proved to keep the records that the others rely on.
+tests/logbook.tests also judges random days by what was said on the radio alone, with and without restarts. `test/hosts.sh` builds the library and runs the C programs. `test/header.sh` checks that a release's header has no unproved claim, and that each call that changes the keeper is proved to keep the records that the others rely on.

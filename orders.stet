@@ -156,9 +156,10 @@ fn Keeper.duty_at(self, bus: Int, stop: StopIndex) -> Duty? {
 fn Keeper.bus_relying_on(self, follower: Int) -> Int? {
   trip = try @trips.get(follower)
   pickup = try trip.pickup
-  turn = try @trips.get(pickup.from_bus)?.turn
+  from_bus = try pickup.from_bus
+  turn = try @trips.get(from_bus)?.turn
   if trip.is_awaited() and turn.follower == follower and turn.stop == pickup.stop {
-    pickup.from_bus
+    from_bus
   } else {
     none
   }

@@ -8,16 +8,18 @@ part orders, records
 
 import ./core/forecast { Course, Departures, Gap, gaps_along }
 import ./core/guarantees {
-  begins_rest, calls_off, can_take, fits_trip, is_blank, is_duration, is_hold_or_turn, is_in_range, is_same_plan,
-  is_same_record, is_still_to_come, is_time, is_wide_gap, keeps_promises, keeps_runs, keeps_trips,
-  keeps_turn, kept_waiting, learns_run, may_decline, names_real_turn, records_arrival,
-  records_decline, records_promise, records_turn, relies_on, respects_rests, sends_spare, skips_turn, wait_for,
+  begins_rest, calls_off, can_take, fits_trip, is_blank, is_duration, is_hold_or_turn, is_in_range,
+  is_same_plan, is_same_record, is_still_to_come, is_time, is_wide_gap, keeps_promises, keeps_runs,
+  keeps_trips, keeps_turn, kept_waiting, learns_run, may_decline, names_real_turn, records_arrival,
+  records_decline, records_promise, records_turn, relies_on, respects_rests, sends_spare,
+  skips_turn, wait_for,
 }
 import ./core/holds { best_hold }
 import ./core/instructions { CancelTurn, Instruction, Order, TurnBack }
 import ./core/projection { Projection }
 import ./core/reports {
-  Arrival, Decline, Problem, Spare, Start, checked_duration, checked_load, checked_time,
+  Arrival, Decline, Problem, Promise, Spare, Start, checked_duration, checked_load, checked_people,
+  checked_time,
 }
 import ./core/rests { Rests }
 import ./core/route { BadRoute, Route, Stop }
@@ -106,6 +108,8 @@ export fn Keeper.start_trip(edit self, start: Start) fails Problem {
   time = checked_time(start.time)
   stop = @checked_stop(start.stop)
   held = checked_duration(start.already_held)
+  pickup = @checked_pickup(start.promise)
+  rest_end = start.rest_ends_at.map(end => checked_time(end))
   if @trips.has(start.bus) { fail :already_running }
 
   @spares.swap_remove(start.bus)
@@ -115,8 +119,10 @@ export fn Keeper.start_trip(edit self, start: Start) fails Problem {
     seen_at: time,
     aboard: @rules.assumed_aboard,
     held,
+    pickup,
   }
 
+  if rest_end is some(end) { @rests.extend(start.bus, end) }
   if stop == 0 { @departures.latest = time }
   if start.is_last { @departures.are_over = true }
 }
@@ -458,4 +464,13 @@ export fn Keeper.gap(self, bus: Int, time: Int) -> Gap? fails Problem {
 fn Keeper.checked_stop(self, stop: Int) -> StopIndex fails Problem {
   if not 0 <= stop < @route.stops.size { fail :unknown_stop }
   stop
+}
+
+fn Keeper.checked_pickup(self, promise: Promise?) -> Pickup? fails Problem {
+  given = try promise
+  Pickup {
+    stop: @checked_stop(given.stop),
+    from_bus: none,
+    passengers: checked_people(given.passengers),
+  }
 }

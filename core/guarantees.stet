@@ -29,7 +29,7 @@ pub spec fn is_same_record(before: Trip, after: Trip) -> Bool {
 }
 
 // Whether each trip but one bus's goes on with the same record. A new one is blank, and is that
-// bus's or the instructed one's.
+// bus's or the instructed one's. Only that bus's may begin with a promise.
 pub spec fn keeps_trips(
   before: Map<Int, Trip>,
   after: Map<Int, Trip>,
@@ -43,7 +43,9 @@ pub spec fn keeps_trips(
         and keeps_turn(bus, was, trip, given))
   })
     and every bus, trip in after {
-      before.has(bus) or (is_blank(trip) and (apart_from == bus or given?.bus == bus))
+      before.has(bus)
+        or (apart_from == bus and is_blank(Trip { ..trip, pickup: none }))
+        or (given?.bus == bus and is_blank(trip))
     }
 }
 
@@ -68,11 +70,13 @@ pub spec fn is_in_range(start: Start, stop_count: Int) -> Bool {
     and (if start.rest_ends_at is some(end) { is_time(end) })
 }
 
-// Whether a new trip has just the promise that its start gave, and no count that would include it.
+// Whether a new trip has just the promise that its start gave, with no turn behind it, and no count
+// that would include it.
 pub spec fn records_promise(trip: Trip, given: Promise?) -> Bool {
   promise = given else return trip.pickup is none
   trip.pickup is some(pickup)
     and pickup.stop == promise.stop
+    and pickup.from_bus is none
     and pickup.passengers == promise.passengers
     and trip.counted_at <= promise.stop
 }
@@ -215,7 +219,9 @@ pub spec fn keeps_promises(
 ) -> Bool {
   every bus, trip in after {
     if before.get(bus) is some(was) and was.pickup is some(pickup) {
-      is_freed = calls_off(given, pickup.from_bus) and relies_on(before, pickup.from_bus, bus)
+      is_freed = pickup.from_bus is some(turning)
+        and calls_off(given, turning)
+        and relies_on(before, turning, bus)
       trip.pickup == if is_freed { none } else { was.pickup }
     }
   }
@@ -278,8 +284,9 @@ pub spec fn may_decline(decline: Decline, trips: Map<Int, Trip>) -> Bool {
   is_sent = trip.entry is not none and trip.next_stop == decline.stop and not trip.is_last
   is_following = trip.pickup is some(pickup)
     and pickup.stop == decline.stop
-    and relies_on(trips, pickup.from_bus, decline.bus)
-    and trips[pickup.from_bus].seen_at <= decline.time
+    and pickup.from_bus is some(turning)
+    and relies_on(trips, turning, decline.bus)
+    and trips[turning].seen_at <= decline.time
   is_own = (is_held or is_turning or is_sent) and trip.seen_at <= decline.time
   is_time(decline.time) and (is_own or is_following)
 }

@@ -82,9 +82,11 @@ pub fn checked_duration(seconds: Int) -> Seconds fails Problem {
   Seconds.of(seconds) else fail :bad_duration
 }
 
+pub fn checked_people(people: Int) -> People fails Problem {
+  People.of(people) else fail :bad_count
+}
+
 pub fn checked_load(count: Count?) -> Load? fails Problem {
   given = try count
-  aboard = People.of(given.aboard) else fail :bad_count
-  room = People.of(given.room) else fail :bad_count
-  Load { aboard, room }
+  Load { aboard: checked_people(given.aboard), room: checked_people(given.room) }
 }

@@ -10,9 +10,9 @@ pub fn Rests.new() -> Rests { Rests {} }
 // The first time at which this driver may be asked for something.
 pub spec fn Rests.end(self, bus: Int) -> Int { @ends.get(bus) else 0 }
 
-// Declines may come out of order, and an earlier one mustn't cut a later one's rest short.
-pub fn Rests.begin(edit self, bus: Int, now: Time, length: Seconds) {
-  @ends[bus] = max(@ends.get(bus) else 0, now + length)
-}
+pub fn Rests.begin(edit self, bus: Int, now: Time, length: Seconds) { @extend(bus, now + length) }
+
+// Reports may come out of order, and an earlier one mustn't cut a later one's rest short.
+pub fn Rests.extend(edit self, bus: Int, end: Int) { @ends[bus] = max(@ends.get(bus) else 0, end) }
 
 pub fn Rests.covers(self, bus: Int, now: Time) -> Bool { @ends.get(bus) is some(end) and now < end }

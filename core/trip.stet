@@ -35,7 +35,13 @@ pub data Trip {
 } where (run is none or next_stop > 0) and (entry is none or load is none)
 
 pub data Turn { stop: StopIndex, point: TurnPoint, follower: Int }
-pub data Pickup { stop: StopIndex, from_bus: Int, passengers: People }
+
+pub data Pickup {
+  stop: StopIndex,
+  // There's none for a promise that came with the start, so it has no turn to call off.
+  from_bus: Int?,
+  passengers: People,
+}
 
 // Buses only go forward, so this also keeps a stop from being handled twice on one trip.
 pub fn Trip.is_news(self, stop: Int, time: Time) -> Bool { stop >= @next_stop and time >= @seen_at }

@@ -107,6 +107,24 @@ static void test_turn_that_is_declined(void) {
   spacing_drop_Keeper(&keeper);
 }
 
+static void test_promise_and_rest(void) {
+  spacing_Keeper keeper = plain_keeper();
+  start(&keeper, 1, 4, 990);
+  arrive(&keeper, 1, 4, 990, (spacing_Count){.aboard = 1000});
+  start(&keeper, 2, 0, 1000);
+
+  spacing_Start resumed = {.bus = 3, .stop = 4, .time = 1000, .rest_ends_at = {true, -1}};
+  resumed.promise = (spacing_PromiseOrNone){true, {.stop = 4, .passengers = 20}};
+  spacing_NothingOrProblem answer = spacing_Keeper_start_trip(&keeper, &resumed);
+  EXPECT(answer.kind == spacing_NothingOrProblem_failed && answer.failed == spacing_Problem_bad_time);
+
+  resumed.rest_ends_at.value = 1000;
+  EXPECT(spacing_Keeper_start_trip(&keeper, &resumed).kind == spacing_NothingOrProblem_ok);
+  spacing_InstructionOrNone given = arrive(&keeper, 3, 4, 1000, (spacing_Count){.aboard = 10, .room = 60});
+  EXPECT(given.is_some && given.value.order.hold == 90 && given.value.delays == 2700);
+  spacing_drop_Keeper(&keeper);
+}
+
 // The longest route, with the most riders, gaps of hours, the latest times and a thousand buses in pairs.
 static void test_largest_route(void) {
   enum { STOPS = 1000, BUSES = 1000, SPARES = 20, DAY = 86400 };
@@ -169,6 +187,7 @@ int main(void) {
   test_repeat_from_the_previous_trip();
   test_hold();
   test_turn_that_is_declined();
+  test_promise_and_rest();
   test_largest_route();
   test_a_million_repeats();
   puts("The C tests passed.");
