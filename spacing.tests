@@ -140,6 +140,50 @@ test "a garbled time doesn't make the next trip's reports look like repeats" {
   keeper.expect_news(2, 200)
 }
 
+test "a repeated start doesn't begin a false trip, whatever else it says" {
+  var keeper = after_a_trip()
+  start = Start { bus: 1, stop: 0, time: 0 }
+  repeat = each(
+    start,
+    Start { ..start, is_last: true },
+    Start { ..start, already_held: 30 },
+    Start { ..start, promise: Promise { stop: 3, passengers: 20 }, rest_ends_at: 5000 },
+  )
+
+  expect keeper.start_trip(repeat) fails :stale_report
+  expect keeper.gap(1, 1000) fails :unknown_bus
+
+  last = Start { bus: 1, stop: 0, time: 1100, is_last: true }
+  keeper.start_trip(last)
+  expect keeper.start_trip(each(last, repeat)) fails :already_running
+}
+
+test "a repeated start doesn't take a bus off standby" {
+  var keeper = plain_keeper()
+  start = Start { bus: 1, stop: 0, time: 0 }
+  keeper.start_trip(start)
+  expect keeper.withdraw(1) is none
+  keeper.offer_spare(Spare { bus: 1, stop: 5, seconds: 100 })
+
+  expect keeper.start_trip(start) fails :stale_report
+  expect keeper.withdraw(1) is none
+  expect keeper.start_trip(each(Start { ..start, time: 1 }, Start { ..start, stop: 1 })) succeeds
+  expect keeper.start_trip(Start { ..start, bus: 2 }) succeeds
+}
+
+test "a repeated start with a garbled number is refused for that number" {
+  var keeper = after_a_trip()
+  start = Start { bus: 1, stop: 0, time: 0 }
+  if each(false, true) { keeper.start_trip(Start { ..start, time: 1100 }) }
+
+  expect keeper.start_trip(Start { ..start, already_held: -1 }) fails :bad_duration
+  expect keeper.start_trip(Start { ..start, rest_ends_at: -1 }) fails :bad_time
+  expect keeper.start_trip(Start {
+    ..start,
+    promise: Promise { stop: 3, passengers: -1 },
+  }) fails :bad_count
+}
+
 // Gaps
 
 test "the gaps are to the bus before, and to the next departure" {
