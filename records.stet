@@ -25,6 +25,7 @@ spec fn keeps_records_except(
     and (every key: (Int, Int, Int) {
       apart_from == key.0
         or (after.accepted.has(key) == before.accepted.has(key)
+          and after.started.has(key) == before.started.has(key)
           and after.declined.has(key) == before.declined.has(key))
     })
     and (every bus: Int {
@@ -42,6 +43,7 @@ spec fn keeps_records_except(
 spec fn keeps_history(before: Keeper, after: Keeper) -> Bool {
   identical(after.route, before.route)
     and identical(after.accepted, before.accepted)
+    and identical(after.started, before.started)
     and identical(after.declined, before.declined)
     and identical(after.rests, before.rests)
 }

@@ -41,7 +41,8 @@ pub type Keeper {
   // The bus, stop and time of each arrival that has been accepted. None can be dropped, since a
   // trip may start at any stop and time, and then an old arrival would fit it.
   accepted: Set<(Int, Int, Int)> = Set(),
-  // The same for each decline.
+  // The same for each start and each decline.
+  started: Set<(Int, Int, Int)> = Set(),
   declined: Set<(Int, Int, Int)> = Set(),
 }
   claim every _, trip in @trips { trip.next_stop < @route.stops.size }
@@ -66,6 +67,7 @@ export fn Keeper.new(stops: [Stop], headway: Seconds, rules: Rules) -> Keeper fa
       and result.trips.is_empty()
       and result.spares.is_empty()
       and result.accepted.is_empty()
+      and result.started.is_empty()
       and result.declined.is_empty()
   }
 
@@ -84,7 +86,22 @@ export fn Keeper.start_trip(edit self, start: Start) fails Problem {
   claim keeps_records_except(old self, self, none, start.bus)
   claim identical(@route, old @route)
   claim identical(@accepted, old @accepted) and identical(@declined, old @declined)
-  claim succeeds == (is_in_range(start, old @route.stops.size) and not (old @trips).has(start.bus))
+
+  spec this = (start.bus, start.stop, start.time)
+  spec is_repeat = (old @started).has(this)
+  spec is_valid = is_in_range(start, old @route.stops.size)
+  spec is_running = (old @trips).has(start.bus)
+
+  // A repeat is never accepted, however its trip ended. Any other valid start of a free bus is.
+  claim succeeds == (is_valid and not is_running and not is_repeat)
+  claim if is_valid and is_running { fails :already_running }
+  claim if is_valid and not is_running and is_repeat { fails :stale_report }
+  claim if succeeds {
+    every key: (Int, Int, Int) {
+      @started.has(key) == (key == this or (old @started).has(key))
+    }
+  }
+
   claim if succeeds {
     @trips.get(start.bus) is some(trip)
       and trip.next_stop == start.stop
@@ -132,7 +149,8 @@ export fn Keeper.start_trip(edit self, start: Start) fails Problem {
 export fn Keeper.arrive(edit self, arrival: Arrival) -> Instruction? fails Problem {
   claim if fails { identical(self, old self) }
   claim if succeeds { keeps_records_except(old self, self, result, arrival.bus) }
-  claim identical(@declined, old @declined) and identical(@spares, old @spares)
+  claim identical(@started, old @started) and identical(@declined, old @declined)
+  claim identical(@spares, old @spares)
 
   spec this = (arrival.bus, arrival.stop, arrival.time)
   spec is_repeat = (old @accepted).has(this)
@@ -271,7 +289,8 @@ export fn Keeper.arrive(edit self, arrival: Arrival) -> Instruction? fails Probl
 export fn Keeper.decline(edit self, decline: Decline) -> Instruction? fails Problem {
   claim if fails { identical(self, old self) }
   claim if succeeds { keeps_records_except(old self, self, result, decline.bus) }
-  claim identical(@route, old @route) and identical(@accepted, old @accepted)
+  claim identical(@route, old @route)
+  claim identical(@accepted, old @accepted) and identical(@started, old @started)
   claim if succeeds { not is_hold_or_turn(result) }
 
   // Just the instructions that are in force can be declined, and never by a repeat.

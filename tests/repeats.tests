@@ -1,5 +1,5 @@
-// Sends a few buses out again and again, while the radio repeats arrivals from any time of the day.
-// Each answer is checked against a plain list of what was accepted.
+// Sends a few buses out again and again, while the radio repeats starts and arrivals from any time
+// of the day. Each answer is checked against a plain list of what was accepted.
 
 import random
 import /core/instructions { Instruction }
@@ -16,9 +16,12 @@ data Earliest { stop: Int, time: Int }
 data Radio {
   running: Map<Int, Earliest> = Map(),
   accepted: List<Arrival> = [],
+  started: List<Start> = [],
   spares_sent: Int = 0,
   // The repeats that would have fitted the bus's current trip.
   misleading_repeats: Int = 0,
+  // The repeated starts that came when the bus was free to start.
+  misleading_starts: Int = 0,
 }
 
 fn Radio.is_repeat(self, arrival: Arrival) -> Bool {
@@ -54,6 +57,20 @@ fn Radio.send(edit self, edit keeper: Keeper, arrival: Arrival) {
   if arrival.stop == final_stop { @running.swap_remove(arrival.bus) }
 }
 
+fn Radio.start(edit self, edit keeper: Keeper, start: Start) {
+  (bus, stop, time) = (start.bus, start.stop, start.time)
+  if @running.has(bus) {
+    expect keeper.start_trip(start) fails :already_running
+  } else if @started.any(past => past.bus == bus and past.stop == stop and past.time == time) {
+    @misleading_starts += 1
+    expect keeper.start_trip(start) fails :stale_report
+  } else {
+    keeper.start_trip(start)
+    @started.push(start)
+    @running[bus] = Earliest { stop, time }
+  }
+}
+
 // Asks for a spare. Some decline, which ends their trips, and then another may be sent.
 fn Radio.review(edit self, edit keeper: Keeper, time: Int, edit rng: random.Rng) {
   var sent = keeper.review(time) else return
@@ -84,11 +101,10 @@ fn random_day(seed: u64) -> Radio {
 
     is_running = radio.running.has(bus)
 
-    match rng.below(16) {
+    match rng.below(17) {
       0 | 1 if not is_running => {
         start = Start { bus, stop, time: now - 10 * rng.below(5), is_last: rng.below(50) == 0 }
-        keeper.start_trip(start)
-        radio.running[bus] = Earliest { stop, time: start.time }
+        radio.start(edit keeper, start)
       }
       2 | 3 if not is_running => keeper.offer_spare(Spare { bus, stop, seconds: 10 })
       4 if is_running => {
@@ -99,6 +115,11 @@ fn random_day(seed: u64) -> Radio {
       7..=10 => {
         earlier = rng.choice(radio.accepted.last_items(1 << rng.below(8))) else continue
         radio.send(edit keeper, Arrival { ..earlier, count })
+      }
+      11 => {
+        earlier = rng.choice(radio.started.last_items(1 << rng.below(8))) else continue
+        repeat = Start { ..earlier, is_last: rng.below(2) == 0, already_held: rng.below(2) }
+        radio.start(edit keeper, repeat)
       }
       else => radio.send(edit keeper, Arrival { bus, stop, time, count })
     }
@@ -115,4 +136,5 @@ test "the random days have plenty of spares, and of repeats that look like news"
   days = [1, 2, 3, 4, 5].map(seed => random_day(u64(seed)))
   expect days.sum(day => day.spares_sent) >= 20
   expect days.sum(day => day.misleading_repeats) >= 50
+  expect days.sum(day => day.misleading_starts) >= 20
 }
