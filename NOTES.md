@@ -1,7 +1,6 @@
 # Notes
 
 ## Open questions
-- **Should a repeated start be refused after its trip has ended?** Rule 7 says that a repeat changes nothing. But once the bus has finished or been withdrawn, the same start begins a new trip, takes the bus off standby, and makes its next true start `already_running`. Refusing it would also refuse a daemon that withdraws a bus and starts it again with the timetable's time. For now, the daemon has to pass each start only once.
 - **Should a decline that comes too late still begin a rest?** If the bus has reported from its next stop first, the decline is refused, and the driver may be asked again at once. Beginning a rest would suit rule 6, but a refused call would then change something.
 - **Should the daemon pass its own time with each call?** The library has only the time in the report, so it can't refuse one from the future, or see that one came late. After an arrival that's dated in the future, the bus's true reports are stale until it's withdrawn and started again, and the stop counts as just served until another bus reports there. Such a decline rests its driver for the day. A spare that's sent after a late decline is judged as of the decline's time.
 - **Should a late arrival from an earlier trip be refused?** If it was never accepted, and isn't dated before the new start, it's taken as news. A final arrival then ends the new trip, even the day's last. Refusing arrivals that come too soon after the one before would catch it, but needs a top speed, and could refuse true reports against rule 8.
@@ -15,7 +14,7 @@
 4. The day's last bus is never turned back.
 5. I'm only delayed on board when that's expected to save other riders more than it costs us, by the operator's weights.
 6. A driver who declines is left alone for a while, and the plan stops counting on what was declined.
-7. A repeated report, or one with an impossible number, changes nothing and never stops the daemon. A repeated arrival changes nothing even after my bus has begun another trip.
+7. A repeated report, or one with an impossible number, changes nothing and never stops the daemon. A repeated arrival changes nothing even after my bus has begun another trip, and a repeated start changes nothing even after its trip has ended.
 8. A bus that goes straight out again has its true reports accepted, even in the second that its previous trip ended.
 9. Once my bus is promised to passengers who were put off, it isn't turned back on that trip, even after a restart, so long as the daemon passes the promise on.
 
@@ -38,6 +37,7 @@
 - A bus is lost, and left out of the estimates, if it's more than `lost_after` overdue, or its latest start or arrival is dated more than that far in the future.
 - A departure that's overdue is expected after as long again, up to one headway. After one that's dated more than `lost_after` in the future, the next is expected in a headway.
 - Running times are learned from arrivals, between a third of the planned time and three times it. Nothing is learned from a run that began with a hold, even a declined one, or with a turn that still stood.
-- A repeat with an impossible count is a stale report while its bus is on a trip, and otherwise a bad count.
+- A repeated arrival with an impossible count is a stale report while its bus is on a trip, and otherwise a bad count. A repeated start with an impossible number is always refused for that number.
+- Sending a spare isn't a start, so a later start with the same bus, stop and time isn't a repeat.
 - A start's promise may be for any stop on the route, and on the day's last bus. One with a stop off the route is `unknown_stop`, and with too many or too few passengers `bad_count`. A rest's end that's out of range is `bad_time`.
 - So that nothing overflows, a route has up to 1,000 stops, a count up to 1,000 people, a stop up to 100,000 riders an hour, and a duration up to a day.

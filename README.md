@@ -32,9 +32,11 @@ Make one keeper for each route and each day of service, and use it from one thre
 
 Radio `turn_back` and `cancel_turn` to the follower's driver too. A follower that has already passed the stop, or has filled up, should decline. A decline is refused as `nothing_to_decline` if it's dated before the instruction, or has the same bus, stop and time as one that was accepted. So pass the time at which the driver declined, on the same clock as the arrivals. If `rest_after_decline` is 0, pass each only once, since a repeat can then take back a newer instruction from the same second. Only the keeper needs freeing, with `spacing_drop_Keeper`.
 
-A repeated arrival, or a number that's out of range, is refused with a `spacing_Problem`. A repeated start is only refused while the bus is still on a trip, so pass each start once. In `new`, a setting outside its range in the header aborts the program, unless the call is inside `spacing_TRY`.
+A repeated start or arrival, or a number that's out of range, is refused with a `spacing_Problem`. `offer_spare`, `withdraw` and `make_last` carry no time, so pass each only once. In `new`, a setting outside its range in the header aborts the program, unless the call is inside `spacing_TRY`.
 
-An arrival is a repeat if this keeper has already accepted one with the same bus, stop and time, on any trip and whatever its count. It's refused as `stale_report`, or as `unknown_bus` if the bus isn't on a trip. **The daemon has to pass the time at which the bus arrived, the same in each repeat,** since a repeat that carries a new time can't always be told from news. Nor can a late report from an earlier trip that this keeper never accepted. The keeper remembers every arrival until it's freed, which takes about 40 MB for a million.
+A start is a repeat if this keeper has already accepted one with the same bus, stop and time, whatever else it says and however that trip ended. It's refused as `stale_report`, or as `already_running` while the bus is on a trip. So when you withdraw a bus and start it again, pass the time of that new start. At the same stop, that has to be another second.
+
+An arrival is a repeat if this keeper has already accepted one with the same bus, stop and time, on any trip and whatever its count. It's refused as `stale_report`, or as `unknown_bus` if the bus isn't on a trip. **The daemon has to pass the time at which the bus arrived, the same in each repeat,** since a repeat that carries a new time can't always be told from news. Nor can a late report from an earlier trip that this keeper never accepted. The keeper remembers every start and arrival until it's freed, which takes about 40 MB for a million.
 
 The library has no clock, so it accepts a time that's wrongly in the future, and then refuses that bus's true arrivals as stale. Check each time against the daemon's clock. If a wrong one gets in, withdraw the bus and start it again, as in step 2 below.
 
@@ -88,6 +90,7 @@ These hold for any order of calls, and are about what the daemon reported and th
 - A hold names a saving that's larger than the delay on board, weighted by `aboard_weight_percent`. That delay is for the bus's latest count, and any passengers that it has taken from a turned bus since. A turn's is larger than the delay, each passenger's `transfer_penalty` and `min_turn_gain` together.
 - A decline is accepted just when it's in range, isn't a repeat, and names an instruction that had been given by its time and can still be taken back. That instruction leaves the plan. For `rest_after_decline` after that, or after ignoring a turn, the driver isn't held, turned back, made a follower or sent as a spare, on any trip. The same goes until a start's `rest_ends_at`, and no rest is ever shortened.
 - A spare is only sent from standby, to the stop that it was offered for, and with a saving of more than `min_spare_saving`. Its trip begins there, at the time given in the review or the decline. One that `review` sends is expected to have a bus on each side, at least `spare_gap_percent` of the headway apart. One that declines goes back on standby.
+- A repeated start is always refused, however its trip ended. Any other start is accepted if its numbers are in range and its bus isn't on a trip.
 - A repeated arrival is always refused, and as stale while its bus is on a trip, however the earlier trip ended and the new one began. A repeat of an accepted decline is refused too, unless `rest_after_decline` is 0.
 - Any other arrival of a bus on a trip is accepted if its numbers are in range, and it's further along than that trip's latest arrival and no earlier. A bus can start again as soon as it reports from the final stop. The first arrival after `start_trip` may be from the start's own stop and time, even in the second that the previous trip ended.
 - A report with a number out of range is refused, a refused call changes nothing, and no report can cause an overflow or a bad index.

@@ -128,7 +128,9 @@ export fn Keeper.start_trip(edit self, start: Start) fails Problem {
   pickup = @checked_pickup(start.promise)
   rest_end = start.rest_ends_at.map(end => checked_time(end))
   if @trips.has(start.bus) { fail :already_running }
+  if @started.has((start.bus, stop, time)) { fail :stale_report }
 
+  @started.add((start.bus, stop, time))
   @spares.swap_remove(start.bus)
   @trips[start.bus] = Trip {
     is_last: start.is_last,

@@ -35,9 +35,9 @@ test "a bus can start again once it has reached the final stop, or been withdraw
 
   _ = keeper.arrive(Arrival { bus: 7, stop: 10, time: 1000 })
   expect keeper.withdraw(7) fails :unknown_bus
-  keeper.start_trip(start)
+  keeper.start_trip(Start { ..start, time: 1000 })
   expect keeper.withdraw(7) is none
-  expect keeper.start_trip(start) succeeds
+  expect keeper.start_trip(Start { ..start, time: 1001 }) succeeds
 }
 
 test "a repeated or overtaken report is refused" {

@@ -8,6 +8,7 @@ pub data Start {
   bus: Int,
   // The stop that it's about to reach, which is usually 0.
   stop: Int,
+  // When the bus really set out, or was started again. It has to be the same in each repeat.
   time: Int,
   // Whether this is the day's last bus.
   is_last: Bool = false,

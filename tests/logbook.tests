@@ -77,6 +77,8 @@ data Logbook {
   ignored_at: Map<Int, Int> = Map(),
   given: List<Instruction> = [],
   turns_at_end_of_day: Int = 0,
+  // The bus, stop and time of each start that the present keeper has accepted.
+  started: Set<(Int, Int, Int)> = Set(),
   // The starts that were passed on after a restart.
   resumed: List<Start> = [],
 }
@@ -280,6 +282,17 @@ fn Logbook.decline(edit self, edit keeper: Keeper, decline: Decline) {
   @note(keeper.decline(decline), decline.time, if is_turn { turn } else { none })
 }
 
+// Returns whether a start is accepted. It's a repeat if the bus has set out in this second already.
+fn Logbook.start(edit self, edit keeper: Keeper, start: Start) -> Bool {
+  if @started.add((start.bus, start.stop, start.time)) {
+    keeper.start_trip(start)
+    return true
+  }
+
+  expect keeper.start_trip(start) fails :stale_report
+  false
+}
+
 fn new_keeper() -> Keeper {
   var stops = List.filled(final_stop + 1, Stop { run, riders_per_hour: 600 })
   stops[2].turn = TurnPoint { rejoin_at: 8, seconds: 30 }
@@ -293,9 +306,10 @@ fn new_keeper() -> Keeper {
 // logbook keeps each promise, rest and hold, and goes on judging by them.
 fn Logbook.restart(edit self, now: Int) -> Keeper {
   var keeper = new_keeper()
+  @started = Set()
   @runs = List.filled(final_stop + 1, run)
   if @is_last_named and not @pages.any((_, page) => page.is_last) {
-    keeper.start_trip(Start { bus: bus_count, stop: final_stop, time: now, is_last: true })
+    expect @start(edit keeper, Start { bus: bus_count, stop: final_stop, time: now, is_last: true })
     expect keeper.withdraw(bus_count) is none
   }
 
@@ -310,12 +324,12 @@ fn Logbook.restart(edit self, now: Int) -> Keeper {
         promise: page.follows.map(turn => Promise { stop: turn.stop, passengers: turn.passengers }),
       }
 
-      keeper.start_trip(start)
-      @resumed.push(start)
-      @standby.swap_remove(bus)
       @pages[bus] = page.resumed(now)
+      @standby.swap_remove(bus)
+      @resumed.push(start)
+      expect @start(edit keeper, start)
     } else if off_road.rest_ends_at is not none {
-      keeper.start_trip(off_road)
+      expect @start(edit keeper, off_road)
       expect keeper.withdraw(bus) is none
     }
   }
@@ -335,7 +349,9 @@ fn random_day(seed: u64, has_restarts: Bool = false) -> Logbook {
     match rng.below(40) {
       0..=5 if not is_running => {
         is_last = step > 1000 and rng.below(4) == 0
-        keeper.start_trip(Start { bus, stop: 0, time: now, is_last })
+        start = Start { bus, stop: 0, time: now, is_last }
+        if not log.start(edit keeper, start) { continue }
+
         log.pages[bus] = Page {
           is_last,
           next_stop: 0,

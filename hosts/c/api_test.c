@@ -167,16 +167,40 @@ static void test_a_million_repeats(void) {
   EXPECT(made.kind == spacing_KeeperOrBadRoute_ok);
 
   for (int bus = 0; bus < BUSES; bus++) {
-    start(&made.ok, bus, 0, 0);
-    for (int stop = 0; stop < STOPS; stop++) arrive(&made.ok, bus, stop, bus + stop, (spacing_Count){0});
+    start(&made.ok, bus, 0, 1);
+    for (int stop = 0; stop < STOPS; stop++) arrive(&made.ok, bus, stop, 1 + bus + stop, (spacing_Count){0});
     start(&made.ok, bus, 0, 0);
   }
 
   for (int bus = 0; bus < BUSES; bus++) {
     for (int stop = 0; stop < STOPS; stop++) {
-      spacing_Arrival repeat = {.bus = bus, .stop = stop, .time = bus + stop};
+      spacing_Arrival repeat = {.bus = bus, .stop = stop, .time = 1 + bus + stop};
       EXPECT(is_refused(&made.ok, repeat, spacing_Problem_stale_report));
     }
+  }
+  spacing_drop_Keeper(&made.ok);
+}
+
+// A thousand buses each start at a thousand stops and are withdrawn, and then every start is repeated.
+static void test_a_million_repeated_starts(void) {
+  enum { STOPS = 1000, BUSES = 1000 };
+  static spacing_Stop stops[STOPS];
+  spacing_Rules rules = spacing_Rules_usual();
+  spacing_KeeperOrBadRoute made = spacing_Keeper_new((spacing_StopSlice){stops, STOPS}, 300, &rules);
+  EXPECT(made.kind == spacing_KeeperOrBadRoute_ok);
+
+  for (int i = 0; i < BUSES * STOPS; i++) {
+    start(&made.ok, i / STOPS, i % STOPS, i);
+    EXPECT(spacing_Keeper_withdraw(&made.ok, i / STOPS).kind == spacing_InstructionOrNoneOrProblem_ok);
+  }
+
+  for (int i = 0; i < BUSES * STOPS; i++) {
+    spacing_Start repeat = {.bus = i / STOPS, .stop = i % STOPS, .time = i};
+    repeat.promise = (spacing_PromiseOrNone){true, {.stop = STOPS - 1, .passengers = 1000}};
+    repeat.rest_ends_at.is_some = true;
+    repeat.rest_ends_at.value = 1000000000000;
+    spacing_NothingOrProblem answer = spacing_Keeper_start_trip(&made.ok, &repeat);
+    EXPECT(answer.kind == spacing_NothingOrProblem_failed && answer.failed == spacing_Problem_stale_report);
   }
   spacing_drop_Keeper(&made.ok);
 }
@@ -190,5 +214,6 @@ int main(void) {
   test_promise_and_rest();
   test_largest_route();
   test_a_million_repeats();
+  test_a_million_repeated_starts();
   puts("The C tests passed.");
 }
