@@ -4,6 +4,10 @@ import ./core/route { TurnPoint }
 // Eleven stops, 100 seconds apart, with a rider every ten seconds at each.
 fn plain_stops() -> List<Stop> { List.filled(11, Stop { run: 100, riders_per_hour: 360 }) }
 
+fn stops_without_holds() -> List<Stop> {
+  plain_stops().map(stop => Stop { ..stop, can_hold: false })
+}
+
 fn plain_keeper(rules: Rules = Rules {}) -> Keeper { Keeper.new(plain_stops(), 300, rules) }
 
 // With no boarding time, gaps stay as they are, so that savings can be worked out by hand.
@@ -756,6 +760,22 @@ test "when a spare declines, the next best is sent, and the first stays on stand
   expect keeper.spares.keys() == [51]
 }
 
+test "the spare that's sent after a decline needs a wide gap too" {
+  // Bus 3 is expected at stop 2 at 1400, so the gap there is 599 or 600 seconds.
+  (served_at, replacement) = each((801, none), (800, some(51)))
+  var keeper = Keeper.new(stops_without_holds(), 300, Rules {})
+  keeper.start_trip(Start { bus: 1, stop: 0, time: 0 })
+  keeper.expect_news(10, 1000)
+  keeper.place(2, 2, served_at)
+  expect keeper.withdraw(2) is none
+  keeper.start_trip(Start { bus: 3, stop: 0, time: 1200 })
+
+  keeper.offer_spare(Spare { bus: 50, stop: 5, seconds: 100 })
+  expect keeper.review(1200)?.bus == 50
+  keeper.offer_spare(Spare { bus: 51, stop: 2, seconds: 0 })
+  expect keeper.decline(Decline { bus: 50, stop: 5, time: 1200 })?.bus == replacement
+}
+
 test "a repeated decline doesn't end the trip of a spare that was sent again" {
   var keeper = wide_gap(Rules { rest_after_decline: 10 })
   keeper.offer_spare(Spare { bus: 50, stop: 5, seconds: 100 })
@@ -857,10 +877,6 @@ test "a spare that has become the day's last bus can't decline its run" {
 fn Keeper.resume(edit self, start: Start, aboard: Int, room: Int) -> Instruction? {
   @start_trip(start)
   @report(start.bus, start.stop, start.time, aboard, room)
-}
-
-fn stops_without_holds() -> List<Stop> {
-  plain_stops().map(stop => Stop { ..stop, can_hold: false })
 }
 
 const middle_bus = Start { bus: 3, stop: 4, time: 2100 }
