@@ -17,6 +17,7 @@
 7. A repeated report, or one with an impossible number, changes nothing and never stops the daemon. A repeated arrival changes nothing even after my bus has begun another trip, and a repeated start changes nothing even after its trip has ended.
 8. A bus that goes straight out again has its true reports accepted, even in the second that its previous trip ended.
 9. Once my bus is promised to passengers who were put off, it isn't turned back on that trip, even after a restart, so long as the daemon passes the promise on.
+10. No spare is sent into too small a gap, whichever call sends it.
 
 ## Other rules
 - A trip is one run over the listed stops. On a line that goes out and back, the limit per trip covers both directions, and turning back early doesn't renew it.

@@ -89,7 +89,7 @@ These hold for any order of calls, and are about what the daemon reported and th
 - The bus that's named as the day's last is never turned back. Its trip only ends at the final stop, or when the daemon withdraws it. Once it's named, a turn needs a second bus that has yet to report from that stop, and isn't turning back or lost. A bus is lost if it's more than `lost_after` overdue, or its latest report is dated more than that far ahead.
 - A hold names a saving that's larger than the delay on board, weighted by `aboard_weight_percent`. That delay is for the bus's latest count, and any passengers that it has taken from a turned bus since. A turn's is larger than the delay, each passenger's `transfer_penalty` and `min_turn_gain` together.
 - A decline is accepted just when it's in range, isn't a repeat, and names an instruction that had been given by its time and can still be taken back. That instruction leaves the plan. For `rest_after_decline` after that, or after ignoring a turn, the driver isn't held, turned back, made a follower or sent as a spare, on any trip. The same goes until a start's `rest_ends_at`, and no rest is ever shortened.
-- A spare is only sent from standby, to the stop that it was offered for, and with a saving of more than `min_spare_saving`. Its trip begins there, at the time given in the review or the decline. One that `review` sends is expected to have a bus on each side, at least `spare_gap_percent` of the headway apart. One that declines goes back on standby.
+- A spare is only sent from standby, to the stop that it was offered for, and with a saving of more than `min_spare_saving`. Its trip begins there, at the time given in the review or the decline. Whichever call sends it, it's expected as of that time to have a bus on each side, at least `spare_gap_percent` of the headway apart. Only `set_headway` changes that headway. One that declines goes back on standby.
 - A repeated start is always refused, however its trip ended. Any other start is accepted if its numbers are in range and its bus isn't on a trip.
 - A repeated arrival is always refused, and as stale while its bus is on a trip, however the earlier trip ended and the new one began. A repeat of an accepted decline is refused too, unless `rest_after_decline` is 0.
 - Any other arrival of a bus on a trip is accepted if its numbers are in range, and it's further along than that trip's latest arrival and no earlier. A bus can start again as soon as it reports from the final stop. The first arrival after `start_trip` may be from the start's own stop and time, even in the second that the previous trip ended.
@@ -102,7 +102,7 @@ The proofs stop at the estimates. They take each gap and saving as the library w
 
 ## What's only tested
 - That the estimates of gaps and savings are right, and that an instruction is given when one would help. The proofs would allow a library that never gave any.
-- That the best hold, the best spare and the nearest follower are chosen, and that a spare waits until it would reach the middle of its gap. One that's sent after a decline is chosen by the same code as in `review`, but no claim on `decline` covers its gap.
+- That the best hold, the best spare and the nearest follower are chosen, and that a spare waits until it would reach the middle of its gap.
 - That a bus which should already have passed the stop isn't made a follower, and that no bus is held with nobody behind it or beyond the time when the next would catch up.
 - That a bus with a garbled time is left out of the estimates, and that a punctual bus's lost reports don't change whether it's turned.
 - That the five steps after a restart keep the promises, the rests and the limit per trip.

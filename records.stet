@@ -1,11 +1,12 @@
-// What no call may disturb. Each export that edits the keeper claims this, and it's what carries
-// the rules through any order of calls. It isn't a `claim every method`, since the C header lists
-// those as not proved even when they are. test/header.sh checks that no export leaves it out.
+// What no call may disturb. Each export that edits the keeper claims one of these, and it's what
+// carries the rules through any order of calls. It isn't a `claim every method`, since the C header
+// lists those as not proved even when they are. test/header.sh checks that no export leaves it out.
 
 part of spacing
 
-// Whether a call that returned `given` has kept the rules, the route, the promises of room, and
-// each bus's trip or standby, rest and past reports.
+// Whether a call that returned `given` has kept the rules, the route, the headway, the promises of
+// room, and each bus's trip or standby, rest and past reports. Nor may it send a spare into a
+// narrow gap.
 spec fn keeps_records(before: Keeper, after: Keeper, given: Instruction?) -> Bool {
   keeps_records_except(before, after, given, none)
     and keeps_runs(before.route.stops, after.route.stops, none)
@@ -20,6 +21,7 @@ spec fn keeps_records_except(
   apart_from: Int?,
 ) -> Bool {
   after.rules == before.rules
+    and after.departures.headway == before.departures.headway
     and (after.departures.are_over or not before.departures.are_over)
     and is_same_plan(before.route.stops, after.route.stops)
     and (every key: (Int, Int, Int) {
@@ -37,6 +39,30 @@ spec fn keeps_records_except(
     and keeps_trips(before.trips, after.trips, given, apart_from)
     and names_real_turn(given, before.trips)
     and keeps_promises(before.trips, after.trips, given)
+    and respects_gaps(before, after, given, apart_from)
+}
+
+// Whether any spare that a call sent had a wide gap, going by the keeper as it was before the call.
+// The bus that the call is about is left out, since a spare that declines no longer fills a gap.
+spec fn respects_gaps(
+  before: Keeper,
+  after: Keeper,
+  given: Instruction?,
+  apart_from: Int?,
+) -> Bool {
+  sent = given else return true
+  if sent.order is not :enter_service { return true }
+
+  trip = after.trips.get(sent.bus) else return false
+  var trips = copy before.trips
+  if apart_from is some(bus) { trips.swap_remove(bus) }
+  Keeper { ..before, trips }.has_gap_for(sent.bus, trip.seen_at)
+}
+
+// What set_headway claims in place of keeps_records.
+spec fn keeps_all_but_headway(before: Keeper, after: Keeper) -> Bool {
+  departures = Departures { ..before.departures, headway: after.departures.headway }
+  identical(after, Keeper { ..before, departures })
 }
 
 // Whether a call has left alone all that outlasts a trip.

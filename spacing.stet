@@ -64,6 +64,7 @@ pub type Keeper {
 export fn Keeper.new(stops: [Stop], headway: Seconds, rules: Rules) -> Keeper fails BadRoute {
   claim if succeeds {
     result.rules == rules
+      and result.departures.headway == headway
       and result.trips.is_empty()
       and result.spares.is_empty()
       and result.accepted.is_empty()
@@ -457,7 +458,7 @@ export fn Keeper.make_last(edit self, bus: Int) fails Problem {
 // Changes the planned time between departures, as when the peak begins.
 export fn Keeper.set_headway(edit self, seconds: Int) fails Problem {
   claim if fails { identical(self, old self) }
-  claim keeps_records(old self, self, none)
+  claim keeps_all_but_headway(old self, self)
   claim if is_duration(seconds) { succeeds and @departures.headway == seconds } else { fails }
 
   @departures.headway = checked_duration(seconds)

@@ -12,7 +12,7 @@ fi
 
 # One call that didn't claim keeps_records could undo what's proved of all the others.
 awk '
-  /^\/\/ - `.*keeps_records(_except)?\(old self, self/ { is_claimed = 1 }
+  /^\/\/ - `.*keeps_(records|records_except|all_but_headway)\(old self, self/ { is_claimed = 1 }
   /^static inline .*\(spacing_Keeper \*self/ {
     calls++
     if (!is_claimed) { print "This does not claim keeps_records: " $0; missing++ }
