@@ -276,7 +276,12 @@ export fn Keeper.arrive(edit self, arrival: Arrival) -> Instruction? fails Probl
     @trips[bus] = before.arrived(stop, time, load, @route.stops[stop].run)
     prove keeps_records_except(old self, self, instruction, bus)
     if instruction is none and not @rests.covers(bus, time) {
+      spec arrived = self
       instruction = @order_turn(bus, stop, time) else @order_hold(bus, stop, time)
+      prove if instruction is some(given) { given.bus == bus and is_hold_or_turn(instruction) }
+      prove keeps_records_except(arrived, self, none, bus)
+      prove keeps_promises(old @trips, @trips, none)
+      prove keeps_records_except(old self, self, none, bus)
     }
   }
 
