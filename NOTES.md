@@ -1,11 +1,7 @@
 # Notes
 
 ## Open questions
-- **Should a decline that comes too late still begin a rest?** If the bus has reported from its next stop first, the decline is refused, and the driver may be asked again at once. Beginning a rest would suit rule 6, but a refused call would then change something.
-- **Should the daemon pass its own time with each call?** The library has only the time in the report, so it can't refuse one from the future, or see that one came late. After an arrival that's dated in the future, the bus's true reports are stale until it's withdrawn and started again, and the stop counts as just served until another bus reports there. Such a decline rests its driver for the day. A spare that's sent after a late decline is judged as of the decline's time.
-- **Should a late arrival from an earlier trip be refused?** If it was never accepted, and isn't dated before the new start, it's taken as news. A final arrival then ends the new trip, even the day's last. Refusing arrivals that come too soon after the one before would catch it, but needs a top speed, and could refuse true reports against rule 8.
-- **Should the savings allow for full buses?** On a crowded line they're several times too high, as README.md shows, so a turn or hold may cost more than it saves. One likely cause is that they take everyone to board the first bus. Changing that needs each bus's capacity, and data from a real line.
-- **Is it right to refuse a repeated decline?** Rule 7 covers every repeated report, so a decline with the same bus, stop and time as an accepted one is refused, and so is one that's dated before the instruction. The exception is when `rest_after_decline` is 0: a driver can then truly decline the same thing twice in a second, and rule 6 needs that to be heard. With that setting, the daemon has to pass each decline only once.
+None.
 
 ## Rules that must always hold
 1. My bus is never held at one stop for longer than the limit per stop, even if the radio repeats a report.
@@ -40,5 +36,5 @@
 - Running times are learned from arrivals, between a third of the planned time and three times it. Nothing is learned from a run that began with a hold, even a declined one, or with a turn that still stood.
 - A repeated arrival with an impossible count is a stale report while its bus is on a trip, and otherwise a bad count. A repeated start with an impossible number is always refused for that number.
 - Sending a spare isn't a start, so a later start with the same bus, stop and time isn't a repeat.
-- A start's promise may be for any stop on the route, and on the day's last bus. One with a stop off the route is `unknown_stop`, and with too many or too few passengers `bad_count`. A rest's end that's out of range is `bad_time`.
+- A start's promise may be for any stop on the route, and the day's last bus may have one. It's `unknown_stop` if its stop is off the route, and `bad_count` if its passengers are outside 0 to 1,000. A rest's end that's out of range is `bad_time`.
 - So that nothing overflows, a route has up to 1,000 stops, a count up to 1,000 people, a stop up to 100,000 riders an hour, and a duration up to a day.

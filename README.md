@@ -30,21 +30,26 @@ Make one keeper for each route and each day of service, and use it from one thre
 | The timetable or the crowds change | `set_headway`, `set_demand` | |
 | A screen shows a bus's gaps | `gap` | |
 
-Radio `turn_back` and `cancel_turn` to the follower's driver too. A follower that has already passed the stop, or has filled up, should decline. A decline is refused as `nothing_to_decline` if it's dated before the instruction, or has the same bus, stop and time as one that was accepted. So pass the time at which the driver declined, on the same clock as the arrivals. If `rest_after_decline` is 0, pass each only once, since a repeat can then take back a newer instruction from the same second. Only the keeper needs freeing, with `spacing_drop_Keeper`.
+Radio `turn_back` and `cancel_turn` to the follower's driver too. A follower that has already passed the stop, or has filled up, should decline. A decline is refused as `nothing_to_decline` if it's dated before the instruction, or has the same bus, stop and time as one that was accepted. So pass the time at which the driver declined, on the same clock as the arrivals. Only the keeper needs freeing, with `spacing_drop_Keeper`.
 
 A repeated start or arrival, or a number that's out of range, is refused with a `spacing_Problem`. `offer_spare`, `withdraw` and `make_last` carry no time, so pass each only once. In `new`, a setting outside its range in the header aborts the program, unless the call is inside `spacing_TRY`.
 
 A start is a repeat if this keeper has already accepted one with the same bus, stop and time, whatever else it says and however that trip ended. It's refused as `stale_report`, or as `already_running` while the bus is on a trip. So when you withdraw a bus and start it again, pass the time of that new start. At the same stop, that has to be another second.
 
-An arrival is a repeat if this keeper has already accepted one with the same bus, stop and time, on any trip and whatever its count. It's refused as `stale_report`, or as `unknown_bus` if the bus isn't on a trip. **The daemon has to pass the time at which the bus arrived, the same in each repeat,** since a repeat that carries a new time can't always be told from news. Nor can a late report from an earlier trip that this keeper never accepted. The keeper remembers every start and arrival until it's freed, which takes about 40 MB for a million.
+An arrival is a repeat if this keeper has already accepted one with the same bus, stop and time, on any trip and whatever its count. It's refused as `stale_report`, or as `unknown_bus` if the bus isn't on a trip. **The daemon has to pass the time at which the bus arrived, the same in each repeat,** since a repeat that carries a new time can't always be told from news. The keeper remembers every start and arrival until it's freed, which takes about 40 MB for a million.
 
-The library has no clock, so it accepts a time that's wrongly in the future, and then refuses that bus's true arrivals as stale. Check each time against the daemon's clock. If a wrong one gets in, withdraw the bus and start it again, as in step 2 below.
+## Its limits
+- **The library has no clock, so the daemon has to check each time.** A time that's wrongly in the future is accepted. That bus's true arrivals are then stale, and a decline with such a time rests its driver until after it. If a wrong start or arrival gets in, withdraw the bus and start it again, as in step 2 below. A spare that's sent after a late decline is judged as of that decline's time.
+- **A late arrival that was never accepted is news, unless it's dated before the new start.** One from an earlier trip's final stop would end the new trip, even the day's last. So give a start the time at which the bus really set out, and not the timetable's.
+- **A decline that comes too late is refused, and begins no rest.** If the bus has already reported from its next stop, the driver may be asked again at once.
+- **A repeated decline is refused, except when `rest_after_decline` is 0.** With that setting, pass each only once, since a repeat can take back a newer instruction from the same second.
+- **The savings don't allow for full buses.** They run high on a crowded line, so a turn or a hold there may cost more than it saves.
 
 ## After a restart
 The library saves nothing, so the daemon has to save each instruction before it radios it, and tell a new keeper what still stands. Do all of this before passing any report or calling `review`, and date each start with the time of the restart.
 
 1. Call `new`, with the same stops and rules, and the headway and demand that are now in force.
-2. Start each bus that's on a trip, at the stop after its latest arrival. **A bus that's turning back** starts at `rejoin_at`, and one that has yet to report, such as a spare that was sent, starts at its first stop. Give it:
+2. Start each bus that's on a trip, at the stop after its latest arrival. **A bus that's turning back** starts at `rejoin_at`, and one that has yet to report, such as a spare that was sent, starts at the stop that it was heading for. Give it:
    - `is_last`, if it's the day's last.
    - `already_held`: all the holds of this trip, declined or not.
    - `promise`, if a `turn_back` on this trip named it as the follower: that instruction's stop and passengers, even if it has already taken them. Leave it out only if a `cancel_turn` came before it reported from that stop or beyond.
@@ -53,9 +58,10 @@ The library saves nothing, so the daemon has to save each instruction before it 
 4. If the day's last bus has finished or been withdrawn, do the same with `is_last`, so that no more departures are expected.
 5. Offer each spare that's on standby.
 
-The new keeper knows none of the old one's reports, so drop any start that the old one accepted. Nor does it know the instructions, so a decline of one is `nothing_to_decline`, and begins no rest. That leaves the daemon to handle these:
-- **A turn that's under way** gets no `cancel_turn`. If either driver declines, or the follower breaks down before it gets there, radio both drivers. Then withdraw the turning bus, and start it again at the stop after its turn. Do that too if it ignores the turn, with the time of the arrival that shows it, since its arrivals before `rejoin_at` are stale until then. The follower may keep its promise. Don't name the turning bus as the day's last until it has rejoined or the turn is off.
+The new keeper knows none of the old one's reports, so drop any repeat of one that the old keeper accepted. Nor does it know the instructions, so a decline of one is `nothing_to_decline`, and begins no rest. That leaves the daemon to handle these:
+- **A turn that's under way** gets no `cancel_turn`. If either driver declines, or the follower breaks down before it gets there, radio both drivers. Then withdraw the turning bus, and start it again as in step 2, at the stop after its turning point. If it ignores the turn, its arrivals before `rejoin_at` are stale, so do the same with the stop and time of the first one, and then pass that arrival again. The follower may keep its promise. Don't name the turning bus as the day's last until it has rejoined or the turn is off.
 - **A spare that declines its run** has to be withdrawn, given its rest as in step 3, and offered again.
+- **Any other driver who declines** only gets a rest if the bus is withdrawn, and started again with `rest_ends_at`.
 
 The estimates begin afresh, from the planned running times. The next departure isn't expected until a bus has started at stop 0.
 
