@@ -983,3 +983,26 @@ test "the day's last bus may start with a promise" {
   promise = Promise { stop: each(0, 10), passengers: each(0, 1000) }
   expect keeper.start_trip(Start { ..early_bus, is_last: true, promise }) succeeds
 }
+
+test "a last bus that's started and withdrawn still tells the keeper that the day is ending" {
+  is_last = each(true, false)
+  var keeper = bunched()
+  keeper.start_trip(Start { bus: 8, stop: 10, time: 1950, is_last })
+  expect keeper.withdraw(8) is none
+  keeper.follow(3, room: 80)
+  expect (follower_of(keeper.report(2, 3, 2000, aboard: 20)) == 3) == not is_last
+}
+
+test "a bus that ignores a turn from before a restart is heard once it's started again" {
+  var keeper = Keeper.new(turning_stops(), 300, Rules {})
+  keeper.start_trip(Start { bus: 2, stop: 7, time: 2010 })
+  promise = Promise { stop: 3, passengers: 20 }
+  keeper.start_trip(Start { bus: 3, stop: 3, time: 2010, promise })
+  expect keeper.decline(Decline { bus: each(2, 3), stop: 3, time: 2020 }) fails :nothing_to_decline
+  expect keeper.report(2, 4, 2100) fails :stale_report
+
+  expect keeper.withdraw(2) is none
+  again = Start { bus: 2, stop: 4, time: 2100, rest_ends_at: 2700 }
+  expect keeper.resume(again, aboard: 20, room: 60) is none
+  expect keeper.trips[3].is_awaited()
+}
