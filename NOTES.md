@@ -1,7 +1,8 @@
 # Notes
 
 ## Open questions
-None.
+1. Should a booking that's far in the future count as the next departure? The ticket gives no limit, so it does when no other bus is expected sooner. With a wrong time, or with only some buses booked, that overstates the last gap, and the savings of holds, turns and spares.
+2. Should a bus that's off the road be lost if its arrival at the final stop is dated far in the future? The ticket begins its layover there, so it's expected to leave after that time. README.md says how to put the arrival right.
 
 ## Rules that must always hold
 1. My bus is never held at one stop for longer than the limit per stop, even if the radio repeats a report.
@@ -14,6 +15,9 @@ None.
 8. A bus that goes straight out again has its true reports accepted, even in the second that its previous trip ended.
 9. Once my bus is promised to passengers who were put off, it isn't turned back on that trip, even after a restart, so long as the daemon passes the promise on.
 10. No spare is sent into too small a gap, whichever call sends it.
+11. No hold, and no run as a spare, is ordered that's expected to make my bus late for its booked trip, or to cut into the break before it.
+12. Repeating a booking that was used up changes nothing.
+13. A booking never gets a true start or arrival refused.
 
 ## Other rules
 - A trip is one run over the listed stops. On a line that goes out and back, the limit per trip covers both directions, and turning back early doesn't renew it.
@@ -32,7 +36,12 @@ None.
 - A bus that has been told to turn back can't be named as the day's last until it reports again or the turn is called off, and a spare that has been named can't decline its run.
 - A spare is only sent between two other buses, once it would reach the middle of the gap or later. One that declines stays on standby. After a trip, it has to be offered again.
 - A bus is lost, and left out of the estimates, if it's more than `lost_after` overdue, or its latest start or arrival is dated more than that far in the future.
-- A departure that's overdue is expected after as long again, up to one headway. After one that's dated more than `lost_after` in the future, the next is expected in a headway.
+- The next departure is the earliest that's expected of the other booked buses. If there's none, it's due a headway after the latest start at stop 0, or in a headway if that's dated more than `lost_after` in the future. Once the day's last bus is named there's no next departure, but bookings otherwise still work.
+- A departure that's overdue is expected after as long again, up to one headway. A booked one isn't expected once it's more than `lost_after` overdue, though the booking stays.
+- A bus has one booking. An accepted start at stop 0 uses it up, and withdrawing the bus cancels it. One that was replaced or canceled can be made again. A spare that's sent to stop 0 keeps its booking.
+- A booked bus is expected to leave at its booked time, or `min_layover` after it reaches the final stop if that's later. Off the road, that goes by the arrival there that was accepted most recently, even if an earlier one had a later time, or the bus has since been withdrawn.
+- A hold is shortened to fit its bus's booking, and one that was already given stands. A spare that can't be back in time is passed over for the best of the others.
+- A booking never forbids a turn, and a bus that's only booked is never a follower or a turn's second bus.
 - Running times are learned from arrivals, between a third of the planned time and three times it. Nothing is learned from a run that began with a hold, even a declined one, or with a turn that still stood.
 - A repeated arrival with an impossible count is a stale report while its bus is on a trip, and otherwise a bad count. A repeated start with an impossible number is always refused for that number.
 - Sending a spare isn't a start, so a later start with the same bus, stop and time isn't a repeat.
