@@ -209,3 +209,19 @@ fn Keeper.other_courses(self, bus: Int, now: Time) -> List<Course> {
   if @departures.next(now, @rules) is some(course) { courses.push(course) }
   courses
 }
+
+// The caller passes the route's offsets, so that they're worked out once for any number of buses.
+fn Keeper.expected_departure(
+  self,
+  bus: Int,
+  booked: Time,
+  offsets: [Offset],
+  now: Time,
+) -> ExpectedTime? {
+  require offsets.size == @route.stops.size
+
+  match @trips.get(bus) {
+    some(trip) => departure_after_trip(booked, trip, offsets, now, @rules)
+    none => departure_off_road(booked, @finished_at.get(bus), @departures, now, @rules)
+  }
+}

@@ -6,7 +6,8 @@ must only panic explicitly
 
 part orders, records
 
-import ./core/forecast { Course, Departures, Gap, gaps_along }
+import ./core/bookings { Departure, departure_after_trip, departure_off_road }
+import ./core/forecast { Course, Departures, ExpectedTime, Gap, gaps_along }
 import ./core/guarantees {
   begins_rest, calls_off, can_take, fits_trip, is_blank, is_duration, is_hold_or_turn, is_in_range,
   is_same_plan, is_same_record, is_still_to_come, is_time, is_wide_gap, keeps_promises, keeps_runs,
@@ -22,7 +23,7 @@ import ./core/reports {
   checked_time,
 }
 import ./core/rests { Rests }
-import ./core/route { BadRoute, Route, Stop }
+import ./core/route { BadRoute, Offset, Route, Stop }
 import ./core/rules { Rules }
 import ./core/spares { Standby, is_time_for_spare }
 import ./core/trip { Pickup, Trip, Turn }
@@ -44,6 +45,11 @@ pub type Keeper {
   // The same for each start and each decline.
   started: Set<(Int, Int, Int)> = Set(),
   declined: Set<(Int, Int, Int)> = Set(),
+  // When each bus is booked to leave stop 0, and the bus and time of each booking that was used up.
+  bookings: Map<Int, Time> = Map(),
+  used_up: Set<(Int, Int)> = Set(),
+  // The time of each bus's latest arrival at the final stop, where its layover begins.
+  finished_at: Map<Int, Time> = Map(),
 }
   claim every _, trip in @trips { trip.next_stop < @route.stops.size }
   claim every _, trip in @trips {
@@ -81,7 +87,8 @@ export fn Keeper.new(stops: [Stop], headway: Seconds, rules: Rules) -> Keeper fa
   Keeper { rules, route: Route.new(stops), departures: Departures { headway } }
 }
 
-// Puts a bus on the route. Report its arrival at its first stop like any other.
+// Puts a bus on the route. Report its arrival at its first stop like any other. A start at stop 0
+// uses up the bus's booking, so book its next trip after that.
 export fn Keeper.start_trip(edit self, start: Start) fails Problem {
   claim if fails { identical(self, old self) }
   claim keeps_records_except(old self, self, none, start.bus)
@@ -143,7 +150,11 @@ export fn Keeper.start_trip(edit self, start: Start) fails Problem {
   }
 
   if rest_end is some(end) { @rests.extend(start.bus, end) }
-  if stop == 0 { @departures.latest = time }
+  if stop == 0 {
+    @departures.latest = time
+    if @bookings.swap_remove(start.bus) is some(booked) { @used_up.add((start.bus, booked)) }
+  }
+
   if start.is_last { @departures.are_over = true }
 }
 
@@ -272,6 +283,7 @@ export fn Keeper.arrive(edit self, arrival: Arrival) -> Instruction? fails Probl
 
   if stop == @route.final_stop() {
     @trips.swap_remove(bus)
+    @finished_at[bus] = time
   } else {
     @trips[bus] = before.arrived(stop, time, load, @route.stops[stop].run)
     prove keeps_records_except(old self, self, instruction, bus)
@@ -423,8 +435,9 @@ export fn Keeper.review(edit self, time: Int) -> Instruction? fails Problem {
   @order_spare(checked_time(time))
 }
 
-// Takes a bus off the route before the end of its trip, as when it breaks down, or off standby.
-// If another bus is turning back and relies on this one, it returns the order that calls that off.
+// Takes a bus off the route before the end of its trip, as when it breaks down, or off standby,
+// and cancels its booking. If another bus is turning back and relies on this one, it returns the
+// order that calls that off.
 export fn Keeper.withdraw(edit self, bus: Int) -> Instruction? fails Problem {
   claim if fails { identical(self, old self) }
   claim if succeeds { keeps_records_except(old self, self, result, bus) }
@@ -439,12 +452,32 @@ export fn Keeper.withdraw(edit self, bus: Int) -> Instruction? fails Problem {
     }
   }
 
-  if not @trips.has(bus) and not @spares.has(bus) { fail :unknown_bus }
+  if not @trips.has(bus) and not @spares.has(bus) and not @bookings.has(bus) { fail :unknown_bus }
 
   instruction = if @bus_relying_on(bus) is some(other) { @cancel_turn(other) } else { none }
   @spares.swap_remove(bus)
   @trips.swap_remove(bus)
+  @bookings.swap_remove(bus)
   instruction
+}
+
+// Books a bus, on a trip or not, to leave stop 0 at this time. That replaces any booking it has.
+export fn Keeper.book(edit self, bus: Int, time: Int) fails Problem {
+  claim if fails { identical(self, old self) }
+  claim keeps_records_except(old self, self, none, bus)
+
+  booked = checked_time(time)
+  if @used_up.has((bus, booked)) { fail :stale_report }
+  @bookings[bus] = booked
+}
+
+// Cancels a bus's booking, and leaves it on its trip or on standby.
+export fn Keeper.cancel_booking(edit self, bus: Int) fails Problem {
+  claim if fails { identical(self, old self) }
+  claim keeps_records_except(old self, self, none, bus)
+
+  if not @bookings.has(bus) { fail :unknown_bus }
+  @bookings.swap_remove(bus)
 }
 
 // Names a bus that's already on the road as the day's last, as when a later trip is canceled.
@@ -486,6 +519,13 @@ export fn Keeper.gap(self, bus: Int, time: Int) -> Gap? fails Problem {
   now = checked_time(time)
   trip = @trips.get(bus) else fail :unknown_bus
   @gaps(bus, trip.course(now), now).first()
+}
+
+// Returns when a bus is booked to leave stop 0, and when it's expected to, as of this time.
+export fn Keeper.departure(self, bus: Int, time: Int) -> Departure fails Problem {
+  now = checked_time(time)
+  booked = @bookings.get(bus) else fail :unknown_bus
+  Departure { booked, expected: @expected_departure(bus, booked, @route.offsets(), now) }
 }
 
 fn Keeper.checked_stop(self, stop: Int) -> StopIndex fails Problem {

@@ -2,10 +2,10 @@
 
 import ./route { Route }
 import ./rules { Rules }
-import ./units { RidersPerHour, Seconds, StopIndex, Time, day, end_of_time }
+import ./units { RidersPerHour, Seconds, StopIndex, Time, day, end_of_time, max_stops }
 
-// A Time, or a few orders and running times past one.
-pub type ExpectedTime = Int where 0 <= it <= end_of_time + 3 * day
+// A Time, or a few orders, a whole trip and a layover past one.
+pub type ExpectedTime = Int where 0 <= it <= end_of_time + (max_stops + 4) * day
 
 // The next stop that a bus will call at, and when. From there it keeps to the running times.
 pub data Course { stop: StopIndex, time: ExpectedTime }
@@ -71,7 +71,10 @@ pub fn Departures.next(self, now: Time, rules: Rules) -> Course? {
   // A garbled time says nothing, but the next departure is at most a headway away.
   if rules.is_far_ahead(latest, now) { return Course { stop: 0, time: now + @headway } }
 
-  // The later a departure is, the likelier that it has been dropped, and that the next is on time.
-  due = latest + @headway
-  Course { stop: 0, time: if now <= due { due } else { now + min(now - due, @headway) } }
+  Course { stop: 0, time: @expected(latest + @headway, now) }
+}
+
+// The later a departure is, the likelier that it has been dropped, and that the next is on time.
+pub fn Departures.expected(self, due: ExpectedTime, now: Time) -> ExpectedTime {
+  if now <= due { due } else { now + min(now - due, @headway) }
 }

@@ -62,11 +62,12 @@ pub type Problem =
   | bad_duration
   | bad_demand
   | unknown_stop
-  // The bus isn't on a trip.
+  // The bus isn't on a trip, or for a call about its booking, has none.
   | unknown_bus
   // The bus is still on a trip. If its final arrival was lost, withdraw it first.
   | already_running
-  // The report repeats one from this trip or an earlier trip, or a newer one has overtaken it.
+  // The report repeats one from this trip or an earlier trip, or a newer one has overtaken it. Or
+  // the booking repeats one that was used up.
   | stale_report
   // The bus had no instruction for that stop at that time, it's too late to undo it, or the decline
   // is a repeat.

@@ -36,6 +36,8 @@ pub data Rules {
   // A bus that's this overdue at its next stop is left out of the gaps until it reports again.
   // So is one whose latest report is dated more than this far in the future.
   lost_after: Seconds = 600,
+  // The driver's break between the final stop and a booked trip.
+  min_layover: Seconds = 120,
 }
 
 // Returns rules that suit a busy city line, for the caller to adjust.

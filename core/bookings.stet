@@ -1,0 +1,43 @@
+// Works out when a bus that's booked for another trip will be ready for it.
+
+import ./forecast { Departures, ExpectedTime }
+import ./route { Offset }
+import ./rules { Rules }
+import ./trip { Trip }
+import ./units { Time }
+
+// A bus's next departure from stop 0.
+pub data Departure {
+  booked: Time,
+  // There's none for a bus that's lost, or for a departure that's more than `lost_after` overdue.
+  expected: ExpectedTime?,
+}
+
+// Returns when a bus that's still on a trip is expected to leave again. `offsets` are the route's.
+pub fn departure_after_trip(
+  booked: Time,
+  trip: Trip,
+  offsets: [Offset],
+  now: Time,
+  rules: Rules,
+) -> ExpectedTime? {
+  require trip.course(now).stop < offsets.size
+
+  if trip.is_lost(now, rules) { return none }
+  course = trip.course(now)
+  finishes_at = course.time + offsets[offsets.size - 1] - offsets[course.stop]
+  max(booked, finishes_at + rules.min_layover)
+}
+
+// The same for a bus that's off the road. One that has never reached the final stop needs no break.
+pub fn departure_off_road(
+  booked: Time,
+  finished_at: Time?,
+  departures: Departures,
+  now: Time,
+  rules: Rules,
+) -> ExpectedTime? {
+  due: Int = if finished_at is some(time) { max(booked, time + rules.min_layover) } else { booked }
+  if now > due + rules.lost_after { return none }
+  departures.expected(due, now)
+}
