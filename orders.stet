@@ -18,9 +18,10 @@ fn Keeper.order_hold(edit self, bus: Int, stop: StopIndex, now: Time) -> Instruc
 
   if not @route.stops[stop].plan.can_hold or @trips[bus].is_awaited() { return none }
   outlook = Outlook(@gaps(bus, @trips[bus].course(now), now))
+  in_hand = @in_hand(bus, Course { stop, time: now })
 
   edit trip = @trips[bus]
-  seconds = try best_hold(outlook, trip.crowd(), trip.held, @rules)
+  seconds = try best_hold(outlook, trip.crowd(), trip.held, in_hand, @rules)
   trip.hold = seconds
   trip.was_held = true
   trip.held += seconds
@@ -208,6 +209,13 @@ fn Keeper.other_courses(self, bus: Int, now: Time) -> List<Course> {
 
   if @departures.next(now, @rules) is some(course) { courses.push(course) }
   courses
+}
+
+// Returns the time that a bus on this course has in hand, or none if it isn't booked.
+fn Keeper.in_hand(self, bus: Int, course: Course) -> Int? {
+  require course.stop < @route.stops.size
+
+  time_in_hand(try @bookings.get(bus), course, @route, @rules)
 }
 
 // The caller passes the route's offsets, so that they're worked out once for any number of buses.

@@ -6,7 +6,7 @@ must only panic explicitly
 
 part orders, records
 
-import ./core/bookings { Departure, departure_after_trip, departure_off_road }
+import ./core/bookings { Departure, departure_after_trip, departure_off_road, time_in_hand }
 import ./core/forecast { Course, Departures, ExpectedTime, Gap, gaps_along }
 import ./core/guarantees {
   begins_rest, calls_off, can_take, fits_trip, is_blank, is_duration, is_hold_or_turn, is_in_range,

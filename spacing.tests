@@ -882,8 +882,8 @@ fn Keeper.resume(edit self, start: Start, aboard: Int, room: Int) -> Instruction
 const middle_bus = Start { bus: 3, stop: 4, time: 2100 }
 const rear_bus = Start { bus: 4, stop: 3, time: 2050 }
 
-// Bus 3 reaches a turning point between buses 1 and 4. Returns what it's told there.
-fn order_in_bunch(middle: Start, rear: Start) -> Instruction? {
+// Bus 3 will reach a turning point between buses 1 and 4.
+fn before_bunch(rear: Start) -> Keeper {
   var stops = stops_without_holds()
   stops[3].turn = TurnPoint { rejoin_at: 7, seconds: 100 }
   stops[4].turn = TurnPoint { rejoin_at: 8, seconds: 100 }
@@ -893,6 +893,12 @@ fn order_in_bunch(middle: Start, rear: Start) -> Instruction? {
   expect keeper.arrive(Arrival { bus: 9, stop: 10, time: 1400 }) is none
   expect keeper.resume(rear, aboard: 5, room: 70) is none
   keeper.place(1, 4, 2090)
+  keeper
+}
+
+// Returns what bus 3 is told there.
+fn order_in_bunch(middle: Start, rear: Start) -> Instruction? {
+  var keeper = before_bunch(rear)
   keeper.resume(middle, aboard: 30, room: 40)
 }
 
@@ -911,8 +917,8 @@ test "a driver who starts with a rest isn't made a follower until it ends" {
 const early_bus = Start { bus: 3, stop: 4, time: 1000 }
 
 // The early bus will be 10 seconds behind bus 1, and 400 ahead of bus 2.
-fn before_early_bus() -> Keeper {
-  var keeper = plain_keeper()
+fn before_early_bus(rules: Rules = Rules {}) -> Keeper {
+  var keeper = plain_keeper(rules)
   keeper.place(1, 4, 990)
   keeper.start_trip(Start { bus: 2, stop: 0, time: 1000 })
   keeper
@@ -1092,4 +1098,58 @@ test "the longest trip and layover can follow the latest time" {
   keeper.start_trip(Start { bus: 1, stop: 0, time: latest })
   keeper.book(1, latest)
   keeper.expect_departure(1, as_of: latest, booked: latest, expected: latest + 1000 * day)
+}
+
+test "a hold is shortened to fit a booking, and names the shorter hold's saving and delay" {
+  (booked, min_layover, order) = each(
+    (1810, 120, some(early_hold)),
+    (1760, 120, some(Instruction { ..early_hold, order: :hold(40), saves: 7000, delays: 400 })),
+    (1735, 120, some(Instruction { ..early_hold, order: :hold(15), saves: 2812, delays: 150 })),
+    (1734, 120, none),
+    (0, 120, none),
+    (1640, 0, some(Instruction { ..early_hold, order: :hold(40), saves: 7000, delays: 400 })),
+  )
+
+  var keeper = before_early_bus(Rules { min_layover })
+  keeper.book(3, booked)
+  expect keeper.resume(early_bus, aboard: 10, room: 60) == order
+}
+
+test "a canceled booking doesn't limit a hold" {
+  var keeper = before_early_bus()
+  keeper.book(3, 1734)
+  keeper.cancel_booking(3)
+  expect keeper.resume(early_bus, aboard: 10, room: 60) == early_hold
+}
+
+test "a hold is fitted to the learned running times" {
+  var keeper = before_early_bus()
+  keeper.place(8, 9, 500)
+  expect keeper.report(8, 10, 800) is none
+
+  // The last run now takes 150 seconds.
+  keeper.book(3, 1810)
+  expect seconds_held(keeper.resume(early_bus, aboard: 10, room: 60)) == 40
+}
+
+test "a hold stands when its bus is booked for earlier, until it's declined" {
+  var keeper = before_early_bus()
+  keeper.book(3, 1810)
+  expect keeper.resume(early_bus, aboard: 10, room: 60) == early_hold
+  keeper.book(3, 1700)
+  keeper.expect_departure(3, as_of: 1000, booked: 1700, expected: 1810)
+
+  expect keeper.decline(Decline { bus: 3, stop: 4, time: 1000 }) is none
+  keeper.expect_departure(3, as_of: 1000, booked: 1700, expected: 1720)
+}
+
+test "a booking doesn't forbid a turn, which counts in the expected departure while it stands" {
+  var keeper = before_bunch(rear_bus)
+  keeper.book(3, 2500)
+  order = keeper.resume(middle_bus, aboard: 30, room: 40)
+  expect follower_of(order) == 4 and order == order_in_bunch(middle_bus, rear_bus)
+  keeper.expect_departure(3, as_of: 2100, booked: 2500, expected: 2520)
+
+  expect keeper.decline(Decline { bus: 3, stop: 4, time: 2100 })?.order is some(:cancel_turn(_))
+  keeper.expect_departure(3, as_of: 2100, booked: 2500, expected: 2820)
 }

@@ -1,7 +1,7 @@
 // Works out when a bus that's booked for another trip will be ready for it.
 
-import ./forecast { Departures, ExpectedTime }
-import ./route { Offset }
+import ./forecast { Course, Departures, ExpectedTime }
+import ./route { Offset, Route }
 import ./rules { Rules }
 import ./trip { Trip }
 import ./units { Time }
@@ -40,4 +40,12 @@ pub fn departure_off_road(
   due: Int = if finished_at is some(time) { max(booked, time + rules.min_layover) } else { booked }
   if now > due + rules.lost_after { return none }
   departures.expected(due, now)
+}
+
+// Returns how much later than `course` a bus could run, and still have its layover by the booked
+// time. It's negative if the bus would be late as it is.
+pub fn time_in_hand(booked: Time, course: Course, route: Route, rules: Rules) -> Int {
+  require course.stop < route.stops.size
+
+  booked - (course.time + route.running_time(course.stop, route.final_stop()) + rules.min_layover)
 }

@@ -5,7 +5,14 @@ import ./units { Crowd, Seconds }
 import ./waiting { Outlook }
 
 // Returns the hold that gains most within the limits, or none if no hold is worth its delay.
-pub fn best_hold(outlook: Outlook, aboard: Crowd, already_held: Seconds, rules: Rules) -> Seconds? {
+// `in_hand` is the most that the bus's booking allows, if it has one.
+pub fn best_hold(
+  outlook: Outlook,
+  aboard: Crowd,
+  already_held: Seconds,
+  in_hand: Int?,
+  rules: Rules,
+) -> Seconds? {
   claim if result is some(seconds) {
     0 < seconds <= rules.max_hold_per_stop and already_held + seconds <= rules.max_hold_per_trip
   }
@@ -15,7 +22,8 @@ pub fn best_hold(outlook: Outlook, aboard: Crowd, already_held: Seconds, rules: 
   }
 
   cost_percent = aboard * rules.aboard_weight_percent
-  allowed = min(rules.max_hold_per_stop, rules.max_hold_per_trip - already_held)
+  var allowed = min(rules.max_hold_per_stop, rules.max_hold_per_trip - already_held)
+  if in_hand is some(most) { allowed = min(allowed, most) }
   seconds = min(outlook.best_delay(u32(cost_percent)), allowed)
   if seconds < max(rules.min_hold, 1) { return none }
 
