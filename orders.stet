@@ -120,6 +120,7 @@ fn Keeper.best_spare(self, now: Time) -> (Int, Int)? {
     if @rests.covers(bus, now) { continue }
 
     course = spare.course(now)
+    if @in_hand(bus, course) is some(seconds) and seconds < 0 { continue }
     if not is_time_for_spare(@gaps(bus, course, now), @departures.headway, @rules) { continue }
 
     saves = @projected_saving(bus, none, course, now) else continue

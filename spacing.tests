@@ -1153,3 +1153,53 @@ test "a booking doesn't forbid a turn, which counts in the expected departure wh
   expect keeper.decline(Decline { bus: 3, stop: 4, time: 2100 })?.order is some(:cancel_turn(_))
   keeper.expect_departure(3, as_of: 2100, booked: 2500, expected: 2820)
 }
+
+// Bus 1 has finished its trip, and bus 3 set out at 1200. Spare 50 could be between them.
+fn with_spare() -> Keeper {
+  var keeper = Keeper.new(stops_without_holds(), 300, Rules {})
+  keeper.start_trip(Start { bus: 1, stop: 0, time: 0 })
+  keeper.expect_news(10, 1000)
+  keeper.start_trip(Start { bus: 3, stop: 0, time: 1200 })
+  keeper.offer_spare(Spare { bus: 50, stop: 5, seconds: 100 })
+  keeper
+}
+
+test "a booked spare is only sent if it would be back in time, and it keeps its booking" {
+  var keeper = with_spare()
+  keeper.book(50, 1919)
+  expect keeper.review(1200) is none
+  keeper.book(50, 1920)
+  expect keeper.review(1200)?.bus == 50
+  keeper.expect_departure(50, as_of: 1200, booked: 1920, expected: 1920)
+
+  expect keeper.decline(Decline { bus: 50, stop: 5, time: 1200 }) is none
+  keeper.expect_departure(50, as_of: 1200, booked: 1920, expected: 1920)
+}
+
+test "the next best spare goes in place of one that wouldn't be back in time" {
+  (booked, sent) = each((1920, 50), (1919, 51))
+  var keeper = with_spare()
+  keeper.offer_spare(Spare { bus: 51, stop: 7, seconds: 300 })
+  keeper.book(50, booked)
+  expect keeper.review(1200)?.bus == sent
+}
+
+test "the spare that's sent after a decline has to be back in time too" {
+  (booked, replacement) = each((1920, some(51)), (1919, none))
+  var keeper = with_spare()
+  expect keeper.review(1200)?.bus == 50
+  keeper.offer_spare(Spare { bus: 51, stop: 7, seconds: 300 })
+  keeper.book(51, booked)
+  expect keeper.decline(Decline { bus: 50, stop: 5, time: 1200 })?.bus == replacement
+}
+
+test "a spare that's sent to stop 0 doesn't use its booking up" {
+  var keeper = plain_keeper()
+  keeper.place(1, 0, 0)
+  keeper.expect_news(4, 400)
+  keeper.offer_spare(Spare { bus: 50, stop: 0, seconds: 0 })
+  keeper.book(50, 1570)
+  expect keeper.review(450)?.bus == 50
+  expect keeper.report(50, 0, 450) is none
+  keeper.expect_departure(50, as_of: 450, booked: 1570, expected: 1570)
+}
