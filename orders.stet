@@ -208,8 +208,24 @@ fn Keeper.other_courses(self, bus: Int, now: Time) -> List<Course> {
     if other != bus and not trip.is_lost(now, @rules) { courses.push(trip.course(now)) }
   }
 
-  if @departures.next(now, @rules) is some(course) { courses.push(course) }
+  if @next_departure(bus, now) is some(course) { courses.push(course) }
   courses
+}
+
+// Returns the earliest departure that's expected of the other booked buses, or else a guess.
+fn Keeper.next_departure(self, bus: Int, now: Time) -> Course? {
+  claim if result is some(course) { course.stop == 0 }
+
+  guess = @departures.next(now, @rules)
+  if @departures.are_over or @bookings.is_empty() { return guess }
+
+  offsets = @route.offsets()
+  times = @bookings.filter_map((other, booked) => {
+    if other == bus { none } else { @expected_departure(other, booked, offsets, now) }
+  })
+
+  time = times.min() else return guess
+  Course { stop: 0, time }
 }
 
 // Returns the time that a bus on this course has in hand, or none if it isn't booked.

@@ -1203,3 +1203,67 @@ test "a spare that's sent to stop 0 doesn't use its booking up" {
   expect keeper.report(50, 0, 450) is none
   keeper.expect_departure(50, as_of: 450, booked: 1570, expected: 1570)
 }
+
+test "the gap behind is to the earliest departure that's expected of another bus" {
+  var keeper = Keeper.new(stops_without_holds(), 300, Rules {})
+  keeper.place(1, 8, 1000)
+  keeper.place(2, 0, 1000)
+  expect keeper.spacing(2, 1000).1 == 300
+  for (bus, booked, behind) in [(2, 1100, 300), (1, 1300, 320), (1, 1500, 500), (7, 1400, 400)] {
+    keeper.book(bus, booked)
+    expect keeper.spacing(2, 1000).1 == behind
+  }
+
+  expect keeper.withdraw(7) is none
+  expect keeper.spacing(2, 1000).1 == 500
+  keeper.make_last(2)
+  expect keeper.spacing(2, 1000).1 is none
+  keeper.expect_departure(1, as_of: 1000, booked: 1500, expected: 1500)
+}
+
+test "the next departure is guessed again once no booked bus is expected" {
+  (booked, behind) = each((900, 100), (899, 300))
+  var keeper = plain_keeper(Rules { lost_after: 100 })
+  keeper.book(7, booked)
+  keeper.start_trip(Start { bus: 2, stop: 0, time: 1000 })
+  expect keeper.spacing(2, 1000).1 == behind
+}
+
+test "a booking gives a next departure before any bus has started at stop 0" {
+  var keeper = plain_keeper()
+  keeper.place(1, 2, 1000)
+  expect keeper.spacing(1, 1000).1 is none
+  keeper.book(7, 1100)
+  expect keeper.spacing(1, 1000).1 == 300
+}
+
+test "a booked departure counts in a spare's saving, unless it's the spare's own" {
+  var keeper = Keeper.new(plain_stops(), 300, steady(Rules {}))
+  keeper.place(1, 5, 1000)
+  keeper.expect_news(10, 1500)
+  keeper.offer_spare(Spare { bus: 50, stop: 5, seconds: 700 })
+  keeper.book(50, 2820)
+  expect keeper.review(1500) is none
+
+  // At each of five stops, it splits 1200 from 500 seconds.
+  keeper.book(7, 2200)
+  expect keeper.review(1500)?.saves == 5 * 60_000
+}
+
+test "a bus that's only booked is neither a follower nor a turn's second bus" {
+  var keeper = bunched()
+  keeper.book(4, 2000)
+  if each(false, true) {
+    keeper.follow(3, room: 80)
+    keeper.make_last(3)
+  }
+
+  expect follower_of(keeper.report(2, 3, 2000, aboard: 20)) is none
+}
+
+test "a booking still limits a hold once the day's last bus is named" {
+  var keeper = before_early_bus()
+  keeper.make_last(2)
+  keeper.book(3, 1760)
+  expect seconds_held(keeper.resume(early_bus, aboard: 10, room: 60)) == 40
+}
