@@ -10,6 +10,8 @@ import /spacing { Keeper }
 
 const final_stop = 11
 const run = 60
+const headway = 120
+const turn_time = 30
 const bus_count = 8
 
 // The limits differ from each other and from the usual ones, so that none can stand in for another.
@@ -24,6 +26,7 @@ const eager = Rules {
   room_margin: 8,
   rest_after_decline: 200,
   lost_after: 50,
+  min_layover: 70,
   transfer_penalty: 0,
   min_turn_gain: 0,
   min_spare_saving: 0,
@@ -67,6 +70,15 @@ fn Page.resumed(self, now: Int) -> Page {
   }
 }
 
+data Timetable {
+  bookings: Map<Int, Int> = Map(),
+  used_up: List<(Int, Int)> = [],
+  finished_at: Map<Int, Int> = Map(),
+  stale_bookings: Int = 0,
+  // The holds and spares' runs that were ordered for a booked bus, and the seconds that each left.
+  margins: List<(Instruction, Int)> = [],
+}
+
 data Logbook {
   pages: Map<Int, Page> = Map(),
   standby: Map<Int, Spare> = Map(),
@@ -81,6 +93,8 @@ data Logbook {
   started: Set<(Int, Int, Int)> = Set(),
   // The starts that were passed on after a restart.
   resumed: List<Start> = [],
+  // This is none on a day with no bookings.
+  timetable: Timetable? = none,
 }
 
 // `turn_off` is the turn that the answer has to call off, if any.
@@ -112,6 +126,88 @@ fn Logbook.note(edit self, answer: Instruction?, now: Int, turn_off: OrderedTurn
       @pages[turn.bus].turn = none
     }
   }
+
+  if given.order is :hold(_) | :enter_service { @note_margin(given, now) }
+}
+
+fn Logbook.note_margin(edit self, given: Instruction, now: Int) {
+  ready_at = @ready_at(given.bus, now) else panic("a bus that has just been instructed isn't lost")
+  edit timetable = @timetable else return
+  booked = timetable.bookings.get(given.bus) else return
+  expect ready_at <= booked
+  timetable.margins.push((given, booked - ready_at))
+}
+
+// Returns when a bus that's on a trip will have had its layover, or none if it's lost.
+fn Logbook.ready_at(self, bus: Int, now: Int) -> Int? {
+  page = @pages[bus]
+  due = if page.turn is some(turn) { turn.time + turn_time } else { page.due() }
+  if now - due > eager.lost_after { return none }
+  max(due, now) + @runs[page.heading_for()..final_stop].sum() + eager.min_layover
+}
+
+fn Logbook.expected_departure(self, bus: Int, now: Int) -> Int? {
+  timetable = try @timetable
+  booked = try timetable.bookings.get(bus)
+  if @pages.has(bus) { return max(booked, try @ready_at(bus, now)) }
+
+  ready_at = timetable.finished_at.get(bus).map(time => time + eager.min_layover) else 0
+  overdue = now - max(booked, ready_at)
+  if overdue > eager.lost_after { return none }
+  if overdue > 0 { now + min(overdue, headway) } else { max(booked, ready_at) }
+}
+
+// Books a bus, often for about when it'll be ready. It may cancel, or repeat an old booking.
+fn Logbook.book(edit self, edit keeper: Keeper, bus: Int, now: Int, edit rng: random.Rng) {
+  ready_at = if @pages.has(bus) { @ready_at(bus, now) else now } else { now + rng.below(900) }
+  edit timetable = @timetable else return
+  booking = match rng.below(6) {
+    0 => {
+      if timetable.bookings.swap_remove(bus) is none {
+        expect keeper.cancel_booking(bus) fails :unknown_bus
+      } else {
+        keeper.cancel_booking(bus)
+      }
+
+      return
+    }
+    1 => rng.choice(timetable.used_up) else return
+    else => (bus, max(ready_at + rng.below(120) - 20, 0))
+  }
+
+  if timetable.used_up.has(booking) {
+    timetable.stale_bookings += 1
+    expect keeper.book(booking.0, booking.1) fails :stale_report
+  } else {
+    keeper.book(booking.0, booking.1)
+    timetable.bookings[booking.0] = booking.1
+  }
+}
+
+fn Logbook.check_departures(self, keeper: Keeper, now: Int) {
+  timetable = @timetable else return
+  for bus in 0..bus_count {
+    if timetable.bookings.get(bus) is some(booked) {
+      departure = keeper.departure(bus, now)
+      expect departure.booked == booked
+      expect departure.expected.map(time => Int(time)) == @expected_departure(bus, now)
+    } else {
+      expect keeper.departure(bus, now) fails :unknown_bus
+    }
+  }
+}
+
+// An extra bus that set out now would have the earliest of those departures behind it.
+fn Logbook.check_next_departure(self, keeper: Keeper, now: Int) {
+  timetable = @timetable else return
+  next =
+    timetable.bookings.keys().filter_map(bus => @expected_departure(bus, now)).min() else return
+  if next == now or @pages.any((_, page) => page.next_stop == 0) { return }
+
+  var trial = copy keeper
+  trial.start_trip(Start { bus: -1, stop: 0, time: now })
+  behind = trial.gap(-1, now)?.behind.map(seconds => Int(seconds))
+  expect behind == if @is_last_named { none } else { some(next - now) }
 }
 
 fn Logbook.note_hold(edit self, given: Instruction, seconds: Int, now: Int) {
@@ -239,7 +335,10 @@ fn Logbook.move(edit self, edit keeper: Keeper, bus: Int, now: Int, edit rng: ra
   }
 
   @note(answer, now, ignored_turn)
-  if stop == final_stop { @pages.swap_remove(bus) }
+  if stop == final_stop {
+    @pages.swap_remove(bus)
+    if edit @timetable is some(timetable) { timetable.finished_at[bus] = now }
+  }
 }
 
 // Has a driver decline one of the latest instructions, which may be too late. The radio may have
@@ -286,6 +385,12 @@ fn Logbook.decline(edit self, edit keeper: Keeper, decline: Decline) {
 fn Logbook.start(edit self, edit keeper: Keeper, start: Start) -> Bool {
   if @started.add((start.bus, start.stop, start.time)) {
     keeper.start_trip(start)
+    if start.stop == 0 and edit @timetable is some(timetable) {
+      if timetable.bookings.swap_remove(start.bus) is some(booked) {
+        timetable.used_up.push((start.bus, booked))
+      }
+    }
+
     return true
   }
 
@@ -295,17 +400,18 @@ fn Logbook.start(edit self, edit keeper: Keeper, start: Start) -> Bool {
 
 fn new_keeper() -> Keeper {
   var stops = List.filled(final_stop + 1, Stop { run, riders_per_hour: 600 })
-  stops[2].turn = TurnPoint { rejoin_at: 8, seconds: 30 }
-  stops[3].turn = TurnPoint { rejoin_at: 7, seconds: 30 }
-  stops[4].turn = TurnPoint { rejoin_at: 6, seconds: 30 }
-  stops[5].turn = TurnPoint { rejoin_at: 9, seconds: 30 }
-  Keeper.new(stops, 120, eager)
+  stops[2].turn = TurnPoint { rejoin_at: 8, seconds: turn_time }
+  stops[3].turn = TurnPoint { rejoin_at: 7, seconds: turn_time }
+  stops[4].turn = TurnPoint { rejoin_at: 6, seconds: turn_time }
+  stops[5].turn = TurnPoint { rejoin_at: 9, seconds: turn_time }
+  Keeper.new(stops, headway, eager)
 }
 
 // Returns a new keeper that has been told what README.md says to pass on after a restart. The
 // logbook keeps each promise, rest and hold, and goes on judging by them.
 fn Logbook.restart(edit self, now: Int) -> Keeper {
   var keeper = new_keeper()
+  saved = copy @timetable
   @started = Set()
   @runs = List.filled(final_stop + 1, run)
   if @is_last_named and not @pages.any((_, page) => page.is_last) {
@@ -328,6 +434,9 @@ fn Logbook.restart(edit self, now: Int) -> Keeper {
       @standby.swap_remove(bus)
       @resumed.push(start)
       expect @start(edit keeper, start)
+    } else if saved?.finished_at.get(bus) is some(time) {
+      expect @start(edit keeper, Start { ..off_road, time })
+      expect keeper.arrive(Arrival { bus, stop: final_stop, time }) is none
     } else if off_road.rest_ends_at is not none {
       expect @start(edit keeper, off_road)
       expect keeper.withdraw(bus) is none
@@ -335,14 +444,30 @@ fn Logbook.restart(edit self, now: Int) -> Keeper {
   }
 
   for _, spare in @standby { keeper.offer_spare(spare) }
+  if saved is some(timetable) {
+    for bus, booked in timetable.bookings { keeper.book(bus, booked) }
+
+    var finished_at = copy timetable.finished_at
+    finished_at.retain((bus, _) => not @pages.has(bus))
+    @timetable = Timetable { ..timetable, used_up: [], finished_at }
+  }
+
   keeper
 }
 
-fn random_day(seed: u64, has_restarts: Bool = false) -> Logbook {
+fn random_day(seed: u64, has_restarts: Bool = false, has_bookings: Bool = false) -> Logbook {
   var keeper = new_keeper(), log = Logbook {}, rng = random.new(seed), now = 0
+  if has_bookings { log.timetable = Timetable {} }
   for step in 0..1500 {
     now += rng.below(16)
     if has_restarts and rng.below(60) == 0 { keeper = log.restart(now) }
+
+    if has_bookings and rng.below(3) == 0 {
+      log.book(edit keeper, rng.below(bus_count), now, edit rng)
+    }
+
+    log.check_departures(keeper, now)
+    if step % 20 == 0 { log.check_next_departure(keeper, now) }
 
     bus = rng.below(bus_count)
     is_running = log.pages.has(bus)
@@ -370,6 +495,7 @@ fn random_day(seed: u64, has_restarts: Bool = false) -> Logbook {
         log.note(keeper.withdraw(bus), now, log.turn_awaiting(bus))
         log.standby.swap_remove(bus)
         log.pages.swap_remove(bus)
+        if edit log.timetable is some(timetable) { timetable.bookings.swap_remove(bus) }
       }
       9 if is_running and step > 1000 => {
         keeper.make_last(bus) catch :turning_back { continue }
@@ -410,4 +536,19 @@ test "the restarts pass on plenty of promises and rests" {
   expect resumed.count(start => start.promise is some(promise) and promise.stop >= start.stop) >= 5
   expect resumed.count(start => start.promise is some(promise) and promise.stop < start.stop) >= 5
   expect resumed.count(start => (start.rest_ends_at else 0) > start.time) >= 20
+}
+
+test "no order makes a booked bus late, and each departure is expected when it should be" (
+  seed: u64,
+  has_restarts: Bool,
+) {
+  _ = random_day(seed, has_restarts, has_bookings: true)
+}
+
+test "the days with bookings have plenty of repeats, and of orders that only just fit" {
+  days = [1, 2, 3, 4, 5].filter_map(seed => random_day(u64(seed), has_bookings: true).timetable)
+  margins = days.flat_map(day => day.margins)
+  expect days.sum(day => day.stale_bookings) >= 100
+  expect margins.count(((given, left)) => given.order is :hold(_) and left == 0) >= 10
+  expect margins.count(((given, _)) => given.order is :enter_service) >= 3
 }
