@@ -125,10 +125,40 @@ static void test_promise_and_rest(void) {
   spacing_drop_Keeper(&keeper);
 }
 
+static void book(spacing_Keeper *keeper, int64_t bus, int64_t time) {
+  EXPECT(spacing_Keeper_book(keeper, bus, time).kind == spacing_NothingOrProblem_ok);
+}
+
+static void test_booking(void) {
+  spacing_Keeper keeper = plain_keeper();
+  start(&keeper, 1, 4, 990);
+  arrive(&keeper, 1, 4, 990, (spacing_Count){.aboard = 1000});
+  start(&keeper, 2, 0, 1000);
+  book(&keeper, 3, 1760);
+  start(&keeper, 3, 4, 1000);
+  spacing_InstructionOrNone given = arrive(&keeper, 3, 4, 1000, (spacing_Count){.aboard = 10, .room = 60});
+  EXPECT(given.is_some && given.value.order.hold == 40 && given.value.saves == 7000);
+
+  book(&keeper, 3, 1700);
+  spacing_DepartureOrProblem answer = spacing_Keeper_departure(&keeper, 3, 1000);
+  EXPECT(answer.kind == spacing_DepartureOrProblem_ok && answer.ok.booked == 1700);
+  EXPECT(answer.ok.expected.is_some && answer.ok.expected.value == 1760);
+  answer = spacing_Keeper_departure(&keeper, 3, 2000);
+  EXPECT(answer.kind == spacing_DepartureOrProblem_ok && !answer.ok.expected.is_some);
+
+  EXPECT(spacing_Keeper_cancel_booking(&keeper, 3).kind == spacing_NothingOrProblem_ok);
+  answer = spacing_Keeper_departure(&keeper, 3, 1000);
+  EXPECT(answer.kind == spacing_DepartureOrProblem_failed && answer.failed == spacing_Problem_unknown_bus);
+  answer = spacing_Keeper_departure(&keeper, 3, INT64_MIN);
+  EXPECT(answer.kind == spacing_DepartureOrProblem_failed && answer.failed == spacing_Problem_bad_time);
+  spacing_drop_Keeper(&keeper);
+}
+
 // The longest route, with the most riders, gaps of hours, the latest times and a thousand buses in pairs.
-static void test_largest_route(void) {
+// If they're booked, it's for the last time of all, which leaves each long enough to get back.
+static void test_largest_route(bool is_booked) {
   enum { STOPS = 1000, BUSES = 1000, SPARES = 20, DAY = 86400 };
-  const int64_t now = 1000000000000 - DAY;
+  const int64_t end_of_time = 1000000000000, now = end_of_time - (is_booked ? 251 : 1) * DAY;
   static spacing_Stop stops[STOPS];
   for (int i = 0; i < STOPS; i++) {
     stops[i] = (spacing_Stop){.run = DAY / 4, .riders_per_hour = 100000, .can_hold = true};
@@ -143,6 +173,7 @@ static void test_largest_route(void) {
 
   int64_t orders = 0;
   for (int bus = 0; bus < BUSES; bus++) start(&made.ok, bus, bus / 2 * 2, now);
+  for (int bus = 0; bus < BUSES + SPARES && is_booked; bus++) book(&made.ok, bus, end_of_time);
   for (int bus = 0; bus < BUSES; bus++) {
     orders += arrive(&made.ok, bus, bus / 2 * 2, now, (spacing_Count){.aboard = 900, .room = 1000}).is_some;
   }
@@ -205,6 +236,23 @@ static void test_a_million_repeated_starts(void) {
   spacing_drop_Keeper(&made.ok);
 }
 
+// A thousand buses each use up a thousand bookings, and then every booking is repeated.
+static void test_a_million_repeated_bookings(void) {
+  enum { TRIPS = 1000, BUSES = 1000 };
+  spacing_Keeper keeper = plain_keeper();
+  for (int i = 0; i < BUSES * TRIPS; i++) {
+    book(&keeper, i % BUSES, i);
+    start(&keeper, i % BUSES, 0, i);
+    EXPECT(spacing_Keeper_withdraw(&keeper, i % BUSES).kind == spacing_InstructionOrNoneOrProblem_ok);
+  }
+
+  for (int i = 0; i < BUSES * TRIPS; i++) {
+    spacing_NothingOrProblem answer = spacing_Keeper_book(&keeper, i % BUSES, i);
+    EXPECT(answer.kind == spacing_NothingOrProblem_failed && answer.failed == spacing_Problem_stale_report);
+  }
+  spacing_drop_Keeper(&keeper);
+}
+
 int main(void) {
   test_bad_route();
   test_garbled_reports();
@@ -212,8 +260,11 @@ int main(void) {
   test_hold();
   test_turn_that_is_declined();
   test_promise_and_rest();
-  test_largest_route();
+  test_booking();
+  test_largest_route(false);
+  test_largest_route(true);
   test_a_million_repeats();
   test_a_million_repeated_starts();
+  test_a_million_repeated_bookings();
   puts("The C tests passed.");
 }
