@@ -80,9 +80,17 @@ Turns                     474     0        30         596      890      0    8.0
 Spares                    478     0        15         622     1087      0    0.0     3.0
 All three                 385    16        51         267      389    454    1.5     1.2
 All three, 25% declined   410    12        58         358      541    301    1.9     2.1
+
+A fleet of 12            Seconds per rider      Per day                  Per trip
+                         wait  held             late departures  holds   seconds late
+No control                549     0                        18.1      0             64
+Holds                     629    16                        40.9    398            262
+Holds with bookings       543    11                        33.5    330            164
 ```
 
 A long gap is twenty minutes or more at a stop, and a bunch is under one. "Promised" is the sum of the savings that the instructions named. On this line a hold's is cautious, since it leaves out that the bunch would have got worse. On a crowded one they run high: with 120 riders an hour at each stop, a bus every four minutes and 120 places, turns promised 315 s a rider and saved 47, and holds promised 120 and saved 40. The estimates haven't been tried on a real line.
+
+The first table has a fresh bus for each trip. In the second, 12 buses go round all day, with about eight minutes of slack in two hours, and a departure is late if it's over a minute behind the timetable. Holds make that fleet's waits worse, and bookings bring them back to about what they are with no control. More departures are still late, since a hold may use up time that a jam then needs.
 
 ## What's proved
 These hold for any order of calls, and are about what the daemon reported and the library ordered. The header from `stet release` lists each claim behind them as proved. One from `stet build` lists them all as not proved, since that command tries no proofs.

@@ -1,6 +1,7 @@
 // Runs a busy line for twenty days, with and without the library, and prints what the riders get.
 // The radio loses and repeats reports, and some drivers decline. Each instruction is checked against
 // what the buses reported, and the program exits with 1 if one breaks a rule or waits don't fall.
+// It first has a fresh bus for each trip, and then a fixed fleet, whose buses go round all day.
 #include <stdio.h>
 #include <stdlib.h>
 #include <string.h>
@@ -13,20 +14,25 @@
 enum { FINAL = 60, FAR_END = 30, DRIVE = 80, BOARDING = 4, RIDERS_PER_HOUR = 40, CAPACITY = 100 };
 enum { DAYS = 20, HEADWAY = 600, TRIPS = 96, SPARES = 3, BUSES = TRIPS + SPARES, MAX_QUEUE = 500 };
 enum { TURN_TIME = 120, SPARE_STOP = 24, SPARE_DRIVE = 180, NOBODY = -1 };
+enum { FLEET = 12, LATE = 60 };
 
 typedef struct {
   const char *name;
   bool can_hold, can_turn, has_spares;
   int decline_percent;
+  bool has_fixed_fleet, has_bookings;
 } Policy;
 
-typedef struct { long riders, waited, delayed, expected, long_gaps, bunches, holds, turns, spares; } Totals;
+typedef struct {
+  long riders, waited, delayed, expected, long_gaps, bunches, holds, turns, spares, late_departures, lateness;
+} Totals;
+
 typedef struct { int since, destination; } Rider;
 typedef struct { Rider queue[MAX_QUEUE]; int size, last_bus_at; } Stop;
 
 typedef struct {
   bool is_running;
-  int next_stop, arrives_at, stops_made, held;
+  int trip, next_stop, arrives_at, stops_made, held;
   int aboard, bound_for[FINAL + 1];
   int reported_room, reported_at;
   bool is_follower;
@@ -39,6 +45,7 @@ typedef struct {
   int day, now;
   Stop stops[FINAL + 1];
   Bus buses[BUSES];
+  int next_trip[TRIPS], ready_at[BUSES];
   Totals *totals;
 } City;
 
@@ -52,6 +59,17 @@ static int draw(const City *city, Purpose purpose, int who, int stop, int below)
 }
 
 // ---- The daemon's side ----
+
+// A fixed fleet's buses take the trips in turn.
+static int fleet_size(const City *city) { return city->policy.has_fixed_fleet ? FLEET : TRIPS; }
+
+static bool is_booked(const City *city, int id) { return city->policy.has_bookings && city->next_trip[id] < TRIPS; }
+
+static void plan_trip(City *city, int id, int trip) {
+  city->next_trip[id] = trip;
+  if (!is_booked(city, id)) return;
+  CHECK(spacing_Keeper_book(&city->keeper, id, trip * HEADWAY).kind == spacing_NothingOrProblem_ok);
+}
 
 static void open_keeper(City *city) {
   spacing_Stop stops[FINAL + 1];
@@ -72,6 +90,7 @@ static void open_keeper(City *city) {
   CHECK(made.kind == spacing_KeeperOrBadRoute_ok);
   city->keeper = made.ok;
 
+  for (int id = 0; id < fleet_size(city); id++) plan_trip(city, id, id);
   for (int id = TRIPS; id < BUSES && city->policy.has_spares; id++) {
     spacing_Spare spare = {.bus = id, .stop = SPARE_STOP, .seconds = SPARE_DRIVE};
     CHECK(spacing_Keeper_offer_spare(&city->keeper, &spare).kind == spacing_NothingOrProblem_ok);
@@ -85,7 +104,7 @@ static spacing_InstructionOrNone accepted(spacing_InstructionOrNoneOrProblem ans
 
 static spacing_InstructionOrNone report_arrival(City *city, int id) {
   Bus *bus = &city->buses[id];
-  int luck = draw(city, RADIO, id, bus->next_stop, 100);
+  int luck = draw(city, RADIO, bus->trip, bus->next_stop, 100);
   if (luck < 3 && bus->next_stop != FINAL) return (spacing_InstructionOrNone){.is_some = false};
 
   bus->reported_room = CAPACITY - bus->aboard;
@@ -105,9 +124,14 @@ static void check_rules(City *city, const spacing_Instruction *given) {
   if (given->order.kind == spacing_Order_hold) {
     bus->held += given->order.hold;
     CHECK(given->order.hold <= city->rules.max_hold_per_stop && bus->held <= city->rules.max_hold_per_trip);
+    if (is_booked(city, given->bus)) {
+      spacing_DepartureOrProblem next = spacing_Keeper_departure(&city->keeper, given->bus, city->now);
+      CHECK(next.kind == spacing_DepartureOrProblem_ok && next.ok.expected.is_some);
+      CHECK(next.ok.expected.value == city->next_trip[given->bus] * HEADWAY);
+    }
   } else if (given->order.kind == spacing_Order_turn_back) {
     const Bus *follower = &city->buses[given->order.turn_back.follower];
-    CHECK(given->bus != TRIPS - 1 && !bus->is_follower && !follower->is_follower);
+    CHECK(bus->trip != TRIPS - 1 && !bus->is_follower && !follower->is_follower);
     CHECK(follower->is_running && follower->reported_room >= bus->aboard);
     CHECK(city->now - follower->reported_at <= city->rules.max_count_age);
   }
@@ -189,12 +213,13 @@ static void call_at_stop(City *city, int id) {
   bus->bound_for[at] = 0;
   if (at == FINAL) {
     bus->is_running = false;
+    city->ready_at[id] = city->now + city->rules.min_layover;
   } else if (obeyed.is_some && order.kind == spacing_Order_turn_back) {
     turn_back(city, bus, order.turn_back);
   } else {
     int hold = obeyed.is_some && order.kind == spacing_Order_hold ? order.hold : 0;
     int standing = BOARDING * board(city, bus, &city->stops[at]) + hold;
-    int traffic = draw(city, TRAFFIC, id, at, 41) - 20 + (draw(city, JAM, id, at, 100) < 2 ? 180 : 0);
+    int traffic = draw(city, TRAFFIC, bus->trip, at, 41) - 20 + (draw(city, JAM, bus->trip, at, 100) < 2 ? 180 : 0);
     bus->next_stop++;
     bus->arrives_at = city->now + standing + DRIVE + traffic;
     city->totals->delayed += hold * bus->aboard;
@@ -202,19 +227,26 @@ static void call_at_stop(City *city, int id) {
   }
 }
 
+// A bus leaves at the timetable's time, or after its layover if that's later.
 static void send_buses(City *city) {
-  int id = city->now / HEADWAY;
-  if (city->now % HEADWAY == 0 && id < TRIPS) {
-    spacing_Start start = {.bus = id, .stop = 0, .time = city->now, .is_last = id == TRIPS - 1};
+  for (int id = 0; id < fleet_size(city); id++) {
+    int trip = city->next_trip[id], lateness = city->now - trip * HEADWAY;
+    if (trip >= TRIPS || lateness < 0 || city->buses[id].is_running || city->now < city->ready_at[id]) continue;
+
+    spacing_Start start = {.bus = id, .stop = 0, .time = city->now, .is_last = trip == TRIPS - 1};
     CHECK(spacing_Keeper_start_trip(&city->keeper, &start).kind == spacing_NothingOrProblem_ok);
-    city->buses[id] = (Bus){.is_running = true, .arrives_at = city->now};
+    plan_trip(city, id, trip + fleet_size(city));
+    city->buses[id] = (Bus){.is_running = true, .trip = trip, .arrives_at = city->now};
+    city->totals->late_departures += lateness > LATE;
+    city->totals->lateness += lateness;
   }
 
   if (city->now % 10 != 0) return;
   spacing_InstructionOrNone obeyed = radio(city, accepted(spacing_Keeper_review(&city->keeper, city->now)));
   if (!obeyed.is_some) return;
-  city->buses[obeyed.value.bus] =
-    (Bus){.is_running = true, .next_stop = obeyed.value.stop, .arrives_at = city->now + SPARE_DRIVE};
+  int id = obeyed.value.bus;
+  city->buses[id] =
+    (Bus){.is_running = true, .trip = id, .next_stop = obeyed.value.stop, .arrives_at = city->now + SPARE_DRIVE};
   city->totals->spares++;
 }
 
@@ -232,9 +264,17 @@ static Totals run(Policy policy) {
       }
     }
 
-    CHECK(city.buses[TRIPS - 1].stops_made == FINAL + 1);
+    const Bus *last = &city.buses[(TRIPS - 1) % fleet_size(&city)];
+    CHECK(last->trip == TRIPS - 1 && last->stops_made == FINAL + 1);
     for (int at = 0; at <= FINAL; at++) CHECK(city.stops[at].size == 0);  // Nobody is left overnight.
     spacing_drop_Keeper(&city.keeper);
+  }
+
+  if (policy.has_fixed_fleet) {
+    printf("%-24s %4ld %5ld %27.1f %6ld %14ld\n", policy.name, totals.waited / totals.riders,
+           totals.delayed / totals.riders, (double)totals.late_departures / DAYS, totals.holds / DAYS,
+           totals.lateness / (DAYS * TRIPS));
+    return totals;
   }
 
   printf("%-24s %4ld %5ld %9ld %11ld %8ld %6ld %6.1f %7.1f\n", policy.name, totals.waited / totals.riders,
@@ -258,11 +298,21 @@ int main(void) {
   Totals holds = run((Policy){.name = "Holds", .can_hold = true});
   Totals turns = run((Policy){.name = "Turns", .can_turn = true});
   Totals spares = run((Policy){.name = "Spares", .has_spares = true});
-  Totals all = run((Policy){"All three", true, true, true, 0});
-  Totals declining = run((Policy){"All three, 25% declined", true, true, true, 25});
+  Totals all = run((Policy){"All three", true, true, true, .decline_percent = 0});
+  Totals declining = run((Policy){"All three, 25% declined", true, true, true, .decline_percent = 25});
 
   CHECK(time_lost(holds) < time_lost(alone) && time_lost(turns) < time_lost(alone));
   CHECK(time_lost(spares) < time_lost(alone) && time_lost(all) < time_lost(holds));
   CHECK(time_lost(declining) < time_lost(alone) * 9 / 10 && declining.bunches < alone.bunches * 2 / 3);
   CHECK(is_as_promised(holds, alone) && is_as_promised(turns, alone) && is_as_promised(spares, alone));
+
+  printf("\nA fleet of %-13d %-22s %-24s %s\n", FLEET, "Seconds per rider", "Per day", "Per trip");
+  printf("%-24s %s\n", "", "wait  held             late departures  holds   seconds late");
+  Totals fleet = run((Policy){.name = "No control", .has_fixed_fleet = true});
+  Totals unbooked = run((Policy){.name = "Holds", .can_hold = true, .has_fixed_fleet = true});
+  Totals booked = run((Policy){"Holds with bookings", .can_hold = true, .has_fixed_fleet = true, .has_bookings = true});
+
+  // Holds do harm here, and bookings undo it. They gain little more, since a jam can follow a hold.
+  CHECK(unbooked.waited > fleet.waited && booked.waited < fleet.waited);
+  CHECK(time_lost(booked) < time_lost(unbooked) && booked.late_departures < unbooked.late_departures);
 }
