@@ -16,6 +16,10 @@ fn Keeper.order_hold(edit self, bus: Int, stop: StopIndex, now: Time) -> Instruc
     none => identical(@trips, old @trips)
   }
 
+  claim if @bookings.get(bus) is some(booked) and result?.order is some(:hold(seconds)) {
+    now + seconds + time_to_final(@route.stops, stop) + @rules.min_layover <= booked
+  }
+
   if not @route.stops[stop].plan.can_hold or @trips[bus].is_awaited() { return none }
   outlook = Outlook(@gaps(bus, @trips[bus].course(now), now))
   in_hand = @in_hand(bus, Course { stop, time: now })
@@ -114,6 +118,10 @@ fn Keeper.best_spare(self, now: Time) -> (Int, Int)? {
   claim if result is some((bus, _)) { @spares.has(bus) and @rests.end(bus) <= now }
   claim if result is some((bus, _)) { @has_gap_for(bus, now) }
   claim if result is some((_, saves)) { saves > @rules.min_spare_saving }
+  claim if result is some((bus, _)) and @bookings.get(bus) is some(booked) {
+    spare = @spares[bus]
+    now + spare.seconds + time_to_final(@route.stops, spare.stop) + @rules.min_layover <= booked
+  }
 
   var best: (Int, Int)? = none
   for bus, spare in @spares {

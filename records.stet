@@ -5,8 +5,8 @@
 part of spacing
 
 // Whether a call that returned `given` has kept the rules, the route, the headway, the promises of
-// room, and each bus's trip or standby, rest and past reports. Nor may it send a spare into a
-// narrow gap.
+// room, and each bus's trip or standby, rest, booking and past reports. Nor may it send a spare
+// into a narrow gap, or give a hold or a spare's run that would make a booked bus late.
 spec fn keeps_records(before: Keeper, after: Keeper, given: Instruction?) -> Bool {
   keeps_records_except(before, after, given, none)
     and keeps_runs(before.route.stops, after.route.stops, none)
@@ -36,10 +36,24 @@ spec fn keeps_records_except(
     and (every bus: Int {
       apart_from == bus or after.trips.has(bus) or after.spares.get(bus) == before.spares.get(bus)
     })
+    and keeps_bookings(before, after, apart_from)
     and keeps_trips(before.trips, after.trips, given, apart_from)
     and names_real_turn(given, before.trips)
     and keeps_promises(before.trips, after.trips, given)
     and respects_gaps(before, after, given, apart_from)
+    and respects_booking(given, before.bookings, after.trips, after.route.stops, after.rules)
+}
+
+// Whether each bus but one has the same booking, used-up bookings and start to its layover.
+spec fn keeps_bookings(before: Keeper, after: Keeper, apart_from: Int?) -> Bool {
+  (every bus: Int {
+    apart_from == bus
+      or (after.bookings.get(bus) == before.bookings.get(bus)
+        and after.finished_at.get(bus) == before.finished_at.get(bus))
+  })
+    and every key: (Int, Int) {
+      apart_from == key.0 or after.used_up.has(key) == before.used_up.has(key)
+    }
 }
 
 // Whether any spare that a call sent had a wide gap, going by the keeper as it was before the call.
@@ -72,4 +86,6 @@ spec fn keeps_history(before: Keeper, after: Keeper) -> Bool {
     and identical(after.started, before.started)
     and identical(after.declined, before.declined)
     and identical(after.rests, before.rests)
+    and identical(after.used_up, before.used_up)
+    and identical(after.finished_at, before.finished_at)
 }

@@ -12,8 +12,8 @@ import ./core/guarantees {
   begins_rest, calls_off, can_take, fits_trip, is_blank, is_duration, is_hold_or_turn, is_in_range,
   is_same_plan, is_same_record, is_still_to_come, is_time, is_wide_gap, keeps_promises, keeps_runs,
   keeps_trips, keeps_turn, kept_waiting, learns_run, may_decline, names_real_turn, records_arrival,
-  records_decline, records_promise, records_turn, relies_on, respects_rests, sends_spare,
-  skips_turn, wait_for,
+  records_decline, records_promise, records_turn, relies_on, respects_booking, respects_rests,
+  sends_spare, skips_turn, time_to_final, wait_for,
 }
 import ./core/holds { best_hold }
 import ./core/instructions { CancelTurn, Instruction, Order, TurnBack }
@@ -76,6 +76,9 @@ export fn Keeper.new(stops: [Stop], headway: Seconds, rules: Rules) -> Keeper fa
       and result.accepted.is_empty()
       and result.started.is_empty()
       and result.declined.is_empty()
+      and result.bookings.is_empty()
+      and result.used_up.is_empty()
+      and result.finished_at.is_empty()
   }
 
   claim if succeeds {
@@ -130,6 +133,21 @@ export fn Keeper.start_trip(edit self, start: Start) fails Problem {
     }
   }
 
+  // Just a start at stop 0 uses a booking up, and that's never forgotten.
+  spec booking = (old @bookings).get(start.bus)
+  claim identical(@finished_at, old @finished_at)
+  claim if succeeds {
+    @bookings.get(start.bus) == if start.stop == 0 { none } else { booking }
+  }
+
+  claim if succeeds {
+    every key: (Int, Int) {
+      @used_up.has(key)
+        == ((start.stop == 0 and key.0 == start.bus and booking == key.1)
+          or (old @used_up).has(key))
+    }
+  }
+
   time = checked_time(start.time)
   stop = @checked_stop(start.stop)
   held = checked_duration(start.already_held)
@@ -165,6 +183,7 @@ export fn Keeper.arrive(edit self, arrival: Arrival) -> Instruction? fails Probl
   claim if succeeds { keeps_records_except(old self, self, result, arrival.bus) }
   claim identical(@started, old @started) and identical(@declined, old @declined)
   claim identical(@spares, old @spares)
+  claim identical(@bookings, old @bookings) and identical(@used_up, old @used_up)
 
   spec this = (arrival.bus, arrival.stop, arrival.time)
   spec is_repeat = (old @accepted).has(this)
@@ -191,6 +210,12 @@ export fn Keeper.arrive(edit self, arrival: Arrival) -> Instruction? fails Probl
   }
 
   claim if succeeds and arrival.stop == @route.stops.size - 1 { not @trips.has(arrival.bus) }
+  claim if succeeds and arrival.stop == @route.stops.size - 1 {
+    @finished_at.get(arrival.bus) == arrival.time
+  } else {
+    identical(@finished_at, old @finished_at)
+  }
+
   claim if succeeds and result is some(given) {
     given.bus == arrival.bus and given.order is not :enter_service
   }
@@ -221,6 +246,14 @@ export fn Keeper.arrive(edit self, arrival: Arrival) -> Instruction? fails Probl
       and (old @trips)[arrival.bus].held + seconds <= @rules.max_hold_per_trip
       and given.delays == kept_waiting((old @trips)[arrival.bus], arrival) * seconds
       and given.saves * 100 > given.delays * @rules.aboard_weight_percent
+  }
+
+  // The hold, the rest of the trip and the layover end by the booked time.
+  claim if succeeds and result is some(given) and given.order is :hold(seconds) {
+    if @bookings.get(arrival.bus) is some(booked) {
+      arrival.time + seconds + time_to_final(@route.stops, arrival.stop) + @rules.min_layover
+        <= booked
+    }
   }
 
   // No hold blocks the road, or keeps a bus from passengers who were put off for it.
@@ -311,6 +344,7 @@ export fn Keeper.decline(edit self, decline: Decline) -> Instruction? fails Prob
   claim if succeeds { keeps_records_except(old self, self, result, decline.bus) }
   claim identical(@route, old @route)
   claim identical(@accepted, old @accepted) and identical(@started, old @started)
+  claim keeps_bookings(old self, self, none)
   claim if succeeds { not is_hold_or_turn(result) }
 
   // Just the instructions that are in force can be declined, and never by a repeat.
@@ -404,6 +438,7 @@ export fn Keeper.offer_spare(edit self, spare: Spare) fails Problem {
       and is_duration(spare.seconds)
       and not (old @trips).has(spare.bus))
   claim keeps_history(old self, self) and identical(@trips, old @trips)
+  claim identical(@bookings, old @bookings)
   claim if succeeds {
     @spares.get(spare.bus) is some(standby)
       and standby.stop == spare.stop
@@ -443,7 +478,8 @@ export fn Keeper.withdraw(edit self, bus: Int) -> Instruction? fails Problem {
   claim if succeeds { keeps_records_except(old self, self, result, bus) }
   claim keeps_history(old self, self)
   claim if succeeds and result is some(given) { given.order is :cancel_turn(_) }
-  claim not @trips.has(bus) and not @spares.has(bus)
+  claim succeeds == ((old @trips).has(bus) or (old @spares).has(bus) or (old @bookings).has(bus))
+  claim not @trips.has(bus) and not @spares.has(bus) and not @bookings.has(bus)
 
   // A turn is called off just when its passengers are still waiting for this bus.
   claim if succeeds {
@@ -465,6 +501,16 @@ export fn Keeper.withdraw(edit self, bus: Int) -> Instruction? fails Problem {
 export fn Keeper.book(edit self, bus: Int, time: Int) fails Problem {
   claim if fails { identical(self, old self) }
   claim keeps_records_except(old self, self, none, bus)
+  claim identical(self, Keeper { ..old self, bookings: @bookings })
+
+  // A booking that was used up is never accepted again. Any other with a valid time is.
+  claim if not is_time(time) {
+    fails :bad_time
+  } else if (old @used_up).has((bus, time)) {
+    fails :stale_report
+  } else {
+    succeeds and @bookings.get(bus) == time
+  }
 
   booked = checked_time(time)
   if @used_up.has((bus, booked)) { fail :stale_report }
@@ -475,6 +521,9 @@ export fn Keeper.book(edit self, bus: Int, time: Int) fails Problem {
 export fn Keeper.cancel_booking(edit self, bus: Int) fails Problem {
   claim if fails { identical(self, old self) }
   claim keeps_records_except(old self, self, none, bus)
+  claim identical(self, Keeper { ..old self, bookings: @bookings })
+  claim if (old @bookings).has(bus) { succeeds } else { fails :unknown_bus }
+  claim not @bookings.has(bus)
 
   if not @bookings.has(bus) { fail :unknown_bus }
   @bookings.swap_remove(bus)

@@ -9,6 +9,7 @@ import ./route { StopToday }
 import ./rules { Rules }
 import ./spares { Standby }
 import ./trip { Trip }
+import ./units { Time }
 
 pub spec fn is_time(time: Int) -> Bool { 0 <= time <= 1_000_000_000_000 }
 pub spec fn is_duration(seconds: Int) -> Bool { 0 <= seconds <= 86_400 }
@@ -334,4 +335,38 @@ pub spec fn is_wide_gap(gap: Gap?, headway: Int, rules: Rules) -> Bool {
   gap?.ahead is some(ahead)
     and gap?.behind is some(behind)
     and (ahead + behind) * 100 >= headway * rules.spare_gap_percent
+}
+
+// The running time from a stop to the final one.
+pub spec fn time_to_final(stops: [StopToday], from: Int) -> Int {
+  if 0 <= from < stops.size { stops[from..stops.size - 1].sum(stop => stop.run) } else { 0 }
+}
+
+// How long after its latest report a bus is due at the next stop that it calls at.
+pub spec fn due_in(trip: Trip) -> Int {
+  if trip.entry is some(seconds) { return seconds }
+  if trip.turn is some(turn) { return turn.point.seconds }
+  (trip.hold else 0) + (trip.run else 0)
+}
+
+// When a bus on a trip is expected to have finished both it and the layover, as of `time`.
+pub spec fn ready_at(trip: Trip, time: Int, stops: [StopToday], rules: Rules) -> Int {
+  heading_for = if trip.turn is some(turn) { turn.point.rejoin_at } else { trip.next_stop }
+  max(trip.seen_at + due_in(trip), time) + time_to_final(stops, heading_for) + rules.min_layover
+}
+
+// Whether a booked bus that has just been held, or sent as a spare, is still expected to have its
+// whole layover and leave on time.
+pub spec fn respects_booking(
+  given: Instruction?,
+  bookings: Map<Int, Time>,
+  trips: Map<Int, Trip>,
+  stops: [StopToday],
+  rules: Rules,
+) -> Bool {
+  instruction = given else return true
+  if instruction.order is :turn_back(_) | :cancel_turn(_) { return true }
+
+  booked = bookings.get(instruction.bus) else return true
+  trips.get(instruction.bus) is some(trip) and ready_at(trip, trip.seen_at, stops, rules) <= booked
 }

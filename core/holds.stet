@@ -17,6 +17,7 @@ pub fn best_hold(
     0 < seconds <= rules.max_hold_per_stop and already_held + seconds <= rules.max_hold_per_trip
   }
 
+  claim if result is some(seconds) and in_hand is some(most) { seconds <= most }
   claim if result is some(seconds) {
     outlook.saved_by_delay(seconds) * 100 > aboard * seconds * rules.aboard_weight_percent
   }
