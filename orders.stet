@@ -223,17 +223,44 @@ fn Keeper.other_courses(self, bus: Int, now: Time) -> List<Course> {
 // Returns the earliest departure that's expected of the other booked buses, or else a guess.
 fn Keeper.next_departure(self, bus: Int, now: Time) -> Course? {
   claim if result is some(course) { course.stop == 0 }
+  claim if @departures.are_over { result is none }
+
+  spec is_any_expected = any other, booked in @bookings {
+    other != bus and @leaves_at(other, booked, now) is not none
+  }
+
+  claim if not is_any_expected { result == @departures.next(now, @rules) }
+  claim if is_any_expected and not @departures.are_over {
+    result is some(course)
+      and (any other, booked in @bookings {
+        other != bus and @leaves_at(other, booked, now) == course.time
+      })
+      and every other, booked in @bookings {
+        if other != bus and @leaves_at(other, booked, now) is some(time) { course.time <= time }
+      }
+  }
 
   guess = @departures.next(now, @rules)
   if @departures.are_over or @bookings.is_empty() { return guess }
 
   offsets = @route.offsets()
-  times = @bookings.filter_map((other, booked) => {
-    if other == bus { none } else { @expected_departure(other, booked, offsets, now) }
-  })
+  var earliest: ExpectedTime? = none
+  for other, booked in @bookings {
+    invariant every seen, its_booking in @bookings {
+      if not _rest.has(seen)
+          and seen != bus
+          and @leaves_at(seen, its_booking, now) is some(leaves) {
+        earliest is some(first) and first <= leaves
+      }
+    }
 
-  time = times.min() else return guess
-  Course { stop: 0, time }
+    if other == bus { continue }
+
+    time = @expected_departure(other, booked, offsets, now) else continue
+    earliest = min(earliest else time, time)
+  }
+
+  if earliest is some(time) { Course { stop: 0, time } } else { guess }
 }
 
 // Returns the time that a bus on this course has in hand, or none if it isn't booked.
@@ -252,9 +279,22 @@ fn Keeper.expected_departure(
   now: Time,
 ) -> ExpectedTime? {
   require offsets.size == @route.stops.size
+  proved require every at in 0..offsets.size {
+    offsets[at] == @route.stops[..at].sum(stop => stop.run)
+  }
+
+  claim result == @leaves_at(bus, booked, now)
 
   match @trips.get(bus) {
     some(trip) => departure_after_trip(booked, trip, offsets, now, @rules)
     none => departure_off_road(booked, @finished_at.get(bus), @departures, now, @rules)
+  }
+}
+
+// When a booked bus is expected to leave, as of `time`.
+spec fn Keeper.leaves_at(self, bus: Int, booked: Int, time: Int) -> Int? {
+  match @trips.get(bus) {
+    some(trip) => leaves_after_trip(booked, trip, time, @route.stops, @rules)
+    none => leaves_off_road(booked, @finished_at.get(bus), time, @departures.headway, @rules)
   }
 }

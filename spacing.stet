@@ -11,9 +11,9 @@ import ./core/forecast { Course, Departures, ExpectedTime, Gap, gaps_along }
 import ./core/guarantees {
   begins_rest, calls_off, can_take, fits_trip, is_blank, is_duration, is_hold_or_turn, is_in_range,
   is_same_plan, is_same_record, is_still_to_come, is_time, is_wide_gap, keeps_promises, keeps_runs,
-  keeps_trips, keeps_turn, kept_waiting, learns_run, may_decline, names_real_turn, records_arrival,
-  records_decline, records_promise, records_turn, relies_on, respects_booking, respects_rests,
-  sends_spare, skips_turn, time_to_final, wait_for,
+  keeps_trips, keeps_turn, kept_waiting, learns_run, leaves_after_trip, leaves_off_road,
+  may_decline, names_real_turn, records_arrival, records_decline, records_promise, records_turn,
+  relies_on, respects_booking, respects_rests, sends_spare, skips_turn, time_to_final, wait_for,
 }
 import ./core/holds { best_hold }
 import ./core/instructions { CancelTurn, Instruction, Order, TurnBack }
@@ -572,6 +572,14 @@ export fn Keeper.gap(self, bus: Int, time: Int) -> Gap? fails Problem {
 
 // Returns when a bus is booked to leave stop 0, and when it's expected to, as of this time.
 export fn Keeper.departure(self, bus: Int, time: Int) -> Departure fails Problem {
+  claim if not is_time(time) {
+    fails :bad_time
+  } else if @bookings.get(bus) is some(booked) {
+    succeeds and result.booked == booked and result.expected == @leaves_at(bus, booked, time)
+  } else {
+    fails :unknown_bus
+  }
+
   now = checked_time(time)
   booked = @bookings.get(bus) else fail :unknown_bus
   Departure { booked, expected: @expected_departure(bus, booked, @route.offsets(), now) }

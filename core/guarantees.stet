@@ -370,3 +370,29 @@ pub spec fn respects_booking(
   booked = bookings.get(instruction.bus) else return true
   trips.get(instruction.bus) is some(trip) and ready_at(trip, trip.seen_at, stops, rules) <= booked
 }
+
+// When a booked bus on a trip is expected to leave again, unless it's lost.
+pub spec fn leaves_after_trip(
+  booked: Int,
+  trip: Trip,
+  time: Int,
+  stops: [StopToday],
+  rules: Rules,
+) -> Int? {
+  if not -rules.lost_after <= time - trip.seen_at <= due_in(trip) + rules.lost_after { return none }
+  max(booked, ready_at(trip, time, stops, rules))
+}
+
+// When one that's off the road is expected to leave, unless that's long overdue.
+pub spec fn leaves_off_road(
+  booked: Int,
+  finished_at: Time?,
+  time: Int,
+  headway: Int,
+  rules: Rules,
+) -> Int? {
+  due = if finished_at is some(end) { max(booked, end + rules.min_layover) } else { booked }
+  overdue = time - due
+  if overdue > rules.lost_after { return none }
+  if overdue > 0 { time + min(overdue, headway) } else { due }
+}

@@ -58,6 +58,7 @@ pub type Offset = Int where 0 <= it <= day * max_stops
 // Returns the running time from the first stop to each stop.
 pub fn Route.offsets(self) -> List<Offset> {
   claim result.size == @stops.size
+  claim every at in 0..@stops.size { result[at] == @stops[..at].sum(stop => stop.run) }
 
   var offsets = List<Offset>(), total = 0
   for stop in @stops {
