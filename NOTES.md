@@ -35,7 +35,7 @@
 - A turn can be called off until the bus reports again. That happens if either driver declines, or the follower is withdrawn. Once the follower has reported from that stop or beyond, only the turning bus's driver can call it off, and the follower stays promised.
 - A bus that has been told to turn back can't be named as the day's last until it reports again or the turn is called off, and a spare that has been named can't decline its run.
 - A spare is only sent between two other buses, once it would reach the middle of the gap or later. One that declines stays on standby. After a trip, it has to be offered again.
-- A bus is lost, and left out of the estimates, if it's more than `lost_after` overdue, or its latest start or arrival is dated more than that far in the future.
+- A bus on a trip is lost, and left out of the estimates, if it's more than `lost_after` overdue, or its latest start or arrival is dated more than that far in the future.
 - The next departure is the earliest that's expected of the other booked buses. If there's none, it's due a headway after the latest start at stop 0, or in a headway if that's dated more than `lost_after` in the future. Once the day's last bus is named there's no next departure, but bookings otherwise still work.
 - A departure that's overdue is expected after as long again, up to one headway. A booked one isn't expected once it's more than `lost_after` overdue, though the booking stays.
 - A bus has one booking. An accepted start at stop 0 uses it up, and withdrawing the bus cancels it. One that was replaced or canceled can be made again. A spare that's sent to stop 0 keeps its booking.

@@ -21,6 +21,7 @@ Make one keeper for each route and each day of service, and use it from one thre
 |-|-|-|
 | The day begins | `new` | |
 | A bus sets out. Set `is_last` for the day's last | `start_trip` | |
+| A bus is given its next trip, or loses it | `book`, `cancel_booking` | |
 | A bus pulls in at a stop | `arrive` | `hold`, `turn_back`, `cancel_turn` |
 | A driver says no | `decline` | `cancel_turn`, another spare's `enter_service` |
 | A spare is standing by | `offer_spare` | |
@@ -28,25 +29,38 @@ Make one keeper for each route and each day of service, and use it from one thre
 | A bus breaks down | `withdraw` | `cancel_turn` |
 | A bus on the road becomes the day's last | `make_last` | |
 | The timetable or the crowds change | `set_headway`, `set_demand` | |
-| A screen shows a bus's gaps | `gap` | |
+| A screen shows a bus's gaps, or its next departure | `gap`, `departure` | |
 
 Radio `turn_back` and `cancel_turn` to the follower's driver too. A follower that has already passed the stop, or has filled up, should decline. A decline is refused as `nothing_to_decline` if it's dated before the instruction, or has the same bus, stop and time as one that was accepted. So pass the time at which the driver declined, on the same clock as the arrivals. Only the keeper needs freeing, with `spacing_drop_Keeper`.
 
-A repeated start or arrival, or a number that's out of range, is refused with a `spacing_Problem`. `offer_spare`, `withdraw` and `make_last` carry no time, so pass each only once. In `new`, a setting outside its range in the header aborts the program, unless the call is inside `spacing_TRY`.
+A repeated start or arrival, or a number that's out of range, is refused with a `spacing_Problem`. `offer_spare`, `withdraw`, `cancel_booking` and `make_last` carry no time, so pass each only once. In `new`, a setting outside its range in the header aborts the program, unless the call is inside `spacing_TRY`.
 
 A start is a repeat if this keeper has already accepted one with the same bus, stop and time, whatever else it says and however that trip ended. It's refused as `stale_report`, or as `already_running` while the bus is on a trip. So when you withdraw a bus and start it again, pass the time of that new start. At the same stop, that has to be another second.
 
 An arrival is a repeat if this keeper has already accepted one with the same bus, stop and time, on any trip and whatever its count. It's refused as `stale_report`, or as `unknown_bus` if the bus isn't on a trip. **The daemon has to pass the time at which the bus arrived, the same in each repeat,** since a repeat that carries a new time can't always be told from news. The keeper remembers every start and arrival until it's freed, which takes about 40 MB for a million.
 
+## Book each bus's next trip
+**Book every bus, including those that come from the depot.** The next departure is the earliest that's expected of the other booked buses, and is only guessed from the headway if there's none. So a bus that isn't booked leaves a false gap, which buses may be held, turned or sent to fill.
+
+`book` says when a bus, on a trip or not, is to leave stop 0, and replaces any booking that it has. **A start at stop 0 uses the booking up, however early or late, so book the next trip after that start.** A start at another stop leaves it. Withdrawing a bus cancels its booking, so book it again whenever you withdraw a bus and start it again.
+
+A hold is shortened or left out, and a spare isn't sent, unless the bus is expected to finish its trip and its layover by the booked time. The layover is the rule `min_layover`, usually 120 s. A hold that was already given stands, and a booking never forbids a turn.
+
+`departure` returns the booked time and the expected one, which is later if the layover won't be over by then, or the departure is overdue. There's no expected time for a bus that's lost on its trip, or a departure that's more than `lost_after` overdue. `departure` and `cancel_booking` are refused as `unknown_bus` if there's no booking.
+
+A booking with the bus and time of one that was used up is refused as `stale_report`, and the keeper remembers those until it's freed. A repeat of one that was replaced or canceled is taken as new, so pass bookings in order.
+
 ## Its limits
 - **The library has no clock, so the daemon has to check each time.** A time that's wrongly in the future is accepted. That bus's true arrivals are then stale, and a decline with such a time rests its driver until after it. If a wrong start or arrival gets in, withdraw the bus and start it again, as in step 2 below. A spare that's sent after a late decline is judged as of that decline's time.
+- **That goes for bookings and layovers too.** A booking that's far in the future is the next departure if no other is sooner, and overstates the savings. After a wrong arrival at the final stop, the layover begins at that time, until you put it right as in step 3 below.
+- **A booking only limits the orders that come after it, by the estimates of that moment.** A jam after a hold can still make the bus late.
 - **A late arrival that was never accepted is news, unless it's dated before the new start.** One from an earlier trip's final stop would end the new trip, even the day's last. So give a start the time at which the bus really set out, and not the timetable's.
 - **A decline that comes too late is refused, and begins no rest.** If the bus has already reported from its next stop, the driver may be asked again at once.
 - **A repeated decline is refused, except when `rest_after_decline` is 0.** With that setting, pass each only once, since a repeat can take back a newer instruction from the same second.
 - **The savings don't allow for full buses.** They run high on a crowded line, so a turn or a hold there may cost more than it saves.
 
 ## After a restart
-The library saves nothing, so the daemon has to save each instruction before it radios it, and tell a new keeper what still stands. Do all of this before passing any report or calling `review`, and date each start with the time of the restart.
+The library saves nothing, so the daemon has to save each instruction before it radios it, and tell a new keeper what still stands. It has to save the bookings too. Do all of this before passing any new report or calling `review`, and date each start with the time of the restart, except in step 3.
 
 1. Call `new`, with the same stops and rules, and the headway and demand that are now in force.
 2. Start each bus that's on a trip, at the stop after its latest arrival. **A bus that's turning back** starts at `rejoin_at`, and one that has yet to report, such as a spare that was sent, starts at the stop that it was heading for. Give it:
@@ -54,16 +68,18 @@ The library saves nothing, so the daemon has to save each instruction before it 
    - `already_held`: all the holds of this trip, declined or not.
    - `promise`, if a `turn_back` on this trip named it as the follower: that instruction's stop and passengers, even if it has already taken them. Leave it out only if a `cancel_turn` came before it reported from that stop or beyond.
    - `rest_ends_at`, if its driver is resting: `rest_after_decline` after the latest accepted decline, or the latest arrival that ignored a turn.
-3. For each resting driver who isn't on a trip, such as **a spare that declined,** start the bus at the final stop with `rest_ends_at`, and withdraw it at once. The rest stays, and `offer_spare` has no other way to learn of it.
-4. If the day's last bus has finished or been withdrawn, do the same with `is_last`, so that no more departures are expected.
-5. Offer each spare that's on standby.
+3. If you book buses, pass on the layovers. For each bus that isn't on a trip and has reached the final stop today, start it there with the time of its latest arrival there, and any `rest_ends_at`. Then pass that arrival again.
+4. For each other resting driver who isn't on a trip, such as **a spare that declined,** start the bus at the final stop with `rest_ends_at`, and withdraw it at once. The rest stays, and `offer_spare` has no other way to learn of it.
+5. If the day's last bus has finished or been withdrawn, do the same with `is_last`, so that no more departures are expected.
+6. Offer each spare that's on standby.
+7. Make each booking that hasn't been used up or canceled. **This comes last,** since a start at stop 0 would use it up, and a withdrawal would cancel it.
 
-The new keeper knows none of the old one's reports, so drop any repeat of one that the old keeper accepted. Nor does it know the instructions, so a decline of one is `nothing_to_decline`, and begins no rest. That leaves the daemon to handle these:
+The new keeper knows none of the old one's reports, so drop any repeat of one that the old keeper accepted, or of a booking that was used up. Nor does it know the instructions, so a decline of one is `nothing_to_decline`, and begins no rest. That leaves the daemon to handle these, and to book each bus again after withdrawing it:
 - **A turn that's under way** gets no `cancel_turn`. If either driver declines, or the follower breaks down before it gets there, radio both drivers. Then withdraw the turning bus, and start it again as in step 2, at the stop after its turning point. If it ignores the turn, its arrivals before `rejoin_at` are stale, so do the same with the stop and time of the first one, and then pass that arrival again. The follower may keep its promise. Don't name the turning bus as the day's last until it has rejoined or the turn is off.
-- **A spare that declines its run** has to be withdrawn, given its rest as in step 3, and offered again.
+- **A spare that declines its run** has to be withdrawn, given its rest as in step 4, and offered again.
 - **Any other driver who declines** only gets a rest if the bus is withdrawn, and started again with `rest_ends_at`.
 
-The estimates begin afresh, from the planned running times. The next departure isn't expected until a bus has started at stop 0.
+The estimates begin afresh, from the planned running times. The next departure isn't expected until a bus has been booked, or has started at stop 0.
 
 ## What it does for riders
 [hosts/c/simulation.c](hosts/c/simulation.c) runs a line of 61 stops, with a bus every ten minutes, traffic jams and a lossy radio.
@@ -104,6 +120,10 @@ These hold for any order of calls, and are about what the daemon reported and th
 - A hold names a saving that's larger than the delay on board, weighted by `aboard_weight_percent`. That delay is for the bus's latest count, and any passengers that it has taken from a turned bus since. A turn's is larger than the delay, each passenger's `transfer_penalty` and `min_turn_gain` together.
 - A decline is accepted just when it's in range, isn't a repeat, and names an instruction that had been given by its time and can still be taken back. That instruction leaves the plan. For `rest_after_decline` after that, or after ignoring a turn, the driver isn't held, turned back, made a follower or sent as a spare, on any trip. The same goes until a start's `rest_ends_at`, and no rest is ever shortened.
 - A spare is only sent from standby, to the stop that it was offered for, and with a saving of more than `min_spare_saving`. Its trip begins there, at the time given in the review or the decline. Whichever call sends it, it's expected as of that time to have a bus on each side, at least `spare_gap_percent` of the headway apart. Only `set_headway` changes that headway. One that declines goes back on standby.
+- Whichever call holds a booked bus or sends it as a spare, it's then expected to finish its trip and its layover by the booked time, going by the learned running times.
+- A booking stays until it's replaced or canceled, its bus is withdrawn, or a start at stop 0 uses it up. A repeat of one that was used up is always refused, and any other booking is accepted if its time is in range. Whether a start or an arrival is accepted doesn't depend on bookings.
+- A booked bus is expected to leave at the booked time, or at the end of its layover if that's later. On a trip, that goes by its latest report, any hold or turn that stands and the running times, and a lost bus isn't expected. Off the road, it goes by the arrival at the final stop that was accepted last. An overdue departure is then expected after as long again, up to a headway, and not at all once it's more than `lost_after` overdue.
+- The next departure that's worked out for a bus is the earliest of those among the other buses, if there's one, and there's none once the day's last bus is named. That the gaps and savings use it is only tested.
 - A repeated start is always refused, however its trip ended. Any other start is accepted if its numbers are in range and its bus isn't on a trip.
 - A repeated arrival is always refused, and as stale while its bus is on a trip, however the earlier trip ended and the new one began. A repeat of an accepted decline is refused too, unless `rest_after_decline` is 0.
 - Any other arrival of a bus on a trip is accepted if its numbers are in range, and it's further along than that trip's latest arrival and no earlier. A bus can start again as soon as it reports from the final stop. The first arrival after `start_trip` may be from the start's own stop and time, even in the second that the previous trip ended.
@@ -117,9 +137,11 @@ The proofs stop at the estimates. They take each gap and saving as the library w
 ## What's only tested
 - That the estimates of gaps and savings are right, and that an instruction is given when one would help. The proofs would allow a library that never gave any.
 - That the best hold, the best spare and the nearest follower are chosen, and that a spare waits until it would reach the middle of its gap.
+- That a hold is shortened no more than its booking needs, and that another spare goes in place of one that wouldn't be back in time.
+- That a booking doesn't forbid a turn, and that a bus's own booking doesn't count in its gaps or savings.
 - That a bus which should already have passed the stop isn't made a follower, and that no bus is held with nobody behind it or beyond the time when the next would catch up.
-- That a bus with a garbled time is left out of the estimates, and that a punctual bus's lost reports don't change whether it's turned.
-- That the five steps after a restart keep the promises, the rests and the limit per trip.
+- That a bus on a trip with a garbled time is left out of the estimates, and that a punctual bus's lost reports don't change whether it's turned.
+- That the steps after a restart keep the promises, the rests, the bookings, the layovers and the limit per trip.
 - The C callers, and a route of 1,000 stops with 1,000 buses.
 
-tests/logbook.tests also judges random days by what was said on the radio alone, with and without restarts. `test/hosts.sh` builds the library and runs the C programs. `test/header.sh` checks that a release's header has no unproved claim, and that each call that changes the keeper is proved to keep the records that the others rely on.
+tests/logbook.tests also judges random days by what was said on the radio alone, with and without restarts and bookings. `test/hosts.sh` builds the library and runs the C programs. `test/header.sh` checks that a release's header has no unproved claim, and that each call that changes the keeper is proved to keep the records that the others rely on.
