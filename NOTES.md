@@ -1,8 +1,8 @@
 # Notes
 
 ## Open questions
-1. Should a booking that's far in the future count as the next departure? The ticket gives no limit, so it does when no other bus is expected sooner. With a wrong time, or with only some buses booked, that overstates the last gap, and the savings of holds, turns and spares.
-2. Should a bus that's off the road be lost if its arrival at the final stop is dated far in the future? The ticket begins its layover there, so it's expected to leave after that time. README.md says how to put the arrival right.
+1. What should a bus get when rounding its hold up would break rule 1, 2, 5 or 11? Those rules outrank the rounding. For now it gets the multiple of `hold_step` below, if that's a hold that may be given, and otherwise none. So with a step of 60 and a limit of 90 s a stop, a hold of 90 s becomes 60 s, and not 120.
+2. May rounding take a hold past the time when the next bus would catch up? The ticket says to round to the nearest, and no rule below forbids it, so for now it may, by up to half a step. It takes a bus that joins the route further on, such as a spare or one that turned.
 
 ## Rules that must always hold
 1. My bus is never held at one stop for longer than the limit per stop, even if the radio repeats a report.
@@ -18,6 +18,8 @@
 11. No hold, and no run as a spare, is ordered that's expected to make my bus late for its booked trip, or to cut into the break before it.
 12. Repeating a booking that was used up changes nothing.
 13. A booking never gets a true start or arrival refused.
+14. Every hold that my driver is given is a whole number of steps.
+15. With a step of 1, rounding changes no answer.
 
 ## Other rules
 - A trip is one run over the listed stops. On a line that goes out and back, the limit per trip covers both directions, and turning back early doesn't renew it.
@@ -25,7 +27,8 @@
 - The daemon names the day's last bus, and starts a replacement if it breaks down. The library doesn't order one.
 - The caller sets the limits, and how close "close behind" is. The usual rules are in core/rules.stet.
 - Nothing more is ordered if a follower fills up after the turn, so the passengers may have to take the bus after it. `room_margin` is there to make that rare.
-- A bus with nobody behind it isn't held, and no hold lasts beyond the time when the next bus would catch up.
+- A bus with nobody behind it isn't held, and before it's rounded, no hold lasts beyond the time when the next bus would catch up.
+- A hold is worked out to the second, and then rounded to the nearest multiple of `hold_step`, or up if it's halfway. Rounding never makes a hold where there was none, and one that it leaves at 0 or under `min_hold` isn't given. The saving, the delay, the gaps, the expected departure and the trip's total all go by the rounded hold. Nothing else is rounded, not even `already_held`.
 - A bus gets no new hold on its way to passengers who were put off for it. One that it already has stands, and counts toward their wait.
 - A turn needs a count in the latest report of both buses. A hold makes do with an older count, or `assumed_aboard`. It also counts passengers who were put off for the bus, until there's a count from a later stop than theirs.
 - A bus that should already have reached the turning point isn't a follower, since it may have gone by unheard.
