@@ -25,7 +25,7 @@ fn Keeper.order_hold(edit self, bus: Int, stop: StopIndex, now: Time) -> Instruc
   in_hand = @in_hand(bus, Course { stop, time: now })
 
   edit trip = @trips[bus]
-  seconds = try best_hold(outlook, trip.crowd(), trip.held, in_hand, @rules)
+  seconds = try rounded_hold(outlook, trip.crowd(), trip.held, in_hand, @rules)
   trip.hold = seconds
   trip.was_held = true
   trip.held += seconds

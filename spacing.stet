@@ -15,7 +15,7 @@ import ./core/guarantees {
   may_decline, names_real_turn, records_arrival, records_decline, records_promise, records_turn,
   relies_on, respects_booking, respects_rests, sends_spare, skips_turn, time_to_final, wait_for,
 }
-import ./core/holds { best_hold }
+import ./core/holds { rounded_hold }
 import ./core/instructions { CancelTurn, Instruction, Order, TurnBack }
 import ./core/projection { Projection }
 import ./core/reports {

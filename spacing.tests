@@ -883,12 +883,12 @@ const middle_bus = Start { bus: 3, stop: 4, time: 2100 }
 const rear_bus = Start { bus: 4, stop: 3, time: 2050 }
 
 // Bus 3 will reach a turning point between buses 1 and 4.
-fn before_bunch(rear: Start) -> Keeper {
+fn before_bunch(rear: Start, rules: Rules = Rules {}) -> Keeper {
   var stops = stops_without_holds()
   stops[3].turn = TurnPoint { rejoin_at: 7, seconds: 100 }
   stops[4].turn = TurnPoint { rejoin_at: 8, seconds: 100 }
 
-  var keeper = Keeper.new(stops, 300, Rules {})
+  var keeper = Keeper.new(stops, 300, rules)
   keeper.place(9, 0, 400)
   expect keeper.arrive(Arrival { bus: 9, stop: 10, time: 1400 }) is none
   expect keeper.resume(rear, aboard: 5, room: 70) is none
@@ -1266,4 +1266,125 @@ test "a booking still limits a hold once the day's last bus is named" {
   keeper.make_last(2)
   keeper.book(3, 1760)
   expect seconds_held(keeper.resume(early_bus, aboard: 10, room: 60)) == 40
+}
+
+// Rounded holds
+
+// The early bus will be 100 seconds behind bus 1, and bus 2 was two stops back at this time.
+fn followed_since(time: Int, rules: Rules) -> Keeper {
+  var keeper = plain_keeper(rules)
+  keeper.place(1, 4, 900)
+  keeper.place(2, 2, time)
+  keeper
+}
+
+fn hold_of(seconds: Seconds, saves: Int, delays: Int) -> Instruction? {
+  Instruction { ..early_hold, order: :hold(seconds), saves, delays }
+}
+
+test "a hold is rounded to the nearest step, or up from halfway, and names its own saving" {
+  (time, rules, order) = each(
+    (1000, Rules {}, hold_of(45, saves: 1237, delays: 450)),
+    (1000, Rules { hold_step: 15 }, hold_of(45, saves: 1237, delays: 450)),
+    (1000, Rules { hold_step: 20 }, hold_of(40, saves: 1200, delays: 400)),
+    (1000, Rules { hold_step: 30 }, hold_of(60, saves: 1200, delays: 600)),
+    (998, Rules {}, hold_of(44, saves: 1188, delays: 440)),
+    (998, Rules { hold_step: 30 }, hold_of(30, saves: 1020, delays: 300)),
+    (950, Rules {}, hold_of(20, saves: 300, delays: 200)),
+    (950, Rules { hold_step: 30 }, hold_of(30, saves: 300, delays: 300)),
+    (944, Rules {}, hold_of(17, saves: 229, delays: 170)),
+  )
+
+  var keeper = followed_since(time, rules)
+  expect keeper.resume(early_bus, aboard: 10, room: 60) == order
+}
+
+test "a hold that's rounded to 0 or to under min_hold isn't given, and can't be declined" {
+  (time, hold_step) = each((950, 60), (950, 86_400), (944, 12))
+  var keeper = followed_since(time, Rules { hold_step })
+  expect keeper.resume(early_bus, aboard: 10, room: 60) is none
+  expect keeper.decline(Decline { bus: 3, stop: 4, time: 1000 }) fails :nothing_to_decline
+}
+
+test "a hold that's rounded to 0 isn't given even if min_hold is 0" {
+  var keeper = followed_since(950, Rules { hold_step: 60, min_hold: 0 })
+  expect keeper.resume(early_bus, aboard: 10, room: 60) is none
+}
+
+test "rounding doesn't make a hold of one that's too short to give" {
+  var keeper = followed_since(938, each(Rules {}, Rules { hold_step: 20 }))
+  expect keeper.resume(early_bus, aboard: 10, room: 60) is none
+}
+
+test "the gaps and the expected departure go by the rounded hold, until it's declined" {
+  var keeper = followed_since(1000, Rules { hold_step: 30 })
+  expect seconds_held(keeper.resume(early_bus, aboard: 10, room: 60)) == 60
+  expect keeper.spacing(3, 1000) == (160, 140)
+  keeper.book(3, 1500)
+  keeper.expect_departure(3, as_of: 1000, booked: 1500, expected: 1780)
+
+  expect keeper.decline(Decline { bus: 3, stop: 4, time: 1000 }) is none
+  expect keeper.spacing(3, 1000) == (100, 200)
+  keeper.expect_departure(3, as_of: 1000, booked: 1500, expected: 1720)
+}
+
+test "a hold is rounded down if rounding up would pass the limit per stop" {
+  (max_hold_per_stop, hold_step, seconds) =
+    each((60, 30, 60), (59, 30, 30), (45, 30, 30), (60, 60, 60), (59, 60, 0))
+
+  var keeper = followed_since(1000, Rules { max_hold_per_stop, hold_step })
+  expect seconds_held(keeper.resume(early_bus, aboard: 10, room: 60)) == seconds
+}
+
+test "a hold is rounded down if rounding up would pass the limit per trip" {
+  (already_held, seconds) = each((240, 60), (241, 30), (270, 30), (271, 0))
+  var keeper = followed_since(1000, Rules { hold_step: 30 })
+  start = Start { ..early_bus, already_held }
+  expect seconds_held(keeper.resume(start, aboard: 10, room: 60)) == seconds
+}
+
+test "a hold is rounded down if rounding up would make its bus late for its booking" {
+  (booked, order) = each(
+    (1780, hold_of(60, saves: 1200, delays: 600)),
+    (1779, hold_of(30, saves: 1050, delays: 300)),
+    (1749, none),
+  )
+
+  var keeper = followed_since(1000, Rules { hold_step: 30 })
+  keeper.book(3, booked)
+  expect keeper.resume(early_bus, aboard: 10, room: 60) == order
+  keeper.expect_departure(3, as_of: 1000, booked: booked, expected: booked)
+}
+
+test "a hold isn't given if rounding up would leave it saving no more than it costs" {
+  // The best hold is 20 seconds. One of 40 would save 200, which is just half of its delay.
+  (hold_step, order) = each((39, hold_of(39, saves: 214, delays: 390)), (40, none))
+  var keeper = followed_since(950, Rules { hold_step })
+  expect keeper.resume(early_bus, aboard: 10, room: 60) == order
+}
+
+test "a hold that's rounded down to fit a limit still has to reach min_hold" {
+  var keeper = followed_since(1000, Rules { hold_step: 30, max_hold_per_stop: 59, min_hold: 31 })
+  expect keeper.resume(early_bus, aboard: 10, room: 60) is none
+}
+
+test "rounding may take a hold past the time when a bus that joins further on would catch up" {
+  (hold_step, seconds) = each((1, 50), (30, 60))
+  var keeper = before_early_bus(Rules { hold_step })
+  keeper.start_trip(Start { bus: 4, stop: 9, time: 1550 })
+  expect seconds_held(keeper.resume(early_bus, aboard: 10, room: 60)) == seconds
+}
+
+test "the step changes nothing about a turn" {
+  var keeper = before_bunch(rear_bus, Rules { hold_step: 60 })
+  order = keeper.resume(middle_bus, aboard: 30, room: 40)
+  expect follower_of(order) == 4 and order?.delays == 1500
+  expect order == order_in_bunch(middle_bus, rear_bus)
+}
+
+test "the step changes nothing about a spare" {
+  var keeper = wide_gap(Rules { hold_step: 86_400 })
+  keeper.offer_spare(Spare { bus: 50, stop: 5, seconds: 100 })
+  expect keeper.review(1300)
+    == Instruction { bus: 50, stop: 5, order: :enter_service, saves: 5 * 16_000, delays: 0 }
 }

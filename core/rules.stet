@@ -1,6 +1,6 @@
 // The operator's policy.
 
-import ./units { People, Percent, Seconds, Time }
+import ./units { HoldStep, People, Percent, Seconds, Time }
 
 // The limits and thresholds of one route. Times are in seconds.
 pub data Rules {
@@ -38,6 +38,9 @@ pub data Rules {
   lost_after: Seconds = 600,
   // The driver's break between the final stop and a booked trip.
   min_layover: Seconds = 120,
+  // Each hold is rounded to the nearest multiple of this. If that would pass a limit, make the bus
+  // late for its booking or not be worth its delay, the multiple below is tried instead.
+  hold_step: HoldStep = 1,
 }
 
 // Returns rules that suit a busy city line, for the caller to adjust.

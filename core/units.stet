@@ -10,6 +10,9 @@ pub const max_stops = 1_000
 // A length of time.
 pub type Seconds = Int where 0 <= it <= day
 
+// The length of time that holds are a multiple of.
+pub type HoldStep = Int where 1 <= it <= day
+
 // A reading of the daemon's clock, in seconds. Unix time will do.
 pub type Time = Int where 0 <= it <= end_of_time
 
