@@ -6,6 +6,7 @@ import /core/instructions { Instruction, TurnBack }
 import /core/reports { Arrival, Count, Decline, Promise, Spare, Start }
 import /core/route { Stop, TurnPoint }
 import /core/rules { Rules }
+import /core/units { HoldStep }
 import /spacing { Keeper }
 
 const final_stop = 11
@@ -80,6 +81,7 @@ data Timetable {
 }
 
 data Logbook {
+  hold_step: HoldStep,
   pages: Map<Int, Page> = Map(),
   standby: Map<Int, Spare> = Map(),
   runs: List<Int> = List.filled(final_stop + 1, run),
@@ -215,6 +217,7 @@ fn Logbook.note_hold(edit self, given: Instruction, seconds: Int, now: Int) {
   page.hold = seconds
   page.ordered_at = now
   page.holds.get_or_insert(given.stop, 0) += seconds
+  expect seconds % @hold_step == 0
   expect eager.min_hold <= page.holds[given.stop] <= eager.max_hold_per_stop
   expect page.holds.values().sum() <= eager.max_hold_per_trip
   expect given.delays == page.aboard * seconds
@@ -398,19 +401,19 @@ fn Logbook.start(edit self, edit keeper: Keeper, start: Start) -> Bool {
   false
 }
 
-fn new_keeper() -> Keeper {
+fn new_keeper(hold_step: HoldStep) -> Keeper {
   var stops = List.filled(final_stop + 1, Stop { run, riders_per_hour: 600 })
   stops[2].turn = TurnPoint { rejoin_at: 8, seconds: turn_time }
   stops[3].turn = TurnPoint { rejoin_at: 7, seconds: turn_time }
   stops[4].turn = TurnPoint { rejoin_at: 6, seconds: turn_time }
   stops[5].turn = TurnPoint { rejoin_at: 9, seconds: turn_time }
-  Keeper.new(stops, headway, eager)
+  Keeper.new(stops, headway, Rules { ..eager, hold_step })
 }
 
 // Returns a new keeper that has been told what README.md says to pass on after a restart. The
 // logbook keeps each promise, rest and hold, and goes on judging by them.
 fn Logbook.restart(edit self, now: Int) -> Keeper {
-  var keeper = new_keeper()
+  var keeper = new_keeper(@hold_step)
   saved = copy @timetable
   @started = Set()
   @runs = List.filled(final_stop + 1, run)
@@ -455,8 +458,13 @@ fn Logbook.restart(edit self, now: Int) -> Keeper {
   keeper
 }
 
-fn random_day(seed: u64, has_restarts: Bool = false, has_bookings: Bool = false) -> Logbook {
-  var keeper = new_keeper(), log = Logbook {}, rng = random.new(seed), now = 0
+fn random_day(
+  seed: u64,
+  has_restarts: Bool = false,
+  has_bookings: Bool = false,
+  hold_step: HoldStep = 1,
+) -> Logbook {
+  var keeper = new_keeper(hold_step), log = Logbook { hold_step }, rng = random.new(seed), now = 0
   if has_bookings { log.timetable = Timetable {} }
   for step in 0..1500 {
     now += rng.below(16)
@@ -551,4 +559,23 @@ test "the days with bookings have plenty of repeats, and of orders that only jus
   expect days.sum(day => day.stale_bookings) >= 100
   expect margins.count(((given, left)) => given.order is :hold(_) and left == 0) >= 10
   expect margins.count(((given, _)) => given.order is :enter_service) >= 3
+}
+
+// A longer step than the limit per stop would leave no holds to check.
+type UsableStep = Int where 2 <= it <= 40
+
+test "no rounded hold breaks a rule, and each is a whole number of steps" (
+  seed: u64,
+  hold_step: UsableStep,
+  has_restarts: Bool,
+  has_bookings: Bool,
+) {
+  _ = random_day(seed, has_restarts, has_bookings, hold_step)
+}
+
+test "the days with a step have plenty of holds that one more step would take too far" {
+  days = [1, 2, 3, 4, 5].map(seed => random_day(u64(seed), has_bookings: true, hold_step: 15))
+  margins = days.filter_map(day => day.timetable).flat_map(day => day.margins)
+  expect days.flat_map(day => day.given).count(each => each.order is :hold(30)) >= 50
+  expect margins.count(((given, left)) => given.order is :hold(_) and left < 8) >= 5
 }
