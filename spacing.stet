@@ -248,6 +248,11 @@ export fn Keeper.arrive(edit self, arrival: Arrival) -> Instruction? fails Probl
       and given.saves * 100 > given.delays * @rules.aboard_weight_percent
   }
 
+  // It's a whole number of steps, and long enough to be worth a call on the radio.
+  claim if succeeds and result is some(given) and given.order is :hold(seconds) {
+    seconds % @rules.hold_step == 0 and seconds >= @rules.min_hold
+  }
+
   // The hold, the rest of the trip and the layover end by the booked time.
   claim if succeeds and result is some(given) and given.order is :hold(seconds) {
     if @bookings.get(arrival.bus) is some(booked) {
