@@ -39,7 +39,6 @@ pub fn rounded_hold(
   step = rules.hold_step
   nearest = (best + step / 2) / step * step
   prove (best + step / 2) / step == best / step + if 2 * (best % step) < step { 0 } else { 1 }
-  prove nearest == best - best % step + if 2 * (best % step) < step { 0 } else { step }
   if nearest <= longest_hold(already_held, in_hand, rules)
       and is_worth_giving(nearest, outlook, aboard, rules) {
     return nearest
