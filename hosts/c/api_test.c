@@ -9,18 +9,19 @@
 enum { STOP_COUNT = 11 };
 
 // Eleven stops, 100 seconds apart, with a rider every ten seconds at each.
-static spacing_Keeper plain_keeper(void) {
+static spacing_Keeper keeper_with(spacing_Rules rules) {
   spacing_Stop stops[STOP_COUNT];
   for (int i = 0; i < STOP_COUNT; i++) {
     stops[i] = (spacing_Stop){.run = 100, .riders_per_hour = 360, .can_hold = true};
   }
   stops[3].turn = (spacing_TurnPointOrNone){true, {.rejoin_at = 7, .seconds = 100}};
 
-  spacing_Rules rules = spacing_Rules_usual();
   spacing_KeeperOrBadRoute made = spacing_Keeper_new((spacing_StopSlice){stops, STOP_COUNT}, 300, &rules);
   EXPECT(made.kind == spacing_KeeperOrBadRoute_ok);
   return made.ok;
 }
+
+static spacing_Keeper plain_keeper(void) { return keeper_with(spacing_Rules_usual()); }
 
 static void start(spacing_Keeper *keeper, int64_t bus, int64_t stop, int64_t time) {
   spacing_Start start = {.bus = bus, .stop = stop, .time = time};
@@ -84,6 +85,36 @@ static void test_hold(void) {
   EXPECT(given.value.stop == 4 && given.value.order.hold == 90);
   EXPECT(given.value.saves == 9450 && given.value.delays == 1800);
   spacing_drop_Keeper(&keeper);
+}
+
+static void test_rounded_hold(void) {
+  spacing_Rules rules = spacing_Rules_usual();
+  EXPECT(rules.hold_step == 1);
+  rules.hold_step = 30;
+  spacing_Keeper keeper = keeper_with(rules);
+  start(&keeper, 1, 4, 900);
+  arrive(&keeper, 1, 4, 900, (spacing_Count){0});
+  start(&keeper, 2, 2, 1000);
+  start(&keeper, 3, 4, 1000);
+
+  spacing_InstructionOrNone given = arrive(&keeper, 3, 4, 1000, (spacing_Count){.aboard = 10, .room = 60});
+  EXPECT(given.is_some && given.value.order.kind == spacing_Order_hold && given.value.order.hold == 60);
+  EXPECT(given.value.saves == 1200 && given.value.delays == 600);
+  spacing_drop_Keeper(&keeper);
+}
+
+static bool is_step_accepted(int64_t hold_step) {
+  spacing_Rules rules = spacing_Rules_usual();
+  rules.hold_step = hold_step;
+  spacing_Keeper keeper;
+  if (spacing_TRY(NULL, keeper = keeper_with(rules)) != spacing_RETURNED) return false;
+  spacing_drop_Keeper(&keeper);
+  return true;
+}
+
+static void test_range_of_the_step(void) {
+  EXPECT(is_step_accepted(1) && is_step_accepted(86400));
+  EXPECT(!is_step_accepted(0) && !is_step_accepted(-1) && !is_step_accepted(86401));
 }
 
 static void test_turn_that_is_declined(void) {
@@ -156,7 +187,7 @@ static void test_booking(void) {
 
 // The longest route, with the most riders, gaps of hours, the latest times and a thousand buses in pairs.
 // If they're booked, it's for the last time of all, which leaves each long enough to get back.
-static void test_largest_route(bool is_booked) {
+static void test_largest_route(bool is_booked, int64_t hold_step) {
   enum { STOPS = 1000, BUSES = 1000, SPARES = 20, DAY = 86400 };
   const int64_t end_of_time = 1000000000000, now = end_of_time - (is_booked ? 251 : 1) * DAY;
   static spacing_Stop stops[STOPS];
@@ -168,16 +199,21 @@ static void test_largest_route(bool is_booked) {
   spacing_Rules rules = spacing_Rules_usual();
   rules.max_hold_per_stop = rules.max_hold_per_trip = rules.close_behind = rules.lost_after = DAY;
   rules.boarding_ms = 0;
+  rules.hold_step = hold_step;
   spacing_KeeperOrBadRoute made = spacing_Keeper_new((spacing_StopSlice){stops, STOPS}, 600, &rules);
   EXPECT(made.kind == spacing_KeeperOrBadRoute_ok);
 
-  int64_t orders = 0;
+  int64_t holds = 0;
   for (int bus = 0; bus < BUSES; bus++) start(&made.ok, bus, bus / 2 * 2, now);
   for (int bus = 0; bus < BUSES + SPARES && is_booked; bus++) book(&made.ok, bus, end_of_time);
   for (int bus = 0; bus < BUSES; bus++) {
-    orders += arrive(&made.ok, bus, bus / 2 * 2, now, (spacing_Count){.aboard = 900, .room = 1000}).is_some;
+    spacing_Count count = {.aboard = 900, .room = 1000};
+    spacing_InstructionOrNone given = arrive(&made.ok, bus, bus / 2 * 2, now, count);
+    if (!given.is_some || given.value.order.kind != spacing_Order_hold) continue;
+    EXPECT(given.value.order.hold % hold_step == 0);
+    holds++;
   }
-  EXPECT(orders > 0);
+  EXPECT(holds > 0);
 
   for (int i = 0; i < SPARES; i++) {
     spacing_Spare spare = {.bus = BUSES + i, .stop = 40 * i + 2, .seconds = DAY / 5};
@@ -258,11 +294,14 @@ int main(void) {
   test_garbled_reports();
   test_repeat_from_the_previous_trip();
   test_hold();
+  test_rounded_hold();
+  test_range_of_the_step();
   test_turn_that_is_declined();
   test_promise_and_rest();
   test_booking();
-  test_largest_route(false);
-  test_largest_route(true);
+  test_largest_route(false, 1);
+  test_largest_route(true, 1);
+  test_largest_route(true, 7000);
   test_a_million_repeats();
   test_a_million_repeated_starts();
   test_a_million_repeated_bookings();
