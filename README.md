@@ -39,6 +39,11 @@ A start is a repeat if this keeper has already accepted one with the same bus, s
 
 An arrival is a repeat if this keeper has already accepted one with the same bus, stop and time, on any trip and whatever its count. It's refused as `stale_report`, or as `unknown_bus` if the bus isn't on a trip. **The daemon has to pass the time at which the bus arrived, the same in each repeat,** since a repeat that carries a new time can't always be told from news. The keeper remembers every start and arrival until it's freed, which takes about 40 MB for a million.
 
+## Give holds in round numbers
+Set the rule `hold_step` to the step that drivers can count or a cab can show, such as 30 s. It may be from 1 s to a day, and is usually 1, which rounds nothing. Each hold is worked out to the second, and then rounded to the nearest multiple of the step, or up if it's halfway. So with a step of 30, 44 s becomes 30 and 45 s becomes 60. A hold that comes to 0 or to under `min_hold` isn't given. The instruction names the rounded hold's saving and delay, and the gaps, the expected departure and the trip's total go by it too. Nothing else is rounded, not even a start's `already_held`.
+
+**A hold is never rounded up past the limit per stop, the limit per trip or its bus's booking, or to a length that isn't worth its delay.** The bus gets the multiple below instead, or no hold if that one is too short or isn't worth its delay. So choose limits that are multiples of the step. With a step of 60, the usual 90 s a stop only allows holds of 60 s, and a step that's longer than either limit allows none.
+
 ## Book each bus's next trip
 **Book every bus, including those that come from the depot.** The next departure is the earliest that's expected of the other booked buses, and is only guessed from the headway if there's none. So a bus that isn't booked leaves a false gap, which buses may be held, turned or sent to fill.
 
@@ -57,6 +62,7 @@ A booking with the bus and time of one that was used up is refused as `stale_rep
 - **A late arrival that was never accepted is news, unless it's dated before the new start.** One from an earlier trip's final stop would end the new trip, even the day's last. So give a start the time at which the bus really set out, and not the timetable's.
 - **A decline that comes too late is refused, and begins no rest.** If the bus has already reported from its next stop, the driver may be asked again at once.
 - **A repeated decline is refused, except when `rest_after_decline` is 0.** With that setting, pass each only once, since a repeat can take back a newer instruction from the same second.
+- **Rounding up can let another bus go by.** A hold may then last up to half a step beyond the time when one that joins the route further on, such as a spare, would catch up.
 - **The savings don't allow for full buses.** They run high on a crowded line, so a turn or a hold there may cost more than it saves.
 
 ## After a restart
@@ -111,6 +117,8 @@ The first table has a fresh bus for each trip. In the second, 12 buses go round 
 ## What's proved
 These hold for any order of calls, and are about what the daemon reported and the library ordered. The header from `stet release` lists each claim behind them as proved. One from `stet build` lists them all as not proved, since that command tries no proofs.
 - A bus gets at most one hold at a stop, within the limit per stop. The holds of a trip, declined or not, stay within the limit per trip. No hold is given where it would block the road, or to a bus that's on its way to passengers who were put off for it.
+- Every hold is a whole number of steps, and at least `min_hold`. What's said here of a hold's limits, its worth and its bus's booking is about the rounded hold.
+- Rounding gives the nearest multiple of the step, or the one above from halfway, if that keeps to those rules. Otherwise it gives the one below if that does, or else none. It makes no hold where there was none, and changes none with a step of 1. That an arrival's hold is the one from this rounding, and names its saving, is only tested.
 - A bus is only turned back if another has yet to report from that stop, and its latest report is recent and has room for all the passengers and `room_margin`. Unless that turn is called off, the follower is neither turned back nor promised to another bus on that trip.
 - A bus that starts with a promise is a follower for the rest of that trip, and no decline or withdrawal calls off a turn for it. So it's never turned back or promised to another bus, and its holds count those passengers as any follower's do.
 - The follower is expected within `close_behind`, going by its latest arrival, any hold that it was given there and hasn't declined, and the running times.
@@ -137,11 +145,12 @@ The proofs stop at the estimates. They take each gap and saving as the library w
 ## What's only tested
 - That the estimates of gaps and savings are right, and that an instruction is given when one would help. The proofs would allow a library that never gave any.
 - That the best hold, the best spare and the nearest follower are chosen, and that a spare waits until it would reach the middle of its gap.
-- That a hold is shortened no more than its booking needs, and that another spare goes in place of one that wouldn't be back in time.
+- That before it's rounded, a hold is shortened no more than its booking needs, and that another spare goes in place of one that wouldn't be back in time.
 - That a booking doesn't forbid a turn, and that a bus's own booking doesn't count in its gaps or savings.
-- That a bus which should already have passed the stop isn't made a follower, and that no bus is held with nobody behind it or beyond the time when the next would catch up.
+- That a bus which should already have passed the stop isn't made a follower, and that no bus is held with nobody behind it or, before rounding, beyond the time when the next would catch up.
+- That the step doesn't change how turns and spares are chosen.
 - That a bus on a trip with a garbled time is left out of the estimates, and that a punctual bus's lost reports don't change whether it's turned.
 - That the steps after a restart keep the promises, the rests, the bookings, the layovers and the limit per trip.
 - The C callers, and a route of 1,000 stops with 1,000 buses.
 
-tests/logbook.tests also judges random days by what was said on the radio alone, with and without restarts and bookings. `test/hosts.sh` builds the library and runs the C programs. `test/header.sh` checks that a release's header has no unproved claim, and that each call that changes the keeper is proved to keep the records that the others rely on.
+tests/logbook.tests also judges random days by what was said on the radio alone, with and without restarts, bookings and rounding. `test/hosts.sh` builds the library and runs the C programs. `test/header.sh` checks that a release's header has no unproved claim, and that each call that changes the keeper is proved to keep the records that the others rely on.
