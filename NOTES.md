@@ -2,7 +2,7 @@
 
 ## Open questions
 1. What should a bus get when rounding its hold up would break rule 1, 2, 5 or 11? Those rules outrank the rounding. For now it gets the multiple of `hold_step` below, if that's a hold that may be given, and otherwise none. So with a step of 60 and a limit of 90 s a stop, a hold of 90 s becomes 60 s, and not 120.
-2. May rounding take a hold past the time when the next bus would catch up? The ticket says to round to the nearest, and no rule below forbids it, so for now it may, by up to half a step. It takes a bus that joins the route further on, such as a spare or one that turned.
+2. May rounding take a hold past the time when the next bus would catch up? No hold used to last that long, but that isn't a rule that must always hold, and the ticket says to round to the nearest. So for now it may, by up to half a step. It takes a bus that joins the route further on, such as a spare or one that turned.
 
 ## Rules that must always hold
 1. My bus is never held at one stop for longer than the limit per stop, even if the radio repeats a report.
