@@ -115,29 +115,32 @@ A long gap is twenty minutes or more at a stop, and a bunch is under one. "Promi
 The first table has a fresh bus for each trip. In the second, 12 buses go round all day, with about eight minutes of slack in two hours, and a departure is late if it's over a minute behind the timetable. Holds make that fleet's waits worse, and bookings bring them back to about what they are with no control. More departures are still late, since a hold may use up time that a jam then needs.
 
 ## What's proved
-These hold for any order of calls, and are about what the daemon reported and the library ordered. The header from `stet release` lists each claim behind them as proved. One from `stet build` lists them all as not proved, since that command tries no proofs.
-- A bus gets at most one hold at a stop, within the limit per stop. The holds of a trip, declined or not, stay within the limit per trip. No hold is given where it would block the road, or to a bus that's on its way to passengers who were put off for it.
+These hold for any order of calls, and are about what the daemon reported and the library ordered. `stet release` proves the claims behind them, and its header lists those of each call. A header from `stet build` lists them as not proved, since that command tries no proofs.
+
+A follower is the bus that's promised to the passengers of one that turns back. A bus that's withdrawn and started again is on a new trip, and only keeps the holds, the promise and the `is_last` that its new start gives.
+- On a trip, a bus gets at most one hold at each stop, within the limit per stop. The holds of a trip, declined or not, stay within the limit per trip. No hold is given where it would block the road, or to a bus that's on its way to passengers who were put off for it.
 - Every hold is a whole number of steps, and at least `min_hold`. What's said here of a hold's limits, its worth and its bus's booking is about the rounded hold.
-- Rounding gives the nearest multiple of the step, or the one above from halfway, if that keeps to those rules. Otherwise it gives the one below if that does, or else none. It makes no hold where there was none, and changes none with a step of 1. That an arrival's hold is the one from this rounding, and names its saving, is only tested.
-- A bus is only turned back if another has yet to report from that stop, and its latest report is recent and has room for all the passengers and `room_margin`. Unless that turn is called off, the follower is neither turned back nor promised to another bus on that trip.
+- Rounding gives the nearest multiple of the step, and goes up from halfway. If that hold would be too short, pass a limit, make the bus late or not be worth its delay, the multiple below is tried, and failing that there's no hold. Rounding makes no hold where there was none, and changes none with a step of 1. That an arrival's hold is the one from this rounding, and names its saving, is only tested.
+- A bus is only turned back if its follower has yet to report from that stop, and the follower's latest report is recent and shows room for all the passengers and `room_margin`. Unless that turn is called off, the follower is neither turned back nor promised to another bus on that trip.
 - A bus that starts with a promise is a follower for the rest of that trip, and no decline or withdrawal calls off a turn for it. So it's never turned back or promised to another bus, and its holds count those passengers as any follower's do.
 - The follower is expected within `close_behind`, going by its latest arrival, any hold that it was given there and hasn't declined, and the running times.
 - A running time starts as planned, and stays between a third of that and three times it. It only changes when a bus reports from both ends of the run, was given no hold at the first and isn't turning back. It then moves a quarter of the way toward what that bus took, counted within those limits.
-- A turn is called off just when its driver declines or ignores it, or when the follower declines it or is withdrawn before reporting from that stop or beyond.
-- The bus that's named as the day's last is never turned back. Its trip only ends at the final stop, or when the daemon withdraws it. Once it's named, a turn needs a second bus that has yet to report from that stop, and isn't turning back or lost. A bus is lost if it's more than `lost_after` overdue, or its latest report is dated more than that far ahead.
-- A hold names a saving that's larger than the delay on board, weighted by `aboard_weight_percent`. That delay is for the bus's latest count, and any passengers that it has taken from a turned bus since. A turn's is larger than the delay, each passenger's `transfer_penalty` and `min_turn_gain` together.
+- A turn is called off just when its driver declines it or reports from a stop that it was to skip, or when the follower declines it or is withdrawn before reporting from that stop or beyond.
+- The bus that's named as the day's last is never turned back. Its trip only ends when an arrival at the final stop is accepted, or the daemon withdraws it. Once it's named, a turn needs a bus besides the follower that has yet to report from that stop, and isn't turning back or lost. A bus is lost if it's more than `lost_after` overdue, or its latest report is dated more than that far ahead.
+- A hold names a saving that's larger than the delay on board, weighted by `aboard_weight_percent`. That delay is for the bus's latest count, and any passengers that it has taken from a turned bus since. Until its first count, a bus is taken to carry `assumed_aboard`, but **a spare is taken to be empty,** so until then its holds allow for no passengers.
+- A turn names a saving that's larger than the sum of its passengers' delay, a `transfer_penalty` for each of them, and `min_turn_gain`.
 - A decline is accepted just when it's in range, isn't a repeat, and names an instruction that had been given by its time and can still be taken back. That instruction leaves the plan. For `rest_after_decline` after that, or after ignoring a turn, the driver isn't held, turned back, made a follower or sent as a spare, on any trip. The same goes until a start's `rest_ends_at`, and no rest is ever shortened.
-- A spare is only sent from standby, to the stop that it was offered for, and with a saving of more than `min_spare_saving`. Its trip begins there, at the time given in the review or the decline. Whichever call sends it, it's expected as of that time to have a bus on each side, at least `spare_gap_percent` of the headway apart. Only `set_headway` changes that headway. One that declines goes back on standby.
+- A spare is only sent from standby, to the stop that it was offered for, and with a saving of more than `min_spare_saving`. Its trip begins there, at the time given in the review or the decline. Whichever call sends it, the estimates at that time show a bus or the next departure on each side, at least `spare_gap_percent` of the headway apart. Only `set_headway` changes that headway. A spare that declines goes back on standby.
 - Whichever call holds a booked bus or sends it as a spare, it's then expected to finish its trip and its layover by the booked time, going by the learned running times.
 - A booking stays until it's replaced or canceled, its bus is withdrawn, or a start at stop 0 uses it up. A repeat of one that was used up is always refused, and any other booking is accepted if its time is in range. Whether a start or an arrival is accepted doesn't depend on bookings.
-- A booked bus is expected to leave at the booked time, or at the end of its layover if that's later. On a trip, that goes by its latest report, any hold or turn that stands and the running times, and a lost bus isn't expected. Off the road, it goes by the arrival at the final stop that was accepted last. An overdue departure is then expected after as long again, up to a headway, and not at all once it's more than `lost_after` overdue.
-- The next departure that's worked out for a bus is the earliest of those among the other buses, if there's one, and there's none once the day's last bus is named. That the gaps and savings use it is only tested.
+- A booked bus is expected to leave at the booked time, or at the end of its layover if that's later. On a trip, that goes by its latest report, any hold or turn that stands and the running times, and a lost bus isn't expected. Off the road, it goes by the arrival at the final stop that was accepted last. If a bus that's off the road is overdue, it's expected after as long again, up to a headway, and not at all once it's more than `lost_after` overdue.
+- For each bus, the next departure is the earliest that's expected of the other booked buses, if any is. There's none once the day's last bus is named. That the gaps and savings use it is only tested.
 - A repeated start is always refused, however its trip ended. Any other start is accepted if its numbers are in range and its bus isn't on a trip.
 - A repeated arrival is always refused, and as stale while its bus is on a trip, however the earlier trip ended and the new one began. A repeat of an accepted decline is refused too, unless `rest_after_decline` is 0.
 - Any other arrival of a bus on a trip is accepted if its numbers are in range, and it's further along than that trip's latest arrival and no earlier. A bus can start again as soon as it reports from the final stop. The first arrival after `start_trip` may be from the start's own stop and time, even in the second that the previous trip ended.
 - A report with a number out of range is refused, a refused call changes nothing, and no report can cause an overflow or a bad index.
 
-The proofs stop at the estimates. They take each gap and saving as the library works it out, and can't say that a follower will really come on time or still have room. They cover one keeper, so after a restart they depend on what the daemon passes on. They trust the code that passes values to and from C.
+The proofs stop at the estimates. They take each gap and saving as the library works it out, and can't say that a follower will really come on time or still have room. **The estimates can be far out after a late report, a time in the future or a restart,** and then a bus may be held, turned or sent for nothing ([REVIEWS.md](REVIEWS.md) has cases). The proofs cover one keeper, so after a restart they depend on what the daemon passes on. They trust the code that passes values to and from C.
 
 ## What's checked at run time
 `new` checks that the stops and rules are within their ranges, and aborts if they aren't. Running out of memory stops a call too.
@@ -146,10 +149,12 @@ The proofs stop at the estimates. They take each gap and saving as the library w
 - That the estimates of gaps and savings are right, and that an instruction is given when one would help. The proofs would allow a library that never gave any.
 - That the best hold, the best spare and the nearest follower are chosen, and that a spare waits until it would reach the middle of its gap.
 - That before it's rounded, a hold is shortened no more than its booking needs, and that another spare goes in place of one that wouldn't be back in time.
+- That a bus which turns back is expected to take the planned time to cross.
 - That a booking doesn't forbid a turn, and that a bus's own booking doesn't count in its gaps or savings.
 - That a bus which should already have passed the stop isn't made a follower, and that no bus is held with nobody behind it or, before rounding, beyond the time when the next would catch up.
 - That the step doesn't change how turns and spares are chosen.
-- That a bus on a trip with a garbled time is left out of the estimates, and that a punctual bus's lost reports don't change whether it's turned.
+- That a bus on a trip with a garbled time is left out of the estimates, though that time still counts at the stop where it was reported.
+- That a punctual bus's lost reports don't change whether it's turned.
 - That the steps after a restart keep the promises, the rests, the bookings, the layovers and the limit per trip.
 - The C callers, and a route of 1,000 stops with 1,000 buses.
 
