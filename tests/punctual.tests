@@ -1,0 +1,87 @@
+// Runs whole days on a long line with no holds, whose buses keep to the running times.
+
+import /core/instructions { Instruction }
+import /core/reports { Arrival, Count, Start }
+import /core/route { Stop, TurnPoint }
+import /core/rules { Rules }
+import /spacing { Keeper }
+
+const final_stop = 60
+const run = 100
+const headway = 600
+
+// A bus, with the stop that it will reach next and when.
+data Bus { id: Int, stop: Int = 0, due: Int, count: Count, is_last: Bool = false }
+
+data Day {
+  buses: List<Bus>,
+  turning_stop: Int = 26,
+  turn: TurnPoint = TurnPoint { rejoin_at: 34, seconds: 120 },
+  // The bus whose report from the turning point is lost.
+  unheard: Int? = none,
+}
+
+data Turned { bus: Int, time: Int, follower: Int, delays: Int }
+
+fn Day.new_keeper(self) -> Keeper {
+  var stops = List.filled(final_stop + 1, Stop { run, riders_per_hour: 40, can_hold: false })
+  stops[@turning_stop].turn = @turn
+  Keeper.new(stops, headway, Rules {})
+}
+
+// Passes on each report in order of time, and returns the turns, which the drivers obey.
+fn Day.turns(self) -> List<Turned> {
+  var keeper = @new_keeper(), buses = copy @buses, turns = List<Turned>()
+  while buses.find_min_by(bus => bus.due) is some(next) {
+    edit bus = buses[next]
+    if bus.stop == 0 {
+      keeper.start_trip(Start { bus: bus.id, stop: 0, time: bus.due, is_last: bus.is_last })
+    }
+
+    arrival = Arrival { bus: bus.id, stop: bus.stop, time: bus.due, count: bus.count }
+    is_lost = @unheard == bus.id and bus.stop == @turning_stop
+    answer = if is_lost { none } else { keeper.arrive(arrival) }
+    if answer is some(given) {
+      :turn_back(turn) = given.order else panic("this line has no holds or spares")
+      turns.push(Turned {
+        bus: bus.id,
+        time: bus.due,
+        follower: turn.follower,
+        delays: given.delays,
+      })
+
+      bus.stop = @turn.rejoin_at
+      bus.due += @turn.seconds
+    } else {
+      bus.stop += 1
+      bus.due += run
+    }
+
+    buses.retain(other => other.stop <= final_stop)
+  }
+
+  turns
+}
+
+// The end of the day
+
+// Bus 3 is close to the day's last bus. Bus 2 is too full to be its follower.
+fn last_four_buses(second_leaves_at: Int) -> List<Bus> {
+  count = Count { aboard: 30, room: 40 }
+  [
+    Bus { id: 1, due: 0, count },
+    Bus { id: 2, due: second_leaves_at, count: Count { aboard: 70, room: 10 } },
+    Bus { id: 3, due: 1700, count },
+    Bus { id: 4, due: 1790, count, is_last: true },
+  ]
+}
+
+test "a bus that should have gone by isn't a turn's second bus, even if its report was lost" {
+  day = Day { buses: last_four_buses(each(1610, 1699)), unheard: each(some(2), none) }
+  expect day.turns().is_empty()
+}
+
+test "a bus that's due at the turning point in that second or later is a turn's second bus" {
+  day = Day { buses: last_four_buses(each(1700, 1750)), unheard: 2 }
+  expect day.turns() == [Turned { bus: 3, time: 4300, follower: 4, delays: 2700 }]
+}
