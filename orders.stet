@@ -55,9 +55,11 @@ fn Keeper.order_turn(edit self, bus: Int, stop: StopIndex, now: Time) -> Instruc
     none => identical(@trips, old @trips)
   }
 
+  spec arrival = Arrival { bus, stop, time: now }
   claim if result is some(given) and given.order is :turn_back(turn) {
-    wait = wait_for((old @trips)[turn.follower], Arrival { bus, stop, time: now }, @route.stops)
-    wait <= @rules.close_behind
+    wait = wait_for((old @trips)[turn.follower], arrival, @route.stops)
+    is_expected_at((old @trips)[turn.follower], arrival, @route.stops)
+      and wait <= @rules.close_behind
       and given.delays == turn.passengers * wait
       and given.saves
         > given.delays + turn.passengers * @rules.transfer_penalty + @rules.min_turn_gain
@@ -65,7 +67,7 @@ fn Keeper.order_turn(edit self, bus: Int, stop: StopIndex, now: Time) -> Instruc
 
   claim if result is some(given) and given.order is :turn_back(turn) and @departures.are_over {
     any other, trip in old @trips {
-      other != turn.follower and is_still_to_come(trip, Arrival { bus, stop, time: now }, @rules)
+      other != turn.follower and is_still_to_come(trip, arrival, @route.stops, @rules)
     }
   }
 

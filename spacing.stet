@@ -9,11 +9,12 @@ part orders, records
 import ./core/bookings { Departure, departure_after_trip, departure_off_road, time_in_hand }
 import ./core/forecast { Course, Departures, ExpectedTime, Gap, gaps_along }
 import ./core/guarantees {
-  begins_rest, calls_off, can_take, fits_trip, is_blank, is_duration, is_hold_or_turn, is_in_range,
-  is_same_plan, is_same_record, is_still_to_come, is_time, is_wide_gap, keeps_promises, keeps_runs,
-  keeps_trips, keeps_turn, kept_waiting, learns_run, leaves_after_trip, leaves_off_road,
-  may_decline, names_real_turn, records_arrival, records_decline, records_promise, records_turn,
-  relies_on, respects_booking, respects_rests, sends_spare, skips_turn, time_to_final, wait_for,
+  begins_rest, calls_off, can_take, fits_trip, is_blank, is_duration, is_expected_at,
+  is_hold_or_turn, is_in_range, is_same_plan, is_same_record, is_still_to_come, is_time,
+  is_wide_gap, keeps_promises, keeps_runs, keeps_trips, keeps_turn, kept_waiting, learns_run,
+  leaves_after_trip, leaves_off_road, may_decline, names_real_turn, records_arrival,
+  records_decline, records_promise, records_turn, relies_on, respects_booking, respects_rests,
+  sends_spare, skips_turn, time_to_final, wait_for,
 }
 import ./core/holds { rounded_hold }
 import ./core/instructions { CancelTurn, Instruction, Order, TurnBack }
@@ -280,9 +281,10 @@ export fn Keeper.arrive(edit self, arrival: Arrival) -> Instruction? fails Probl
       and @route.stops[arrival.stop].plan.turn?.rejoin_at == turn.rejoin_at
   }
 
-  // That bus is close behind, and the turn saves more than it costs the passengers.
+  // That bus is still expected and close behind, and the turn saves more than it costs them.
   claim if succeeds and result is some(given) and given.order is :turn_back(turn) {
     (old @trips).get(turn.follower) is some(follower)
+      and is_expected_at(follower, arrival, @route.stops)
       and wait_for(follower, arrival, @route.stops) <= @rules.close_behind
       and given.delays == turn.passengers * wait_for(follower, arrival, @route.stops)
       and given.saves
@@ -295,7 +297,9 @@ export fn Keeper.arrive(edit self, arrival: Arrival) -> Instruction? fails Probl
       and given.order is :turn_back(turn)
       and old @departures.are_over {
     any other, trip in old @trips {
-      other != arrival.bus and other != turn.follower and is_still_to_come(trip, arrival, @rules)
+      other != arrival.bus
+        and other != turn.follower
+        and is_still_to_come(trip, arrival, @route.stops, @rules)
     }
   }
 

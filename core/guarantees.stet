@@ -155,18 +155,24 @@ pub spec fn can_take(follower: Trip, turn: TurnBack, arrival: Arrival, rules: Ru
     and follower.pickup is none
 }
 
-// Whether a bus has yet to report from an arrival's stop, and isn't turning back, long overdue or
-// known only by a report from far in the future.
-pub spec fn is_still_to_come(trip: Trip, arrival: Arrival, rules: Rules) -> Bool {
-  expected_in = if trip.entry is some(seconds) {
-    Int(seconds)
-  } else {
-    (trip.hold else 0) + (trip.run else 0)
-  }
-
-  trip.next_stop <= arrival.stop
+// Whether a bus has yet to report from an arrival's stop, and isn't due there until that second or
+// later. One that's turning back doesn't call there.
+pub spec fn is_expected_at(trip: Trip, arrival: Arrival, stops: [StopToday]) -> Bool {
+  trip.next_stop <= arrival.stop <= stops.size
     and trip.turn is none
-    and -rules.lost_after <= arrival.time - trip.seen_at <= expected_in + rules.lost_after
+    and trip.seen_at + due_in(trip) + stops[trip.next_stop..arrival.stop].sum(stop => stop.run)
+      >= arrival.time
+}
+
+// Whether it also isn't long overdue, or known only by a report from far in the future.
+pub spec fn is_still_to_come(
+  trip: Trip,
+  arrival: Arrival,
+  stops: [StopToday],
+  rules: Rules,
+) -> Bool {
+  is_expected_at(trip, arrival, stops)
+    and -rules.lost_after <= arrival.time - trip.seen_at <= due_in(trip) + rules.lost_after
 }
 
 // Whether two lists of stops have the same plan, apart from the demand.

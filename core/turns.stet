@@ -27,6 +27,7 @@ pub fn find_follower(
     trips.get(follower.bus) is some(trip)
       and rests.end(follower.bus) <= now
       and trip.is_coming_to(stop)
+      and trip.due() + route.running_time(trip.next_stop, stop) >= now
       and trip.pickup is none
       and has_room(trip, passengers, now, rules)
       and follower.wait == trip.course(now).time + route.running_time(trip.next_stop, stop) - now

@@ -241,6 +241,7 @@ fn Logbook.note_turn(edit self, given: Instruction, turn: TurnBack, now: Int) {
     expect @pages.any(
       (bus, other) => bus != turn.follower
         and other.is_coming_to(given.stop)
+        and other.due() + @runs[other.next_stop..given.stop].sum() >= now
         and now - other.due() <= eager.lost_after
     )
   }
