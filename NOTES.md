@@ -20,6 +20,7 @@
 13. A booking never gets a true start or arrival refused.
 14. Every hold that my driver is given is a whole number of steps.
 15. With a step of 1, rounding changes no answer.
+16. Once the day's last bus is named, I'm only put off if a bus besides the follower is still expected at my stop.
 
 ## Other rules
 - A trip is one run over the listed stops. On a line that goes out and back, the limit per trip covers both directions, and turning back early doesn't renew it.
@@ -31,8 +32,7 @@
 - A hold is worked out to the second, and then rounded to the nearest multiple of `hold_step`, or up if it's halfway. Rounding never makes a hold where there was none, and one that it leaves at 0 or under `min_hold` isn't given. The saving, the delay, the gaps, the expected departure and the trip's total all go by the rounded hold. Nothing else is rounded, not even `already_held`.
 - A bus gets no new hold on its way to passengers who were put off for it. One that it already has stands, and counts toward their wait.
 - A turn needs a count in the latest report of both buses. A hold makes do with an older count, or `assumed_aboard`. It also counts passengers who were put off for the bus, until there's a count from a later stop than theirs.
-- A bus that should already have reached the turning point isn't a follower, since it may have gone by unheard.
-- Once the day's last bus has set out, a turn also needs a second bus still to come, so that nobody is left overnight. A lost bus doesn't count.
+- A bus that should already have reached the turning point is neither a follower nor the second bus of rule 16, since it may have gone by unheard. One that's due there in that very second still counts, and a lost bus doesn't.
 - A bus that reports from a stop that it was told to skip has declined its turn.
 - A driver's rest runs from the latest time of any decline, in whatever order they come, and outlasts the trip.
 - A turn can be called off until the bus reports again. That happens if either driver declines, or the follower is withdrawn. Once the follower has reported from that stop or beyond, only the turning bus's driver can call it off, and the follower stays promised.

@@ -123,10 +123,10 @@ A follower is the bus that's promised to the passengers of one that turns back. 
 - Rounding gives the nearest multiple of the step, and goes up from halfway. If that hold would be too short, pass a limit, make the bus late or not be worth its delay, the multiple below is tried, and failing that there's no hold. Rounding makes no hold where there was none, and changes none with a step of 1. That an arrival's hold is the one from this rounding, and names its saving, is only tested.
 - A bus is only turned back if its follower has yet to report from that stop, and the follower's latest report is recent and shows room for all the passengers and `room_margin`. Unless that turn is called off, the follower is neither turned back nor promised to another bus on that trip.
 - A bus that starts with a promise is a follower for the rest of that trip, and no decline or withdrawal calls off a turn for it. So it's never turned back or promised to another bus, and its holds count those passengers as any follower's do.
-- The follower is expected within `close_behind`, going by its latest arrival, any hold that it was given there and hasn't declined, and the running times.
+- The follower is expected within `close_behind`, and wasn't due at that stop before the second of the turn. That goes by its latest arrival, any hold that it was given there and hasn't declined, and the running times.
 - A running time starts as planned, and stays between a third of that and three times it. It only changes when a bus reports from both ends of the run, was given no hold at the first and isn't turning back. It then moves a quarter of the way toward what that bus took, counted within those limits.
 - A turn is called off just when its driver declines it or reports from a stop that it was to skip, or when the follower declines it or is withdrawn before reporting from that stop or beyond.
-- The bus that's named as the day's last is never turned back. Its trip only ends when an arrival at the final stop is accepted, or the daemon withdraws it. Once it's named, a turn needs a bus besides the follower that has yet to report from that stop, and isn't turning back or lost. A bus is lost if it's more than `lost_after` overdue, or its latest report is dated more than that far ahead.
+- The bus that's named as the day's last is never turned back. Its trip only ends when an arrival at the final stop is accepted, or the daemon withdraws it. Once it's named, a turn needs a bus besides the follower that has yet to report from that stop, wasn't due there before that second, and isn't turning back or lost. A bus is lost if it's more than `lost_after` overdue, or its latest report is dated more than that far ahead.
 - A hold names a saving that's larger than the delay on board, weighted by `aboard_weight_percent`. That delay is for the bus's latest count, and any passengers that it has taken from a turned bus since. Until its first count, a bus is taken to carry `assumed_aboard`, but **a spare is taken to be empty,** so until then its holds allow for no passengers.
 - A turn names a saving that's larger than the sum of its passengers' delay, a `transfer_penalty` for each of them, and `min_turn_gain`.
 - A decline is accepted just when it's in range, isn't a repeat, and names an instruction that had been given by its time and can still be taken back. That instruction leaves the plan. For `rest_after_decline` after that, or after ignoring a turn, the driver isn't held, turned back, made a follower or sent as a spare, on any trip. The same goes until a start's `rest_ends_at`, and no rest is ever shortened.
@@ -151,7 +151,7 @@ The proofs stop at the estimates. They take each gap and saving as the library w
 - That before it's rounded, a hold is shortened no more than its booking needs, and that another spare goes in place of one that wouldn't be back in time.
 - That a bus which turns back is expected to take the planned time to cross.
 - That a booking doesn't forbid a turn, and that a bus's own booking doesn't count in its gaps or savings.
-- That a bus which should already have passed the stop isn't made a follower, and that no bus is held with nobody behind it or, before rounding, beyond the time when the next would catch up.
+- That no bus is held with nobody behind it or, before rounding, beyond the time when the next would catch up.
 - That the step doesn't change how turns and spares are chosen.
 - That a bus on a trip with a garbled time is left out of the estimates, though that time still counts at the stop where it was reported.
 - That a punctual bus's lost reports don't change whether it's turned.

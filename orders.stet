@@ -77,7 +77,7 @@ fn Keeper.order_turn(edit self, bus: Int, stop: StopIndex, now: Time) -> Instruc
   if not may_turn(@trips[bus]) { return none }
   passengers = (try @trips[bus].load).aboard
   follower = try find_follower(@trips, @rests, stop, passengers, now, @route, @rules)
-  if @departures.are_over and not has_fallback(@trips, follower.bus, stop, now, @rules) {
+  if @departures.are_over and not has_fallback(@trips, follower.bus, stop, now, @route, @rules) {
     return none
   }
 

@@ -562,10 +562,18 @@ test "at the end of the day, passengers aren't left to depend on one bus" {
   expect (follower_of(keeper.report(2, 3, 2000, aboard: 20)) == 3) == has_third_bus
 }
 
-test "a lost bus isn't the second bus still to come" {
-  // Bus 4 has been silent since it set out, and is lost after 600 seconds.
-  (time, is_turned) = each((1400, true), (1399, false))
-  var keeper = bunched()
+test "a bus that's lost, or should have got there by now, isn't the second bus still to come" {
+  // Bus 4 has been silent since it set out, and needs 300 seconds to reach the turning point.
+  (lost_after, time, is_turned) = each(
+    (200, 1800, true),
+    (200, 1799, false),
+    (600, 1700, true),
+    (600, 1699, false),
+    (600, 1400, false),
+    (600, 1399, false),
+  )
+
+  var keeper = bunched(Rules { lost_after })
   keeper.follow(3, room: 80)
   keeper.start_trip(Start { bus: 4, stop: 0, time, is_last: true })
   expect (follower_of(keeper.report(2, 3, 2000, aboard: 20)) == 3) == is_turned

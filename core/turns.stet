@@ -26,8 +26,7 @@ pub fn find_follower(
   claim if result is some(follower) {
     trips.get(follower.bus) is some(trip)
       and rests.end(follower.bus) <= now
-      and trip.is_coming_to(stop)
-      and trip.due() + route.running_time(trip.next_stop, stop) >= now
+      and is_expected(trip, stop, now, route)
       and trip.pickup is none
       and has_room(trip, passengers, now, rules)
       and follower.wait == trip.course(now).time + route.running_time(trip.next_stop, stop) - now
@@ -37,14 +36,10 @@ pub fn find_follower(
   var first: Follower? = none
   for bus, trip in trips {
     if rests.covers(bus, now) { continue }
-    if not trip.is_coming_to(stop) or trip.pickup is not none { continue }
-    if not has_room(trip, passengers, now, rules) { continue }
+    if trip.pickup is not none or not has_room(trip, passengers, now, rules) { continue }
+    if not is_expected(trip, stop, now, route) { continue }
 
-    // A bus that should have got here by now may have gone by, and its report been lost.
-    drive = route.running_time(trip.next_stop, stop)
-    if trip.due() + drive < now { continue }
-
-    wait = trip.course(now).time + drive - now
+    wait = trip.course(now).time + route.running_time(trip.next_stop, stop) - now
     if wait > rules.close_behind { continue }
     if first is some(other) and other.wait <= wait { continue }
     first = Follower { bus, wait }
@@ -53,22 +48,34 @@ pub fn find_follower(
   first
 }
 
+// A bus that should have got to `stop` by now may have gone by, and its report been lost.
+fn is_expected(trip: Trip, stop: StopIndex, now: Time, route: Route) -> Bool {
+  require stop < route.stops.size
+
+  trip.is_coming_to(stop) and trip.due() + route.running_time(trip.next_stop, stop) >= now
+}
+
 fn has_room(trip: Trip, passengers: People, now: Time, rules: Rules) -> Bool {
   load = trip.load else return false
   0 <= now - trip.seen_at <= rules.max_count_age and load.room >= passengers + rules.room_margin
 }
 
-// Returns whether a bus besides the follower has yet to reach `stop`. The follower may turn out to
-// have gone by or filled up, and at the end of the day that would leave people there all night.
+// Returns whether a bus besides the follower is still expected at `stop`. The follower may turn out
+// to have gone by or filled up, and at the end of the day that would leave people there all night.
 pub fn has_fallback(
   trips: Map<Int, Trip>,
   follower: Int,
   stop: StopIndex,
   now: Time,
+  route: Route,
   rules: Rules,
 ) -> Bool {
+  require stop < route.stops.size
+
   trips.any(
-    (bus, trip) => bus != follower and trip.is_coming_to(stop) and not trip.is_lost(now, rules)
+    (bus, trip) => bus != follower
+      and is_expected(trip, stop, now, route)
+      and not trip.is_lost(now, rules)
   )
 }
 
