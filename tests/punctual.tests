@@ -19,6 +19,8 @@ data Day {
   turn: TurnPoint = TurnPoint { rejoin_at: 34, seconds: 120 },
   // The bus whose report from the turning point is lost.
   unheard: Int? = none,
+  // When the daemon restarts, which is before that second's reports.
+  restart_at: Int? = none,
 }
 
 data Turned { bus: Int, time: Int, follower: Int, delays: Int }
@@ -29,10 +31,27 @@ fn Day.new_keeper(self) -> Keeper {
   Keeper.new(stops, headway, Rules {})
 }
 
+// Returns a new keeper that has been told what README.md says to pass on, if no bus has turned.
+fn Day.restart(self, buses: [Bus], time: Int) -> Keeper {
+  var keeper = @new_keeper()
+  for bus in buses {
+    if bus.stop == 0 { continue }
+    keeper.start_trip(Start { bus: bus.id, stop: bus.stop, time, is_last: bus.is_last })
+  }
+
+  keeper
+}
+
 // Passes on each report in order of time, and returns the turns, which the drivers obey.
 fn Day.turns(self) -> List<Turned> {
   var keeper = @new_keeper(), buses = copy @buses, turns = List<Turned>()
+  var restart_at = @restart_at
   while buses.find_min_by(bus => bus.due) is some(next) {
+    if restart_at is some(time) and time <= buses[next].due {
+      keeper = @restart(buses, time)
+      restart_at = none
+    }
+
     edit bus = buses[next]
     if bus.stop == 0 {
       keeper.start_trip(Start { bus: bus.id, stop: 0, time: bus.due, is_last: bus.is_last })
@@ -84,4 +103,38 @@ test "a bus that should have gone by isn't a turn's second bus, even if its repo
 test "a bus that's due at the turning point in that second or later is a turn's second bus" {
   day = Day { buses: last_four_buses(each(1700, 1750)), unheard: 2 }
   expect day.turns() == [Turned { bus: 3, time: 4300, follower: 4, delays: 2700 }]
+}
+
+// Restarts
+
+// The buses leave a headway apart, except that bus 13 is late, and just ahead of bus 14.
+fn one_late_bus() -> List<Bus> {
+  List.filled_by(24, i => Bus {
+    id: i + 1,
+    due: if i + 1 == 13 { 7700 } else { i * headway },
+    count: Count { aboard: 30, room: 70 },
+  })
+}
+
+test "a restart doesn't get a bus turned where that takes as long as driving on" {
+  turn = TurnPoint { rejoin_at: 34, seconds: 800 }
+  day = Day { buses: one_late_bus(), turn, restart_at: each(some(10_200), none) }
+  expect day.turns().is_empty()
+}
+
+test "a restart doesn't get a bus turned where that gains too little" {
+  day = Day {
+    buses: one_late_bus(),
+    turning_stop: 28,
+    turn: TurnPoint { rejoin_at: 32, seconds: 300 },
+    restart_at: each(some(10_100), some(10_200), some(10_300), some(10_400), none),
+  }
+
+  expect day.turns().is_empty()
+}
+
+test "a turn that really helps is still ordered just after a restart" {
+  buses = one_late_bus().filter(bus => bus.id != 12)
+  expect Day { buses, restart_at: each(some(10_200), none) }.turns()
+    == [Turned { bus: 13, time: 10_300, follower: 14, delays: 3000 }]
 }
