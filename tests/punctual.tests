@@ -1,5 +1,6 @@
 // Runs whole days on a long line with no holds, whose buses keep to the running times.
 
+import random
 import /core/instructions { Instruction }
 import /core/reports { Arrival, Count, Start }
 import /core/route { Stop, TurnPoint }
@@ -21,9 +22,11 @@ data Day {
   unheard: Int? = none,
   // When the daemon restarts, which is before that second's reports.
   restart_at: Int? = none,
+  // Until this time, buses send no count from the turning point, so none is turned.
+  turns_from: Int = 0,
 }
 
-data Turned { bus: Int, time: Int, follower: Int, delays: Int }
+data Turned { bus: Int, time: Int, follower: Int, saves: Int, delays: Int }
 
 fn Day.new_keeper(self) -> Keeper {
   var stops = List.filled(final_stop + 1, Stop { run, riders_per_hour: 40, can_hold: false })
@@ -57,7 +60,8 @@ fn Day.turns(self) -> List<Turned> {
       keeper.start_trip(Start { bus: bus.id, stop: 0, time: bus.due, is_last: bus.is_last })
     }
 
-    arrival = Arrival { bus: bus.id, stop: bus.stop, time: bus.due, count: bus.count }
+    count = if bus.stop == @turning_stop and bus.due < @turns_from { none } else { some(bus.count) }
+    arrival = Arrival { bus: bus.id, stop: bus.stop, time: bus.due, count }
     is_lost = @unheard == bus.id and bus.stop == @turning_stop
     answer = if is_lost { none } else { keeper.arrive(arrival) }
     if answer is some(given) {
@@ -66,6 +70,7 @@ fn Day.turns(self) -> List<Turned> {
         bus: bus.id,
         time: bus.due,
         follower: turn.follower,
+        saves: given.saves,
         delays: given.delays,
       })
 
@@ -102,7 +107,7 @@ test "a bus that should have gone by isn't a turn's second bus, even if its repo
 
 test "a bus that's due at the turning point in that second or later is a turn's second bus" {
   day = Day { buses: last_four_buses(each(1700, 1750)), unheard: 2 }
-  expect day.turns() == [Turned { bus: 3, time: 4300, follower: 4, delays: 2700 }]
+  expect day.turns() is [Turned { bus: 3, time: 4300, follower: 4, delays: 2700, .. }]
 }
 
 // Restarts
@@ -135,6 +140,35 @@ test "a restart doesn't get a bus turned where that gains too little" {
 
 test "a turn that really helps is still ordered just after a restart" {
   buses = one_late_bus().filter(bus => bus.id != 12)
-  expect Day { buses, restart_at: each(some(10_200), none) }.turns()
-    == [Turned { bus: 13, time: 10_300, follower: 14, delays: 3000 }]
+  day = Day { buses, restart_at: each(some(10_200), none) }
+  expect day.turns() is [Turned { bus: 13, time: 10_300, follower: 14, delays: 3000, .. }]
+}
+
+// Returns a day of bunches, with a restart shortly before some bus reaches the turning point. The
+// first bus is still on the road then, and each bus reports again before any is turned. So a new
+// keeper is told enough to work out all that the old one knew.
+fn random_day(seed: u64) -> Day {
+  var rng = random.new(seed), buses = List<Bus>(), due = 0
+  for id in 0..12 {
+    buses.push(Bus { id, due, count: Count { aboard: rng.below(30), room: 70 } })
+    due += 1 + rng.below(if id % 2 == 0 { 1800 } else { 150 })
+  }
+
+  turning_stop = 2 + rng.below(25)
+  skipped = 2 + rng.below(15)
+  turn = TurnPoint { rejoin_at: turning_stop + skipped, seconds: rng.below(skipped * run + 1) }
+  reached_at = buses[1 + 2 * rng.below(3)].due + turning_stop * run
+  restart_at = (reached_at - run - rng.below(300)).clamp(0, (final_stop - 1) * run)
+  Day { buses, turning_stop, turn, restart_at, turns_from: restart_at + run }
+}
+
+test "a restart changes neither the next turn nor its saving" (seed: u64) {
+  day = random_day(seed)
+  expect day.turns().first() == Day { ..day, restart_at: none }.turns().first()
+}
+
+test "plenty of the random days have a turn soon after the restart, and plenty don't" {
+  days = List.filled_by(60, seed => random_day(u64(seed)))
+  soon = days.count(day => day.turns().any(turn => turn.time < day.turns_from + headway))
+  expect 10 <= soon <= 50
 }
