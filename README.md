@@ -85,7 +85,9 @@ The new keeper knows none of the old one's reports, so drop any repeat of one th
 - **A spare that declines its run** has to be withdrawn, given its rest as in step 4, and offered again.
 - **Any other driver who declines** only gets a rest if the bus is withdrawn, and started again with `rest_ends_at`.
 
-The estimates begin afresh, from the planned running times. The next departure isn't expected until a bus has been booked, or has started at stop 0.
+The estimates begin afresh, from the planned running times. To weigh a turn or a spare, the keeper has to guess what it missed, and has one rule for that: **a stop whose last service isn't known is taken to have been served one running time before the next stop was.** A bus that has been started and has yet to report counts as serving its stop when it's expected there. So each stop goes by the nearest bus beyond it, even one that turned or joined there, and stop 0's service stands in for the latest start until one is heard. Ahead of the foremost bus there's nothing to go by, so riders there are only counted from when it's due, as at the start of the day, and a turn into that gap may be missed. Until each bus has reported again, it's taken to be about to reach its stop, so a saving can still be out for one running time.
+
+Gaps use no such guess, so neither do holds. For them, the next departure isn't expected until a bus has been booked, or has started at stop 0.
 
 ## What it does for riders
 [hosts/c/simulation.c](hosts/c/simulation.c) runs a line of 61 stops, with a bus every ten minutes, traffic jams and a lossy radio.
@@ -154,6 +156,7 @@ The proofs stop at the estimates. They take each gap and saving as the library w
 - That no bus is held with nobody behind it or, before rounding, beyond the time when the next would catch up.
 - That the step doesn't change how turns and spares are chosen.
 - That a bus on a trip with a garbled time is left out of the estimates, though that time still counts at the stop where it was reported.
+- That a restart changes no turn of punctual buses, once each has reported again, if the day's first was still on the road.
 - That a punctual bus's lost reports don't change whether it's turned.
 - That the steps after a restart keep the promises, the rests, the bookings, the layovers and the limit per trip.
 - The C callers, and a route of 1,000 stops with 1,000 buses.

@@ -193,8 +193,18 @@ fn Keeper.cancel_turn(edit self, bus: Int) -> Instruction? {
 fn Keeper.projected_saving(self, bus: Int, current: Course?, proposed: Course, now: Time) -> Int? {
   require if current is some(course) { course.stop < @route.stops.size }
 
+  served_at = last_services(@route, @trips, now, @rules)
+  var others = @other_courses(bus, now)
+
+  // Until a start at stop 0 is heard, that stop's last service stands in for the latest.
+  if @departures.latest is none and @next_departure(bus, now) is none {
+    guessed = Departures { ..@departures, latest: served_at[0] }
+    if guessed.next(now, @rules) is some(course) { others.push(course) }
+  }
+
   projection = Projection {
-    others: @other_courses(bus, now),
+    others,
+    served_at,
     headway: @departures.headway,
     boarding_ms: @rules.boarding_ms,
   }

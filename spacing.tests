@@ -1021,6 +1021,39 @@ test "a bus that ignores a turn from before a restart is heard once it's started
   expect keeper.trips[3].is_awaited()
 }
 
+fn Keeper.services(self, time: Int) -> List<Int> {
+  last_services(@route, @trips, time, @rules).map(service => service else -1)
+}
+
+test "a last service that isn't known is worked back from the nearest bus that has gone by" {
+  var keeper = Keeper.new(stops_without_holds(), 300, Rules {})
+  keeper.start_trip(Start { bus: 1, stop: 7, time: 2000 })
+  keeper.start_trip(Start { bus: 2, stop: 3, time: 2000 })
+  expect keeper.services(2000) == [1700, 1800, 1900, 1600, 1700, 1800, 1900, -1, -1, -1]
+
+  // What a bus has shown by a report outlasts its trip.
+  keeper.expect_news(7, 2050)
+  expect keeper.withdraw(1) is none
+  expect keeper.services(2060) == [1760, 1860, 1960, 1650, 1750, 1850, 1950, 2050, -1, -1]
+}
+
+test "no last service is worked back from a layover, a rest or a lost bus" {
+  var keeper = plain_keeper()
+  keeper.place(1, 10, 1500)
+  keeper.start_trip(Start { bus: 2, stop: 10, time: 2000, rest_ends_at: 2500 })
+  expect keeper.withdraw(2) is none
+  keeper.start_trip(Start { bus: 3, stop: 5, time: each(1399, 2601) })
+  expect keeper.services(2000) == List.filled(10, -1)
+}
+
+test "no last service is worked back from a spare that's on its way" {
+  var keeper = wide_gap()
+  before = keeper.services(1300)
+  keeper.offer_spare(Spare { bus: 50, stop: 5, seconds: 100 })
+  expect keeper.review(1300)?.bus == 50
+  expect keeper.services(1300) == before
+}
+
 // Bookings
 
 fn Keeper.expect_departure(self, bus: Int, as_of: Int, booked: Int, expected: Int?) {

@@ -6,11 +6,13 @@
 
 import ./forecast { Course }
 import ./route { Route }
-import ./units { Seconds, hour }
+import ./units { Seconds, Time, hour }
 
 pub data Projection {
   // The courses of the buses that the choice doesn't concern.
   others: List<Course>,
+  // The last service of each stop but the final one. There's none where no bus has been today.
+  served_at: List<Time?>,
   // The gap whose boarding the running times already allow for.
   headway: Seconds,
   boarding_ms: u16,
@@ -20,6 +22,7 @@ pub data Projection {
 // `current` one, which a spare doesn't have. It's none if the delays grow beyond counting.
 pub fn Projection.saving(self, route: Route, current: Course?, proposed: Course) -> Int? {
   proved require every other in @others { other.stop < route.stops.size }
+  require @served_at.size == route.final_stop()
   require if current is some(course) { course.stop < route.stops.size }
 
   var as_is = copy @others
@@ -38,6 +41,8 @@ data Period { opens: F64, closes: F64 }
 
 // Returns the rider-seconds of waiting at all of the stops.
 fn Projection.waiting(self, route: Route, courses: [Course], first_period: Period) -> F64 {
+  require @served_at.size == route.final_stop()
+
   var waiting = 0.0, times = List<F64>(), period = first_period
   for at, stop in route.stops[..route.final_stop()] {
     for course in courses {
@@ -48,7 +53,7 @@ fn Projection.waiting(self, route: Route, courses: [Course], first_period: Perio
 
     rate = F64(stop.plan.riders_per_hour) / F64(hour)
     boarding_per_second = rate * F64(@boarding_ms) / 1000.0
-    var previous = stop.served_at.map(time => F64(time)) else period.opens
+    var previous = @served_at[at].map(time => F64(time)) else period.opens
     for edit time in times {
       gap = max(time - previous, 0.0)
       waiting += rate * period.waiting_between(previous, previous + gap)
