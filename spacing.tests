@@ -284,6 +284,46 @@ test "the plan can be changed during the day, within its ranges" {
   expect keeper.set_headway(-1) fails :bad_duration
 }
 
+// Late reports
+
+test "a late arrival doesn't get a spare sent into an ordinary gap" {
+  var keeper = plain_keeper()
+  keeper.start_trip(Start { bus: 1, stop: 4, time: 700 })
+  keeper.place(2, 4, 1000)
+  keeper.expect_news(4, 700)
+  keeper.expect_news(7, 1000)
+  keeper.place(3, 1, 1000)
+  keeper.offer_spare(Spare { bus: 9, stop: 4, seconds: 150 })
+  expect keeper.review(1000) is none
+}
+
+test "the later time stands as a stop's last service, unless it's more than lost_after later" {
+  (time, ahead) = each((500, 110), (200, 110), (199, 711))
+  var keeper = plain_keeper()
+  keeper.start_trip(Start { bus: 1, stop: 5, time })
+  keeper.place(2, 5, 800)
+  keeper.place(3, 4, 810)
+  keeper.expect_news(5, time)
+  expect keeper.spacing(3, 810).0 == ahead
+}
+
+test "a late start doesn't put back the latest departure" {
+  var keeper = plain_keeper()
+  keeper.start_trip(Start { bus: 2, stop: 0, time: 1300 })
+  keeper.start_trip(Start { bus: 1, stop: 0, time: 1000 })
+  keeper.expect_news(3, 1300)
+  expect keeper.arrive(Arrival { bus: 2, stop: 0, time: 1300 }) is none
+  expect keeper.spacing(2, 1300) == (300, 300)
+}
+
+test "a start replaces the latest departure if that's more than lost_after later" {
+  (time, latest) = each((700, 1300), (699, 699))
+  var keeper = plain_keeper()
+  keeper.start_trip(Start { bus: 2, stop: 0, time: 1300 })
+  keeper.start_trip(Start { bus: 1, stop: 0, time })
+  expect keeper.departures.latest == latest
+}
+
 // Holds
 
 fn Keeper.report(
