@@ -4,9 +4,10 @@
 
 part of spacing
 
-// Whether a call that returned `given` has kept the rules, the route, the headway, the promises of
-// room, and each bus's trip or standby, rest, booking and past reports. Nor may it send a spare
-// into a narrow gap, or give a hold or a spare's run that would make a booked bus late.
+// Whether a call that returned `given` has kept the rules, the route, the headway, the latest
+// times, the promises of room, and each bus's trip or standby, rest, booking and past reports. Nor
+// may it send a spare into a narrow gap, or give a hold or a spare's run that would make a booked
+// bus late.
 spec fn keeps_records(before: Keeper, after: Keeper, given: Instruction?) -> Bool {
   keeps_records_except(before, after, given, none)
     and keeps_runs(before.route.stops, after.route.stops, none)
@@ -23,6 +24,7 @@ spec fn keeps_records_except(
   after.rules == before.rules
     and after.departures.headway == before.departures.headway
     and (after.departures.are_over or not before.departures.are_over)
+    and keeps_latest_times(before, after)
     and is_same_plan(before.route.stops, after.route.stops)
     and (every key: (Int, Int, Int) {
       apart_from == key.0
@@ -42,6 +44,15 @@ spec fn keeps_records_except(
     and keeps_promises(before.trips, after.trips, given)
     and respects_gaps(before, after, given, apart_from)
     and respects_booking(given, before.bookings, after.trips, after.route.stops, after.rules)
+}
+
+// Whether neither the latest departure nor any stop's last service has been put back.
+spec fn keeps_latest_times(before: Keeper, after: Keeper) -> Bool {
+  is_not_put_back(before.departures.latest, after.departures.latest, before.rules)
+    and after.route.stops.size == before.route.stops.size
+    and every at, stop in before.route.stops {
+      is_not_put_back(stop.served_at, after.route.stops[at].served_at, before.rules)
+    }
 }
 
 // Whether each bus but one has the same booking, used-up bookings and start to its layover.

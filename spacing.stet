@@ -10,11 +10,11 @@ import ./core/bookings { Departure, departure_after_trip, departure_off_road, ti
 import ./core/forecast { Course, Departures, ExpectedTime, Gap, gaps_along }
 import ./core/guarantees {
   begins_rest, calls_off, can_take, fits_trip, is_blank, is_duration, is_expected_at,
-  is_hold_or_turn, is_in_range, is_same_plan, is_same_record, is_still_to_come, is_time,
-  is_wide_gap, keeps_promises, keeps_runs, keeps_trips, keeps_turn, kept_waiting, learns_run,
-  leaves_after_trip, leaves_off_road, may_decline, names_real_turn, records_arrival,
-  records_decline, records_promise, records_turn, relies_on, respects_booking, respects_rests,
-  sends_spare, skips_turn, time_to_final, wait_for,
+  is_hold_or_turn, is_in_range, is_not_put_back, is_same_plan, is_same_record, is_still_to_come,
+  is_time, is_wide_gap, keeps_promises, keeps_runs, keeps_trips, keeps_turn, kept_waiting,
+  learns_run, leaves_after_trip, leaves_off_road, may_decline, names_real_turn, records_arrival,
+  records_decline, records_promise, records_service, records_turn, relies_on, respects_booking,
+  respects_rests, sends_spare, skips_turn, standing_time, time_to_final, wait_for,
 }
 import ./core/holds { rounded_hold }
 import ./core/instructions { CancelTurn, Instruction, Order, TurnBack }
@@ -135,6 +135,13 @@ export fn Keeper.start_trip(edit self, start: Start) fails Problem {
     }
   }
 
+  // A start that comes late doesn't put back the latest departure.
+  claim if succeeds and start.stop == 0 {
+    @departures.latest == standing_time(old @departures.latest, start.time, @rules)
+  } else {
+    @departures.latest == old @departures.latest
+  }
+
   // Just a start at stop 0 uses a booking up, and that's never forgotten.
   spec booking = (old @bookings).get(start.bus)
   claim identical(@finished_at, old @finished_at)
@@ -225,6 +232,13 @@ export fn Keeper.arrive(edit self, arrival: Arrival) -> Instruction? fails Probl
   claim if succeeds {
     learns_run(old @route.stops, @route.stops, (old @trips)[arrival.bus], arrival)
   }
+
+  // An arrival that comes late doesn't put back any stop's last service.
+  claim if succeeds {
+    records_service(old @route.stops, @route.stops, arrival, @rules)
+  }
+
+  claim identical(@departures, old @departures)
 
   // A driver who skips a turn has declined it. Nobody is asked for anything during a rest.
   claim if succeeds {

@@ -208,6 +208,34 @@ pub spec fn learns_run(
     and -2 <= 4 * (after[arrival.stop - 1].run - was.run) - (took - was.run) <= 2
 }
 
+// The time that stands as the latest once another is reported. It's the later of the two, unless
+// the known one is so much later that it may have been garbled.
+pub spec fn standing_time(known: Time?, reported: Int, rules: Rules) -> Int {
+  if known is some(time) and 0 <= time - reported <= rules.lost_after { time } else { reported }
+}
+
+// Whether a latest time has been kept or moved on, or else replaced by one that's far older.
+pub spec fn is_not_put_back(before: Time?, after: Time?, rules: Rules) -> Bool {
+  was = before else return true
+  after is some(time) and (time >= was or was - time > rules.lost_after)
+}
+
+// Whether an arrival's time is weighed against its stop's last service, and no other is put back.
+pub spec fn records_service(
+  before: [StopToday],
+  after: [StopToday],
+  arrival: Arrival,
+  rules: Rules,
+) -> Bool {
+  after.size == before.size and every at in 0..after.size {
+    if at == arrival.stop {
+      after[at].served_at == standing_time(before[at].served_at, arrival.time, rules)
+    } else if before[at].served_at is some(was) {
+      after[at].served_at is some(time) and time >= was
+    }
+  }
+}
+
 // How long after an arrival the follower is expected at the same stop, by these running times.
 pub spec fn wait_for(follower: Trip, arrival: Arrival, stops: [StopToday]) -> Int {
   if not follower.next_stop <= arrival.stop <= stops.size { return 0 }
