@@ -21,6 +21,7 @@
 14. Every hold that my driver is given is a whole number of steps.
 15. With a step of 1, rounding changes no answer.
 16. Once the day's last bus is named, I'm only put off if a bus besides the follower is still expected at my stop.
+17. A report never puts back a stop's last service, or the latest departure, unless it's more than `lost_after` older.
 
 ## Other rules
 - A trip is one run over the listed stops. On a line that goes out and back, the limit per trip covers both directions, and turning back early doesn't renew it.
@@ -39,6 +40,7 @@
 - A bus that has been told to turn back can't be named as the day's last until it reports again or the turn is called off, and a spare that has been named can't decline its run.
 - A spare is only sent between two other buses, once it would reach the middle of the gap or later. One that declines stays on standby. After a trip, it has to be offered again.
 - A bus on a trip is lost, and left out of the estimates, if it's more than `lost_after` overdue, or its latest start or arrival is dated more than that far in the future.
+- A stop whose report was lost is taken to have been served by the running times back from the bus's next report. That never replaces a later time, however much later.
 - The next departure is the earliest that's expected of the other booked buses. If there's none, it's due a headway after the latest start at stop 0, or in a headway if that's dated more than `lost_after` in the future. Once the day's last bus is named there's no next departure, but bookings otherwise still work.
 - README.md's guess at a last service that isn't known is used whether or not there was a restart, as for the stops behind a bus that started partway along. It never goes by the final stop's own service, a lost bus or a spare that's on its way.
 - A departure that's overdue is expected after as long again, up to one headway. A booked one isn't expected once it's more than `lost_after` overdue, though the booking stays.

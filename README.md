@@ -60,6 +60,7 @@ A booking with the bus and time of one that was used up is refused as `stale_rep
 - **That goes for bookings and layovers too.** A booking that's far in the future is the next departure if no other is sooner, and overstates the savings. After a wrong arrival at the final stop, the layover begins at that time, until you put it right as in step 3 below.
 - **A booking only limits the orders that come after it, by the estimates of that moment.** A jam after a hold can still make the bus late.
 - **A late arrival that was never accepted is news, unless it's dated before the new start.** One from an earlier trip's final stop would end the new trip, even the day's last. So give a start the time at which the bus really set out, and not the timetable's.
+- **A report that's very late can put back a stop's last service.** When arrivals at a stop, or starts at stop 0, come out of order, the later time stands. But one that's more than `lost_after` later than the new report's can't be told from a garbled one, so the new report replaces it. The gap there then looks too long until the next bus reports.
 - **A decline that comes too late is refused, and begins no rest.** If the bus has already reported from its next stop, the driver may be asked again at once.
 - **A repeated decline is refused, except when `rest_after_decline` is 0.** With that setting, pass each only once, since a repeat can take back a newer instruction from the same second.
 - **Rounding up can let another bus go by.** A hold may then last up to half a step beyond the time when one that joins the route further on, such as a spare, would catch up.
@@ -137,6 +138,7 @@ A follower is the bus that's promised to the passengers of one that turns back. 
 - A booking stays until it's replaced or canceled, its bus is withdrawn, or a start at stop 0 uses it up. A repeat of one that was used up is always refused, and any other booking is accepted if its time is in range. Whether a start or an arrival is accepted doesn't depend on bookings.
 - A booked bus is expected to leave at the booked time, or at the end of its layover if that's later. On a trip, that goes by its latest report, any hold or turn that stands and the running times, and a lost bus isn't expected. Off the road, it goes by the arrival at the final stop that was accepted last. If a bus that's off the road is overdue, it's expected after as long again, up to a headway, and not at all once it's more than `lost_after` overdue.
 - For each bus, the next departure is the earliest that's expected of the other booked buses, if any is. There's none once the day's last bus is named. That the gaps and savings use it is only tested.
+- An accepted arrival becomes its stop's last service, and a start at stop 0 the latest departure, unless the known time is later by up to `lost_after`, and then that stands. No call puts either back by `lost_after` or less.
 - A repeated start is always refused, however its trip ended. Any other start is accepted if its numbers are in range and its bus isn't on a trip.
 - A repeated arrival is always refused, and as stale while its bus is on a trip, however the earlier trip ended and the new one began. A repeat of an accepted decline is refused too, unless `rest_after_decline` is 0.
 - Any other arrival of a bus on a trip is accepted if its numbers are in range, and it's further along than that trip's latest arrival and no earlier. A bus can start again as soon as it reports from the final stop. The first arrival after `start_trip` may be from the start's own stop and time, even in the second that the previous trip ended.

@@ -178,7 +178,7 @@ export fn Keeper.start_trip(edit self, start: Start) fails Problem {
 
   if rest_end is some(end) { @rests.extend(start.bus, end) }
   if stop == 0 {
-    @departures.latest = time
+    @departures.latest = @rules.latest_of(@departures.latest, time)
     if @bookings.swap_remove(start.bus) is some(booked) { @used_up.add((start.bus, booked)) }
   }
 
@@ -357,7 +357,12 @@ export fn Keeper.arrive(edit self, arrival: Arrival) -> Instruction? fails Probl
   prove keeps_records_except(old self, self, instruction, bus)
 
   // This comes last, so that a turn is charged for the riders that it would leave at this stop.
-  @route.serve(stop, time)
+  spec unserved = @route.stops
+  @route.serve(stop, time, @rules)
+  prove every _, trip in old @trips {
+    is_expected_at(trip, arrival, @route.stops) == is_expected_at(trip, arrival, unserved)
+  }
+
   instruction
 }
 

@@ -1,5 +1,6 @@
 // The route as it was planned, and what today's reports have shown about it.
 
+import ./rules { Rules }
 import ./units { RidersPerHour, Seconds, StopIndex, Time, day, max_stops }
 
 // A place on the route. A line that goes out and back lists the stops of both directions.
@@ -76,14 +77,13 @@ pub fn Route.running_time(self, from: StopIndex, to: StopIndex) -> Offset {
 }
 
 // Records that a bus reported from a stop.
-pub fn Route.serve(edit self, stop: StopIndex, time: Time) {
+pub fn Route.serve(edit self, stop: StopIndex, time: Time, rules: Rules) {
   require stop < @stops.size
   claim @stops.size == old @stops.size
   claim every at in 0..@stops.size { @stops[at].run == (old @stops)[at].run }
-  claim @stops[stop].served_at == time
+  claim @stops[stop].served_at == rules.latest_of((old @stops)[stop].served_at, time)
 
-  // A real report replaces even a later time, so that a wrong one doesn't last all day.
-  @stops[stop].served_at = time
+  @stops[stop].served_at = rules.latest_of(@stops[stop].served_at, time)
 }
 
 // Records that a bus called at each stop from `first` on its way to `reached`, where it was at
@@ -93,6 +93,10 @@ pub fn Route.serve_unheard(edit self, first: StopIndex, reached: StopIndex, time
   claim @stops.size == old @stops.size
   claim every at in 0..@stops.size { @stops[at].plan == (old @stops)[at].plan }
   claim every at in 0..@stops.size { @stops[at].run == (old @stops)[at].run }
+  claim @stops[reached].served_at == (old @stops)[reached].served_at
+  claim every at in 0..@stops.size {
+    if (old @stops)[at].served_at is some(was) { @stops[at].served_at is some(now) and now >= was }
+  }
 
   var passed_at = time
   for at in reverse first..reached {

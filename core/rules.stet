@@ -48,3 +48,10 @@ export fn Rules.usual() -> Rules { Rules {} }
 
 // Returns whether a time is too far ahead to be explained by reports that came out of order.
 pub fn Rules.is_far_ahead(self, time: Time, now: Time) -> Bool { time > now + @lost_after }
+
+// Returns which time stands as the latest, since reports may come out of order. A known one that's
+// far ahead gives way, so that a garbled time doesn't last all day.
+pub fn Rules.latest_of(self, known: Time?, reported: Time) -> Time {
+  time = known else return reported
+  if @is_far_ahead(time, reported) { reported } else { max(time, reported) }
+}
