@@ -691,6 +691,19 @@ test "a spare stands in for a departure that never came, but not after the day's
   expect (keeper.review(450)?.bus == 50) == not is_last
 }
 
+test "a spare that sends no counts is taken to carry assumed_aboard" {
+  var keeper = plain_keeper()
+  keeper.place(1, 4, 600)
+  keeper.expect_news(8, 1000)
+  keeper.place(2, 0, 1000)
+  keeper.offer_spare(Spare { bus: 9, stop: 4, seconds: 0 })
+  expect keeper.review(1000) is some(Instruction { bus: 9, order: :enter_service, .. })
+
+  keeper.expect_news(9, 1200)
+  expect keeper.arrive(Arrival { bus: 9, stop: 8, time: 1400 })
+    == Instruction { bus: 9, stop: 8, order: :hold(87), saves: 2505, delays: 3480 }
+}
+
 test "a bus is never both a spare and on a trip" {
   var keeper = wide_gap()
   expect keeper.offer_spare(Spare { bus: 2, stop: 5, seconds: 100 }) fails :already_running
