@@ -9,12 +9,12 @@ part orders, records
 import ./core/bookings { Departure, departure_after_trip, departure_off_road, time_in_hand }
 import ./core/forecast { Course, Departures, ExpectedTime, Gap, gaps_along }
 import ./core/guarantees {
-  begins_rest, calls_off, can_take, fits_trip, is_blank, is_duration, is_expected_at,
-  is_hold_or_turn, is_in_range, is_not_put_back, is_same_plan, is_same_record, is_still_to_come,
-  is_time, is_wide_gap, keeps_promises, keeps_runs, keeps_trips, keeps_turn, kept_waiting,
-  learns_run, leaves_after_trip, leaves_off_road, may_decline, names_real_turn, records_arrival,
-  records_decline, records_promise, records_service, records_turn, relies_on, respects_booking,
-  respects_rests, sends_spare, skips_turn, standing_time, time_to_final, wait_for,
+  assumes_passengers, begins_rest, calls_off, can_take, fits_trip, is_blank, is_duration,
+  is_expected_at, is_hold_or_turn, is_in_range, is_not_put_back, is_same_plan, is_same_record,
+  is_still_to_come, is_time, is_wide_gap, keeps_promises, keeps_runs, keeps_trips, keeps_turn,
+  kept_waiting, learns_run, leaves_after_trip, leaves_off_road, may_decline, names_real_turn,
+  records_arrival, records_decline, records_promise, records_service, records_turn, relies_on,
+  respects_booking, respects_rests, sends_spare, skips_turn, standing_time, time_to_final, wait_for,
 }
 import ./core/holds { rounded_hold }
 import ./core/instructions { CancelTurn, Instruction, Order, TurnBack }

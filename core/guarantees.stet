@@ -50,6 +50,15 @@ pub spec fn keeps_trips(
     }
 }
 
+// Whether each trip that has just begun is taken to carry the usual number of passengers.
+pub spec fn assumes_passengers(
+  before: Map<Int, Trip>,
+  after: Map<Int, Trip>,
+  rules: Rules,
+) -> Bool {
+  every bus, trip in after { before.has(bus) or trip.aboard == rules.assumed_aboard }
+}
+
 // Whether nothing has been reported or ordered on a trip.
 pub spec fn is_blank(trip: Trip) -> Bool {
   trip.load is none
@@ -360,7 +369,6 @@ pub spec fn sends_spare(
     and trip.seen_at == time
     and trip.entry == spare.seconds
     and trip.held == 0
-    and trip.aboard == 0
     and not trip.is_last
 }
 

@@ -117,7 +117,7 @@ fn Logbook.note(edit self, answer: Instruction?, now: Int, turn_off: OrderedTurn
         next_stop: spare.stop,
         due_unheld: now + spare.seconds,
         ordered_at: now,
-        aboard: 0,
+        aboard: eager.assumed_aboard,
       }
     }
     :cancel_turn(canceled) => if turn_off is some(turn) {
