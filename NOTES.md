@@ -22,6 +22,7 @@
 15. With a step of 1, rounding changes no answer.
 16. Once the day's last bus is named, I'm only put off if a bus besides the follower is still expected at my stop.
 17. A report never puts back a stop's last service, or the latest departure, unless it's more than `lost_after` older.
+18. Until my bus sends a count, its holds allow for `assumed_aboard` passengers, however its trip began.
 
 ## Other rules
 - A trip is one run over the listed stops. On a line that goes out and back, the limit per trip covers both directions, and turning back early doesn't renew it.

@@ -130,7 +130,7 @@ A follower is the bus that's promised to the passengers of one that turns back. 
 - A running time starts as planned, and stays between a third of that and three times it. It only changes when a bus reports from both ends of the run, was given no hold at the first and isn't turning back. It then moves a quarter of the way toward what that bus took, counted within those limits.
 - A turn is called off just when its driver declines it or reports from a stop that it was to skip, or when the follower declines it or is withdrawn before reporting from that stop or beyond.
 - The bus that's named as the day's last is never turned back. Its trip only ends when an arrival at the final stop is accepted, or the daemon withdraws it. Once it's named, a turn needs a bus besides the follower that has yet to report from that stop, wasn't due there before that second, and isn't turning back or lost. A bus is lost if it's more than `lost_after` overdue, or its latest report is dated more than that far ahead.
-- A hold names a saving that's larger than the delay on board, weighted by `aboard_weight_percent`. That delay is for the bus's latest count, and any passengers that it has taken from a turned bus since. Until its first count, a bus is taken to carry `assumed_aboard`, but **a spare is taken to be empty,** so until then its holds allow for no passengers.
+- A hold names a saving that's larger than the delay on board, weighted by `aboard_weight_percent`. That delay is for the bus's latest count, and any passengers that it has taken from a turned bus since. Until its first count on a trip, a bus is taken to carry `assumed_aboard`, even if it was sent as a spare.
 - A turn names a saving that's larger than the sum of its passengers' delay, a `transfer_penalty` for each of them, and `min_turn_gain`.
 - A decline is accepted just when it's in range, isn't a repeat, and names an instruction that had been given by its time and can still be taken back. That instruction leaves the plan. For `rest_after_decline` after that, or after ignoring a turn, the driver isn't held, turned back, made a follower or sent as a spare, on any trip. The same goes until a start's `rest_ends_at`, and no rest is ever shortened.
 - A spare is only sent from standby, to the stop that it was offered for, and with a saving of more than `min_spare_saving`. Its trip begins there, at the time given in the review or the decline. Whichever call sends it, the estimates at that time show a bus or the next departure on each side, at least `spare_gap_percent` of the headway apart. Only `set_headway` changes that headway. A spare that declines goes back on standby.

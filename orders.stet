@@ -107,7 +107,7 @@ fn Keeper.order_spare(edit self, now: Time) -> Instruction? {
     is_last: false,
     next_stop: spare.stop,
     seen_at: now,
-    aboard: 0,
+    aboard: @rules.assumed_aboard,
     held: 0,
     entry: spare.seconds,
   }
