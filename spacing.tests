@@ -284,6 +284,26 @@ test "the plan can be changed during the day, within its ranges" {
   expect keeper.set_headway(-1) fails :bad_duration
 }
 
+// Returns what bus 2 is told at stop 8, once bus 1 has reported from stop 9 and been withdrawn.
+fn answer_after_arrival_dated(time: Int) -> Instruction? {
+  var keeper = plain_keeper()
+  keeper.start_trip(Start { bus: 1, stop: 9, time: 1000 })
+  keeper.expect_news(9, time)
+  expect keeper.withdraw(1) is none
+  keeper.place(3, 5, 1200)
+  keeper.start_trip(Start { bus: 2, stop: 8, time: 1200 })
+  keeper.report(2, 8, 1200, aboard: 10, room: 60)
+}
+
+test "a last service that's more than lost_after in the future gets no bus held" {
+  expect answer_after_arrival_dated(each(1_000_000, 1000, 1801)) is none
+}
+
+test "a last service that's up to lost_after in the future still counts" {
+  expect answer_after_arrival_dated(1800)
+    == Instruction { bus: 2, stop: 8, order: :hold(90), saves: 1890, delays: 900 }
+}
+
 // Late reports
 
 test "a late arrival doesn't get a spare sent into an ordinary gap" {
