@@ -11,12 +11,13 @@ import /spacing { Keeper }
 const final_stop = 11
 const turning_stop = 4
 const run = 60
+const headway = 300
 const bus_count = 12
 
 fn new_keeper(rules: Rules) -> Keeper {
   var stops = List.filled(final_stop + 1, Stop { run, riders_per_hour: 240 })
   stops[turning_stop].turn = TurnPoint { rejoin_at: 8, seconds: 30 }
-  Keeper.new(stops, 300, rules)
+  Keeper.new(stops, headway, rules)
 }
 
 // Returns a day's arrivals in order. The buses set out in bunches, and keep to the running times.
@@ -96,6 +97,36 @@ test "the days with garbled times have plenty of each instruction" {
   expect given.count(each => each.order is :hold(_)) >= 50
   expect given.count(each => each.order is :turn_back(_)) >= 5
   expect given.count(each => each.order is :enter_service) >= 5
+}
+
+test "evenly spaced buses get no order, whichever stops have a garbled time" (seed: u64) {
+  var rng = random.new(seed), keeper = new_keeper(Rules {})
+  var arrivals = List<Arrival>()
+  for bus in 0..bus_count {
+    for stop in 0..=final_stop {
+      count = Count { aboard: 0, room: 60 }
+      arrivals.push(Arrival { bus, stop, time: bus * headway + stop * run, count })
+    }
+  }
+
+  for step, arrival in arrivals.sorted_by(arrival => arrival.time) {
+    if rng.below(10) == 0 {
+      start = Start {
+        bus: bus_count + step,
+        stop: 1 + rng.below(final_stop - 1),
+        time: arrival.time,
+      }
+
+      garble(edit keeper, start, 30_000 + rng.below(1_000_000_000), is_start_garbled: false)
+      if rng.below(2) == 0 { expect keeper.withdraw(start.bus) is none }
+    }
+
+    expect report(edit keeper, arrival) is none
+    expect spare_order(keeper, arrival.time) is none
+    if arrival.stop < final_stop and keeper.gap(arrival.bus, arrival.time)?.ahead is some(ahead) {
+      expect ahead == headway
+    }
+  }
 }
 
 // One keeper misses some of a bus's reports on its way to the turning point. No other bus sends a

@@ -14,6 +14,9 @@ const headway = 600
 // A bus, with the stop that it will reach next and when.
 data Bus { id: Int, stop: Int = 0, due: Int, count: Count, is_last: Bool = false }
 
+// An extra bus starts at one stop at `time`, and its arrival at another is dated far ahead of that.
+data Garbled { time: Int, started_at: Int, stop: Int, error: Int }
+
 data Day {
   buses: List<Bus>,
   turning_stop: Int = 26,
@@ -24,6 +27,7 @@ data Day {
   restart_at: Int? = none,
   // Until this time, buses send no count from the turning point, so none is turned.
   turns_from: Int = 0,
+  garbled: Garbled? = none,
 }
 
 data Turned { bus: Int, time: Int, follower: Int, saves: Int, delays: Int }
@@ -48,11 +52,18 @@ fn Day.restart(self, buses: [Bus], time: Int) -> Keeper {
 // Passes on each report in order of time, and returns the turns, which the drivers obey.
 fn Day.turns(self) -> List<Turned> {
   var keeper = @new_keeper(), buses = copy @buses, turns = List<Turned>()
-  var restart_at = @restart_at
+  var restart_at = @restart_at, garbled = @garbled
   while buses.find_min_by(bus => bus.due) is some(next) {
     if restart_at is some(time) and time <= buses[next].due {
       keeper = @restart(buses, time)
       restart_at = none
+    }
+
+    if garbled is some(extra) and extra.time <= buses[next].due {
+      keeper.start_trip(Start { bus: -1, stop: extra.started_at, time: extra.time })
+      _ = keeper.arrive(Arrival { bus: -1, stop: extra.stop, time: extra.time + extra.error })
+      expect keeper.withdraw(-1) is none
+      garbled = none
     }
 
     edit bus = buses[next]
@@ -171,4 +182,22 @@ test "plenty of the random days have a turn soon after the restart, and plenty d
   days = List.filled_by(60, seed => random_day(u64(seed)))
   soon = days.count(day => day.turns().any(turn => turn.time < day.turns_from + headway))
   expect 10 <= soon <= 50
+}
+
+// Garbled times
+
+// The garbled arrival comes in place of the restart. It also dates each stop that it passes over.
+test "a garbled arrival changes neither the next turn nor its saving" (seed: u64, mishap: u64) {
+  var rng = random.new(mishap)
+  day = random_day(seed)
+  started_at = 1 + rng.below(day.turn.rejoin_at)
+  garbled = Garbled {
+    time: day.turns_from - rng.below(run),
+    started_at,
+    stop: started_at + rng.below(10),
+    error: 100_000 + rng.below(1_000_000_000),
+  }
+
+  usual = Day { ..day, restart_at: none }
+  expect Day { ..usual, garbled }.turns().first() == usual.turns().first()
 }
