@@ -43,6 +43,7 @@
 - A bus on a trip is lost, and left out of the estimates, if it's more than `lost_after` overdue, or its latest start or arrival is dated more than that far in the future.
 - A stop whose report was lost is taken to have been served by the running times back from the bus's next report. That never replaces a later time, however much later.
 - The next departure is the earliest that's expected of the other booked buses. If there's none, it's due a headway after the latest start at stop 0, or in a headway if that's dated more than `lost_after` in the future. Once the day's last bus is named there's no next departure, but bookings otherwise still work.
+- A stop's last service is left out of every gap and saving while it's more than `lost_after` in the future. A saving then goes by a bus on the road whose latest report is from that stop, and otherwise takes the service as not known.
 - README.md's guess at a last service that isn't known is used whether or not there was a restart, as for the stops behind a bus that started partway along. It never goes by the final stop's own service, a lost bus or a spare that's on its way.
 - A departure that's overdue is expected after as long again, up to one headway. A booked one isn't expected once it's more than `lost_after` overdue, though the booking stays.
 - A bus has one booking. An accepted start at stop 0 uses it up, and withdrawing the bus cancels it. One that was replaced or canceled can be made again. A spare that's sent to stop 0 keeps its booking.

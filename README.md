@@ -157,7 +157,7 @@ The proofs stop at the estimates. They take each gap and saving as the library w
 - That a booking doesn't forbid a turn, and that a bus's own booking doesn't count in its gaps or savings.
 - That no bus is held with nobody behind it or, before rounding, beyond the time when the next would catch up.
 - That the step doesn't change how turns and spares are chosen.
-- That a bus on a trip with a garbled time is left out of the estimates, though that time still counts at the stop where it was reported.
+- That a bus on a trip, or a stop's last service, is left out of the gaps and savings while it's dated more than `lost_after` in the future.
 - That a restart changes no turn of punctual buses, once each has reported again, if the day's first was still on the road.
 - That a punctual bus's lost reports don't change whether it's turned.
 - That the steps after a restart keep the promises, the rests, the bookings, the layovers and the limit per trip.

@@ -193,7 +193,7 @@ fn Keeper.cancel_turn(edit self, bus: Int) -> Instruction? {
 fn Keeper.projected_saving(self, bus: Int, current: Course?, proposed: Course, now: Time) -> Int? {
   require if current is some(course) { course.stop < @route.stops.size }
 
-  served_at = last_services(@route, @trips, now, @rules)
+  served_at = last_services(@route, @trips, bus, now, @rules)
   var others = @other_courses(bus, now)
 
   // Until a start at stop 0 is heard, that stop's last service stands in for the latest.
@@ -216,7 +216,7 @@ fn Keeper.projected_saving(self, bus: Int, current: Course?, proposed: Course, n
 fn Keeper.gaps(self, bus: Int, course: Course, now: Time) -> List<Gap> {
   require course.stop < @route.stops.size
 
-  gaps_along(@route, course, @other_courses(bus, now))
+  gaps_along(@route, course, @other_courses(bus, now), now, @rules)
 }
 
 // Returns the courses of every bus but this one, including the next that will set out.

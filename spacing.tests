@@ -1095,7 +1095,7 @@ test "a bus that ignores a turn from before a restart is heard once it's started
 }
 
 fn Keeper.services(self, time: Int) -> List<Int> {
-  last_services(@route, @trips, time, @rules).map(service => service else -1)
+  last_services(@route, @trips, -1, time, @rules).map(service => service else -1)
 }
 
 test "a last service that isn't known is worked back from the nearest bus that has gone by" {
@@ -1108,6 +1108,15 @@ test "a last service that isn't known is worked back from the nearest bus that h
   keeper.expect_news(7, 2050)
   expect keeper.withdraw(1) is none
   expect keeper.services(2060) == [1760, 1860, 1960, 1650, 1750, 1850, 1950, 2050, -1, -1]
+}
+
+test "a last service that's far in the future is taken from a bus's report, or else worked back" {
+  var keeper = Keeper.new(stops_without_holds(), 300, Rules {})
+  keeper.place(2, 6, 1000)
+  keeper.place(3, 3, 1000)
+  keeper.start_trip(Start { bus: 1, stop: 2, time: 1000 })
+  keeper.expect_news(4, 1_000_000)
+  expect keeper.services(1000) == [700, 800, 900, 1000, 800, 900, 1000, -1, -1, -1]
 }
 
 test "no last service is worked back from a layover, a rest or a lost bus" {

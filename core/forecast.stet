@@ -23,7 +23,13 @@ pub data Gap {
 const no_bus = day + 1
 
 // Returns the gap at each stop where a bus on `course` will still pick people up.
-pub fn gaps_along(route: Route, course: Course, others: [Course]) -> List<Gap> {
+pub fn gaps_along(
+  route: Route,
+  course: Course,
+  others: [Course],
+  now: Time,
+  rules: Rules,
+) -> List<Gap> {
   require course.stop < route.stops.size
   proved require every other in others { other.stop < route.stops.size }
   claim result.size == route.final_stop() - course.stop
@@ -50,7 +56,8 @@ pub fn gaps_along(route: Route, course: Course, others: [Course]) -> List<Gap> {
 
     // Reports from different buses may come out of order, so the stop may have been served "later".
     stop = route.stops[at]
-    since_served = stop.served_at.map(time => max(own_start + offsets[at] - time, 0)) else no_bus
+    served_at = stop.last_service(now, rules)
+    since_served = served_at.map(time => max(own_start + offsets[at] - time, 0)) else no_bus
     gaps.push(Gap {
       ahead: Seconds.of(min(ahead, since_served)),
       behind: Seconds.of(behind),

@@ -29,8 +29,14 @@ pub data StopToday {
   plan: Stop,
   // The running time to the next stop, as learned from the latest buses.
   run: Seconds,
-  // When a bus was last here.
+  // When a bus was last here, by the reports. Estimates have to use last_service.
   served_at: Time? = none,
+}
+
+// Returns the service that gaps and savings may go by. One that's far in the future is garbled.
+pub fn StopToday.last_service(self, now: Time, rules: Rules) -> Time? {
+  time = try @served_at
+  if rules.is_far_ahead(time, now) { none } else { time }
 }
 
 pub type Route { pub readonly stops: List<StopToday> } where 2 <= stops.size <= max_stops

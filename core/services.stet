@@ -7,24 +7,35 @@ import ./units { Time }
 
 // Returns the last service of each stop but the final one. One that isn't known is taken to be a
 // running time before the next stop's, so there's none only where no bus is known to have gone by.
-pub fn last_services(route: Route, trips: Map<Int, Trip>, now: Time, rules: Rules) -> List<Time?> {
+// The bus that's `pulling_in` has yet to serve the stop that it has just reported from.
+pub fn last_services(
+  route: Route,
+  trips: Map<Int, Trip>,
+  pulling_in: Int,
+  now: Time,
+  rules: Rules,
+) -> List<Time?> {
   proved require every _, trip in trips { trip.next_stop < route.stops.size }
   claim result.size == route.final_stop()
 
-  // A bus that has been started and has yet to report counts as serving its stop when it's expected
-  // there. A spare doesn't, since it comes from off the route.
-  var started: List<Time?> = List.filled(route.stops.size, none)
-  for _, trip in trips {
-    if trip.run is not none or trip.entry is not none or trip.is_lost(now, rules) { continue }
-    started[trip.next_stop] = max(started[trip.next_stop] else 0, max(trip.seen_at, now))
+  // Each bus has come from the stop before its next one, unless it's a spare from off the route.
+  var passed: List<Time?> = List.filled(route.final_stop(), none)
+  for bus, trip in trips {
+    at = if bus == pulling_in { trip.next_stop - 2 } else { trip.next_stop - 1 }
+    if at < 0 or trip.entry is not none or trip.is_lost(now, rules) { continue }
+
+    // Without a report from there, work back from when it's expected at its next stop.
+    has_report = trip.run is not none and bus != pulling_in
+    time = if has_report { trip.seen_at } else { max(trip.seen_at, now) - route.stops[at].run }
+    passed[at] = max(passed[at] else 0, time)
   }
 
   // The final stop's own service is no guide, since a restart passes on old layovers in any order.
   var services: List<Time?> = List.filled(route.final_stop(), none), at_next_stop: Time? = none
   for at in reverse 0..route.final_stop() {
     stop = route.stops[at]
-    guess: Time? = (started[at + 1] else at_next_stop).map(time => max(time - stop.run, 0))
-    services[at] = stop.served_at else guess
+    guess: Time? = passed[at] else at_next_stop.map(time => max(time - stop.run, 0))
+    services[at] = stop.last_service(now, rules) else guess
     at_next_stop = services[at]
   }
 
