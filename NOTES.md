@@ -1,9 +1,5 @@
 # Notes
 
-## Open questions
-1. What should a bus get when rounding its hold up would break rule 1, 2, 5 or 11? Those rules outrank the rounding. For now it gets the multiple of `hold_step` below, if that's a hold that may be given, and otherwise none. So with a step of 60 and a limit of 90 s a stop, a hold of 90 s becomes 60 s, and not 120.
-2. May rounding take a hold past the time when the next bus would catch up? No hold used to last that long, but that isn't a rule that must always hold, and the ticket says to round to the nearest. So for now it may, by up to half a step. It takes a bus that joins the route further on, such as a spare or one that turned.
-
 ## Rules that must always hold
 1. My bus is never held at one stop for longer than the limit per stop, even if the radio repeats a report.
 2. The holds on my bus's trip never add up to more than the limit per trip.
@@ -31,7 +27,7 @@
 - The caller sets the limits, and how close "close behind" is. The usual rules are in core/rules.stet.
 - Nothing more is ordered if a follower fills up after the turn, so the passengers may have to take the bus after it. `room_margin` is there to make that rare.
 - A bus with nobody behind it isn't held, and before it's rounded, no hold lasts beyond the time when the next bus would catch up.
-- A hold is worked out to the second, and then rounded to the nearest multiple of `hold_step`, or up if it's halfway. Rounding never makes a hold where there was none, and one that it leaves at 0 or under `min_hold` isn't given. The saving, the delay, the gaps, the expected departure and the trip's total all go by the rounded hold. Nothing else is rounded, not even `already_held`.
+- A hold is worked out to the second, and then rounded to the nearest multiple of `hold_step`, or up if it's halfway. Where rounding up would break rule 1, 2, 5 or 11, the bus gets the multiple below, or no hold. It may take a hold up to half a step past the time when the next bus would catch up. Rounding never makes a hold where there was none, and one that it leaves at 0 or under `min_hold` isn't given. The saving, the delay, the gaps, the expected departure and the trip's total all go by the rounded hold. Nothing else is rounded, not even `already_held`.
 - A bus gets no new hold on its way to passengers who were put off for it. One that it already has stands, and counts toward their wait.
 - A turn needs a count in the latest report of both buses. A hold makes do with an older count, or `assumed_aboard`. It also counts passengers who were put off for the bus, until there's a count from a later stop than theirs.
 - A bus that should already have reached the turning point is neither a follower nor the second bus of rule 16, since it may have gone by unheard. One that's due there in that very second still counts, and a lost bus doesn't.

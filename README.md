@@ -58,6 +58,9 @@ A booking with the bus and time of one that was used up is refused as `stale_rep
 ## Its limits
 - **The library has no clock, so the daemon has to check each time.** A time that's wrongly in the future is accepted. That bus's true arrivals are then stale, and a decline with such a time rests its driver until after it. If a wrong start or arrival gets in, withdraw the bus and start it again, as in step 2 below. A spare that's sent after a late decline is judged as of that decline's time.
 - **That goes for bookings and layovers too.** A booking that's far in the future is the next departure if no other is sooner, and overstates the savings. After a wrong arrival at the final stop, the layover begins at that time, until you put it right as in step 3 below.
+- **A wrong time can still sway other buses' orders.** A bus or a stop's last service is left out of the gaps and savings while it's dated more than `lost_after` in the future, but anything sooner counts as true. A garbled arrival may also lengthen the running time that leads to its stop, until other buses bring it back.
+- **An arrival's stop is taken as given, so the daemon has to check that too.** A wrong one can make the bus's true reports stale, or end its trip if it's the final stop. The cure is to start the bus afresh, as in step 2 below, after withdrawing it if it's still on a trip.
+- **A follower that runs early may have gone by unheard, and still be named.** If its report from the turning point is lost, it's taken to be on its way there until the second that it was due. The same goes for a turn's second bus.
 - **A booking only limits the orders that come after it, by the estimates of that moment.** A jam after a hold can still make the bus late.
 - **A late arrival that was never accepted is news, unless it's dated before the new start.** One from an earlier trip's final stop would end the new trip, even the day's last. So give a start the time at which the bus really set out, and not the timetable's.
 - **A report that's very late can put back a stop's last service.** When arrivals at a stop, or starts at stop 0, come out of order, the later time stands. But one that's more than `lost_after` later than the new report's can't be told from a garbled one, so the new report replaces it. The gap there then looks too long until the next bus reports.
@@ -144,7 +147,7 @@ A follower is the bus that's promised to the passengers of one that turns back. 
 - Any other arrival of a bus on a trip is accepted if its numbers are in range, and it's further along than that trip's latest arrival and no earlier. A bus can start again as soon as it reports from the final stop. The first arrival after `start_trip` may be from the start's own stop and time, even in the second that the previous trip ended.
 - A report with a number out of range is refused, a refused call changes nothing, and no report can cause an overflow or a bad index.
 
-The proofs stop at the estimates. They take each gap and saving as the library works it out, and can't say that a follower will really come on time or still have room. **The estimates can be far out after a late report, a time in the future or a restart,** and then a bus may be held, turned or sent for nothing ([REVIEWS.md](REVIEWS.md) has cases). The proofs cover one keeper, so after a restart they depend on what the daemon passes on. They trust the code that passes values to and from C.
+The proofs stop at the estimates. They take each gap and saving as the library works it out, and can't say that a follower will really come on time or still have room. **The estimates can still be wrong,** as the limits above say, and then a bus may be held, turned or sent for nothing ([REVIEWS.md](REVIEWS.md) has more cases). The proofs cover one keeper, so after a restart they depend on what the daemon passes on. They trust the code that passes values to and from C.
 
 ## What's checked at run time
 `new` checks that the stops and rules are within their ranges, and aborts if they aren't. Running out of memory stops a call too.
@@ -159,6 +162,7 @@ The proofs stop at the estimates. They take each gap and saving as the library w
 - That the step doesn't change how turns and spares are chosen.
 - That a bus on a trip, or a stop's last service, is left out of the gaps and savings while it's dated more than `lost_after` in the future.
 - That a restart changes no turn of punctual buses, once each has reported again, if the day's first was still on the road.
+- That a bus whose first arrival is dated far ahead gets no order given to evenly spaced buses, and doesn't change the next turn of punctual ones.
 - That a punctual bus's lost reports don't change whether it's turned.
 - That the steps after a restart keep the promises, the rests, the bookings, the layovers and the limit per trip.
 - The C callers, and a route of 1,000 stops with 1,000 buses.

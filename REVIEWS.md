@@ -1,5 +1,7 @@
 # Reviews
 
+Each review is as it was written. Bugs 1 to 4 of the first and bug 1 of the second have since been fixed, and the two questions about rounding are settled as the program has them.
+
 ## 2027-01-08, at e46ca48
 I called the released C library from a driver that isn't committed. I tried the ticket's rounding cases, punctual days with one report late or garbled, restarts by README.md's steps, ties, 900,000 random steps with extreme settings and numbers, and 1,000 stops with about 1,000 buses and 100 spares (1.2 s a review). Nothing crashed, and no order broke the limits on holds, the step, the follower's room or the rule for the day's last bus. I found no bug in the rounding. The five below are elsewhere.
 

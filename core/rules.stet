@@ -34,7 +34,8 @@ pub data Rules {
   // A driver who declines is asked for nothing else for this long.
   rest_after_decline: Seconds = 600,
   // A bus that's this overdue at its next stop is left out of the gaps until it reports again.
-  // So is one whose latest report is dated more than this far in the future.
+  // So is one whose latest report is dated more than this far in the future, and a stop's last
+  // service that is. A report that's more than this late replaces its stop's later time.
   lost_after: Seconds = 600,
   // The driver's break between the final stop and a booked trip.
   min_layover: Seconds = 120,
