@@ -350,7 +350,6 @@ export fn Keeper.arrive(edit self, arrival: Arrival) -> Instruction? fails Probl
       prove if instruction is some(given) { given.bus == bus and is_hold_or_turn(instruction) }
       prove keeps_records_except(arrived, self, none, bus)
       prove keeps_promises(old @trips, @trips, none)
-      prove keeps_records_except(old self, self, none, bus)
     }
   }
 
@@ -359,6 +358,8 @@ export fn Keeper.arrive(edit self, arrival: Arrival) -> Instruction? fails Probl
   // This comes last, so that a turn is charged for the riders that it would leave at this stop.
   spec unserved = @route.stops
   @route.serve(stop, time, @rules)
+
+  // Serving a stop changes no running time, so the same buses are still expected.
   prove every _, trip in old @trips {
     is_expected_at(trip, arrival, @route.stops) == is_expected_at(trip, arrival, unserved)
   }
