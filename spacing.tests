@@ -1,6 +1,8 @@
 import ./core/reports { Count, Promise }
 import ./core/route { TurnPoint }
 
+pub fn route_of(keeper: Keeper) -> Route { keeper.route }
+
 // Eleven stops, 100 seconds apart, with a rider every ten seconds at each.
 fn plain_stops() -> List<Stop> { List.filled(11, Stop { run: 100, riders_per_hour: 360 }) }
 
@@ -193,8 +195,6 @@ test "a start replaces the latest departure if that's more than lost_after later
   expect keeper.departures.latest == latest
 }
 
-// Holds
-
 fn Keeper.report(
   edit self,
   bus: Int,
@@ -208,83 +208,6 @@ fn Keeper.report(
 
 fn seconds_held(instruction: Instruction?) -> Int {
   if instruction?.order is some(:hold(seconds)) { seconds } else { 0 }
-}
-
-// At 1000, bus 2 will reach stop 4, with bus 1 100 seconds ahead and bus 3 400 seconds behind.
-fn catching_up(rules: Rules, stops: [Stop] = plain_stops(), already_held: Int = 0) -> Keeper {
-  var keeper = Keeper.new(stops, 300, rules)
-  keeper.place(1, 5, 1000)
-  keeper.start_trip(Start { bus: 3, stop: 0, time: 1000 })
-  keeper.start_trip(Start { bus: 2, stop: 4, time: 1000, already_held })
-  keeper
-}
-
-const generous = Rules { max_hold_per_stop: 1000, max_hold_per_trip: 1000 }
-
-test "an empty bus is held until its gaps are even" {
-  var keeper = catching_up(generous)
-
-  // At each of five stops, the waiting falls from (100² + 400²) / 20 to (250² + 250²) / 20.
-  expect keeper.report(2, 4, 1000)
-    == Instruction { bus: 2, stop: 4, order: :hold(150), saves: 5 * 2250, delays: 0 }
-  expect keeper.spacing(2, 1000) == (250, 250)
-}
-
-test "the fuller the bus, the shorter the hold" {
-  (aboard, seconds) = each((20, 140), (100, 100), (270, 15), (272, 0))
-  var keeper = catching_up(generous)
-  instruction = keeper.report(2, 4, 1000, aboard)
-  expect seconds_held(instruction) == seconds
-  expect (instruction?.delays else 0) == aboard * seconds
-}
-
-test "a bus that sends no count is weighed by its last one, or else by the assumed load" {
-  var uncounted = catching_up(generous)
-  expect seconds_held(uncounted.arrive(Arrival { bus: 2, stop: 4, time: 1000 })) == 130
-
-  var counted = catching_up(generous)
-  expect counted.report(2, 4, 1000, aboard: 1000) is none
-  expect counted.arrive(Arrival { bus: 2, stop: 5, time: 1001 }) is none
-}
-
-test "holds stop at the limit per stop, and then at the limit per trip" {
-  var keeper = catching_up(Rules { max_hold_per_stop: 40, max_hold_per_trip: 100 })
-  expect seconds_held(keeper.report(2, 4, 1000)) == 40
-  expect keeper.report(2, 4, 1001) fails :stale_report
-
-  for (stop, time, seconds) in [(5, 1100, 40), (6, 1200, 20), (7, 1300, 0)] {
-    expect keeper.report(1, stop + 1, time) is none
-    expect seconds_held(keeper.report(2, stop, time)) == seconds
-  }
-}
-
-test "holds from before a restart count toward the trip's limit" {
-  (already_held, seconds) = each((280, 20), (300, 0), (5000, 0))
-  var keeper = catching_up(Rules {}, already_held: already_held)
-  expect seconds_held(keeper.report(2, 4, 1000)) == seconds
-}
-
-test "the time that a bus was held isn't learned as running time, even if it then declined" {
-  var keeper = catching_up(Rules {})
-  expect seconds_held(keeper.report(2, 4, 1000)) == 90
-  if each(false, true) { _ = keeper.decline(Decline { bus: 2, stop: 4, time: 1089 }) }
-  _ = keeper.report(2, 5, 1190)
-  expect keeper.route.stops[4].run == 100
-}
-
-test "a bus isn't held where it would block the road" {
-  var stops = plain_stops()
-  stops[4].can_hold = false
-  var keeper = catching_up(generous, stops)
-  expect keeper.report(2, 4, 1000) is none
-}
-
-test "a late bus isn't held, and nor is one with nobody behind it" {
-  var keeper = plain_keeper(generous)
-  keeper.place(1, 8, 1000)
-  keeper.place(3, 2, 1000, is_last: true)
-  keeper.place(2, 3, 1000)
-  expect keeper.report(3, 3, 1010) is none
 }
 
 // Turns
@@ -583,37 +506,6 @@ test "a bus is never both a spare and on a trip" {
 
 // Declines
 
-test "a declined hold leaves the forecast, but stays in the trip's total" {
-  var keeper = catching_up(Rules { max_hold_per_trip: 120, rest_after_decline: 0 })
-  expect seconds_held(keeper.report(2, 4, 1000)) == 90
-  expect keeper.spacing(1, 1000) == (none, 190)
-
-  expect keeper.decline(Decline { bus: 2, stop: 4, time: 1000 }) is none
-  expect keeper.spacing(1, 1000) == (none, 100)
-  expect keeper.report(1, 6, 1100) is none
-  expect seconds_held(keeper.report(2, 5, 1100)) == 30
-}
-
-test "a driver who declines is left alone until the rest is over" {
-  (time, is_held) = each((1099, false), (1100, true))
-  var keeper = catching_up(Rules { rest_after_decline: 100 })
-  expect seconds_held(keeper.report(2, 4, 1000)) == 90
-  expect keeper.decline(Decline { bus: 2, stop: 4, time: 1000 }) is none
-  expect keeper.report(1, 6, time) is none
-  expect (seconds_held(keeper.report(2, 5, time)) > 0) == is_held
-}
-
-test "only an instruction that's in force can be declined" {
-  var keeper = catching_up(Rules {})
-  expect keeper.decline(Decline { bus: 2, stop: 4, time: 1000 }) fails :nothing_to_decline
-  expect seconds_held(keeper.report(2, 4, 1000)) == 90
-  expect keeper.decline(Decline { bus: 2, stop: each(3, 5), time: 1000 }) fails :nothing_to_decline
-  expect keeper.decline(Decline { bus: 8, stop: 4, time: 1000 }) fails :unknown_bus
-
-  _ = keeper.report(2, 5, 1190)
-  expect keeper.decline(Decline { bus: 2, stop: 4, time: 1200 }) fails :nothing_to_decline
-}
-
 // Bus 2 has been told to turn back at stop 3, and leave its passengers for bus 3.
 fn turning() -> Keeper {
   var keeper = bunched()
@@ -838,82 +730,6 @@ test "a driver who starts with a rest isn't made a follower until it ends" {
   expect follower_of(order_in_bunch(middle_bus, Start { ..rear_bus, rest_ends_at: 2100 })) == 4
 }
 
-const early_bus = Start { bus: 3, stop: 4, time: 1000 }
-
-// The early bus will be 10 seconds behind bus 1, and 400 ahead of bus 2.
-fn before_early_bus(rules: Rules = Rules {}) -> Keeper {
-  var keeper = plain_keeper(rules)
-  keeper.place(1, 4, 990)
-  keeper.start_trip(Start { bus: 2, stop: 0, time: 1000 })
-  keeper
-}
-
-const early_hold = Instruction { bus: 3, stop: 4, order: :hold(90), saves: 13_500, delays: 900 }
-
-test "a hold counts a promise's passengers from their stop, until a count from a later one" {
-  (promise, delays) = each(
-    (none, 900),
-    (some(Promise { stop: 3, passengers: 20 }), 900),
-    (some(Promise { stop: 4, passengers: 20 }), 2700),
-  )
-
-  var keeper = before_early_bus()
-  expect keeper.resume(Start { ..early_bus, promise }, aboard: 10, room: 60)
-    == Instruction { ..early_hold, delays }
-}
-
-test "a bus isn't held on its way to a promise, which has no turn to call off" {
-  var keeper = before_early_bus()
-  promise = Promise { stop: 5, passengers: 20 }
-  expect keeper.resume(Start { ..early_bus, promise }, aboard: 10, room: 60) is none
-  expect keeper.decline(Decline { bus: 3, stop: 5, time: 1000 }) fails :nothing_to_decline
-  expect keeper.withdraw(3) is none
-}
-
-test "a driver who starts with a rest isn't held until it ends" {
-  (rest_ends_at, order) = each((1001, none), (1000, some(early_hold)))
-  var keeper = before_early_bus()
-  expect keeper.resume(Start { ..early_bus, rest_ends_at }, aboard: 10, room: 60) == order
-}
-
-test "a start doesn't shorten a rest" {
-  (is_declined, seconds) = each((true, 0), (false, 90))
-  var keeper = before_early_bus()
-  expect keeper.resume(Start { ..early_bus, rest_ends_at: 1000 }, aboard: 10, room: 60)
-    == early_hold
-  if is_declined {
-    expect keeper.decline(Decline { bus: 3, stop: 4, time: 1000 }) is none
-  }
-
-  expect keeper.withdraw(3) is none
-
-  keeper.start_trip(Start { bus: 3, stop: 5, time: 1100, rest_ends_at: 0 })
-  keeper.expect_news(5, 1090)
-  order = keeper.report(3, 5, 1100, aboard: 10, room: 60)
-  expect seconds_held(order) == seconds and (order is none) == is_declined
-}
-
-test "a start with a garbled promise or rest is refused, and begins no rest" {
-  var keeper = before_early_bus()
-  resting = Start { ..early_bus, rest_ends_at: 5000 }
-  off_route = Promise { stop: each(-1, 11), passengers: 20 }
-  miscounted = Promise { stop: 4, passengers: each(-1, 1001) }
-  expect keeper.start_trip(Start { ..resting, promise: off_route }) fails :unknown_stop
-  expect keeper.start_trip(Start { ..resting, promise: miscounted }) fails :bad_count
-  expect keeper.start_trip(Start {
-    ..early_bus,
-    rest_ends_at: each(-1, Int.max_value()),
-  }) fails :bad_time
-
-  expect keeper.resume(early_bus, aboard: 10, room: 60) == early_hold
-}
-
-test "the day's last bus may start with a promise" {
-  var keeper = before_early_bus()
-  promise = Promise { stop: each(0, 10), passengers: each(0, 1000) }
-  expect keeper.start_trip(Start { ..early_bus, is_last: true, promise }) succeeds
-}
-
 test "a last bus that's started and withdrawn still tells the keeper that the day is ending" {
   is_last = each(true, false)
   var keeper = bunched()
@@ -1066,49 +882,6 @@ test "the longest trip and layover can follow the latest time" {
   keeper.expect_departure(1, as_of: latest, booked: latest, expected: latest + 1000 * day)
 }
 
-test "a hold is shortened to fit a booking, and names the shorter hold's saving and delay" {
-  (booked, min_layover, order) = each(
-    (1810, 120, some(early_hold)),
-    (1760, 120, some(Instruction { ..early_hold, order: :hold(40), saves: 7000, delays: 400 })),
-    (1735, 120, some(Instruction { ..early_hold, order: :hold(15), saves: 2812, delays: 150 })),
-    (1734, 120, none),
-    (0, 120, none),
-    (1640, 0, some(Instruction { ..early_hold, order: :hold(40), saves: 7000, delays: 400 })),
-  )
-
-  var keeper = before_early_bus(Rules { min_layover })
-  keeper.book(3, booked)
-  expect keeper.resume(early_bus, aboard: 10, room: 60) == order
-}
-
-test "a canceled booking doesn't limit a hold" {
-  var keeper = before_early_bus()
-  keeper.book(3, 1734)
-  keeper.cancel_booking(3)
-  expect keeper.resume(early_bus, aboard: 10, room: 60) == early_hold
-}
-
-test "a hold is fitted to the learned running times" {
-  var keeper = before_early_bus()
-  keeper.place(8, 9, 500)
-  expect keeper.report(8, 10, 800) is none
-
-  // The last run now takes 150 seconds.
-  keeper.book(3, 1810)
-  expect seconds_held(keeper.resume(early_bus, aboard: 10, room: 60)) == 40
-}
-
-test "a hold stands when its bus is booked for earlier, until it's declined" {
-  var keeper = before_early_bus()
-  keeper.book(3, 1810)
-  expect keeper.resume(early_bus, aboard: 10, room: 60) == early_hold
-  keeper.book(3, 1700)
-  keeper.expect_departure(3, as_of: 1000, booked: 1700, expected: 1810)
-
-  expect keeper.decline(Decline { bus: 3, stop: 4, time: 1000 }) is none
-  keeper.expect_departure(3, as_of: 1000, booked: 1700, expected: 1720)
-}
-
 test "a booking doesn't forbid a turn, which counts in the expected departure while it stands" {
   var keeper = before_bunch(rear_bus)
   keeper.book(3, 2500)
@@ -1225,120 +998,6 @@ test "a bus that's only booked is neither a follower nor a turn's second bus" {
   }
 
   expect follower_of(keeper.report(2, 3, 2000, aboard: 20)) is none
-}
-
-test "a booking still limits a hold once the day's last bus is named" {
-  var keeper = before_early_bus()
-  keeper.make_last(2)
-  keeper.book(3, 1760)
-  expect seconds_held(keeper.resume(early_bus, aboard: 10, room: 60)) == 40
-}
-
-// Rounded holds
-
-// The early bus will be 100 seconds behind bus 1, and bus 2 was two stops back at this time.
-fn followed_since(time: Int, rules: Rules) -> Keeper {
-  var keeper = plain_keeper(rules)
-  keeper.place(1, 4, 900)
-  keeper.place(2, 2, time)
-  keeper
-}
-
-fn hold_of(seconds: Seconds, saves: Int, delays: Int) -> Instruction? {
-  Instruction { ..early_hold, order: :hold(seconds), saves, delays }
-}
-
-test "a hold is rounded to the nearest step, or up from halfway, and names its own saving" {
-  (time, rules, order) = each(
-    (1000, Rules {}, hold_of(45, saves: 1237, delays: 450)),
-    (1000, Rules { hold_step: 15 }, hold_of(45, saves: 1237, delays: 450)),
-    (1000, Rules { hold_step: 20 }, hold_of(40, saves: 1200, delays: 400)),
-    (1000, Rules { hold_step: 30 }, hold_of(60, saves: 1200, delays: 600)),
-    (998, Rules {}, hold_of(44, saves: 1188, delays: 440)),
-    (998, Rules { hold_step: 30 }, hold_of(30, saves: 1020, delays: 300)),
-    (950, Rules {}, hold_of(20, saves: 300, delays: 200)),
-    (950, Rules { hold_step: 30 }, hold_of(30, saves: 300, delays: 300)),
-    (944, Rules {}, hold_of(17, saves: 229, delays: 170)),
-  )
-
-  var keeper = followed_since(time, rules)
-  expect keeper.resume(early_bus, aboard: 10, room: 60) == order
-}
-
-test "a hold that's rounded to 0 or to under min_hold isn't given, and can't be declined" {
-  (time, hold_step) = each((950, 60), (950, 86_400), (944, 12))
-  var keeper = followed_since(time, Rules { hold_step })
-  expect keeper.resume(early_bus, aboard: 10, room: 60) is none
-  expect keeper.decline(Decline { bus: 3, stop: 4, time: 1000 }) fails :nothing_to_decline
-}
-
-test "a hold that's rounded to 0 isn't given even if min_hold is 0" {
-  var keeper = followed_since(950, Rules { hold_step: 60, min_hold: 0 })
-  expect keeper.resume(early_bus, aboard: 10, room: 60) is none
-}
-
-test "rounding doesn't make a hold of one that's too short to give" {
-  var keeper = followed_since(938, each(Rules {}, Rules { hold_step: 20 }))
-  expect keeper.resume(early_bus, aboard: 10, room: 60) is none
-}
-
-test "the gaps and the expected departure go by the rounded hold, until it's declined" {
-  var keeper = followed_since(1000, Rules { hold_step: 30 })
-  expect seconds_held(keeper.resume(early_bus, aboard: 10, room: 60)) == 60
-  expect keeper.spacing(3, 1000) == (160, 140)
-  keeper.book(3, 1500)
-  keeper.expect_departure(3, as_of: 1000, booked: 1500, expected: 1780)
-
-  expect keeper.decline(Decline { bus: 3, stop: 4, time: 1000 }) is none
-  expect keeper.spacing(3, 1000) == (100, 200)
-  keeper.expect_departure(3, as_of: 1000, booked: 1500, expected: 1720)
-}
-
-test "a hold is rounded down if rounding up would pass the limit per stop" {
-  (max_hold_per_stop, hold_step, seconds) =
-    each((60, 30, 60), (59, 30, 30), (45, 30, 30), (60, 60, 60), (59, 60, 0))
-
-  var keeper = followed_since(1000, Rules { max_hold_per_stop, hold_step })
-  expect seconds_held(keeper.resume(early_bus, aboard: 10, room: 60)) == seconds
-}
-
-test "a hold is rounded down if rounding up would pass the limit per trip" {
-  (already_held, seconds) = each((240, 60), (241, 30), (270, 30), (271, 0))
-  var keeper = followed_since(1000, Rules { hold_step: 30 })
-  start = Start { ..early_bus, already_held }
-  expect seconds_held(keeper.resume(start, aboard: 10, room: 60)) == seconds
-}
-
-test "a hold is rounded down if rounding up would make its bus late for its booking" {
-  (booked, order) = each(
-    (1780, hold_of(60, saves: 1200, delays: 600)),
-    (1779, hold_of(30, saves: 1050, delays: 300)),
-    (1749, none),
-  )
-
-  var keeper = followed_since(1000, Rules { hold_step: 30 })
-  keeper.book(3, booked)
-  expect keeper.resume(early_bus, aboard: 10, room: 60) == order
-  keeper.expect_departure(3, as_of: 1000, booked: booked, expected: booked)
-}
-
-test "a hold isn't given if rounding up would leave it saving no more than it costs" {
-  // The best hold is 20 seconds. One of 40 would save 200, which is just half of its delay.
-  (hold_step, order) = each((39, hold_of(39, saves: 214, delays: 390)), (40, none))
-  var keeper = followed_since(950, Rules { hold_step })
-  expect keeper.resume(early_bus, aboard: 10, room: 60) == order
-}
-
-test "a hold that's rounded down to fit a limit still has to reach min_hold" {
-  var keeper = followed_since(1000, Rules { hold_step: 30, max_hold_per_stop: 59, min_hold: 31 })
-  expect keeper.resume(early_bus, aboard: 10, room: 60) is none
-}
-
-test "rounding may take a hold past the time when a bus that joins further on would catch up" {
-  (hold_step, seconds) = each((1, 50), (30, 60))
-  var keeper = before_early_bus(Rules { hold_step })
-  keeper.start_trip(Start { bus: 4, stop: 9, time: 1550 })
-  expect seconds_held(keeper.resume(early_bus, aboard: 10, room: 60)) == seconds
 }
 
 test "the step changes nothing about a turn" {

@@ -1,6 +1,7 @@
 // Which routes and reports are accepted, and why the others are refused.
 
-import ./scenes { after_a_trip, place, plain_keeper, plain_stops, report }
+import ./scenes { after_a_trip, catching_up, place, plain_keeper, plain_stops, report }
+import /core/instructions { Instruction }
 import /core/reports { Arrival, Count, Decline, Promise, Spare, Start }
 import /core/route { Stop, TurnPoint }
 import /core/rules { Rules }
@@ -180,4 +181,26 @@ test "a repeated start with a garbled number is refused for that number" {
     ..start,
     promise: Promise { stop: 3, passengers: -1 },
   }) fails :bad_count
+}
+
+// Promises and rests that come with a start
+
+test "a start with a garbled promise or rest is refused, and begins no rest" {
+  var keeper = catching_up(ahead: 10, behind: 400)
+  resting = Start { bus: 3, stop: 4, time: 1000, rest_ends_at: 5000 }
+  off_route = Promise { stop: each(-1, 11), passengers: 20 }
+  miscounted = Promise { stop: 4, passengers: each(-1, 1001) }
+  bad_end = each(-1, Int.max_value())
+  expect keeper.start_trip(Start { ..resting, promise: off_route }) fails :unknown_stop
+  expect keeper.start_trip(Start { ..resting, promise: miscounted }) fails :bad_count
+  expect keeper.start_trip(Start { ..resting, rest_ends_at: bad_end }) fails :bad_time
+
+  expect place(edit keeper, 3, 4, 1000, aboard: 10, room: 60)
+    == Instruction { bus: 3, stop: 4, order: :hold(90), saves: 13_500, delays: 900 }
+}
+
+test "the day's last bus may start with a promise" {
+  var keeper = catching_up(ahead: 10, behind: 400)
+  promise = Promise { stop: each(0, 10), passengers: each(0, 1000) }
+  expect keeper.start_trip(Start { bus: 3, stop: 4, time: 1000, is_last: true, promise }) succeeds
 }

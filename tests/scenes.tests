@@ -47,6 +47,26 @@ pub fn place(
   report(edit keeper, bus, stop, time, aboard, room)
 }
 
+// A bus with this many aboard isn't worth holding, so a test can place it without getting a hold.
+pub const too_many_to_hold = 1000
+
+// Reading answers
+
+pub fn seconds_held(instruction: Instruction?) -> Int {
+  if instruction?.order is some(:hold(seconds)) { seconds } else { 0 }
+}
+
+// Returns a bus's gaps ahead and behind.
+pub fn spacing_of(keeper: Keeper, bus: Int, as_of: Int) -> (Int?, Int?) {
+  gap = keeper.gap(bus, as_of) else panic("the bus has stops left")
+  (gap.ahead.map(seconds => Int(seconds)), gap.behind.map(seconds => Int(seconds)))
+}
+
+pub fn expect_departure(keeper: Keeper, bus: Int, as_of: Int, booked: Int, expected: Int?) {
+  departure = keeper.departure(bus, as_of)
+  expect departure.booked == booked and departure.expected.map(time => Int(time)) == expected
+}
+
 // Scenes
 
 // Bus 1 has called at every stop, and reached the final one at 1000.
@@ -54,5 +74,21 @@ pub fn after_a_trip() -> Keeper {
   var keeper = plain_keeper()
   keeper.start_trip(Start { bus: 1, stop: 0, time: 0 })
   for stop in 0..=10 { expect report(edit keeper, 1, stop, stop * 100) is none }
+  keeper
+}
+
+// A bus that's placed at stop 4 at 1000 will have these gaps, to bus 1 ahead and bus 2 behind.
+pub fn catching_up(
+  ahead: Int,
+  behind: Int,
+  rules: Rules = Rules {},
+  stops: [Stop] = plain_stops(),
+) -> Keeper {
+  var keeper = plain_keeper(rules, stops)
+  expect place(edit keeper, 1, 4, 1000 - ahead) is none
+
+  // Bus 2 has reported from the last stop that it reached by 1000.
+  stops_back = behind.ceil_div(100)
+  expect place(edit keeper, 2, 4 - stops_back, 1000 + behind - stops_back * 100) is none
   keeper
 }
