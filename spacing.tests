@@ -2,6 +2,8 @@ import ./core/reports { Count, Promise }
 import ./core/route { TurnPoint }
 
 pub fn route_of(keeper: Keeper) -> Route { keeper.route }
+pub fn trip_of(keeper: Keeper, bus: Int) -> Trip { keeper.trips[bus] }
+pub fn is_resting(keeper: Keeper, bus: Int, time: Int) -> Bool { keeper.rests.covers(bus, time) }
 
 // Eleven stops, 100 seconds apart, with a rider every ten seconds at each.
 fn plain_stops() -> List<Stop> { List.filled(11, Stop { run: 100, riders_per_hour: 360 }) }
@@ -210,223 +212,6 @@ fn seconds_held(instruction: Instruction?) -> Int {
   if instruction?.order is some(:hold(seconds)) { seconds } else { 0 }
 }
 
-// Turns
-
-fn turning_stops() -> List<Stop> {
-  var stops = plain_stops()
-  stops[3].turn = TurnPoint { rejoin_at: 7, seconds: 100 }
-  stops
-}
-
-// At 2000, bus 2 will reach the turning point just behind bus 1. A bus was at stop 7 at 1100, and
-// none has been there since.
-fn bunched(rules: Rules = Rules {}, is_last: Bool = false) -> Keeper {
-  var keeper = Keeper.new(turning_stops(), 300, steady(rules))
-  keeper.place(9, 0, 400)
-  expect keeper.report(9, 10, 1400) is none
-  keeper.start_trip(Start { bus: 1, stop: 3, time: 1990 })
-  expect keeper.arrive(Arrival { bus: 1, stop: 3, time: 1990 }) is none
-  keeper.start_trip(Start { bus: 2, stop: 3, time: 1990, is_last })
-  keeper
-}
-
-fn Keeper.follow(edit self, bus: Int, room: Int, stop: Int = 2, time: Int = 1950) {
-  @start_trip(Start { bus, stop, time })
-  expect @report(bus, stop, time, aboard: 1000, room) is none
-}
-
-fn follower_of(instruction: Instruction?) -> Int? {
-  if instruction?.order is some(:turn_back(turn)) { turn.follower } else { none }
-}
-
-test "the middle bus of a bunch turns back into the gap ahead of it" {
-  var keeper = bunched()
-  keeper.follow(3, room: 25)
-
-  // It splits 1000 from 290 seconds at three stops, and not 10 from 50 at seven.
-  turn = TurnBack { rejoin_at: 7, passengers: 20, follower: 3 }
-  expect keeper.report(2, 3, 2000, aboard: 20) == Instruction {
-    bus: 2,
-    stop: 3,
-    order: :turn_back(turn),
-    saves: 3 * 29_000 - 7 * 50,
-    delays: 20 * 50,
-  }
-
-  expect keeper.spacing(2, 2000) == (1000, 290)
-}
-
-test "a bus that turns back is expected after the time that it takes to cross" {
-  turn = Turn { stop: 3, point: TurnPoint { rejoin_at: 7, seconds: 40 }, follower: 3 }
-  trip = Trip { is_last: false, next_stop: 4, seen_at: 2000, run: 100, aboard: 0, held: 0, turn }
-  expect trip.course(2000) == Course { stop: 7, time: 2040 }
-}
-
-test "the stops that a turned bus skipped don't count as served" {
-  var keeper = bunched()
-  keeper.follow(3, room: 25)
-  expect follower_of(keeper.report(2, 3, 2000, aboard: 20)) == 3
-  (stop, time) = each((7, 2100), (8, 2200))
-  expect keeper.report(2, stop, time) is none
-  expect keeper.route.stops[6].served_at == 1000 and keeper.route.stops[7].served_at == 2100
-}
-
-test "a bus is turned even if its report from the stop before was lost" {
-  var keeper = Keeper.new(turning_stops(), 300, Rules { max_hold_per_stop: 0 })
-  keeper.place(9, 0, 400)
-  expect keeper.report(9, 10, 1400) is none
-  keeper.place(2, 1, 1800)
-  if each(true, false) { expect keeper.report(2, 2, 1900) is none }
-
-  keeper.follow(3, room: 80, stop: 1, time: 1900)
-  keeper.place(1, 4, 1990)
-  expect follower_of(keeper.report(2, 3, 2000, aboard: 75)) == 3
-}
-
-test "no turn without room for everyone, and the margin" {
-  var keeper = bunched()
-  keeper.follow(3, room: 24)
-  expect follower_of(keeper.report(2, 3, 2000, aboard: 20)) is none
-}
-
-test "no turn unless both buses sent a count with their latest reports" {
-  var keeper = bunched()
-  keeper.follow(3, room: 80, stop: 1, time: 1900)
-  is_follower_silent = each(true, false)
-  if is_follower_silent { _ = keeper.arrive(Arrival { bus: 3, stop: 2, time: 1950 }) }
-
-  count = if is_follower_silent { some(Count { aboard: 20, room: 0 }) } else { none }
-  expect follower_of(keeper.arrive(Arrival { bus: 2, stop: 3, time: 2000, count })) is none
-}
-
-test "the follower has to be close behind, and its count recent" {
-  (stop, time, is_turned) = each(
-    (1, 1980, true),
-    (1, 1981, false),  // It's 181 seconds away.
-    (1, 1820, true),
-    (1, 1819, false),  // Its count is 181 seconds old.
-    (2, 1900, true),
-    (2, 1899, false),  // It's overdue, so it may have gone by.
-    (2, 2001, false),  // Its count is from the future.
-    (3, 1995, false),  // It got to the stop first.
-  )
-
-  var keeper = bunched()
-  keeper.follow(3, room: 80, stop, time)
-  expect (follower_of(keeper.report(2, 3, 2000, aboard: 20)) == 3) == is_turned
-}
-
-test "the first bus with room is the follower, and it's promised only once" {
-  var keeper = bunched(Rules { min_turn_gain: 0, transfer_penalty: 0 })
-  keeper.follow(3, room: 80, time: 1970)
-  keeper.follow(4, room: 80, time: 1960)
-  keeper.follow(5, room: 0, time: 1950)
-  expect follower_of(keeper.report(2, 3, 2000, aboard: 20)) == 4
-  expect follower_of(keeper.report(5, 3, 2010, aboard: 1)) == 3
-}
-
-test "a follower isn't held on its way, or turned back itself" {
-  var keeper = bunched(Rules { min_turn_gain: 0 })
-  keeper.follow(3, room: 80, stop: 1, time: 1900)
-  expect follower_of(keeper.report(2, 3, 2000, aboard: 20)) == 3
-
-  keeper.start_trip(Start { bus: 4, stop: 0, time: 2000 })
-  expect keeper.report(3, 2, 2000) is none
-  expect keeper.report(4, 2, 2090, aboard: 1000, room: 80) is none
-  expect follower_of(keeper.report(3, 3, 2100)) is none
-}
-
-// Bus 3 was empty at stop 2, and bus 2 has put off 70 passengers for it at stop 3.
-fn picking_up(rules: Rules = Rules {}) -> Keeper {
-  var keeper = bunched(rules)
-  keeper.start_trip(Start { bus: 3, stop: 2, time: 1950 })
-  expect seconds_held(keeper.report(3, 2, 1950, room: 80)) == 90
-  expect follower_of(keeper.report(2, 3, 2000, aboard: 70)) == 3
-  expect keeper.report(1, 5, 2130) is none
-  keeper
-}
-
-test "a follower's hold delays the passengers that it has taken, until they're in its count" {
-  (stop, time, count, aboard) = each(
-    (3, 2140, some(Count { aboard: 5, room: 75 }), 75),
-    (3, 2140, none, 70),
-    (4, 2200, none, 70),
-    (4, 2200, some(Count { aboard: 60, room: 20 }), 60),
-  )
-
-  var keeper = picking_up()
-  instruction = keeper.arrive(Arrival { bus: 3, stop, time, count })
-  expect seconds_held(instruction) > 0
-  expect instruction?.delays == aboard * seconds_held(instruction)
-}
-
-test "a follower isn't held if that would cost its new passengers more than it saves" {
-  var keeper = picking_up(Rules { aboard_weight_percent: 400 })
-  expect keeper.report(3, 3, 2140, aboard: 0, room: 80) is none
-}
-
-test "no turn if the passengers would lose more than the others gain" {
-  (aboard, is_turned) = each((361, true), (362, false))
-  var keeper = bunched()
-  keeper.follow(3, room: 1000)
-  expect (follower_of(keeper.report(2, 3, 2000, aboard)) == 3) == is_turned
-}
-
-test "the day's last bus isn't turned, even when it has overtaken one with room" {
-  var keeper = bunched(is_last: true)
-  keeper.start_trip(Start { bus: 4, stop: 0, time: 2000 })
-  keeper.follow(3, room: 80)
-  expect follower_of(keeper.report(2, 3, 2000)) is none
-}
-
-test "at the end of the day, passengers aren't left to depend on one bus" {
-  var keeper = bunched()
-  keeper.follow(3, room: 80)
-  has_third_bus = each(true, false)
-  if has_third_bus { keeper.start_trip(Start { bus: 4, stop: 0, time: 2000 }) }
-  keeper.make_last(if has_third_bus { 4 } else { 3 })
-  expect (follower_of(keeper.report(2, 3, 2000, aboard: 20)) == 3) == has_third_bus
-}
-
-test "a bus that's lost, or should have got there by now, isn't the second bus still to come" {
-  // Bus 4 has been silent since it set out, and needs 300 seconds to reach the turning point.
-  (lost_after, time, is_turned) = each(
-    (200, 1800, true),
-    (200, 1799, false),
-    (600, 1700, true),
-    (600, 1699, false),
-    (600, 1400, false),
-    (600, 1399, false),
-  )
-
-  var keeper = bunched(Rules { lost_after })
-  keeper.follow(3, room: 80)
-  keeper.start_trip(Start { bus: 4, stop: 0, time, is_last: true })
-  expect (follower_of(keeper.report(2, 3, 2000, aboard: 20)) == 3) == is_turned
-}
-
-test "a bus with a garbled time isn't the second bus still to come" {
-  // Bus 4's true reports are stale from then on, so it may be anywhere.
-  (time, is_turned) = each((2600, true), (2601, false), (900_100, false))
-  var keeper = bunched()
-  keeper.follow(3, room: 80)
-  keeper.place(4, 0, time, is_last: true)
-  expect (follower_of(keeper.report(2, 3, 2000, aboard: 20)) == 3) == is_turned
-}
-
-test "another bus's garbled time doesn't get passengers put off" {
-  var keeper = Keeper.new(turning_stops(), 300, Rules { max_hold_per_stop: 0 })
-  keeper.place(1, 0, 1100)
-  expect keeper.report(1, 9, 2000) is none
-  keeper.start_trip(Start { bus: 7, stop: 0, time: 1700 })
-  expect keeper.report(7, 0, 900_100) is none
-  if each(true, false) { expect keeper.withdraw(7) is none }
-
-  keeper.place(2, 2, 1900)
-  keeper.follow(3, room: 80)
-  expect keeper.report(2, 3, 2000, aboard: 60) is none
-}
-
 // Spares
 
 // Bus 1 was at stop 5 at 1000, and bus 2 is expected there at 1800.
@@ -506,67 +291,6 @@ test "a bus is never both a spare and on a trip" {
 
 // Declines
 
-// Bus 2 has been told to turn back at stop 3, and leave its passengers for bus 3.
-fn turning() -> Keeper {
-  var keeper = bunched()
-  keeper.follow(3, room: 80)
-  expect follower_of(keeper.report(2, 3, 2000, aboard: 20)) == 3
-  keeper
-}
-
-const turn_is_off = Instruction {
-  bus: 2,
-  stop: 3,
-  order: :cancel_turn(CancelTurn { follower: 3 }),
-  saves: 0,
-  delays: 0,
-}
-
-test "either driver can call off a turn" {
-  var keeper = turning()
-  decline = Decline { bus: each(2, 3), stop: 3, time: 2000 }
-  expect keeper.decline(decline) == turn_is_off
-  expect keeper.spacing(2, 2000) == (10, 50)
-  expect keeper.decline(decline) fails :nothing_to_decline
-}
-
-test "when one driver won't turn, the next bus of the bunch is asked" {
-  var keeper = turning()
-  expect keeper.decline(Decline { bus: 2, stop: 3, time: 2000 }) == turn_is_off
-  keeper.follow(4, room: 80, time: 2000)
-  expect follower_of(keeper.report(3, 3, 2050, aboard: 20)) == 4
-}
-
-test "a follower who declined isn't asked again" {
-  var keeper = turning()
-  expect keeper.decline(Decline { bus: 3, stop: 3, time: 2000 }) == turn_is_off
-  keeper.start_trip(Start { bus: 4, stop: 3, time: 2000 })
-  expect follower_of(keeper.report(4, 3, 2010)) is none
-}
-
-test "a decline that comes out of order doesn't cut a rest short" {
-  var keeper = bunched()
-  keeper.start_trip(Start { bus: 3, stop: 2, time: 1950 })
-  expect seconds_held(keeper.report(3, 2, 1950, room: 80)) == 90
-  expect follower_of(keeper.report(2, 3, 2000, aboard: 20)) == 3
-
-  expect keeper.decline(Decline { bus: 3, stop: 3, time: 2010 }) == turn_is_off
-  expect keeper.decline(Decline { bus: 3, stop: 2, time: 1955 }) is none
-  expect keeper.rests.covers(3, 2609) and not keeper.rests.covers(3, 2610)
-}
-
-test "a driver who carries on without a word has declined the turn" {
-  var keeper = turning()
-  expect keeper.report(2, 4, 2100) == turn_is_off
-  expect keeper.rests.covers(2, 2100) and keeper.trips[3].pickup is none
-}
-
-test "the follower can't decline once the other bus has turned" {
-  var keeper = turning()
-  _ = keeper.report(2, 7, 2040)
-  expect keeper.decline(Decline { bus: 3, stop: 3, time: 2045 }) fails :nothing_to_decline
-}
-
 test "when a spare declines, the next best is sent, and the first stays on standby" {
   var keeper = wide_gap()
   keeper.offer_spare(Spare { bus: 50, stop: 7, seconds: 300 })
@@ -619,13 +343,6 @@ test "a decline that was refused doesn't end a spare's later trip when it's repe
   expect keeper.report(50, 5, 1410) succeeds
 }
 
-test "a follower's late decline of a turn doesn't take back a hold at that stop" {
-  var keeper = picking_up()
-  expect seconds_held(keeper.report(3, 3, 2140)) == 90
-  expect keeper.decline(Decline { bus: 3, stop: 3, time: 2139 }) fails :nothing_to_decline
-  expect keeper.decline(Decline { bus: 3, stop: 3, time: 2140 }) is none
-}
-
 test "with no rest, a driver can decline the same instruction twice in one second" {
   var keeper = wide_gap(Rules { rest_after_decline: 0 })
   keeper.offer_spare(Spare { bus: 50, stop: 5, seconds: 100 })
@@ -633,50 +350,6 @@ test "with no rest, a driver can decline the same instruction twice in one secon
     expect keeper.review(1300)?.bus == 50
     expect keeper.decline(Decline { bus: 50, stop: 5, time: 1300 }) is none
   }
-}
-
-// Breakdowns and canceled trips
-
-test "a turn is called off if its follower breaks down" {
-  var keeper = turning()
-  expect keeper.withdraw(3) == turn_is_off
-}
-
-test "a follower that has reached the passengers no longer calls off the turn" {
-  var keeper = turning()
-  expect keeper.report(3, each(3, 4), 2050, aboard: 1000) is none
-  expect keeper.decline(Decline { bus: 3, stop: 3, time: 2060 }) fails :nothing_to_decline
-  expect keeper.withdraw(3) is none
-  expect keeper.trips[2].turn is not none
-}
-
-test "a follower that has reached the passengers keeps them, even if the turn is then declined" {
-  var keeper = turning()
-  expect keeper.report(3, 3, 2050, aboard: 1000) is none
-  expect keeper.decline(Decline { bus: 2, stop: 3, time: 2060 }) == turn_is_off
-  expect not may_turn(keeper.trips[3])
-}
-
-test "the follower still takes the passengers of a turning bus that breaks down" {
-  var keeper = turning()
-  expect keeper.withdraw(2) is none
-  expect keeper.trips[3].is_awaited()
-}
-
-test "a bus that becomes the day's last isn't turned" {
-  var keeper = bunched()
-  keeper.follow(3, room: 80)
-  keeper.start_trip(Start { bus: 4, stop: 0, time: 2000 })
-  keeper.make_last(2)
-  expect follower_of(keeper.report(2, 3, 2000)) is none
-}
-
-test "a bus that's turning back can't become the day's last, but its follower can" {
-  var keeper = turning()
-  expect keeper.make_last(2) fails :turning_back
-  expect keeper.make_last(8) fails :unknown_bus
-  keeper.make_last(3)
-  expect keeper.spacing(3, 2000).1 is none
 }
 
 test "a spare that has become the day's last bus can't decline its run" {
@@ -688,70 +361,6 @@ test "a spare that has become the day's last bus can't decline its run" {
 }
 
 // Restarts
-
-// Starts a bus, and returns the answer to its arrival at the same stop and time.
-fn Keeper.resume(edit self, start: Start, aboard: Int, room: Int) -> Instruction? {
-  @start_trip(start)
-  @report(start.bus, start.stop, start.time, aboard, room)
-}
-
-const middle_bus = Start { bus: 3, stop: 4, time: 2100 }
-const rear_bus = Start { bus: 4, stop: 3, time: 2050 }
-
-// Bus 3 will reach a turning point between buses 1 and 4.
-fn before_bunch(rear: Start, rules: Rules = Rules {}) -> Keeper {
-  var stops = stops_without_holds()
-  stops[3].turn = TurnPoint { rejoin_at: 7, seconds: 100 }
-  stops[4].turn = TurnPoint { rejoin_at: 8, seconds: 100 }
-
-  var keeper = Keeper.new(stops, 300, rules)
-  keeper.place(9, 0, 400)
-  expect keeper.arrive(Arrival { bus: 9, stop: 10, time: 1400 }) is none
-  expect keeper.resume(rear, aboard: 5, room: 70) is none
-  keeper.place(1, 4, 2090)
-  keeper
-}
-
-// Returns what bus 3 is told there.
-fn order_in_bunch(middle: Start, rear: Start) -> Instruction? {
-  var keeper = before_bunch(rear)
-  keeper.resume(middle, aboard: 30, room: 40)
-}
-
-test "a bus that starts with a promise is neither turned back nor made a follower" {
-  promise = Promise { stop: 3, passengers: 20 }
-  expect follower_of(order_in_bunch(middle_bus, rear_bus)) == 4
-  expect order_in_bunch(Start { ..middle_bus, promise }, rear_bus) is none
-  expect order_in_bunch(middle_bus, Start { ..rear_bus, promise }) is none
-}
-
-test "a driver who starts with a rest isn't made a follower until it ends" {
-  expect order_in_bunch(middle_bus, Start { ..rear_bus, rest_ends_at: 2101 }) is none
-  expect follower_of(order_in_bunch(middle_bus, Start { ..rear_bus, rest_ends_at: 2100 })) == 4
-}
-
-test "a last bus that's started and withdrawn still tells the keeper that the day is ending" {
-  is_last = each(true, false)
-  var keeper = bunched()
-  keeper.start_trip(Start { bus: 8, stop: 10, time: 1950, is_last })
-  expect keeper.withdraw(8) is none
-  keeper.follow(3, room: 80)
-  expect (follower_of(keeper.report(2, 3, 2000, aboard: 20)) == 3) == not is_last
-}
-
-test "a bus that ignores a turn from before a restart is heard once it's started again" {
-  var keeper = Keeper.new(turning_stops(), 300, Rules {})
-  keeper.start_trip(Start { bus: 2, stop: 7, time: 2010 })
-  promise = Promise { stop: 3, passengers: 20 }
-  keeper.start_trip(Start { bus: 3, stop: 3, time: 2010, promise })
-  expect keeper.decline(Decline { bus: each(2, 3), stop: 3, time: 2020 }) fails :nothing_to_decline
-  expect keeper.report(2, 4, 2100) fails :stale_report
-
-  expect keeper.withdraw(2) is none
-  again = Start { bus: 2, stop: 4, time: 2100, rest_ends_at: 2700 }
-  expect keeper.resume(again, aboard: 20, room: 60) is none
-  expect keeper.trips[3].is_awaited()
-}
 
 fn Keeper.services(self, time: Int) -> List<Int> {
   last_services(@route, @trips, -1, time, @rules).map(service => service else -1)
@@ -882,17 +491,6 @@ test "the longest trip and layover can follow the latest time" {
   keeper.expect_departure(1, as_of: latest, booked: latest, expected: latest + 1000 * day)
 }
 
-test "a booking doesn't forbid a turn, which counts in the expected departure while it stands" {
-  var keeper = before_bunch(rear_bus)
-  keeper.book(3, 2500)
-  order = keeper.resume(middle_bus, aboard: 30, room: 40)
-  expect follower_of(order) == 4 and order == order_in_bunch(middle_bus, rear_bus)
-  keeper.expect_departure(3, as_of: 2100, booked: 2500, expected: 2520)
-
-  expect keeper.decline(Decline { bus: 3, stop: 4, time: 2100 })?.order is some(:cancel_turn(_))
-  keeper.expect_departure(3, as_of: 2100, booked: 2500, expected: 2820)
-}
-
 // Bus 1 has finished its trip, and bus 3 set out at 1200. Spare 50 could be between them.
 fn with_spare() -> Keeper {
   var keeper = Keeper.new(stops_without_holds(), 300, Rules {})
@@ -987,24 +585,6 @@ test "a booked departure counts in a spare's saving, unless it's the spare's own
   // At each of five stops, it splits 1200 from 500 seconds.
   keeper.book(7, 2200)
   expect keeper.review(1500)?.saves == 5 * 60_000
-}
-
-test "a bus that's only booked is neither a follower nor a turn's second bus" {
-  var keeper = bunched()
-  keeper.book(4, 2000)
-  if each(false, true) {
-    keeper.follow(3, room: 80)
-    keeper.make_last(3)
-  }
-
-  expect follower_of(keeper.report(2, 3, 2000, aboard: 20)) is none
-}
-
-test "the step changes nothing about a turn" {
-  var keeper = before_bunch(rear_bus, Rules { hold_step: 60 })
-  order = keeper.resume(middle_bus, aboard: 30, room: 40)
-  expect follower_of(order) == 4 and order?.delays == 1500
-  expect order == order_in_bunch(middle_bus, rear_bus)
 }
 
 test "the step changes nothing about a spare" {

@@ -11,6 +11,13 @@ import /spacing { Keeper }
 // Eleven stops, 100 seconds apart, with a rider every ten seconds at each.
 pub fn plain_stops() -> List<Stop> { List.filled(11, Stop { run: 100, riders_per_hour: 360 }) }
 
+pub fn stops_without_holds() -> List<Stop> {
+  plain_stops().map(stop => Stop { ..stop, can_hold: false })
+}
+
+// With no boarding time, gaps stay as they are, so that savings can be worked out by hand.
+pub const steady = Rules { boarding_ms: 0 }
+
 pub fn plain_keeper(rules: Rules = Rules {}, stops: [Stop] = plain_stops()) -> Keeper {
   Keeper.new(stops, 300, rules)
 }
