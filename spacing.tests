@@ -3,6 +3,7 @@ import ./core/route { TurnPoint }
 
 pub fn route_of(keeper: Keeper) -> Route { keeper.route }
 pub fn trip_of(keeper: Keeper, bus: Int) -> Trip { keeper.trips[bus] }
+pub fn spares_of(keeper: Keeper) -> List<Int> { keeper.spares.keys() }
 pub fn is_resting(keeper: Keeper, bus: Int, time: Int) -> Bool { keeper.rests.covers(bus, time) }
 
 // Eleven stops, 100 seconds apart, with a rider every ten seconds at each.
@@ -159,17 +160,6 @@ test "a last service that's up to lost_after in the future still counts" {
 
 // Late reports
 
-test "a late arrival doesn't get a spare sent into an ordinary gap" {
-  var keeper = plain_keeper()
-  keeper.start_trip(Start { bus: 1, stop: 4, time: 700 })
-  keeper.place(2, 4, 1000)
-  keeper.expect_news(4, 700)
-  keeper.expect_news(7, 1000)
-  keeper.place(3, 1, 1000)
-  keeper.offer_spare(Spare { bus: 9, stop: 4, seconds: 150 })
-  expect keeper.review(1000) is none
-}
-
 test "the later time stands as a stop's last service, unless it's more than lost_after later" {
   (time, ahead) = each((500, 110), (200, 110), (199, 711))
   var keeper = plain_keeper()
@@ -212,8 +202,6 @@ fn seconds_held(instruction: Instruction?) -> Int {
   if instruction?.order is some(:hold(seconds)) { seconds } else { 0 }
 }
 
-// Spares
-
 // Bus 1 was at stop 5 at 1000, and bus 2 is expected there at 1800.
 fn wide_gap(rules: Rules = Rules {}) -> Keeper {
   var keeper = Keeper.new(plain_stops(), 300, steady(rules))
@@ -221,143 +209,6 @@ fn wide_gap(rules: Rules = Rules {}) -> Keeper {
   expect keeper.report(1, 10, 1500) is none
   keeper.start_trip(Start { bus: 2, stop: 0, time: 1300 })
   keeper
-}
-
-test "a spare waits until it would reach the middle of the gap, and then fills it" {
-  var keeper = wide_gap()
-  keeper.offer_spare(Spare { bus: 50, stop: 5, seconds: 100 })
-  expect keeper.review(1290) is none
-
-  expect keeper.review(1300)
-    == Instruction { bus: 50, stop: 5, order: :enter_service, saves: 5 * 16_000, delays: 0 }
-  expect keeper.spacing(50, 1300) == (400, 400)
-  expect keeper.report(2, 1, 1400) is none
-  expect keeper.report(50, 5, 1400) is none
-}
-
-test "one gap gets one spare, the one that saves most" {
-  var keeper = wide_gap()
-  keeper.offer_spare(Spare { bus: 50, stop: 7, seconds: 300 })
-  keeper.offer_spare(Spare { bus: 51, stop: 5, seconds: 100 })
-  expect keeper.review(1300)?.bus == 51
-  expect keeper.review(1300) is none
-}
-
-test "no spare for an ordinary gap, or a small saving" {
-  var keeper = wide_gap(each(Rules { spare_gap_percent: 267 }, Rules { min_spare_saving: 80_000 }))
-  keeper.offer_spare(Spare { bus: 50, stop: 5, seconds: 100 })
-  expect keeper.review(1300) is none
-}
-
-test "a spare stands in for a departure that never came, but not after the day's last" {
-  is_last = each(false, true)
-  var keeper = plain_keeper()
-  keeper.place(1, 0, 0, is_last)
-  keeper.offer_spare(Spare { bus: 50, stop: 0, seconds: 0 })
-  for stop in 1..=4 {
-    expect keeper.report(1, stop, stop * 100) is none
-    expect keeper.review(stop * 100) is none
-  }
-
-  expect (keeper.review(450)?.bus == 50) == not is_last
-}
-
-test "a spare that sends no counts is taken to carry assumed_aboard" {
-  var keeper = plain_keeper()
-  keeper.place(1, 4, 600)
-  keeper.expect_news(8, 1000)
-  keeper.place(2, 0, 1000)
-  keeper.offer_spare(Spare { bus: 9, stop: 4, seconds: 0 })
-  expect keeper.review(1000) is some(Instruction { bus: 9, order: :enter_service, .. })
-
-  keeper.expect_news(9, 1200)
-  expect keeper.arrive(Arrival { bus: 9, stop: 8, time: 1400 })
-    == Instruction { bus: 9, stop: 8, order: :hold(87), saves: 2505, delays: 3480 }
-}
-
-test "a bus is never both a spare and on a trip" {
-  var keeper = wide_gap()
-  expect keeper.offer_spare(Spare { bus: 2, stop: 5, seconds: 100 }) fails :already_running
-
-  keeper.offer_spare(Spare { bus: 50, stop: 5, seconds: 100 })
-  if each(true, false) {
-    expect keeper.withdraw(50) is none
-  } else {
-    keeper.start_trip(Start { bus: 50, stop: 0, time: 1300 })
-  }
-
-  expect keeper.review(1300) is none
-}
-
-// Declines
-
-test "when a spare declines, the next best is sent, and the first stays on standby" {
-  var keeper = wide_gap()
-  keeper.offer_spare(Spare { bus: 50, stop: 7, seconds: 300 })
-  keeper.offer_spare(Spare { bus: 51, stop: 5, seconds: 100 })
-  expect keeper.review(1300)?.bus == 51
-  expect keeper.decline(Decline { bus: 51, stop: 5, time: 1300 })?.bus == 50
-  expect keeper.spares.keys() == [51]
-}
-
-test "the spare that's sent after a decline needs a wide gap too" {
-  // Bus 3 is expected at stop 2 at 1400, so the gap there is 599 or 600 seconds.
-  (served_at, replacement) = each((801, none), (800, some(51)))
-  var keeper = Keeper.new(stops_without_holds(), 300, Rules {})
-  keeper.start_trip(Start { bus: 1, stop: 0, time: 0 })
-  keeper.expect_news(10, 1000)
-  keeper.place(2, 2, served_at)
-  expect keeper.withdraw(2) is none
-  keeper.start_trip(Start { bus: 3, stop: 0, time: 1200 })
-
-  keeper.offer_spare(Spare { bus: 50, stop: 5, seconds: 100 })
-  expect keeper.review(1200)?.bus == 50
-  keeper.offer_spare(Spare { bus: 51, stop: 2, seconds: 0 })
-  expect keeper.decline(Decline { bus: 50, stop: 5, time: 1200 })?.bus == replacement
-}
-
-test "a repeated decline doesn't end the trip of a spare that was sent again" {
-  var keeper = wide_gap(Rules { rest_after_decline: 10 })
-  keeper.offer_spare(Spare { bus: 50, stop: 5, seconds: 100 })
-  expect keeper.review(1300)?.bus == 50
-  decline = Decline { bus: 50, stop: 5, time: 1300 }
-  expect keeper.decline(decline) is none
-  expect keeper.review(1309) is none
-  expect keeper.review(1310)?.bus == 50
-
-  expect keeper.decline(decline) fails :nothing_to_decline
-  expect keeper.decline(Decline { ..decline, time: 1310 }) is none
-}
-
-test "a decline that was refused doesn't end a spare's later trip when it's repeated" {
-  var keeper = wide_gap(Rules { rest_after_decline: 10 })
-  keeper.offer_spare(Spare { bus: 50, stop: 5, seconds: 100 })
-  expect keeper.review(1300)?.bus == 50
-  expect keeper.decline(Decline { bus: 50, stop: 5, time: 1300 }) is none
-
-  // The driver said no twice.
-  second = Decline { bus: 50, stop: 5, time: 1302 }
-  expect keeper.decline(second) fails :unknown_bus
-  expect keeper.review(1310)?.bus == 50
-  expect keeper.decline(second) fails :nothing_to_decline
-  expect keeper.report(50, 5, 1410) succeeds
-}
-
-test "with no rest, a driver can decline the same instruction twice in one second" {
-  var keeper = wide_gap(Rules { rest_after_decline: 0 })
-  keeper.offer_spare(Spare { bus: 50, stop: 5, seconds: 100 })
-  for _ in 0..2 {
-    expect keeper.review(1300)?.bus == 50
-    expect keeper.decline(Decline { bus: 50, stop: 5, time: 1300 }) is none
-  }
-}
-
-test "a spare that has become the day's last bus can't decline its run" {
-  var keeper = wide_gap()
-  keeper.offer_spare(Spare { bus: 50, stop: 5, seconds: 100 })
-  expect keeper.review(1300)?.bus == 50
-  keeper.make_last(50)
-  expect keeper.decline(Decline { bus: 50, stop: 5, time: 1300 }) fails :nothing_to_decline
 }
 
 // Restarts
@@ -491,56 +342,6 @@ test "the longest trip and layover can follow the latest time" {
   keeper.expect_departure(1, as_of: latest, booked: latest, expected: latest + 1000 * day)
 }
 
-// Bus 1 has finished its trip, and bus 3 set out at 1200. Spare 50 could be between them.
-fn with_spare() -> Keeper {
-  var keeper = Keeper.new(stops_without_holds(), 300, Rules {})
-  keeper.start_trip(Start { bus: 1, stop: 0, time: 0 })
-  keeper.expect_news(10, 1000)
-  keeper.start_trip(Start { bus: 3, stop: 0, time: 1200 })
-  keeper.offer_spare(Spare { bus: 50, stop: 5, seconds: 100 })
-  keeper
-}
-
-test "a booked spare is only sent if it would be back in time, and it keeps its booking" {
-  var keeper = with_spare()
-  keeper.book(50, 1919)
-  expect keeper.review(1200) is none
-  keeper.book(50, 1920)
-  expect keeper.review(1200)?.bus == 50
-  keeper.expect_departure(50, as_of: 1200, booked: 1920, expected: 1920)
-
-  expect keeper.decline(Decline { bus: 50, stop: 5, time: 1200 }) is none
-  keeper.expect_departure(50, as_of: 1200, booked: 1920, expected: 1920)
-}
-
-test "the next best spare goes in place of one that wouldn't be back in time" {
-  (booked, sent) = each((1920, 50), (1919, 51))
-  var keeper = with_spare()
-  keeper.offer_spare(Spare { bus: 51, stop: 7, seconds: 300 })
-  keeper.book(50, booked)
-  expect keeper.review(1200)?.bus == sent
-}
-
-test "the spare that's sent after a decline has to be back in time too" {
-  (booked, replacement) = each((1920, some(51)), (1919, none))
-  var keeper = with_spare()
-  expect keeper.review(1200)?.bus == 50
-  keeper.offer_spare(Spare { bus: 51, stop: 7, seconds: 300 })
-  keeper.book(51, booked)
-  expect keeper.decline(Decline { bus: 50, stop: 5, time: 1200 })?.bus == replacement
-}
-
-test "a spare that's sent to stop 0 doesn't use its booking up" {
-  var keeper = plain_keeper()
-  keeper.place(1, 0, 0)
-  keeper.expect_news(4, 400)
-  keeper.offer_spare(Spare { bus: 50, stop: 0, seconds: 0 })
-  keeper.book(50, 1570)
-  expect keeper.review(450)?.bus == 50
-  expect keeper.report(50, 0, 450) is none
-  keeper.expect_departure(50, as_of: 450, booked: 1570, expected: 1570)
-}
-
 test "the gap behind is to the earliest departure that's expected of another bus" {
   var keeper = Keeper.new(stops_without_holds(), 300, Rules {})
   keeper.place(1, 8, 1000)
@@ -572,24 +373,4 @@ test "a booking gives a next departure before any bus has started at stop 0" {
   expect keeper.spacing(1, 1000).1 is none
   keeper.book(7, 1100)
   expect keeper.spacing(1, 1000).1 == 300
-}
-
-test "a booked departure counts in a spare's saving, unless it's the spare's own" {
-  var keeper = Keeper.new(plain_stops(), 300, steady(Rules {}))
-  keeper.place(1, 5, 1000)
-  keeper.expect_news(10, 1500)
-  keeper.offer_spare(Spare { bus: 50, stop: 5, seconds: 700 })
-  keeper.book(50, 2820)
-  expect keeper.review(1500) is none
-
-  // At each of five stops, it splits 1200 from 500 seconds.
-  keeper.book(7, 2200)
-  expect keeper.review(1500)?.saves == 5 * 60_000
-}
-
-test "the step changes nothing about a spare" {
-  var keeper = wide_gap(Rules { hold_step: 86_400 })
-  keeper.offer_spare(Spare { bus: 50, stop: 5, seconds: 100 })
-  expect keeper.review(1300)
-    == Instruction { bus: 50, stop: 5, order: :enter_service, saves: 5 * 16_000, delays: 0 }
 }

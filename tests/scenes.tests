@@ -1,7 +1,7 @@
 // The line, the shorthand and the scenes that the example tests share.
 
 import /core/instructions { Instruction }
-import /core/reports { Arrival, Count, Promise, Start }
+import /core/reports { Arrival, Count, Promise, Spare, Start }
 import /core/route { Stop }
 import /core/rules { Rules }
 import /spacing { Keeper }
@@ -99,3 +99,15 @@ pub fn catching_up(
   expect place(edit keeper, 2, 4 - stops_back, 1000 + behind - stops_back * 100) is none
   keeper
 }
+
+// Bus 1 was at stop 5 at 1000, and bus 2 is expected there at 1800.
+pub fn wide_gap(rules: Rules = steady) -> Keeper {
+  var keeper = plain_keeper(rules)
+  expect place(edit keeper, 1, 5, 1000) is none
+  expect report(edit keeper, 1, 10, 1500) is none
+  keeper.start_trip(Start { bus: 2, stop: 0, time: 1300 })
+  keeper
+}
+
+// If it's sent at 1300, this spare reaches the middle of that gap.
+pub const good_spare = Spare { bus: 50, stop: 5, seconds: 100 }
