@@ -1,7 +1,6 @@
 // Runs whole days on a long line with no holds, whose buses keep to the running times.
 
 import random
-import /core/instructions { Instruction }
 import /core/reports { Arrival, Count, Start }
 import /core/route { Stop, TurnPoint }
 import /core/rules { Rules }

@@ -2,7 +2,6 @@
 // of the day. Each answer is checked against a plain list of what was accepted.
 
 import random
-import /core/instructions { Instruction }
 import /core/reports { Arrival, Count, Decline, Problem, Spare, Start }
 import /core/route { Stop, TurnPoint }
 import /core/rules { Rules }
