@@ -2,46 +2,33 @@
 // to anyone else. Their answers have to agree, savings included.
 
 import random
+import ./days { Bus, Day, Garbled, Line, Visit }
 import /core/instructions { Instruction }
-import /core/reports { Arrival, Count, Spare, Start }
+import /core/reports { Count, Spare, Start }
 import /core/route { Stop, TurnPoint }
 import /core/rules { Rules }
 import /spacing { Keeper }
 
-const final_stop = 11
-const turning_stop = 4
-const run = 60
-const headway = 300
 const bus_count = 12
 
-fn new_keeper(rules: Rules) -> Keeper {
-  var stops = List.filled(final_stop + 1, Stop { run, riders_per_hour: 240 })
-  stops[turning_stop].turn = TurnPoint { rejoin_at: 8, seconds: 30 }
-  Keeper.new(stops, headway, rules)
+const line = Line {
+  final_stop: 11,
+  stop: Stop { run: 60, riders_per_hour: 240 },
+  headway: 300,
+  turning_stop: 4,
+  turn: TurnPoint { rejoin_at: 8, seconds: 30 },
 }
 
-// Returns a day's arrivals in order. The buses set out in bunches, and keep to the running times.
-fn random_arrivals(edit rng: random.Rng) -> List<Arrival> {
-  var arrivals = List<Arrival>(), departure = 0
-  for bus in 0..bus_count {
-    departure += 1 + rng.below(if rng.below(3) == 0 { 1500 } else { 90 })
-    for stop in 0..=final_stop {
-      count = Count { aboard: rng.below(30), room: 60 }
-      arrivals.push(Arrival { bus, stop, time: departure + stop * run, count })
-    }
+// Returns a day's visits in order. The buses set out in bunches.
+fn random_visits(edit rng: random.Rng) -> List<Visit> {
+  var buses = List<Bus>(), due = 0
+  for id in 0..bus_count {
+    due += 1 + rng.below(if rng.below(3) == 0 { 1500 } else { 90 })
+    counts = List.filled_by(line.final_stop + 1, _ => Count { aboard: rng.below(30), room: 60 })
+    buses.push(Bus { id, due, counts, is_last: id == bus_count - 1 })
   }
 
-  arrivals.sorted_by(arrival => arrival.time)
-}
-
-// Reports an arrival, and first starts the trip if it's at the first stop.
-fn report(edit keeper: Keeper, arrival: Arrival) -> Instruction? {
-  if arrival.stop == 0 {
-    is_last = arrival.bus == bus_count - 1
-    keeper.start_trip(Start { bus: arrival.bus, stop: 0, time: arrival.time, is_last })
-  }
-
-  keeper.arrive(arrival)
+  Day { line, buses }.visits()
 }
 
 // Returns the order that a spare would get now, and leaves the keeper as it is.
@@ -56,36 +43,27 @@ fn spare_order(keeper: Keeper, time: Int) -> Instruction? {
 fn day_with_garbled_times(seed: u64) -> List<Instruction> {
   var rng = random.new(seed), given = List<Instruction>()
   rules = Rules { max_hold_per_stop: 20, transfer_penalty: 0 }
-  var left = new_keeper(rules), withdrawn = new_keeper(rules)
+  var left = line.new_keeper(rules), withdrawn = line.new_keeper(rules)
   (early, late) = (30_000 + rng.below(30_000), 100_000 + rng.below(1_000_000_000))
   (left_by, withdrawn_by) = if rng.below(2) == 0 { (early, late) } else { (late, early) }
 
-  for step, arrival in random_arrivals(edit rng) {
+  for step, visit in random_visits(edit rng) {
+    now = visit.arrival.time
     if rng.below(30) == 0 {
-      start = Start { bus: bus_count + step, stop: rng.below(3), time: arrival.time }
-      is_start_garbled = rng.below(2) == 0
-      garble(edit left, start, left_by, is_start_garbled)
-      garble(edit withdrawn, start, withdrawn_by, is_start_garbled)
+      start = Start { bus: bus_count + step, stop: rng.below(3), time: now }
+      arrives_at = if rng.below(2) == 0 { none } else { some(start.stop) }
+      Garbled { start, arrives_at, error: left_by }.report(edit left)
+      Garbled { start, arrives_at, error: withdrawn_by }.report(edit withdrawn)
       expect withdrawn.withdraw(start.bus) is none
     }
 
-    (answer, spare) = (report(edit left, arrival), spare_order(left, arrival.time))
-    expect report(edit withdrawn, arrival) == answer
-    expect spare_order(withdrawn, arrival.time) == spare
+    (answer, spare) = (visit.report(edit left), spare_order(left, now))
+    expect visit.report(edit withdrawn) == answer
+    expect spare_order(withdrawn, now) == spare
     given.extend([answer, spare].filter_map(instruction => instruction))
   }
 
   given
-}
-
-fn garble(edit keeper: Keeper, start: Start, error: Int, is_start_garbled: Bool) {
-  time = start.time + error
-  if is_start_garbled {
-    keeper.start_trip(Start { ..start, time })
-  } else {
-    keeper.start_trip(start)
-    _ = keeper.arrive(Arrival { bus: start.bus, stop: start.stop, time })
-  }
 }
 
 test "a bus that's dated far in the future sways no order, however far that is" (seed: u64) {
@@ -100,31 +78,28 @@ test "the days with garbled times have plenty of each instruction" {
 }
 
 test "evenly spaced buses get no order, whichever stops have a garbled time" (seed: u64) {
-  var rng = random.new(seed), keeper = new_keeper(Rules {})
-  var arrivals = List<Arrival>()
-  for bus in 0..bus_count {
-    for stop in 0..=final_stop {
-      count = Count { aboard: 0, room: 60 }
-      arrivals.push(Arrival { bus, stop, time: bus * headway + stop * run, count })
-    }
-  }
+  var rng = random.new(seed), keeper = line.new_keeper(Rules {})
+  empty = Count { aboard: 0, room: 60 }
+  buses = List.filled_by(
+    bus_count,
+    id => line.bus(id, leaves_at: id * line.headway, empty, is_last: id == bus_count - 1),
+  )
 
-  for step, arrival in arrivals.sorted_by(arrival => arrival.time) {
+  for step, visit in Day { line, buses }.visits() {
+    arrival = visit.arrival
     if rng.below(10) == 0 {
-      start = Start {
-        bus: bus_count + step,
-        stop: 1 + rng.below(final_stop - 1),
-        time: arrival.time,
-      }
-
-      garble(edit keeper, start, 30_000 + rng.below(1_000_000_000), is_start_garbled: false)
+      stop = 1 + rng.below(line.final_stop - 1)
+      start = Start { bus: bus_count + step, stop, time: arrival.time }
+      garbled = Garbled { start, arrives_at: stop, error: 30_000 + rng.below(1_000_000_000) }
+      garbled.report(edit keeper)
       if rng.below(2) == 0 { expect keeper.withdraw(start.bus) is none }
     }
 
-    expect report(edit keeper, arrival) is none
+    expect visit.report(edit keeper) is none
     expect spare_order(keeper, arrival.time) is none
-    if arrival.stop < final_stop and keeper.gap(arrival.bus, arrival.time)?.ahead is some(ahead) {
-      expect ahead == headway
+    if arrival.stop < line.final_stop
+        and keeper.gap(arrival.bus, arrival.time)?.ahead is some(ahead) {
+      expect ahead == line.headway
     }
   }
 }
@@ -134,19 +109,20 @@ test "evenly spaced buses get no order, whichever stops have a garbled time" (se
 fn turn_after_lost_reports(seed: u64, bus: Int) -> Instruction? {
   var rng = random.new(seed)
   rules = Rules { max_hold_per_stop: 0 }
-  var clear = new_keeper(rules), lossy = new_keeper(rules)
+  var clear = line.new_keeper(rules), lossy = line.new_keeper(rules)
 
-  for arrival in random_arrivals(edit rng) {
-    if arrival.bus == bus and arrival.stop == turning_stop {
-      answer = report(edit clear, arrival)
-      expect report(edit lossy, arrival) == answer
+  for visit in random_visits(edit rng) {
+    arrival = visit.arrival
+    if arrival.bus == bus and arrival.stop == line.turning_stop {
+      answer = visit.report(edit clear)
+      expect visit.report(edit lossy) == answer
       return answer
     }
 
-    sent = if arrival.stop == turning_stop { Arrival { ..arrival, count: none } } else { arrival }
-    expect report(edit clear, sent) is none
-    if sent.bus == bus and sent.stop > 0 and rng.below(2) == 0 { continue }
-    expect report(edit lossy, sent) is none
+    sent = if arrival.stop == line.turning_stop { visit.without_count() } else { visit }
+    expect sent.report(edit clear) is none
+    if arrival.bus == bus and arrival.stop > 0 and rng.below(2) == 0 { continue }
+    expect sent.report(edit lossy) is none
   }
 
   panic("every bus reaches the turning point")
