@@ -27,7 +27,7 @@ typedef struct {
   long riders, waited, delayed, expected, long_gaps, bunches, holds, turns, spares, late_departures, lateness;
 } Totals;
 
-typedef struct { int since, destination; } Rider;
+typedef struct { int since, destination; bool was_put_off; } Rider;
 typedef struct { Rider queue[MAX_QUEUE]; int size, last_bus_at; } Stop;
 
 typedef struct {
@@ -154,10 +154,10 @@ static spacing_InstructionOrNone radio(City *city, spacing_InstructionOrNone giv
 
 // ---- The street ----
 
-static void join_queue(City *city, int at, int destination) {
+static void join_queue(City *city, int at, int destination, bool was_put_off) {
   Stop *stop = &city->stops[at];
   CHECK(stop->size < MAX_QUEUE);
-  stop->queue[stop->size++] = (Rider){city->now, destination};
+  stop->queue[stop->size++] = (Rider){city->now, destination, was_put_off};
 }
 
 // Riders come from the day's first bus until the last one is due, and go up to ten stops.
@@ -168,7 +168,7 @@ static void add_riders(City *city) {
 
     int end = at < FAR_END ? FAR_END : FINAL;
     int destination = at + 1 + draw(city, DESTINATION, city->now, at, 10);
-    join_queue(city, at, destination < end ? destination : end);
+    join_queue(city, at, destination < end ? destination : end, false);
     city->totals->riders++;
   }
 }
@@ -192,7 +192,7 @@ static int board(City *city, Bus *bus, Stop *stop) {
 
 static void turn_back(City *city, Bus *bus, spacing_TurnBack turn) {
   for (int destination = 0; destination <= FINAL; destination++) {
-    for (int i = 0; i < bus->bound_for[destination]; i++) join_queue(city, bus->next_stop, destination);
+    for (int i = 0; i < bus->bound_for[destination]; i++) join_queue(city, bus->next_stop, destination, true);
     bus->bound_for[destination] = 0;
   }
   bus->aboard = 0;
@@ -250,25 +250,37 @@ static void send_buses(City *city) {
   city->totals->spares++;
 }
 
-static Totals run(Policy policy) {
-  static City city;
-  Totals totals = {0};
-  for (int day = 0; day < DAYS; day++) {
-    city = (City){.policy = policy, .day = day, .totals = &totals};
-    open_keeper(&city);
-    for (; city.now < TRIPS * HEADWAY + 4 * 3600; city.now++) {
-      add_riders(&city);
-      send_buses(&city);
-      for (int id = 0; id < BUSES; id++) {
-        if (city.buses[id].is_running && city.buses[id].arrives_at == city.now) call_at_stop(&city, id);
-      }
-    }
-
-    const Bus *last = &city.buses[(TRIPS - 1) % fleet_size(&city)];
-    CHECK(last->trip == TRIPS - 1 && last->stops_made == FINAL + 1);
-    for (int at = 0; at <= FINAL; at++) CHECK(city.stops[at].size == 0);  // Nobody is left overnight.
-    spacing_drop_Keeper(&city.keeper);
+// Nobody is left overnight, apart from those who came to a stop after its last bus. That can happen
+// with no control at all, since riders come until the day's last bus is due, and it may run early.
+// It's no excuse for someone who was put off a bus there.
+static void check_end_of_day(const City *city) {
+  const Bus *last = &city->buses[(TRIPS - 1) % fleet_size(city)];
+  CHECK(last->trip == TRIPS - 1 && last->stops_made == FINAL + 1);
+  for (int at = 0; at <= FINAL; at++) {
+    const Stop *stop = &city->stops[at];
+    for (int i = 0; i < stop->size; i++) CHECK(!stop->queue[i].was_put_off && stop->queue[i].since > stop->last_bus_at);
   }
+}
+
+static void run_day(Policy policy, int day, Totals *totals) {
+  static City city;
+  city = (City){.policy = policy, .day = day, .totals = totals};
+  open_keeper(&city);
+  for (; city.now < TRIPS * HEADWAY + 4 * 3600; city.now++) {
+    add_riders(&city);
+    send_buses(&city);
+    for (int id = 0; id < BUSES; id++) {
+      if (city.buses[id].is_running && city.buses[id].arrives_at == city.now) call_at_stop(&city, id);
+    }
+  }
+
+  check_end_of_day(&city);
+  spacing_drop_Keeper(&city.keeper);
+}
+
+static Totals run(Policy policy) {
+  Totals totals = {0};
+  for (int day = 0; day < DAYS; day++) run_day(policy, day, &totals);
 
   if (policy.has_fixed_fleet) {
     printf("%-24s %4ld %5ld %27.1f %6ld %14ld\n", policy.name, totals.waited / totals.riders,
@@ -292,6 +304,9 @@ static bool is_as_promised(Totals totals, Totals alone) {
 }
 
 int main(void) {
+  // On day 31, the last bus is early at stop 1, and a rider just misses it. This isn't in the tables.
+  run_day((Policy){.name = "No control"}, 31, &(Totals){0});
+
   printf("%-24s %-22s %s\n", "", "Seconds per rider", "Per day");
   printf("%-24s %s\n", "", "wait  held  promised   long gaps  bunches  holds  turns  spares");
   Totals alone = run((Policy){.name = "No control"});
