@@ -26,11 +26,11 @@ spec fn keeps_records_except(
     and (after.departures.are_over or not before.departures.are_over)
     and keeps_latest_times(before, after)
     and is_same_plan(before.route.stops, after.route.stops)
-    and (every key: (Int, Int, Int) {
-      apart_from == key.0
-        or (after.accepted.has(key) == before.accepted.has(key)
-          and after.started.has(key) == before.started.has(key)
-          and after.declined.has(key) == before.declined.has(key))
+    and (every key: ReportKey {
+      apart_from == key.bus
+        or (after.arrivals.has(key) == before.arrivals.has(key)
+          and after.starts.has(key) == before.starts.has(key)
+          and after.declines.has(key) == before.declines.has(key))
     })
     and (every bus: Int {
       apart_from == bus or after.rests.end(bus) == before.rests.end(bus)
@@ -63,8 +63,8 @@ spec fn keeps_bookings(before: Keeper, after: Keeper, apart_from: Int?) -> Bool 
       or (after.bookings.get(bus) == before.bookings.get(bus)
         and after.finished_at.get(bus) == before.finished_at.get(bus))
   })
-    and every key: (Int, Int) {
-      apart_from == key.0 or after.used_up.has(key) == before.used_up.has(key)
+    and every key: BookingKey {
+      apart_from == key.bus or after.used_up.has(key) == before.used_up.has(key)
     }
 }
 
@@ -94,9 +94,9 @@ spec fn keeps_all_but_headway(before: Keeper, after: Keeper) -> Bool {
 // Whether a call has left alone all that outlasts a trip.
 spec fn keeps_history(before: Keeper, after: Keeper) -> Bool {
   identical(after.route, before.route)
-    and identical(after.accepted, before.accepted)
-    and identical(after.started, before.started)
-    and identical(after.declined, before.declined)
+    and identical(after.arrivals, before.arrivals)
+    and identical(after.starts, before.starts)
+    and identical(after.declines, before.declines)
     and identical(after.rests, before.rests)
     and identical(after.used_up, before.used_up)
     and identical(after.finished_at, before.finished_at)

@@ -9,19 +9,20 @@ part orders, records
 import ./core/bookings { Departure, departure_after_trip, departure_off_road, time_in_hand }
 import ./core/forecast { Course, Departures, ExpectedTime, Gap, gaps_along }
 import ./core/guarantees {
-  assumes_passengers, begins_rest, calls_off, can_take, fits_trip, is_blank, is_duration,
-  is_expected_at, is_hold_or_turn, is_in_range, is_not_put_back, is_same_plan, is_same_record,
-  is_still_to_come, is_time, is_wide_gap, keeps_promises, keeps_runs, keeps_trips, keeps_turn,
-  kept_waiting, learns_run, leaves_after_trip, leaves_off_road, may_decline, names_real_turn,
-  records_arrival, records_decline, records_promise, records_service, records_turn, relies_on,
-  respects_booking, respects_rests, sends_spare, skips_turn, standing_time, time_to_final, wait_for,
+  adds_report, assumes_passengers, begins_rest, calls_off, can_take, fits_trip, is_blank,
+  is_duration, is_expected_at, is_hold_or_turn, is_in_range, is_not_put_back, is_same_plan,
+  is_same_record, is_still_to_come, is_time, is_wide_gap, keeps_promises, keeps_runs, keeps_trips,
+  keeps_turn, kept_waiting, learns_run, leaves_after_trip, leaves_off_road, may_decline,
+  names_real_turn, records_arrival, records_decline, records_promise, records_service, records_turn,
+  relies_on, respects_booking, respects_rests, sends_spare, skips_turn, standing_time,
+  time_to_final, wait_for,
 }
 import ./core/holds { rounded_hold }
 import ./core/instructions { CancelTurn, Instruction, Order, TurnBack }
 import ./core/projection { Projection }
 import ./core/reports {
-  Arrival, Decline, Problem, Promise, Spare, Start, checked_duration, checked_load, checked_people,
-  checked_time,
+  Arrival, BookingKey, Decline, Problem, Promise, ReportKey, Spare, Start, checked_duration,
+  checked_load, checked_people, checked_time,
 }
 import ./core/rests { Rests }
 import ./core/route { BadRoute, Offset, Route, Stop }
@@ -41,15 +42,14 @@ pub type Keeper {
   trips: Map<Int, Trip> = Map(),
   spares: Map<Int, Standby> = Map(),
   rests: Rests = Rests(),
-  // The bus, stop and time of each arrival that has been accepted. None can be dropped, since a
-  // trip may start at any stop and time, and then an old arrival would fit it.
-  accepted: Set<(Int, Int, Int)> = Set(),
-  // The same for each start and each decline.
-  started: Set<(Int, Int, Int)> = Set(),
-  declined: Set<(Int, Int, Int)> = Set(),
-  // When each bus is booked to leave stop 0, and the bus and time of each booking that was used up.
+  // The reports of each kind that have been accepted. None can be dropped, since a trip may start
+  // at any stop and time, and then an old report would fit it.
+  starts: Set<ReportKey> = Set(),
+  arrivals: Set<ReportKey> = Set(),
+  declines: Set<ReportKey> = Set(),
+  // When each bus is booked to leave stop 0, and the bookings that were used up.
   bookings: Map<Int, Time> = Map(),
-  used_up: Set<(Int, Int)> = Set(),
+  used_up: Set<BookingKey> = Set(),
   // The time of each bus's latest arrival at the final stop, where its layover begins.
   finished_at: Map<Int, Time> = Map(),
 }
@@ -75,9 +75,9 @@ export fn Keeper.new(stops: [Stop], headway: Seconds, rules: Rules) -> Keeper fa
       and result.departures.headway == headway
       and result.trips.is_empty()
       and result.spares.is_empty()
-      and result.accepted.is_empty()
-      and result.started.is_empty()
-      and result.declined.is_empty()
+      and result.arrivals.is_empty()
+      and result.starts.is_empty()
+      and result.declines.is_empty()
       and result.bookings.is_empty()
       and result.used_up.is_empty()
       and result.finished_at.is_empty()
@@ -98,10 +98,10 @@ export fn Keeper.start_trip(edit self, start: Start) fails Problem {
   claim if fails { identical(self, old self) }
   claim keeps_records_except(old self, self, none, start.bus)
   claim identical(@route, old @route)
-  claim identical(@accepted, old @accepted) and identical(@declined, old @declined)
+  claim identical(@arrivals, old @arrivals) and identical(@declines, old @declines)
 
-  spec this = (start.bus, start.stop, start.time)
-  spec is_repeat = (old @started).has(this)
+  spec this = ReportKey { bus: start.bus, stop: start.stop, time: start.time }
+  spec is_repeat = (old @starts).has(this)
   spec is_valid = is_in_range(start, old @route.stops.size)
   spec is_running = (old @trips).has(start.bus)
 
@@ -109,11 +109,7 @@ export fn Keeper.start_trip(edit self, start: Start) fails Problem {
   claim succeeds == (is_valid and not is_running and not is_repeat)
   claim if is_valid and is_running { fails :already_running }
   claim if is_valid and not is_running and is_repeat { fails :stale_report }
-  claim if succeeds {
-    every key: (Int, Int, Int) {
-      @started.has(key) == (key == this or (old @started).has(key))
-    }
-  }
+  claim if succeeds { adds_report(old @starts, @starts, this) }
 
   claim if succeeds {
     @trips.get(start.bus) is some(trip)
@@ -150,9 +146,9 @@ export fn Keeper.start_trip(edit self, start: Start) fails Problem {
   }
 
   claim if succeeds {
-    every key: (Int, Int) {
+    every key: BookingKey {
       @used_up.has(key)
-        == ((start.stop == 0 and key.0 == start.bus and booking == key.1)
+        == ((start.stop == 0 and key.bus == start.bus and booking == key.time)
           or (old @used_up).has(key))
     }
   }
@@ -163,9 +159,10 @@ export fn Keeper.start_trip(edit self, start: Start) fails Problem {
   pickup = @checked_pickup(start.promise)
   rest_end = start.rest_ends_at.map(end => checked_time(end))
   if @trips.has(start.bus) { fail :already_running }
-  if @started.has((start.bus, stop, time)) { fail :stale_report }
+  key = ReportKey { bus: start.bus, stop, time }
+  if @starts.has(key) { fail :stale_report }
 
-  @started.add((start.bus, stop, time))
+  @starts.add(key)
   @spares.swap_remove(start.bus)
   @trips[start.bus] = Trip {
     is_last: start.is_last,
@@ -179,7 +176,9 @@ export fn Keeper.start_trip(edit self, start: Start) fails Problem {
   if rest_end is some(end) { @rests.extend(start.bus, end) }
   if stop == 0 {
     @departures.latest = @rules.latest_of(@departures.latest, time)
-    if @bookings.swap_remove(start.bus) is some(booked) { @used_up.add((start.bus, booked)) }
+    if @bookings.swap_remove(start.bus) is some(booked) {
+      @used_up.add(BookingKey { bus: start.bus, time: booked })
+    }
   }
 
   if start.is_last { @departures.are_over = true }
@@ -190,12 +189,12 @@ export fn Keeper.start_trip(edit self, start: Start) fails Problem {
 export fn Keeper.arrive(edit self, arrival: Arrival) -> Instruction? fails Problem {
   claim if fails { identical(self, old self) }
   claim if succeeds { keeps_records_except(old self, self, result, arrival.bus) }
-  claim identical(@started, old @started) and identical(@declined, old @declined)
+  claim identical(@starts, old @starts) and identical(@declines, old @declines)
   claim identical(@spares, old @spares)
   claim identical(@bookings, old @bookings) and identical(@used_up, old @used_up)
 
-  spec this = (arrival.bus, arrival.stop, arrival.time)
-  spec is_repeat = (old @accepted).has(this)
+  spec this = ReportKey { bus: arrival.bus, stop: arrival.stop, time: arrival.time }
+  spec is_repeat = (old @arrivals).has(this)
 
   // A repeat is never accepted, whichever trip it's from. Any other arrival that fits the trip is.
   claim succeeds
@@ -204,11 +203,7 @@ export fn Keeper.arrive(edit self, arrival: Arrival) -> Instruction? fails Probl
       and fits_trip(arrival, trip, old @route.stops.size))
 
   claim if is_repeat and (old @trips).has(arrival.bus) { fails :stale_report }
-  claim if succeeds {
-    every key: (Int, Int, Int) {
-      @accepted.has(key) == (key == this or (old @accepted).has(key))
-    }
-  }
+  claim if succeeds { adds_report(old @arrivals, @arrivals, this) }
 
   // The arrival, any hold and the running time ahead are recorded.
   claim if succeeds {
@@ -320,7 +315,8 @@ export fn Keeper.arrive(edit self, arrival: Arrival) -> Instruction? fails Probl
 
   // This comes first, since a repeat is stale even if its count is garbled.
   bus = arrival.bus
-  if @trips.has(bus) and @accepted.has((bus, arrival.stop, arrival.time)) { fail :stale_report }
+  key = ReportKey { bus, stop: arrival.stop, time: arrival.time }
+  if @trips.has(bus) and @arrivals.has(key) { fail :stale_report }
 
   time = checked_time(arrival.time)
   stop = @checked_stop(arrival.stop)
@@ -328,7 +324,7 @@ export fn Keeper.arrive(edit self, arrival: Arrival) -> Instruction? fails Probl
   before = @trips.get(bus) else fail :unknown_bus
   if not before.is_news(stop, time) { fail :stale_report }
 
-  @accepted.add((bus, stop, time))
+  @arrivals.add(key)
   if before.times_the_run_to(stop) { @route.learn_run(stop - 1, time - before.seen_at) }
   @route.serve_unheard(before.first_call_toward(stop), stop, time)
 
@@ -373,23 +369,19 @@ export fn Keeper.decline(edit self, decline: Decline) -> Instruction? fails Prob
   claim if fails { identical(self, old self) }
   claim if succeeds { keeps_records_except(old self, self, result, decline.bus) }
   claim identical(@route, old @route)
-  claim identical(@accepted, old @accepted) and identical(@started, old @started)
+  claim identical(@arrivals, old @arrivals) and identical(@starts, old @starts)
   claim keeps_bookings(old self, self, none)
   claim if succeeds { not is_hold_or_turn(result) }
 
   // Just the instructions that are in force can be declined, and never by a repeat.
-  spec this = (decline.bus, decline.stop, decline.time)
-  spec is_repeat = (old @declined).has(this) and old @rules.rest_after_decline > 0
+  spec this = ReportKey { bus: decline.bus, stop: decline.stop, time: decline.time }
+  spec is_repeat = (old @declines).has(this) and old @rules.rest_after_decline > 0
 
   claim succeeds
     == (not is_repeat
       and 0 <= decline.stop < old @route.stops.size
       and may_decline(decline, old @trips))
-  claim if succeeds {
-    every key: (Int, Int, Int) {
-      @declined.has(key) == (key == this or (old @declined).has(key))
-    }
-  }
+  claim if succeeds { adds_report(old @declines, @declines, this) }
 
   // The driver's rest begins, and the spare that's sent instead isn't resting.
   claim if succeeds {
@@ -439,9 +431,10 @@ export fn Keeper.decline(edit self, decline: Decline) -> Instruction? fails Prob
   if now < @trips[instructed].seen_at { fail :nothing_to_decline }
 
   // With no rest, a driver could truly be asked again and decline again within the second.
-  if @declined.has((bus, stop, now)) and @rules.rest_after_decline > 0 { fail :nothing_to_decline }
+  key = ReportKey { bus, stop, time: now }
+  if @declines.has(key) and @rules.rest_after_decline > 0 { fail :nothing_to_decline }
 
-  @declined.add((bus, stop, now))
+  @declines.add(key)
   @rests.begin(bus, now, @rules.rest_after_decline)
   match duty {
     :hold => {
@@ -536,14 +529,14 @@ export fn Keeper.book(edit self, bus: Int, time: Int) fails Problem {
   // A booking that was used up is never accepted again. Any other with a valid time is.
   claim if not is_time(time) {
     fails :bad_time
-  } else if (old @used_up).has((bus, time)) {
+  } else if (old @used_up).has(BookingKey { bus, time }) {
     fails :stale_report
   } else {
     succeeds and @bookings.get(bus) == time
   }
 
   booked = checked_time(time)
-  if @used_up.has((bus, booked)) { fail :stale_report }
+  if @used_up.has(BookingKey { bus, time: booked }) { fail :stale_report }
   @bookings[bus] = booked
 }
 

@@ -3,7 +3,7 @@
 
 import ./forecast { Gap }
 import ./instructions { Instruction, TurnBack }
-import ./reports { Arrival, Decline, Promise, Start }
+import ./reports { Arrival, Decline, Promise, ReportKey, Start }
 import ./rests { Rests }
 import ./route { StopToday }
 import ./rules { Rules }
@@ -78,6 +78,11 @@ pub spec fn is_in_range(start: Start, stop_count: Int) -> Bool {
       0 <= promise.stop < stop_count and 0 <= promise.passengers <= 1000
     })
     and (if start.rest_ends_at is some(end) { is_time(end) })
+}
+
+// Whether a set of accepted reports has gained this one, and is otherwise the same.
+pub spec fn adds_report(before: Set<ReportKey>, after: Set<ReportKey>, added: ReportKey) -> Bool {
+  every key: ReportKey { after.has(key) == (key == added or before.has(key)) }
 }
 
 // Whether a new trip has just the promise that its start gave, with no turn behind it, and no count

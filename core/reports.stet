@@ -75,6 +75,12 @@ pub type Problem =
   // The bus has been told to turn back, so it can't be the day's last. Its follower is behind it.
   | turning_back
 
+// What makes a start, an arrival or a decline the same as an earlier one, whatever else it says.
+pub data ReportKey { bus: Int, stop: Int, time: Int }
+
+// The same for a booking.
+pub data BookingKey { bus: Int, time: Int }
+
 // A Count that has been checked.
 pub data Load { aboard: People, room: People }
 
