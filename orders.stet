@@ -5,14 +5,14 @@ part of spacing
 // Holds a bus that has just arrived at `stop`, if that's worthwhile.
 fn Keeper.order_hold(edit self, bus: Int, stop: StopIndex, now: Time) -> Instruction? {
   require @trips.has(bus) and stop < @route.stops.size
-  proved require @trips[bus].turn is none and @trips[bus].entry is none
+  proved require @trips[bus].turn is none and @trips[bus].stage is :running(_)
   claim keeps_records_except(old self, self, none, bus)
   claim match result {
     some(given) => given.order is :hold(seconds)
       and @trips.get(bus) is some(trip)
       and trip.held == (old @trips)[bus].held + seconds
       and seconds > 0
-      and trip == Trip { ..(old @trips)[bus], hold: seconds, was_held: true, held: trip.held }
+      and trip == Trip { ..(old @trips)[bus], hold: :in_force(seconds), held: trip.held }
     none => identical(@trips, old @trips)
   }
 
@@ -25,9 +25,8 @@ fn Keeper.order_hold(edit self, bus: Int, stop: StopIndex, now: Time) -> Instruc
   in_hand = @in_hand(bus, Course { stop, time: now })
 
   edit trip = @trips[bus]
-  seconds = try rounded_hold(outlook, trip.crowd(), trip.held, in_hand, @rules)
-  trip.hold = seconds
-  trip.was_held = true
+  seconds = try rounded_hold(outlook, trip.crowd(@rules), trip.held, in_hand, @rules)
+  trip.hold = :in_force(seconds)
   trip.held += seconds
 
   Instruction {
@@ -35,14 +34,14 @@ fn Keeper.order_hold(edit self, bus: Int, stop: StopIndex, now: Time) -> Instruc
     stop,
     order: :hold(seconds),
     saves: outlook.saved_by_delay(seconds),
-    delays: trip.crowd() * seconds,
+    delays: trip.crowd(@rules) * seconds,
   }
 }
 
 // Turns back a bus that has just arrived at `stop`, if that's allowed and worthwhile.
 fn Keeper.order_turn(edit self, bus: Int, stop: StopIndex, now: Time) -> Instruction? {
   require @trips.has(bus) and stop < @trips[bus].next_stop
-  proved require @trips[bus].hold is none
+  proved require @trips[bus].hold is :not_given
   claim keeps_records_except(old self, self, none, bus)
   claim match result {
     some(given) => given.order is :turn_back(turn)
@@ -75,7 +74,7 @@ fn Keeper.order_turn(edit self, bus: Int, stop: StopIndex, now: Time) -> Instruc
 
   point = try @route.stops[stop].plan.turn
   if not may_turn(@trips[bus]) { return none }
-  passengers = (try @trips[bus].load).aboard
+  passengers = (try @trips[bus].fresh_load()).aboard
   follower = try find_follower(@trips, @rests, stop, passengers, now, @route, @rules)
   if @departures.are_over and not has_fallback(@trips, follower.bus, stop, now, @route, @rules) {
     return none
@@ -103,15 +102,7 @@ fn Keeper.order_spare(edit self, now: Time) -> Instruction? {
   (bus, saves) = try @best_spare(now)
   spare = @spares[bus]
   @spares.swap_remove(bus)
-  @trips[bus] = Trip {
-    is_last: false,
-    next_stop: spare.stop,
-    seen_at: now,
-    aboard: @rules.assumed_aboard,
-    held: 0,
-    entry: spare.seconds,
-  }
-
+  @trips[bus] = Trip(spare.stop, now, :sent(spare.seconds))
   Instruction { bus, stop: spare.stop, order: :enter_service, saves, delays: 0 }
 }
 
@@ -152,11 +143,11 @@ type Duty = hold | turn(Int) | entry(Seconds)
 // Returns what a driver was told to do at this stop, unless it's too late to change that.
 fn Keeper.duty_at(self, bus: Int, stop: StopIndex) -> Duty? {
   trip = try @trips.get(bus)
-  if trip.hold is not none and trip.next_stop == stop + 1 { return :hold }
+  if trip.hold is :in_force(_) and trip.next_stop == stop + 1 { return :hold }
   if trip.turn?.stop == stop { return :turn(bus) }
 
   // A spare that has become the day's last bus has to run, unless the control room withdraws it.
-  if trip.entry is some(seconds) and trip.next_stop == stop and not trip.is_last {
+  if trip.stage is :sent(seconds) and trip.next_stop == stop and not trip.is_last {
     return :entry(seconds)
   }
 

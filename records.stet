@@ -6,7 +6,7 @@ part of spacing
 
 // Whether a call that returned `given` has kept the rules, the route, the headway, the latest
 // times, the promises of room, and each bus's trip or standby, rest, booking and past reports. Nor
-// may it begin a trip with other than `assumed_aboard`, send a spare into a narrow gap, or give a
+// may it begin a trip with a count, send a spare into a narrow gap, or give a
 // hold or a spare's run that would make a booked bus late.
 spec fn keeps_records(before: Keeper, after: Keeper, given: Instruction?) -> Bool {
   keeps_records_except(before, after, given, none)
@@ -40,7 +40,6 @@ spec fn keeps_records_except(
     })
     and keeps_bookings(before, after, apart_from)
     and keeps_trips(before.trips, after.trips, given, apart_from)
-    and assumes_passengers(before.trips, after.trips, after.rules)
     and names_real_turn(given, before.trips)
     and keeps_promises(before.trips, after.trips, given)
     and respects_gaps(before, after, given, apart_from)

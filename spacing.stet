@@ -9,13 +9,12 @@ part orders, records
 import ./core/bookings { Departure, departure_after_trip, departure_off_road, time_in_hand }
 import ./core/forecast { Course, Departures, ExpectedTime, Gap, gaps_along }
 import ./core/guarantees {
-  adds_report, assumes_passengers, begins_rest, calls_off, can_take, fits_trip, is_blank,
-  is_duration, is_expected_at, is_hold_or_turn, is_in_range, is_not_put_back, is_same_plan,
-  is_same_record, is_still_to_come, is_time, is_wide_gap, keeps_promises, keeps_runs, keeps_trips,
-  keeps_turn, kept_waiting, learns_run, leaves_after_trip, leaves_off_road, may_decline,
-  names_real_turn, records_arrival, records_decline, records_promise, records_service, records_turn,
-  relies_on, respects_booking, respects_rests, sends_spare, skips_turn, standing_time,
-  time_to_final, wait_for,
+  adds_report, begins_rest, calls_off, can_take, fits_trip, is_blank, is_duration, is_expected_at,
+  is_hold_or_turn, is_in_range, is_not_put_back, is_same_plan, is_same_record, is_still_to_come,
+  is_time, is_wide_gap, keeps_promises, keeps_runs, keeps_trips, keeps_turn, kept_waiting,
+  learns_run, leaves_after_trip, leaves_off_road, may_decline, names_real_turn, records_arrival,
+  records_decline, records_promise, records_service, records_turn, relies_on, respects_booking,
+  respects_rests, sends_spare, skips_turn, standing_time, time_to_final, wait_for,
 }
 import ./core/holds { rounded_hold }
 import ./core/instructions { CancelTurn, Instruction, Order, TurnBack }
@@ -65,7 +64,8 @@ pub type Keeper {
   claim every _, trip in @trips { @departures.are_over or not trip.is_last }
   // A driver has one instruction for a stop, so a decline can only mean that one.
   claim every _, trip in @trips {
-    (trip.hold is none or trip.turn is none) and (trip.entry is none or is_blank(trip))
+    (trip.hold is not :in_force(_) or trip.turn is none)
+      and (trip.stage is not :sent(_) or is_blank(trip))
   }
 
 // `headway` is the planned time between departures from the first stop.
@@ -117,9 +117,7 @@ export fn Keeper.start_trip(edit self, start: Start) fails Problem {
       and trip.seen_at == start.time
       and trip.is_last == start.is_last
       and trip.held == start.already_held
-      and trip.aboard == @rules.assumed_aboard
-      and trip.load is none
-      and trip.entry is none
+      and trip.stage is :started
   }
 
   // A promise or a rest from before a restart goes into the records that the other calls keep to.
@@ -164,15 +162,7 @@ export fn Keeper.start_trip(edit self, start: Start) fails Problem {
 
   @starts.add(key)
   @spares.swap_remove(start.bus)
-  @trips[start.bus] = Trip {
-    is_last: start.is_last,
-    next_stop: stop,
-    seen_at: time,
-    aboard: @rules.assumed_aboard,
-    held,
-    pickup,
-  }
-
+  @trips[start.bus] = Trip(stop, time, :started, start.is_last, held, pickup)
   if rest_end is some(end) { @rests.extend(start.bus, end) }
   if stop == 0 {
     @departures.latest = @rules.latest_of(@departures.latest, time)
@@ -255,7 +245,7 @@ export fn Keeper.arrive(edit self, arrival: Arrival) -> Instruction? fails Probl
     given.stop == arrival.stop
       and seconds <= @rules.max_hold_per_stop
       and (old @trips)[arrival.bus].held + seconds <= @rules.max_hold_per_trip
-      and given.delays == kept_waiting((old @trips)[arrival.bus], arrival) * seconds
+      and given.delays == kept_waiting((old @trips)[arrival.bus], arrival, @rules) * seconds
       and given.saves * 100 > given.delays * @rules.aboard_weight_percent
   }
 
@@ -320,7 +310,7 @@ export fn Keeper.arrive(edit self, arrival: Arrival) -> Instruction? fails Probl
 
   time = checked_time(arrival.time)
   stop = @checked_stop(arrival.stop)
-  load = checked_load(arrival.count)
+  load = checked_load(arrival.count, stop)
   before = @trips.get(bus) else fail :unknown_bus
   if not before.is_news(stop, time) { fail :stale_report }
 
@@ -395,12 +385,12 @@ export fn Keeper.decline(edit self, decline: Decline) -> Instruction? fails Prob
     (old @trips).get(decline.bus) is some(was) and match @trips.get(decline.bus) {
       some(trip) =>
         records_decline(was, trip, decline.stop) and keeps_turn(decline.bus, was, trip, result)
-      none => was.entry is not none and not was.is_last
+      none => was.stage is :sent(_) and not was.is_last
     }
   }
 
   // A spare that declines goes back on standby, and only then may another be sent.
-  claim if succeeds and (old @trips)[decline.bus].entry is some(seconds) {
+  claim if succeeds and (old @trips)[decline.bus].stage is :sent(seconds) {
     @spares.get(decline.bus) is some(standby)
       and standby.stop == (old @trips)[decline.bus].next_stop
       and standby.seconds == seconds
@@ -439,7 +429,7 @@ export fn Keeper.decline(edit self, decline: Decline) -> Instruction? fails Prob
   match duty {
     :hold => {
       // Its seconds stay in the trip's total, since the bus may have stood for some of them.
-      @trips[bus].hold = none
+      @trips[bus].hold = :declined
       none
     }
     :turn(turning_bus) => @cancel_turn(turning_bus)

@@ -16,16 +16,7 @@ pub spec fn is_duration(seconds: Int) -> Bool { 0 <= seconds <= 86_400 }
 
 // Whether what the rules rely on is still recorded, for a bus that hasn't reported in between.
 pub spec fn is_same_record(before: Trip, after: Trip) -> Bool {
-  after.held == before.held
-    and after.next_stop == before.next_stop
-    and after.seen_at == before.seen_at
-    and after.load == before.load
-    and after.aboard == before.aboard
-    and after.counted_at == before.counted_at
-    and after.run == before.run
-    and after.hold == before.hold
-    and after.was_held == before.was_held
-    and after.entry == before.entry
+  after == Trip { ..before, is_last: after.is_last, turn: after.turn, pickup: after.pickup }
     and (after.is_last or not before.is_last)
 }
 
@@ -50,21 +41,11 @@ pub spec fn keeps_trips(
     }
 }
 
-// Whether each trip that has just begun is taken to carry the usual number of passengers.
-pub spec fn assumes_passengers(
-  before: Map<Int, Trip>,
-  after: Map<Int, Trip>,
-  rules: Rules,
-) -> Bool {
-  every bus, trip in after { before.has(bus) or trip.aboard == rules.assumed_aboard }
-}
-
 // Whether nothing has been reported or ordered on a trip.
 pub spec fn is_blank(trip: Trip) -> Bool {
   trip.load is none
-    and trip.run is none
-    and trip.hold is none
-    and not trip.was_held
+    and trip.stage is not :running(_)
+    and trip.hold is :not_given
     and trip.turn is none
     and trip.pickup is none
 }
@@ -85,15 +66,13 @@ pub spec fn adds_report(before: Set<ReportKey>, after: Set<ReportKey>, added: Re
   every key: ReportKey { after.has(key) == (key == added or before.has(key)) }
 }
 
-// Whether a new trip has just the promise that its start gave, with no turn behind it, and no count
-// that would include it.
+// Whether a new trip has just the promise that its start gave, with no turn behind it.
 pub spec fn records_promise(trip: Trip, given: Promise?) -> Bool {
   promise = given else return trip.pickup is none
   trip.pickup is some(pickup)
     and pickup.stop == promise.stop
     and pickup.from_bus is none
     and pickup.passengers == promise.passengers
-    and trip.counted_at <= promise.stop
 }
 
 // Whether an arrival could be the next on this trip, and all its numbers are in range.
@@ -113,31 +92,31 @@ pub spec fn records_arrival(
   run_to_next_stop: Int,
 ) -> Bool {
   after.held == before.held + seconds_held(given)
-    and (after.hold else 0) == seconds_held(given)
-    and (after.hold is not none) == (seconds_held(given) > 0)
-    and after.was_held == (seconds_held(given) > 0)
-    and after.run is some(run)
+    and match after.hold {
+      :in_force(seconds) => seconds == seconds_held(given) and seconds > 0
+      :not_given => seconds_held(given) == 0
+      :declined => false
+    }
+    and after.stage is :running(run)
     and run == run_to_next_stop
-    and after.aboard == (arrival.count?.aboard else before.aboard)
-    and after.counted_at == (if arrival.count is none { before.counted_at } else { arrival.stop })
     and before.next_stop <= arrival.stop
     and after.next_stop == arrival.stop + 1
     and after.seen_at == arrival.time
     and after.is_last == before.is_last
     and records_turn(after, given)
-    and after.entry is none
-    and match after.load {
-      some(load) => arrival.count is some(count) and load.room == count.room
-      none => arrival.count is none
+    and match arrival.count {
+      some(count) => after.load is some(load)
+        and load.aboard == count.aboard
+        and load.room == count.room
+        and load.counted_at == arrival.stop
+      none => after.load == before.load
     }
 }
 
 // Whether a trip has dropped any hold at the stop that its driver declined, and kept the rest.
 pub spec fn records_decline(before: Trip, after: Trip, stop: Int) -> Bool {
-  is_same_record(
-    if before.next_stop == stop + 1 { Trip { ..before, hold: none } } else { before },
-    after,
-  )
+  is_held_there = before.hold is :in_force(_) and before.next_stop == stop + 1
+  is_same_record(if is_held_there { Trip { ..before, hold: :declined } } else { before }, after)
 }
 
 pub spec fn seconds_held(given: Instruction?) -> Int {
@@ -145,11 +124,17 @@ pub spec fn seconds_held(given: Instruction?) -> Int {
 }
 
 // How many people a hold at this arrival would delay. Those who were put off for the bus are only
-// in a count from a later stop than theirs.
-pub spec fn kept_waiting(trip: Trip, arrival: Arrival) -> Int {
-  counted = arrival.count?.aboard else Int(trip.aboard)
+// in a count from a later stop than theirs. With no count on its trip, it has `assumed_aboard`.
+pub spec fn kept_waiting(trip: Trip, arrival: Arrival, rules: Rules) -> Int {
+  (counted, counted_at) = if arrival.count is some(count) {
+    (count.aboard, arrival.stop)
+  } else if trip.load is some(load) {
+    (Int(load.aboard), Int(load.counted_at))
+  } else {
+    (Int(rules.assumed_aboard), 0)
+  }
+
   pickup = trip.pickup else return counted
-  counted_at = if arrival.count is none { Int(trip.counted_at) } else { arrival.stop }
   if counted_at > pickup.stop { counted } else { counted + pickup.passengers }
 }
 
@@ -162,6 +147,7 @@ pub spec fn can_take(follower: Trip, turn: TurnBack, arrival: Arrival, rules: Ru
   arrival.count is some(count)
     and turn.passengers == count.aboard
     and follower.load is some(load)
+    and load.counted_at == follower.next_stop - 1
     and load.room >= count.aboard + rules.room_margin
     and 0 <= arrival.time - follower.seen_at <= rules.max_count_age
     and follower.next_stop <= arrival.stop
@@ -212,7 +198,10 @@ pub spec fn learns_run(
   trip: Trip,
   arrival: Arrival,
 ) -> Bool {
-  if trip.run is none or trip.next_stop != arrival.stop or trip.was_held or trip.turn is not none {
+  if trip.stage is not :running(_)
+      or trip.next_stop != arrival.stop
+      or trip.hold is not :not_given
+      or trip.turn is not none {
     return keeps_runs(before, after, none)
   }
 
@@ -254,7 +243,7 @@ pub spec fn records_service(
 pub spec fn wait_for(follower: Trip, arrival: Arrival, stops: [StopToday]) -> Int {
   if not follower.next_stop <= arrival.stop <= stops.size { return 0 }
 
-  at_next_stop = follower.seen_at + (follower.hold else 0) + (follower.run else 0)
+  at_next_stop = follower.seen_at + due_in(follower)
   max(at_next_stop - arrival.time, 0)
     + stops[follower.next_stop..arrival.stop].sum(stop => stop.run)
 }
@@ -328,9 +317,9 @@ pub spec fn skips_turn(trip: Trip, arrival: Arrival) -> Bool {
 // that had been given by then. An instruction is given at its bus's latest arrival or start.
 pub spec fn may_decline(decline: Decline, trips: Map<Int, Trip>) -> Bool {
   trip = trips.get(decline.bus) else return false
-  is_held = trip.hold is not none and trip.next_stop == decline.stop + 1
+  is_held = trip.hold is :in_force(_) and trip.next_stop == decline.stop + 1
   is_turning = trip.turn is some(turn) and turn.stop == decline.stop
-  is_sent = trip.entry is not none and trip.next_stop == decline.stop and not trip.is_last
+  is_sent = trip.stage is :sent(_) and trip.next_stop == decline.stop and not trip.is_last
   is_following = trip.pickup is some(pickup)
     and pickup.stop == decline.stop
     and pickup.from_bus is some(turning)
@@ -372,7 +361,7 @@ pub spec fn sends_spare(
     and trips.get(given.bus) is some(trip)
     and trip.next_stop == spare.stop
     and trip.seen_at == time
-    and trip.entry == spare.seconds
+    and trip.stage == :sent(spare.seconds)
     and trip.held == 0
     and not trip.is_last
 }
@@ -391,9 +380,11 @@ pub spec fn time_to_final(stops: [StopToday], from: Int) -> Int {
 
 // How long after its latest report a bus is due at the next stop that it calls at.
 pub spec fn due_in(trip: Trip) -> Int {
-  if trip.entry is some(seconds) { return seconds }
+  if trip.stage is :sent(seconds) { return seconds }
   if trip.turn is some(turn) { return turn.point.seconds }
-  (trip.hold else 0) + (trip.run else 0)
+
+  hold = if trip.hold is :in_force(seconds) { seconds } else { 0 }
+  if trip.stage is :running(run) { hold + run } else { hold }
 }
 
 // When a bus on a trip is expected to have finished both it and the layover, as of `time`.

@@ -1,7 +1,7 @@
 // What the daemon tells the library. These numbers come over the radio, so they're plain integers,
 // and a bad one is answered with a Problem. A ranged type would stop the C program.
 
-import ./units { People, Seconds, Time }
+import ./units { People, Seconds, StopIndex, Time }
 
 // A bus that sets out on a trip.
 pub data Start {
@@ -81,8 +81,8 @@ pub data ReportKey { bus: Int, stop: Int, time: Int }
 // The same for a booking.
 pub data BookingKey { bus: Int, time: Int }
 
-// A Count that has been checked.
-pub data Load { aboard: People, room: People }
+// A Count that has been checked, and the stop that the bus was pulling in at.
+pub data Load { aboard: People, room: People, counted_at: StopIndex }
 
 pub fn checked_time(time: Int) -> Time fails Problem { Time.of(time) else fail :bad_time }
 
@@ -94,7 +94,7 @@ pub fn checked_people(people: Int) -> People fails Problem {
   People.of(people) else fail :bad_count
 }
 
-pub fn checked_load(count: Count?) -> Load? fails Problem {
+pub fn checked_load(count: Count?, stop: StopIndex) -> Load? fails Problem {
   given = try count
-  Load { aboard: checked_people(given.aboard), room: checked_people(given.room) }
+  Load { aboard: checked_people(given.aboard), room: checked_people(given.room), counted_at: stop }
 }

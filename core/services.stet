@@ -22,10 +22,10 @@ pub fn last_services(
   var passed: List<Time?> = List.filled(route.final_stop(), none)
   for bus, trip in trips {
     at = if bus == pulling_in { trip.next_stop - 2 } else { trip.next_stop - 1 }
-    if at < 0 or trip.entry is not none or trip.is_lost(now, rules) { continue }
+    if at < 0 or trip.stage is :sent(_) or trip.is_lost(now, rules) { continue }
 
     // Without a report from there, work back from when it's expected at its next stop.
-    has_report = trip.run is not none and bus != pulling_in
+    has_report = trip.stage is :running(_) and bus != pulling_in
     time = if has_report { trip.seen_at } else { max(trip.seen_at, now) - route.stops[at].run }
     passed[at] = max(passed[at] else 0, time)
   }

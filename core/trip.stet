@@ -10,29 +10,33 @@ pub data Trip {
   is_last: Bool,
   // The first stop that the bus hasn't reported from or passed.
   next_stop: StopIndex,
-  // The time of its latest arrival, or of its start.
+  // When its stage began, which is the time of its latest arrival if it has made one.
   seen_at: Time,
-  // The running time from there to next_stop. There's none until its first arrival.
-  run: Seconds? = none,
-  // The count that came with its latest arrival.
-  load: Load? = none,
-  // The passengers at its latest count, however old that is.
-  aboard: People,
-  // The stop that it was pulling in at for that count.
-  counted_at: StopIndex = 0,
-  // The total of the holds that it has been given on this trip.
+  stage: Stage,
+  // Its latest count on this trip, however old that is.
+  load: Load?,
+  // The total of the holds that it has been given on this trip, declined or not.
   held: Seconds,
-  // For a spare that's on its way to its first stop, how long that takes.
-  entry: Seconds? = none,
-  // The hold that it was given at its latest stop, unless the driver has declined it.
-  hold: Seconds? = none,
-  // Whether it was given one there. It may have stood for part of a hold before declining.
-  was_held: Bool = false,
-  // The turn that it was told to make at its latest stop.
-  turn: Turn? = none,
+  // The hold and the turn that it was given at its latest stop.
+  hold: Hold,
+  turn: Turn?,
   // The passengers that it was told to take from a bus that turned. This stays for the whole trip.
-  pickup: Pickup? = none,
-} where (run is none or next_stop > 0) and (entry is none or load is none)
+  pickup: Pickup?,
+}
+  where (stage is not :running(_) or next_stop > 0)
+    and (if load is some(count) { stage is :running(_) and count.counted_at < next_stop })
+
+// How a bus comes to be on its way to its next stop.
+pub type Stage =
+  // The daemon has started it there, and it has yet to report.
+  | started
+  // It was sent as a spare that needs this long to get there, and has yet to report.
+  | sent(Seconds)
+  // It has reported from the stop before, and this is the running time from there.
+  | running(Seconds)
+
+// A declined hold isn't forgotten, since the bus may have stood for part of it.
+pub type Hold = not_given | in_force(Seconds) | declined
 
 pub data Turn { stop: StopIndex, point: TurnPoint, follower: Int }
 
@@ -43,42 +47,70 @@ pub data Pickup {
   passengers: People,
 }
 
+// Begins a trip, with no count and no order. Only a start can bring the last three along.
+pub fn Trip.new(
+  first_stop: StopIndex,
+  time: Time,
+  stage: Stage,
+  is_last: Bool = false,
+  held: Seconds = 0,
+  pickup: Pickup? = none,
+) -> Trip {
+  require stage is not :running(_)
+
+  Trip {
+    is_last,
+    next_stop: first_stop,
+    seen_at: time,
+    stage,
+    load: none,
+    held,
+    hold: :not_given,
+    turn: none,
+    pickup,
+  }
+}
+
 // Buses only go forward, so this also keeps a stop from being handled twice on one trip.
 pub fn Trip.is_news(self, stop: Int, time: Time) -> Bool { stop >= @next_stop and time >= @seen_at }
 
 // Returns the trip after an arrival at a stop that isn't the final one.
 pub fn Trip.arrived(self, stop: StopIndex, time: Time, load: Load?, run: Seconds) -> Trip {
-  require stop + 1 < max_stops
+  require @next_stop <= stop < max_stops - 1
+  require if load is some(count) { count.counted_at == stop }
 
   Trip {
     ..self,
     next_stop: stop + 1,
     seen_at: time,
-    run,
-    load,
-    aboard: load?.aboard else @aboard,
-    counted_at: if load is none { @counted_at } else { stop },
-    entry: none,
-    hold: none,
-    was_held: false,
+    stage: :running(run),
+    load: load else @load,
+    hold: :not_given,
     turn: none,
   }
 }
 
+// Returns the count that came with its latest arrival.
+pub fn Trip.fresh_load(self) -> Load? {
+  load = try @load
+  if load.counted_at + 1 == @next_stop { load } else { none }
+}
+
 // Returns the people aboard after its latest stop, with any that it took from a bus that turned and
 // hasn't counted since.
-pub fn Trip.crowd(self) -> Crowd {
-  if @pickup is some(pickup) and @counted_at <= pickup.stop < @next_stop {
-    @aboard + pickup.passengers
+pub fn Trip.crowd(self, rules: Rules) -> Crowd {
+  aboard = @load?.aboard else rules.assumed_aboard
+  if @pickup is some(pickup) and (@load?.counted_at else 0) <= pickup.stop < @next_stop {
+    aboard + pickup.passengers
   } else {
-    @aboard
+    aboard
   }
 }
 
 // Returns whether an arrival at this stop shows how long the road from the one before takes. It
 // doesn't after a hold, since there's no telling how long the bus really stood.
 pub fn Trip.times_the_run_to(self, stop: StopIndex) -> Bool {
-  @run is not none and stop == @next_stop and not @was_held and @turn is none
+  @stage is :running(_) and stop == @next_stop and @hold is :not_given and @turn is none
 }
 
 // Returns the first stop that the bus has called at since its latest report, if it's now at `stop`.
@@ -114,7 +146,11 @@ pub fn Trip.is_lost(self, now: Time, rules: Rules) -> Bool {
 
 // Returns when the bus should reach the next stop that it calls at, which may be in the past.
 pub fn Trip.due(self) -> Int {
-  if @entry is some(seconds) { return @seen_at + seconds }
   if @turn is some(turn) { return @seen_at + turn.point.seconds }
-  @seen_at + (@hold else 0) + (@run else 0)
+
+  standing = if @hold is :in_force(seconds) { seconds } else { 0 }
+  match @stage {
+    :started => @seen_at + standing
+    :sent(driving) | :running(driving) => @seen_at + standing + driving
+  }
 }

@@ -56,7 +56,7 @@ fn is_expected(trip: Trip, stop: StopIndex, now: Time, route: Route) -> Bool {
 }
 
 fn has_room(trip: Trip, passengers: People, now: Time, rules: Rules) -> Bool {
-  load = trip.load else return false
+  load = trip.fresh_load() else return false
   0 <= now - trip.seen_at <= rules.max_count_age and load.room >= passengers + rules.room_margin
 }
 
