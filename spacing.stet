@@ -4,7 +4,7 @@
 // A panic would take the daemon down, and the radios with it.
 must only panic explicitly
 
-part orders, records
+part estimates, orders, records
 
 import ./core/bookings { Departure, departure_after_trip, departure_off_road, time_in_hand }
 import ./core/forecast { Course, Departures, ExpectedTime, Gap, gaps_along }
