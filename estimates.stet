@@ -7,16 +7,11 @@ fn Keeper.projected_saving(self, bus: Int, current: Course?, proposed: Course, n
   require if current is some(course) { course.stop < @route.stops.size }
 
   served_at = last_services(@route, @trips, bus, now, @rules)
-  var others = @other_courses(bus, now)
 
   // Until a start at stop 0 is heard, that stop's last service stands in for the latest.
-  if @departures.latest is none and @next_departure(bus, now) is none {
-    guessed = Departures { ..@departures, latest: served_at[0] }
-    if guessed.next(now, @rules) is some(course) { others.push(course) }
-  }
-
+  latest_start = @departures.latest else served_at[0]
   projection = Projection {
-    others,
+    others: @other_courses(bus, latest_start, now),
     served_at,
     headway: @departures.headway,
     boarding_ms: @rules.boarding_ms,
@@ -29,11 +24,11 @@ fn Keeper.projected_saving(self, bus: Int, current: Course?, proposed: Course, n
 fn Keeper.gaps(self, bus: Int, course: Course, now: Time) -> List<Gap> {
   require course.stop < @route.stops.size
 
-  gaps_along(@route, course, @other_courses(bus, now), now, @rules)
+  gaps_along(@route, course, @other_courses(bus, @departures.latest, now), now, @rules)
 }
 
 // Returns the courses of every bus but this one, including the next that will set out.
-fn Keeper.other_courses(self, bus: Int, now: Time) -> List<Course> {
+fn Keeper.other_courses(self, bus: Int, latest_start: Time?, now: Time) -> List<Course> {
   claim every course in result { course.stop < @route.stops.size }
 
   var courses = List<Course>()
@@ -41,32 +36,42 @@ fn Keeper.other_courses(self, bus: Int, now: Time) -> List<Course> {
     if other != bus and not trip.is_lost(now, @rules) { courses.push(trip.course(now)) }
   }
 
-  if @next_departure(bus, now) is some(course) { courses.push(course) }
+  if @next_departure(bus, latest_start, now) is some(time) {
+    courses.push(Course { stop: 0, time })
+  }
+
   courses
 }
 
-// Returns the earliest departure that's expected of the other booked buses, or else a guess.
-fn Keeper.next_departure(self, bus: Int, now: Time) -> Course? {
-  claim if result is some(course) { course.stop == 0 }
-  claim if @departures.are_over { result is none }
-
-  spec is_any_expected = any other, booked in @bookings {
-    other != bus and @leaves_at(other, booked, now) is not none
+// Returns when the next bus besides this one is expected to leave stop 0. That goes by the bookings
+// if it can, and otherwise by the headway from `latest_start`.
+fn Keeper.next_departure(self, bus: Int, latest_start: Time?, now: Time) -> ExpectedTime? {
+  claim if @departures.are_over {
+    result is none
+  } else if @earliest_booked_departure(bus, now) is some(time) {
+    result == time
+  } else {
+    result == leaves_by_headway(latest_start, now, @departures.headway, @rules)
   }
 
-  claim if not is_any_expected { result == @departures.next(now, @rules) }
-  claim if is_any_expected and not @departures.are_over {
-    result is some(course)
-      and (any other, booked in @bookings {
-        other != bus and @leaves_at(other, booked, now) == course.time
-      })
-      and every other, booked in @bookings {
-        if other != bus and @leaves_at(other, booked, now) is some(time) { course.time <= time }
-      }
+  if @departures.are_over { return none }
+  @earliest_booked_departure(bus, now)
+    else departure_by_headway(try latest_start, @departures.headway, now, @rules)
+}
+
+// Returns the earliest departure that's expected of the other booked buses.
+fn Keeper.earliest_booked_departure(self, bus: Int, now: Time) -> ExpectedTime? {
+  claim every other, booked in @bookings {
+    if other != bus and @leaves_at(other, booked, now) is some(time) {
+      result is some(first) and first <= time
+    }
   }
 
-  guess = @departures.next(now, @rules)
-  if @departures.are_over or @bookings.is_empty() { return guess }
+  claim if result is some(first) {
+    any other, booked in @bookings { other != bus and @leaves_at(other, booked, now) == first }
+  }
+
+  if @bookings.is_empty() { return none }
 
   offsets = @route.offsets()
   var earliest: ExpectedTime? = none
@@ -81,11 +86,11 @@ fn Keeper.next_departure(self, bus: Int, now: Time) -> Course? {
 
     if other == bus { continue }
 
-    time = @expected_departure(other, booked, offsets, now) else continue
+    time = @booked_departure(other, booked, offsets, now) else continue
     earliest = min(earliest else time, time)
   }
 
-  if earliest is some(time) { Course { stop: 0, time } } else { guess }
+  earliest
 }
 
 // Returns the time that a bus on this course has in hand, or none if it isn't booked.
@@ -95,8 +100,9 @@ fn Keeper.in_hand(self, bus: Int, course: Course) -> Int? {
   time_in_hand(try @bookings.get(bus), course, @route, @rules)
 }
 
-// The caller passes the route's offsets, so that they're worked out once for any number of buses.
-fn Keeper.expected_departure(
+// Returns when a booked bus is expected to leave. The caller passes the route's offsets, so that
+// they're worked out once for any number of buses.
+fn Keeper.booked_departure(
   self,
   bus: Int,
   booked: Time,
@@ -112,7 +118,7 @@ fn Keeper.expected_departure(
 
   match @trips.get(bus) {
     some(trip) => departure_after_trip(booked, trip, offsets, now, @rules)
-    none => departure_off_road(booked, @finished_at.get(bus), @departures, now, @rules)
+    none => departure_off_road(booked, @finished_at.get(bus), @departures.headway, now, @rules)
   }
 }
 

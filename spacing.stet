@@ -6,15 +6,18 @@ must only panic explicitly
 
 part estimates, orders, records
 
-import ./core/bookings { Departure, departure_after_trip, departure_off_road, time_in_hand }
-import ./core/forecast { Course, Departures, ExpectedTime, Gap, gaps_along }
+import ./core/departures {
+  Departure, Departures, departure_after_trip, departure_by_headway, departure_off_road,
+  time_in_hand,
+}
+import ./core/forecast { Course, ExpectedTime, Gap, gaps_along }
 import ./core/guarantees {
   adds_report, begins_rest, calls_off, can_take, fits_trip, is_blank, is_duration, is_expected_at,
   is_hold_or_turn, is_in_range, is_not_put_back, is_same_plan, is_same_record, is_still_to_come,
   is_time, is_wide_gap, keeps_promises, keeps_runs, keeps_trips, keeps_turn, kept_waiting,
-  learns_run, leaves_after_trip, leaves_off_road, may_decline, names_real_turn, records_arrival,
-  records_decline, records_promise, records_service, records_turn, relies_on, respects_booking,
-  respects_rests, sends_spare, skips_turn, standing_time, time_to_final, wait_for,
+  learns_run, leaves_after_trip, leaves_by_headway, leaves_off_road, may_decline, names_real_turn,
+  records_arrival, records_decline, records_promise, records_service, records_turn, relies_on,
+  respects_booking, respects_rests, sends_spare, skips_turn, standing_time, time_to_final, wait_for,
 }
 import ./core/holds { rounded_hold }
 import ./core/instructions { CancelTurn, Instruction, Order, TurnBack }
@@ -595,7 +598,7 @@ export fn Keeper.departure(self, bus: Int, time: Int) -> Departure fails Problem
 
   now = checked_time(time)
   booked = @bookings.get(bus) else fail :unknown_bus
-  Departure { booked, expected: @expected_departure(bus, booked, @route.offsets(), now) }
+  Departure { booked, expected: @booked_departure(bus, booked, @route.offsets(), now) }
 }
 
 fn Keeper.checked_stop(self, stop: Int) -> StopIndex fails Problem {

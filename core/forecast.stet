@@ -67,21 +67,3 @@ pub fn gaps_along(
 
   gaps
 }
-
-// The departures from the first stop, which say when the bus after the newest one will come.
-pub data Departures { headway: Seconds, latest: Time? = none, are_over: Bool = false }
-
-pub fn Departures.next(self, now: Time, rules: Rules) -> Course? {
-  if @are_over { return none }
-  latest = try @latest
-
-  // A garbled time says nothing, but the next departure is at most a headway away.
-  if rules.is_far_ahead(latest, now) { return Course { stop: 0, time: now + @headway } }
-
-  Course { stop: 0, time: @expected(latest + @headway, now) }
-}
-
-// The later a departure is, the likelier that it has been dropped, and that the next is on time.
-pub fn Departures.expected(self, due: ExpectedTime, now: Time) -> ExpectedTime {
-  if now <= due { due } else { now + min(now - due, @headway) }
-}

@@ -434,3 +434,12 @@ pub spec fn leaves_off_road(
   if overdue > rules.lost_after { return none }
   if overdue > 0 { time + min(overdue, headway) } else { due }
 }
+
+// When a bus is expected to leave if only the start before it is known.
+pub spec fn leaves_by_headway(latest: Time?, time: Int, headway: Int, rules: Rules) -> Int? {
+  started = try latest
+  if started - time > rules.lost_after { return time + headway }
+
+  overdue = time - (started + headway)
+  if overdue > 0 { time + min(overdue, headway) } else { started + headway }
+}
