@@ -6,13 +6,13 @@ part of spacing
 fn Keeper.projected_saving(self, bus: Int, current: Course?, proposed: Course, now: Time) -> Int? {
   require if current is some(course) { course.stop < @route.stops.size }
 
-  served_at = last_services(@route, @trips, bus, now, @rules)
+  services = estimated_services(@route, @trips, bus, now, @rules)
 
   // Until a start at stop 0 is heard, that stop's last service stands in for the latest.
-  latest_start = @departures.latest else served_at[0]
+  latest_start = @departures.latest else services[0]
   projection = Projection {
     others: @other_courses(bus, latest_start, now),
-    served_at,
+    estimated_services: services,
     headway: @departures.headway,
     boarding_ms: @rules.boarding_ms,
   }

@@ -29,7 +29,7 @@ import ./core/reports {
 import ./core/rests { Rests }
 import ./core/route { BadRoute, Offset, Route, Stop }
 import ./core/rules { Rules }
-import ./core/services { last_services }
+import ./core/services { estimated_services }
 import ./core/spares { Standby, is_time_for_spare }
 import ./core/trip { Pickup, Trip, Turn }
 import ./core/turns { find_follower, has_fallback, is_worth_turning, may_turn }

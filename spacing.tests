@@ -8,6 +8,6 @@ pub fn is_resting(keeper: Keeper, bus: Int, time: Int) -> Bool { keeper.rests.co
 
 // Returns each stop's last service as a saving would take it, or -1 where there's none.
 pub fn services_of(keeper: Keeper, time: Int) -> List<Int> {
-  services = last_services(keeper.route, keeper.trips, -1, time, keeper.rules)
+  services = estimated_services(keeper.route, keeper.trips, -1, time, keeper.rules)
   services.map(service => service else -1)
 }

@@ -56,8 +56,8 @@ pub fn gaps_along(
 
     // Reports from different buses may come out of order, so the stop may have been served "later".
     stop = route.stops[at]
-    served_at = stop.last_service(now, rules)
-    since_served = served_at.map(time => max(own_start + offsets[at] - time, 0)) else no_bus
+    known = stop.known_service(now, rules)
+    since_served = known.map(time => max(own_start + offsets[at] - time, 0)) else no_bus
     gaps.push(Gap {
       ahead: Seconds.of(min(ahead, since_served)),
       behind: Seconds.of(behind),

@@ -11,8 +11,9 @@ import ./units { Seconds, Time, hour }
 pub data Projection {
   // The courses of the buses that the choice doesn't concern.
   others: List<Course>,
-  // The last service of each stop but the final one. There's none where no bus has been today.
-  served_at: List<Time?>,
+  // The last service of each stop but the final one, which is a guess where it isn't known. There's
+  // none only where no bus is known to have gone by.
+  estimated_services: List<Time?>,
   // The gap whose boarding the running times already allow for.
   headway: Seconds,
   boarding_ms: u16,
@@ -22,7 +23,7 @@ pub data Projection {
 // `current` one, which a spare doesn't have. It's none if the delays grow beyond counting.
 pub fn Projection.saving(self, route: Route, current: Course?, proposed: Course) -> Int? {
   proved require every other in @others { other.stop < route.stops.size }
-  require @served_at.size == route.final_stop()
+  require @estimated_services.size == route.final_stop()
   require if current is some(course) { course.stop < route.stops.size }
 
   var as_is = copy @others
@@ -35,13 +36,13 @@ pub fn Projection.saving(self, route: Route, current: Course?, proposed: Course)
   (@waiting(route, as_is, period) - @waiting(route, @others + [proposed], period)).round().to_int()
 }
 
-// The times at which the riders who are counted come to a stop. It only opens at `opens` if no bus
-// has been there today, and otherwise when the last one was.
+// The times at which the riders who are counted come to a stop. It opens at the stop's estimated
+// last service, or at `opens` if there's none.
 data Period { opens: F64, closes: F64 }
 
 // Returns the rider-seconds of waiting at all of the stops.
 fn Projection.waiting(self, route: Route, courses: [Course], first_period: Period) -> F64 {
-  require @served_at.size == route.final_stop()
+  require @estimated_services.size == route.final_stop()
 
   var waiting = 0.0, times = List<F64>(), period = first_period
   for at, stop in route.stops[..route.final_stop()] {
@@ -53,7 +54,7 @@ fn Projection.waiting(self, route: Route, courses: [Course], first_period: Perio
 
     rate = F64(stop.plan.riders_per_hour) / F64(hour)
     boarding_per_second = rate * F64(@boarding_ms) / 1000.0
-    var previous = @served_at[at].map(time => F64(time)) else period.opens
+    var previous = @estimated_services[at].map(time => F64(time)) else period.opens
     for edit time in times {
       gap = max(time - previous, 0.0)
       waiting += rate * period.waiting_between(previous, previous + gap)

@@ -17,14 +17,14 @@ test "with no boarding time, a bus saves rate × ahead × behind at each stop" (
   behind: Gap,
 ) {
   others = [leaving_at(0), leaving_at(ahead + behind)]
-  projection = Projection { others, served_at: unserved(11), headway: 300, boarding_ms: 0 }
+  projection = Projection { others, estimated_services: unserved(11), headway: 300, boarding_ms: 0 }
   expect projection.saving(route_of(11), none, leaving_at(ahead)) == ahead * behind
 }
 
 test "only the riders who come before the hindmost bus is due are counted" {
   projection = Projection {
     others: [leaving_at(0)],
-    served_at: unserved(11),
+    estimated_services: unserved(11),
     headway: 300,
     boarding_ms: 0,
   }
@@ -35,7 +35,13 @@ test "only the riders who come before the hindmost bus is due are counted" {
 }
 
 test "a bus behind a long gap falls further behind" {
-  projection = Projection { others: [], served_at: unserved(3), headway: 300, boarding_ms: 2000 }
+  projection = Projection {
+    others: [],
+    estimated_services: unserved(3),
+    headway: 300,
+    boarding_ms: 2000,
+  }
+
   courses = [leaving_at(0), leaving_at(500)]
 
   // The first bus has the usual gap. The second loses 40 seconds at the first stop, so its 50
@@ -46,7 +52,7 @@ test "a bus behind a long gap falls further behind" {
 
 test "filling a gap saves more when boarding would have widened it" {
   others = [0, 300, 1200, 1500].map(leaving_at)
-  steady = Projection { others, served_at: unserved(11), headway: 300, boarding_ms: 0 }
+  steady = Projection { others, estimated_services: unserved(11), headway: 300, boarding_ms: 0 }
   widening = Projection { ..steady, boarding_ms: 500 }
   expect steady.saving(route_of(11), none, leaving_at(750)) == 450 * 450
   expect widening.saving(route_of(11), none, leaving_at(750)) is some(saves) and saves > 450 * 450
@@ -55,7 +61,7 @@ test "filling a gap saves more when boarding would have widened it" {
 test "delays that grow without bound give no estimate" {
   projection = Projection {
     others: [0, 10, 5000].map(leaving_at),
-    served_at: unserved(1000),
+    estimated_services: unserved(1000),
     headway: 300,
     boarding_ms: 65_535,
   }

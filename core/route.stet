@@ -29,12 +29,14 @@ pub data StopToday {
   plan: Stop,
   // The running time to the next stop, as learned from the latest buses.
   run: Seconds,
-  // When a bus was last here, by the reports. Estimates have to use last_service.
+  // When a bus was last here, by its report or worked back from its next one. It's never a guess,
+  // but it may be garbled, so estimates have to read it through known_service.
   served_at: Time? = none,
 }
 
-// Returns the service that gaps and savings may go by. One that's far in the future is garbled.
-pub fn StopToday.last_service(self, now: Time, rules: Rules) -> Time? {
+// Returns the stop's last service, unless that's so far in the future that it must be garbled. Gaps
+// go by this alone, and savings fill in the rest with estimated_services.
+pub fn StopToday.known_service(self, now: Time, rules: Rules) -> Time? {
   time = try @served_at
   if rules.is_far_ahead(time, now) { none } else { time }
 }

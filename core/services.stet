@@ -1,4 +1,5 @@
-// Works out when each stop was last served, with a guess where no report says, as after a restart.
+// Estimates when each stop was last served, with a guess where it isn't known, as after a restart.
+// Only the savings of turns and spares go by this, and never gaps or holds.
 
 import ./route { Route }
 import ./rules { Rules }
@@ -8,7 +9,7 @@ import ./units { Time }
 // Returns the last service of each stop but the final one. One that isn't known is taken to be a
 // running time before the next stop's, so there's none only where no bus is known to have gone by.
 // The bus that's `pulling_in` has yet to serve the stop that it has just reported from.
-pub fn last_services(
+pub fn estimated_services(
   route: Route,
   trips: Map<Int, Trip>,
   pulling_in: Int,
@@ -35,7 +36,7 @@ pub fn last_services(
   for at in reverse 0..route.final_stop() {
     stop = route.stops[at]
     guess: Time? = passed[at] else at_next_stop.map(time => max(time - stop.run, 0))
-    services[at] = stop.last_service(now, rules) else guess
+    services[at] = stop.known_service(now, rules) else guess
     at_next_stop = services[at]
   }
 
