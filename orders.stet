@@ -131,12 +131,6 @@ fn Keeper.best_spare(self, now: Time) -> (Int, Int)? {
   best
 }
 
-// Whether a spare that's sent now is expected to go into service in a wide gap.
-spec fn Keeper.has_gap_for(self, bus: Int, now: Time) -> Bool {
-  @spares.get(bus) is some(spare)
-    and is_wide_gap(@gaps(bus, spare.course(now), now).first(), @departures.headway, @rules)
-}
-
 // A driver's part in an instruction. A turn names the bus that turns, even for its follower.
 type Duty = hold | turn(Int) | entry(Seconds)
 
@@ -170,7 +164,7 @@ fn Keeper.bus_relying_on(self, follower: Int) -> Int? {
 
 // Calls off a bus's turn, if it has one, and frees its follower.
 fn Keeper.cancel_turn(edit self, bus: Int) -> Instruction? {
-  claim keeps_records(old self, self, result)
+  claim keeps_records(old self, self, result) and names_real_turn(result, old @trips)
 
   turn = try @trips.get(bus)?.turn
   if @bus_relying_on(turn.follower) == bus { @trips[turn.follower].pickup = none }

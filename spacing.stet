@@ -182,6 +182,7 @@ export fn Keeper.start_trip(edit self, start: Start) fails Problem {
 export fn Keeper.arrive(edit self, arrival: Arrival) -> Instruction? fails Problem {
   claim if fails { identical(self, old self) }
   claim if succeeds { keeps_records_except(old self, self, result, arrival.bus) }
+  claim if succeeds { is_sound_order(old self, self, result, arrival.bus) }
   claim identical(@starts, old @starts) and identical(@declines, old @declines)
   claim identical(@spares, old @spares)
   claim identical(@bookings, old @bookings) and identical(@used_up, old @used_up)
@@ -255,14 +256,6 @@ export fn Keeper.arrive(edit self, arrival: Arrival) -> Instruction? fails Probl
   // It's a whole number of steps, and long enough to be worth a call on the radio.
   claim if succeeds and result is some(given) and given.order is :hold(seconds) {
     seconds % @rules.hold_step == 0 and seconds >= @rules.min_hold
-  }
-
-  // The hold, the rest of the trip and the layover end by the booked time.
-  claim if succeeds and result is some(given) and given.order is :hold(seconds) {
-    if @bookings.get(arrival.bus) is some(booked) {
-      arrival.time + seconds + time_to_final(@route.stops, arrival.stop) + @rules.min_layover
-        <= booked
-    }
   }
 
   // No hold blocks the road, or keeps a bus from passengers who were put off for it.
@@ -361,6 +354,7 @@ export fn Keeper.arrive(edit self, arrival: Arrival) -> Instruction? fails Probl
 export fn Keeper.decline(edit self, decline: Decline) -> Instruction? fails Problem {
   claim if fails { identical(self, old self) }
   claim if succeeds { keeps_records_except(old self, self, result, decline.bus) }
+  claim if succeeds { is_sound_order(old self, self, result, decline.bus) }
   claim identical(@route, old @route)
   claim identical(@arrivals, old @arrivals) and identical(@starts, old @starts)
   claim keeps_bookings(old self, self, none)
@@ -453,8 +447,7 @@ export fn Keeper.offer_spare(edit self, spare: Spare) fails Problem {
     == (0 <= spare.stop < old @route.stops.size
       and is_duration(spare.seconds)
       and not (old @trips).has(spare.bus))
-  claim keeps_history(old self, self) and identical(@trips, old @trips)
-  claim identical(@bookings, old @bookings)
+  claim identical(self, Keeper { ..old self, spares: @spares })
   claim if succeeds {
     @spares.get(spare.bus) is some(standby)
       and standby.stop == spare.stop
@@ -472,15 +465,15 @@ export fn Keeper.offer_spare(edit self, spare: Spare) fails Problem {
 export fn Keeper.review(edit self, time: Int) -> Instruction? fails Problem {
   claim if fails { identical(self, old self) }
   claim if succeeds { keeps_records(old self, self, result) }
+  claim if succeeds { is_sound_order(old self, self, result, none) }
   claim succeeds == is_time(time)
   claim if succeeds { not is_hold_or_turn(result) }
   claim if succeeds and result is none { identical(self, old self) }
 
-  // A spare is only sent from standby, with a rested driver, into a wide gap between two buses.
+  // A spare is only sent from standby, and with a rested driver.
   claim if succeeds { respects_rests(result, @rests, time) }
   claim if succeeds and result is some(given) {
     sends_spare(given, old @spares, @trips, time, @rules)
-      and (old self).has_gap_for(given.bus, time)
   }
 
   @order_spare(checked_time(time))
@@ -492,7 +485,8 @@ export fn Keeper.review(edit self, time: Int) -> Instruction? fails Problem {
 export fn Keeper.withdraw(edit self, bus: Int) -> Instruction? fails Problem {
   claim if fails { identical(self, old self) }
   claim if succeeds { keeps_records_except(old self, self, result, bus) }
-  claim keeps_history(old self, self)
+  claim if succeeds { is_sound_order(old self, self, result, bus) }
+  claim identical(self, Keeper { ..old self, trips: @trips, spares: @spares, bookings: @bookings })
   claim if succeeds and result is some(given) { given.order is :cancel_turn(_) }
   claim succeeds == ((old @trips).has(bus) or (old @spares).has(bus) or (old @bookings).has(bus))
   claim not @trips.has(bus) and not @spares.has(bus) and not @bookings.has(bus)
