@@ -4,7 +4,7 @@ part of spacing
 
 // Holds a bus that has just arrived at `stop`, if that's worthwhile.
 fn Keeper.order_hold(edit self, bus: Int, stop: StopIndex, now: Time) -> Instruction? {
-  require @trips.has(bus) and stop < @route.stops.size
+  require @trips.has(bus) and @trips[bus].next_stop == stop + 1
   proved require @trips[bus].turn is none and @trips[bus].stage is :running(_)
   claim keeps_records_except(old self, self, none, bus)
   claim match result {
@@ -18,6 +18,13 @@ fn Keeper.order_hold(edit self, bus: Int, stop: StopIndex, now: Time) -> Instruc
 
   claim if @bookings.get(bus) is some(booked) and result?.order is some(:hold(seconds)) {
     now + seconds + time_to_final(@route.stops, stop) + @rules.min_layover <= booked
+  }
+
+  // This needs no count, since the trip already has any that came.
+  spec arrival = Arrival { bus, stop, time: now }
+  claim if result is some(given) and given.order is :hold(seconds) {
+    given.bus == bus
+      and is_allowed_hold(given, seconds, arrival, (old @trips)[bus], @route.stops, @rules)
   }
 
   if not @route.stops[stop].plan.can_hold or @trips[bus].is_awaited() { return none }
@@ -44,30 +51,21 @@ fn Keeper.order_turn(edit self, bus: Int, stop: StopIndex, now: Time) -> Instruc
   proved require @trips[bus].hold is :not_given
   claim keeps_records_except(old self, self, none, bus)
   claim match result {
-    some(given) => given.order is :turn_back(turn)
+    some(given) => given.bus == bus
+      and given.order is :turn_back(_)
       and @trips.get(bus) is some(trip)
       and is_same_record((old @trips)[bus], trip)
       and records_turn(trip, result)
-      and trip.pickup is none
-      and @trips[turn.follower].pickup
-        == Pickup { stop, from_bus: bus, passengers: turn.passengers }
     none => identical(@trips, old @trips)
   }
 
   spec arrival = Arrival { bus, stop, time: now }
   claim if result is some(given) and given.order is :turn_back(turn) {
-    wait = wait_for((old @trips)[turn.follower], arrival, @route.stops)
-    is_expected_at((old @trips)[turn.follower], arrival, @route.stops)
-      and wait <= @rules.close_behind
-      and given.delays == turn.passengers * wait
-      and given.saves
-        > given.delays + turn.passengers * @rules.transfer_penalty + @rules.min_turn_gain
-  }
-
-  claim if result is some(given) and given.order is :turn_back(turn) and @departures.are_over {
-    any other, trip in old @trips {
-      other != turn.follower and is_still_to_come(trip, arrival, @route.stops, @rules)
-    }
+    (old @trips)[bus].fresh_load()?.aboard == turn.passengers
+      and is_allowed_turn(given, turn, arrival, old @trips, @route.stops, @rules)
+      and promises_room(given, turn, @trips)
+      and (not @departures.are_over
+        or has_second_bus(turn, arrival, old @trips, @route.stops, @rules))
   }
 
   claim if @rests.end(bus) <= now { respects_rests(result, @rests, now) }

@@ -12,18 +12,19 @@ import ./core/departures {
 }
 import ./core/forecast { Course, ExpectedTime, Gap, gaps_along }
 import ./core/guarantees {
-  adds_report, begins_rest, calls_off, can_take, fits_trip, is_blank, is_duration, is_expected_at,
-  is_hold_or_turn, is_in_range, is_not_put_back, is_same_plan, is_same_record, is_still_to_come,
-  is_time, is_wide_gap, keeps_promises, keeps_runs, keeps_trips, keeps_turn, kept_waiting,
+  adds_report, begins_rest, calls_off, fits_trip, has_second_bus, is_allowed_hold, is_allowed_turn,
+  is_blank, is_duration, is_hold_or_turn, is_in_range, is_not_put_back, is_same_plan,
+  is_same_record, is_time, is_wide_gap, keeps_promises, keeps_runs, keeps_trips, keeps_turn,
   learns_run, leaves_after_trip, leaves_by_headway, leaves_off_road, may_decline, names_real_turn,
-  records_arrival, records_decline, records_promise, records_service, records_turn, relies_on,
-  respects_booking, respects_rests, sends_spare, skips_turn, standing_time, time_to_final, wait_for,
+  promises_room, records_arrival, records_decline, records_promise, records_service, records_turn,
+  relies_on, respects_booking, respects_rests, sends_spare, skips_turn, standing_time,
+  time_to_final,
 }
 import ./core/holds { rounded_hold }
 import ./core/instructions { CancelTurn, Instruction, Order, TurnBack }
 import ./core/projection { Projection }
 import ./core/reports {
-  Arrival, BookingKey, Decline, Problem, Promise, ReportKey, Spare, Start, checked_duration,
+  Arrival, BookingKey, Decline, Load, Problem, Promise, ReportKey, Spare, Start, checked_duration,
   checked_load, checked_people, checked_time,
 }
 import ./core/rests { Rests }
@@ -184,7 +185,7 @@ export fn Keeper.arrive(edit self, arrival: Arrival) -> Instruction? fails Probl
   claim if succeeds { keeps_records_except(old self, self, result, arrival.bus) }
   claim if succeeds { is_sound_order(old self, self, result, arrival.bus) }
   claim identical(@starts, old @starts) and identical(@declines, old @declines)
-  claim identical(@spares, old @spares)
+  claim identical(@spares, old @spares) and identical(@departures, old @departures)
   claim identical(@bookings, old @bookings) and identical(@used_up, old @used_up)
 
   spec this = ReportKey { bus: arrival.bus, stop: arrival.stop, time: arrival.time }
@@ -199,104 +200,53 @@ export fn Keeper.arrive(edit self, arrival: Arrival) -> Instruction? fails Probl
   claim if is_repeat and (old @trips).has(arrival.bus) { fails :stale_report }
   claim if succeeds { adds_report(old @arrivals, @arrivals, this) }
 
-  // The arrival, any hold and the running time ahead are recorded.
-  claim if succeeds {
-    (old @trips).get(arrival.bus) is some(was) and match @trips.get(arrival.bus) {
-      some(trip) => records_arrival(was, trip, arrival, result, @route.stops[arrival.stop].run)
-      none => arrival.stop == @route.stops.size - 1 and not is_hold_or_turn(result)
-    }
-  }
-
-  claim if succeeds and arrival.stop == @route.stops.size - 1 { not @trips.has(arrival.bus) }
-  claim if succeeds and arrival.stop == @route.stops.size - 1 {
-    @finished_at.get(arrival.bus) == arrival.time
+  // The final stop ends the trip and begins the layover. Any other goes into the trip's record.
+  spec is_final = arrival.stop == (old @route.stops.size) - 1
+  claim if succeeds and is_final {
+    not @trips.has(arrival.bus)
+      and @finished_at.get(arrival.bus) == arrival.time
+      and not is_hold_or_turn(result)
   } else {
     identical(@finished_at, old @finished_at)
   }
 
-  claim if succeeds and result is some(given) {
-    given.bus == arrival.bus and given.order is not :enter_service
+  claim if succeeds and not is_final {
+    records_arrival((old @trips)[arrival.bus], @trips[arrival.bus], arrival, result, @route.stops)
   }
 
+  // The running time is learned, and an arrival that comes late puts back no stop's last service.
   claim if succeeds {
     learns_run(old @route.stops, @route.stops, (old @trips)[arrival.bus], arrival)
+      and records_service(old @route.stops, @route.stops, arrival, @rules)
   }
 
-  // An arrival that comes late doesn't put back any stop's last service.
-  claim if succeeds {
-    records_service(old @route.stops, @route.stops, arrival, @rules)
-  }
-
-  claim identical(@departures, old @departures)
-
-  // A driver who skips a turn has declined it. Nobody is asked for anything during a rest.
-  claim if succeeds {
-    calls_off(result, arrival.bus) == skips_turn((old @trips)[arrival.bus], arrival)
-  }
-
+  // A driver who skips a turn has declined it.
   claim if succeeds {
     if skips_turn((old @trips)[arrival.bus], arrival) {
-      begins_rest(old @rests, @rests, arrival.bus, arrival.time, @rules)
+      calls_off(result, arrival.bus)
+        and begins_rest(old @rests, @rests, arrival.bus, arrival.time, @rules)
     } else {
-      identical(@rests, old @rests)
+      not calls_off(result, arrival.bus) and identical(@rests, old @rests)
     }
   }
 
-  claim if succeeds { respects_rests(result, @rests, arrival.time) }
+  // An instruction is for this bus, asks nothing of a resting driver, and keeps its kind's rules.
+  claim if succeeds and result is some(given) {
+    given.bus == arrival.bus
+      and given.order is not :enter_service
+      and respects_rests(result, @rests, arrival.time)
+  }
 
-  // A hold is within both limits, and saves more than the delay that it causes.
   claim if succeeds and result is some(given) and given.order is :hold(seconds) {
-    given.stop == arrival.stop
-      and seconds <= @rules.max_hold_per_stop
-      and (old @trips)[arrival.bus].held + seconds <= @rules.max_hold_per_trip
-      and given.delays == kept_waiting((old @trips)[arrival.bus], arrival, @rules) * seconds
-      and given.saves * 100 > given.delays * @rules.aboard_weight_percent
+    is_allowed_hold(given, seconds, arrival, (old @trips)[arrival.bus], @route.stops, @rules)
   }
 
-  // It's a whole number of steps, and long enough to be worth a call on the radio.
-  claim if succeeds and result is some(given) and given.order is :hold(seconds) {
-    seconds % @rules.hold_step == 0 and seconds >= @rules.min_hold
-  }
-
-  // No hold blocks the road, or keeps a bus from passengers who were put off for it.
-  claim if succeeds and result is some(given) and given.order is :hold(_) {
-    (old @route.stops)[arrival.stop].plan.can_hold
-      and (if (old @trips)[arrival.bus].pickup is some(pickup) { pickup.stop <= arrival.stop })
-  }
-
-  // A turn is never the last bus's, and another bus is bound to take its passengers.
   claim if succeeds and result is some(given) and given.order is :turn_back(turn) {
-    given.stop == arrival.stop
-      and not (old @trips)[arrival.bus].is_last
-      and (old @trips)[arrival.bus].pickup is none
-      and turn.follower != arrival.bus
-      and (old @trips).get(turn.follower) is some(follower)
-      and can_take(follower, turn, arrival, @rules)
-      and @trips[turn.follower].pickup
-        == Pickup { stop: given.stop, from_bus: arrival.bus, passengers: turn.passengers }
-      and @route.stops[arrival.stop].plan.turn?.rejoin_at == turn.rejoin_at
-  }
-
-  // That bus is still expected and close behind, and the turn saves more than it costs them.
-  claim if succeeds and result is some(given) and given.order is :turn_back(turn) {
-    (old @trips).get(turn.follower) is some(follower)
-      and is_expected_at(follower, arrival, @route.stops)
-      and wait_for(follower, arrival, @route.stops) <= @rules.close_behind
-      and given.delays == turn.passengers * wait_for(follower, arrival, @route.stops)
-      and given.saves
-        > given.delays + turn.passengers * @rules.transfer_penalty + @rules.min_turn_gain
-  }
-
-  // Once the day's last bus has been named, the passengers never depend on one bus alone.
-  claim if succeeds
-      and result is some(given)
-      and given.order is :turn_back(turn)
-      and old @departures.are_over {
-    any other, trip in old @trips {
-      other != arrival.bus
-        and other != turn.follower
-        and is_still_to_come(trip, arrival, @route.stops, @rules)
-    }
+    arrival.count?.aboard == turn.passengers
+      and is_allowed_turn(given, turn, arrival, old @trips, @route.stops, @rules)
+      and promises_room(given, turn, @trips)
+      and (not @departures.are_over
+        or has_second_bus(turn, arrival, old @trips, @route.stops, @rules))
   }
 
   // This comes first, since a repeat is stale even if its count is garbled.
@@ -307,13 +257,48 @@ export fn Keeper.arrive(edit self, arrival: Arrival) -> Instruction? fails Probl
   time = checked_time(arrival.time)
   stop = @checked_stop(arrival.stop)
   load = checked_load(arrival.count, stop)
-  before = @trips.get(bus) else fail :unknown_bus
-  if not before.is_news(stop, time) { fail :stale_report }
+  trip = @trips.get(bus) else fail :unknown_bus
+  if not trip.is_news(stop, time) { fail :stale_report }
 
   @arrivals.add(key)
-  if before.times_the_run_to(stop) { @route.learn_run(stop - 1, time - before.seen_at) }
-  @route.serve_unheard(before.first_call_toward(stop), stop, time)
+  if trip.times_the_run_to(stop) { @route.learn_run(stop - 1, time - trip.seen_at) }
+  @route.serve_unheard(trip.first_call_toward(stop), stop, time)
 
+  var instruction = @move_trip(bus, stop, time, load)
+  if instruction is none and stop < @route.final_stop() and not @rests.covers(bus, time) {
+    instruction = @order_turn(bus, stop, time) else @order_hold(bus, stop, time)
+  }
+
+  // This comes last, so that a turn is charged for the riders that it would leave at this stop.
+  @route.serve(stop, time, @rules)
+  instruction
+}
+
+// Moves a bus on to the stop that it has reported from. If that shows that its driver didn't turn
+// back as told, this returns the order that calls the turn off.
+fn Keeper.move_trip(edit self, bus: Int, stop: StopIndex, time: Time, load: Load?) -> Instruction? {
+  require @trips.has(bus) and @trips[bus].is_news(stop, time) and stop < @route.stops.size
+  require if load is some(count) { count.counted_at == stop }
+  claim keeps_records_except(old self, self, result, bus)
+
+  spec was = (old @trips)[bus]
+  claim if stop == @route.final_stop() {
+    not @trips.has(bus)
+  } else {
+    @trips.get(bus) == was.arrived(stop, time, load, @route.stops[stop].run)
+  }
+
+  claim if was.ignored_turn(stop) {
+    calls_off(result, bus)
+      and names_real_turn(result, old @trips)
+      and begins_rest(old @rests, @rests, bus, time, @rules)
+  } else {
+    result is none
+      and identical(@rests, old @rests)
+      and every other: Int { other == bus or @trips.get(other) == (old @trips).get(other) }
+  }
+
+  before = @trips[bus]
   var instruction: Instruction? = none
   if before.ignored_turn(stop) {
     @rests.begin(bus, time, @rules.rest_after_decline)
@@ -325,25 +310,6 @@ export fn Keeper.arrive(edit self, arrival: Arrival) -> Instruction? fails Probl
     @finished_at[bus] = time
   } else {
     @trips[bus] = before.arrived(stop, time, load, @route.stops[stop].run)
-    prove keeps_records_except(old self, self, instruction, bus)
-    if instruction is none and not @rests.covers(bus, time) {
-      spec arrived = self
-      instruction = @order_turn(bus, stop, time) else @order_hold(bus, stop, time)
-      prove if instruction is some(given) { given.bus == bus and is_hold_or_turn(instruction) }
-      prove keeps_records_except(arrived, self, none, bus)
-      prove keeps_promises(old @trips, @trips, none)
-    }
-  }
-
-  prove keeps_records_except(old self, self, instruction, bus)
-
-  // This comes last, so that a turn is charged for the riders that it would leave at this stop.
-  spec unserved = @route.stops
-  @route.serve(stop, time, @rules)
-
-  // Serving a stop changes no running time, so the same buses are still expected.
-  prove every _, trip in old @trips {
-    is_expected_at(trip, arrival, @route.stops) == is_expected_at(trip, arrival, unserved)
   }
 
   instruction

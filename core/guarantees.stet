@@ -8,7 +8,7 @@ import ./rests { Rests }
 import ./route { StopToday }
 import ./rules { Rules }
 import ./spares { Standby }
-import ./trip { Trip }
+import ./trip { Pickup, Trip }
 import ./units { Time }
 
 pub spec fn is_time(time: Int) -> Bool { 0 <= time <= 1_000_000_000_000 }
@@ -89,7 +89,7 @@ pub spec fn records_arrival(
   after: Trip,
   arrival: Arrival,
   given: Instruction?,
-  run_to_next_stop: Int,
+  stops: [StopToday],
 ) -> Bool {
   after.held == before.held + seconds_held(given)
     and match after.hold {
@@ -98,7 +98,7 @@ pub spec fn records_arrival(
       :declined => false
     }
     and after.stage is :running(run)
-    and run == run_to_next_stop
+    and stops.get(arrival.stop)?.run == run
     and before.next_stop <= arrival.stop
     and after.next_stop == arrival.stop + 1
     and after.seen_at == arrival.time
@@ -144,11 +144,9 @@ pub spec fn is_hold_or_turn(given: Instruction?) -> Bool {
 
 // Whether the follower of a turn was behind the stop, free, and had just reported enough room.
 pub spec fn can_take(follower: Trip, turn: TurnBack, arrival: Arrival, rules: Rules) -> Bool {
-  arrival.count is some(count)
-    and turn.passengers == count.aboard
-    and follower.load is some(load)
+  follower.load is some(load)
     and load.counted_at == follower.next_stop - 1
-    and load.room >= count.aboard + rules.room_margin
+    and load.room >= turn.passengers + rules.room_margin
     and 0 <= arrival.time - follower.seen_at <= rules.max_count_age
     and follower.next_stop <= arrival.stop
     and follower.turn is none
@@ -442,4 +440,72 @@ pub spec fn leaves_by_headway(latest: Time?, time: Int, headway: Int, rules: Rul
 
   overdue = time - (started + headway)
   if overdue > 0 { time + min(overdue, headway) } else { started + headway }
+}
+
+// Whether a hold that answers an arrival keeps the rules, going by the trip as it was before. It's
+// a whole number of steps within the limits, and saves more than the delay that it causes. It
+// doesn't block the road, or keep the bus from passengers who were put off for it.
+pub spec fn is_allowed_hold(
+  given: Instruction,
+  seconds: Int,
+  arrival: Arrival,
+  trip: Trip,
+  stops: [StopToday],
+  rules: Rules,
+) -> Bool {
+  given.stop == arrival.stop
+    and seconds % rules.hold_step == 0
+    and rules.min_hold <= seconds <= rules.max_hold_per_stop
+    and trip.held + seconds <= rules.max_hold_per_trip
+    and given.delays == kept_waiting(trip, arrival, rules) * seconds
+    and given.saves * 100 > given.delays * rules.aboard_weight_percent
+    and stops.get(arrival.stop) is some(stop)
+    and stop.plan.can_hold
+    and (if trip.pickup is some(pickup) { pickup.stop <= arrival.stop })
+}
+
+// Whether a turn that answers an arrival keeps the rules, going by the trips as they were before.
+// The bus is neither the day's last nor a follower itself. Another can take its passengers, and is
+// still expected and close behind. The turn saves more than it costs them.
+pub spec fn is_allowed_turn(
+  given: Instruction,
+  turn: TurnBack,
+  arrival: Arrival,
+  trips: Map<Int, Trip>,
+  stops: [StopToday],
+  rules: Rules,
+) -> Bool {
+  trip = trips.get(arrival.bus) else return false
+  follower = trips.get(turn.follower) else return false
+  wait = wait_for(follower, arrival, stops)
+  given.stop == arrival.stop
+    and stops.get(arrival.stop)?.plan.turn?.rejoin_at == turn.rejoin_at
+    and not trip.is_last
+    and trip.pickup is none
+    and turn.follower != arrival.bus
+    and can_take(follower, turn, arrival, rules)
+    and is_expected_at(follower, arrival, stops)
+    and wait <= rules.close_behind
+    and given.delays == turn.passengers * wait
+    and given.saves > given.delays + turn.passengers * rules.transfer_penalty + rules.min_turn_gain
+}
+
+// Whether the follower of a turn that has just been ordered is now bound to take its passengers.
+pub spec fn promises_room(given: Instruction, turn: TurnBack, trips: Map<Int, Trip>) -> Bool {
+  trips.get(turn.follower)?.pickup
+    == Pickup { stop: given.stop, from_bus: given.bus, passengers: turn.passengers }
+}
+
+// Whether the passengers of a turn have a bus besides the follower still to come. They need one
+// once the day's last bus has been named.
+pub spec fn has_second_bus(
+  turn: TurnBack,
+  arrival: Arrival,
+  trips: Map<Int, Trip>,
+  stops: [StopToday],
+  rules: Rules,
+) -> Bool {
+  any bus, trip in trips {
+    bus != arrival.bus and bus != turn.follower and is_still_to_come(trip, arrival, stops, rules)
+  }
 }

@@ -89,6 +89,14 @@ pub fn Route.serve(edit self, stop: StopIndex, time: Time, rules: Rules) {
   require stop < @stops.size
   claim @stops.size == old @stops.size
   claim every at in 0..@stops.size { @stops[at].run == (old @stops)[at].run }
+
+  // So whatever was ordered just before this still goes by the right running times.
+  claim every from in 0..@stops.size {
+    every to in from..=@stops.size {
+      @stops[from..to].sum(each => each.run) == (old @stops)[from..to].sum(each => each.run)
+    }
+  }
+
   claim @stops[stop].served_at == rules.latest_of((old @stops)[stop].served_at, time)
 
   @stops[stop].served_at = rules.latest_of(@stops[stop].served_at, time)
