@@ -32,6 +32,7 @@ fn Keeper.other_courses(self, bus: Int, latest_start: Time?, now: Time) -> List<
   claim every course in result { course.stop < @route.stops.size }
 
   var courses = List<Course>()
+  courses.reserve(@trips.size + 1)
   for other, trip in @trips {
     if other != bus and not trip.is_lost(now, @rules) { courses.push(trip.course(now)) }
   }

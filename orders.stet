@@ -4,7 +4,7 @@ part of spacing
 
 // Holds a bus that has just arrived at `stop`, if that's worthwhile.
 fn Keeper.order_hold(edit self, bus: Int, stop: StopIndex, now: Time) -> Instruction? {
-  require @trips.has(bus) and @trips[bus].next_stop == stop + 1
+  proved require @trips.has(bus) and @trips[bus].next_stop == stop + 1
   proved require @trips[bus].turn is none and @trips[bus].stage is :running(_)
   claim keeps_records_except(old self, self, none, bus)
   claim match result {
@@ -47,8 +47,8 @@ fn Keeper.order_hold(edit self, bus: Int, stop: StopIndex, now: Time) -> Instruc
 
 // Turns back a bus that has just arrived at `stop`, if that's allowed and worthwhile.
 fn Keeper.order_turn(edit self, bus: Int, stop: StopIndex, now: Time) -> Instruction? {
-  require @trips.has(bus) and stop < @trips[bus].next_stop
-  proved require @trips[bus].hold is :not_given
+  proved require @trips.has(bus) and stop < @trips[bus].next_stop
+  proved require @trips[bus].hold is :not_given and @trips[bus].stage is :running(_)
   claim keeps_records_except(old self, self, none, bus)
   claim match result {
     some(given) => given.bus == bus

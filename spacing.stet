@@ -264,7 +264,7 @@ export fn Keeper.arrive(edit self, arrival: Arrival) -> Instruction? fails Probl
   if trip.times_the_run_to(stop) { @route.learn_run(stop - 1, time - trip.seen_at) }
   @route.serve_unheard(trip.first_call_toward(stop), stop, time)
 
-  var instruction = @move_trip(bus, stop, time, load)
+  var instruction = @move_trip(bus, trip, stop, time, load)
   if instruction is none and stop < @route.final_stop() and not @rests.covers(bus, time) {
     instruction = @order_turn(bus, stop, time) else @order_hold(bus, stop, time)
   }
@@ -276,19 +276,25 @@ export fn Keeper.arrive(edit self, arrival: Arrival) -> Instruction? fails Probl
 
 // Moves a bus on to the stop that it has reported from. If that shows that its driver didn't turn
 // back as told, this returns the order that calls the turn off.
-fn Keeper.move_trip(edit self, bus: Int, stop: StopIndex, time: Time, load: Load?) -> Instruction? {
-  require @trips.has(bus) and @trips[bus].is_news(stop, time) and stop < @route.stops.size
-  require if load is some(count) { count.counted_at == stop }
+fn Keeper.move_trip(
+  edit self,
+  bus: Int,
+  before: Trip,
+  stop: StopIndex,
+  time: Time,
+  load: Load?,
+) -> Instruction? {
+  proved require @trips.get(bus) == before and before.next_stop <= stop < @route.stops.size
+  proved require if load is some(count) { count.counted_at == stop }
   claim keeps_records_except(old self, self, result, bus)
 
-  spec was = (old @trips)[bus]
   claim if stop == @route.final_stop() {
     not @trips.has(bus)
   } else {
-    @trips.get(bus) == was.arrived(stop, time, load, @route.stops[stop].run)
+    @trips.get(bus) == before.arrived(stop, time, load, @route.stops[stop].run)
   }
 
-  claim if was.ignored_turn(stop) {
+  claim if before.ignored_turn(stop) {
     calls_off(result, bus)
       and names_real_turn(result, old @trips)
       and begins_rest(old @rests, @rests, bus, time, @rules)
@@ -298,7 +304,6 @@ fn Keeper.move_trip(edit self, bus: Int, stop: StopIndex, time: Time, load: Load
       and every other: Int { other == bus or @trips.get(other) == (old @trips).get(other) }
   }
 
-  before = @trips[bus]
   var instruction: Instruction? = none
   if before.ignored_turn(stop) {
     @rests.begin(bus, time, @rules.rest_after_decline)

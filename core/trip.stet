@@ -23,8 +23,12 @@ pub data Trip {
   // The passengers that it was told to take from a bus that turned. This stays for the whole trip.
   pickup: Pickup?,
 }
-  where (stage is not :running(_) or next_stop > 0)
-    and (if load is some(count) { stage is :running(_) and count.counted_at < next_stop })
+  // A bus has no count, hold or turn until it reports, and its counts are from stops behind it.
+  where if stage is :running(_) {
+    (load?.counted_at else 0) < next_stop
+  } else {
+    load is none and hold is :not_given and turn is none
+  }
 
 // How a bus comes to be on its way to its next stop.
 pub type Stage =
@@ -146,11 +150,12 @@ pub fn Trip.is_lost(self, now: Time, rules: Rules) -> Bool {
 
 // Returns when the bus should reach the next stop that it calls at, which may be in the past.
 pub fn Trip.due(self) -> Int {
-  if @turn is some(turn) { return @seen_at + turn.point.seconds }
-
-  standing = if @hold is :in_force(seconds) { seconds } else { 0 }
   match @stage {
-    :started => @seen_at + standing
-    :sent(driving) | :running(driving) => @seen_at + standing + driving
+    :started => @seen_at
+    :sent(seconds) => @seen_at + seconds
+    :running(run) => {
+      if @turn is some(turn) { return @seen_at + turn.point.seconds }
+      @seen_at + run + if @hold is :in_force(seconds) { seconds } else { 0 }
+    }
   }
 }
