@@ -1,18 +1,57 @@
 # Bus Spacing Keeper
 
-A library for a control room's C daemon. The daemon reports stop arrivals and passenger counts. The library estimates the gaps, and breaks up bunches with short holds, early turnarounds and spare buses. Each instruction comes with the waiting that it's expected to save, and the delay to the passengers already aboard. The library keeps no clock, files or radios of its own.
+Riders wait half an hour and then see three buses together, because a late bus collects more people and falls further behind. This library breaks up those bunches. The control room's C daemon tells it when each bus reaches a stop, and how many people are aboard. It answers with instructions to radio to the drivers: hold at this stop, turn back early, or take a spare bus into service. Each one comes with the waiting that it's expected to save, and the delay to the passengers already aboard. The library keeps no clock, files or radios of its own.
 
-## Build it
+## Try it
+This program, [hosts/c/first_hold.c](hosts/c/first_hold.c), reports an arrival and prints the answer.
 
-    stet release spacing.stet --lib c -o out
-    cc -O2 -iquote out hosts/c/example.c out/libspacing.a -pthread -lm -o out/example
-    out/example
+```c
+#include <stdio.h>
+#include "spacing.h"
 
-That prints:
+int main(void) {
+  // The route has twenty stops, two minutes apart, and a bus is planned every ten minutes.
+  spacing_Stop stops[20];
+  for (int i = 0; i < 20; i++) stops[i] = (spacing_Stop){.run = 120, .riders_per_hour = 60, .can_hold = true};
+  spacing_Rules rules = spacing_Rules_usual();
+  spacing_KeeperOrBadRoute made = spacing_Keeper_new((spacing_StopSlice){stops, 20}, 600, &rules);
+  if (made.kind != spacing_KeeperOrBadRoute_ok) return 1;
+  spacing_Keeper *keeper = &made.ok;
 
-    Bus 2 at stop 1: hold for 60 s. This saves 119 rider-minutes, and costs 12 on board.
+  // When bus 2 sets out, bus 1 is only one stop ahead of it.
+  spacing_Start first = {.bus = 1, .stop = 1, .time = 600}, second = {.bus = 2, .stop = 0, .time = 600};
+  if (spacing_Keeper_start_trip(keeper, &first).kind != spacing_NothingOrProblem_ok) return 1;
+  if (spacing_Keeper_start_trip(keeper, &second).kind != spacing_NothingOrProblem_ok) return 1;
 
-Start from [hosts/c/example.c](hosts/c/example.c). The header, out/spacing.h, explains each field.
+  // Bus 2 reports from stop 0, with 12 people aboard and room for 68 more.
+  spacing_Arrival arrival = {.bus = 2, .stop = 0, .time = 600, .count = {true, {.aboard = 12, .room = 68}}};
+  spacing_InstructionOrNoneOrProblem answer = spacing_Keeper_arrive(keeper, &arrival);
+  if (answer.kind != spacing_InstructionOrNoneOrProblem_ok) return 1;
+  if (answer.ok.is_some && answer.ok.value.order.kind == spacing_Order_hold) {
+    spacing_Instruction given = answer.ok.value;
+    printf("Hold bus %d for %d s. That saves %d minutes of waiting, and costs %d on board.\n",
+           (int)given.bus, (int)given.order.hold, (int)(given.saves / 60), (int)(given.delays / 60));
+  }
+
+  spacing_drop_Keeper(keeper);
+}
+```
+
+These commands build the library and run the program.
+
+```sh
+stet release spacing.stet --lib c -o out
+cc -O2 -iquote out hosts/c/first_hold.c out/libspacing.a -pthread -lm -o out/first_hold
+out/first_hold
+```
+
+It prints this.
+
+```text
+Hold bus 2 for 90 s. That saves 175 minutes of waiting, and costs 18 on board.
+```
+
+[hosts/c/example.c](hosts/c/example.c) handles every kind of answer, and the header, out/spacing.h, explains each field.
 
 ## Call it
 Make one keeper for each route and each day of service, and use it from one thread at a time. Times are seconds on the daemon's own clock. List a line that goes out and back as one route, and give a `turn` to each stop where a bus can cross to the other direction. Start from `spacing_Rules_usual()`, which allows holds of 90 s a stop and 300 s a trip.
