@@ -434,6 +434,17 @@ test "the last bus's rest and the end of the day have to come in one start" {
   expect if is_last { order is none } else { follower_of(order) == 4 and order?.delays == 1500 }
 }
 
+test "the start that passes on a layover can also give a rest and the end of the day" {
+  var keeper = bunched()
+  expect place(edit keeper, 8, 10, 1950, is_last: true, rest_ends_at: 2500) is none
+  expect is_resting(keeper, 8, 2499)
+  expect place(edit keeper, 3, 2, 1950, aboard: too_many_to_hold, room: 80) is none
+  expect follower_of(report(edit keeper, 2, 3, 2000, aboard: 20)) is none
+
+  keeper.book(8, 2000)
+  expect_departure(keeper, 8, as_of: 2000, booked: 2000, expected: 2070)
+}
+
 test "a bus that ignores a turn from before a restart is heard once it's started again" {
   var keeper = plain_keeper(stops: turning_stops())
   keeper.start_trip(Start { bus: 2, stop: 7, time: 2010 })
