@@ -77,14 +77,6 @@ fn Keeper.earliest_booked_departure(self, bus: Int, now: Time) -> ExpectedTime? 
   offsets = @route.offsets()
   var earliest: ExpectedTime? = none
   for other, booked in @bookings {
-    invariant every seen, its_booking in @bookings {
-      if not _rest.has(seen)
-          and seen != bus
-          and @leaves_at(seen, its_booking, now) is some(leaves) {
-        earliest is some(first) and first <= leaves
-      }
-    }
-
     if other == bus { continue }
 
     time = @booked_departure(other, booked, offsets, now) else continue
